@@ -1,0 +1,150 @@
+// The rules of play, and all that South has seen at one moment of a hand.
+import ./seat { Seat, tiles_asleep, tiles_each }
+import ./tile { Pips, Tile, full_set }
+
+// The ten tiles that South was dealt.
+pub type Dealt = List<Tile>
+  where it.size == tiles_each and it.all(tile => it.count(other => other == tile) == 1)
+
+// A tile as it's laid: `inner` touches the line, and `outer` is left open.
+pub data Laid { inner: Pips, outer: Pips }
+
+pub fn Laid.tile(self) -> Tile { Tile(@inner, @outer) }
+
+pub type Move = pass | play(Laid)
+
+// The two open numbers.
+pub data Ends { left: Pips, right: Pips }
+
+pub fn Ends.has(self, pips: Pips) -> Bool { @left == pips or @right == pips }
+
+pub fn Ends.accept(self, tile: Tile) -> Bool { tile.has(@left) or tile.has(@right) }
+
+// A move as the table saw it. A pass keeps the numbers that were open, since they're its evidence.
+pub type Act = passed(Ends) | played(Laid)
+pub data Turn { seat: Seat, act: Act }
+
+pub fn Turn.tile(self) -> Tile? {
+  match @act {
+    :played(laid) => laid.tile()
+    :passed(_) => none
+  }
+}
+
+pub fn Turn.is_play_by(self, seat: Seat) -> Bool { @seat == seat and @act is :played(_) }
+
+pub type Ending = went_out(Seat) | blocked
+
+// Why a move can't have happened. A move that merely contradicts a pass can happen, so it isn't
+// here.
+pub type Refusal =
+  | hand_is_over
+  | opening_pass
+  | already_played(Tile)
+  | not_in_hand(Tile)
+  | in_hand(Tile)
+  | does_not_fit(Tile)
+
+pub type Position {
+  pub readonly hand: List<Tile>,
+  pub readonly hidden: List<Tile>,
+  pub readonly turns: List<Turn>,
+  pub readonly ends: Ends?,
+  pub readonly to_move: Seat,
+}
+  // Each of the fifty-five tiles is in exactly one place.
+  claim every tile: Tile {
+    @hand.count(it => it == tile)
+        + @hidden.count(it => it == tile)
+        + @turns.count(turn => turn.tile() == tile)
+      == 1
+  }
+  // The hidden tiles are just enough for the other three hands and the fifteen that are asleep.
+  claim @hidden.size
+    == tiles_asleep
+      + left_with(@turns, :east)
+      + left_with(@turns, :north)
+      + left_with(@turns, :west)
+  claim @hand.size == left_with(@turns, :south)
+  claim every seat: Seat { left_with(@turns, seat) >= 0 }
+
+fn left_with(turns: [Turn], seat: Seat) -> Int {
+  tiles_each - turns.count(turn => turn.is_play_by(seat))
+}
+
+pub fn Position.new(dealt: Dealt, opener: Seat) -> Position {
+  claim result.hand == dealt and result.turns.is_empty() and result.to_move == opener
+
+  var hidden = full_set()
+  for at, taken in dealt {
+    invariant hidden.size == 55 - at
+    invariant every tile: Tile {
+      dealt[..at].count(it => it == tile) + hidden.count(it => it == tile) == 1
+    }
+
+    remove_tile(edit hidden, taken)
+  }
+
+  Position { hand: dealt, hidden, turns: [], ends: none, to_move: opener }
+}
+
+fn remove_tile(edit tiles: List<Tile>, tile: Tile) {
+  if tiles.find(tile) is some(at) { _ = tiles.remove(at) }
+}
+
+pub fn Position.tiles_left(self, seat: Seat) -> Int { left_with(@turns, seat) }
+
+pub fn Position.ending(self) -> Ending? {
+  for seat in Seat.all {
+    if @tiles_left(seat) == 0 { return :went_out(seat) }
+  }
+
+  if @turns.size < 4 { return none }
+  if @turns[@turns.size - 4..].all(turn => turn.act is :passed(_)) { :blocked } else { none }
+}
+
+pub fn Position.refusal(self, move: Move) -> Refusal? {
+  if @ending() is not none { return :hand_is_over }
+  :play(laid) = move else return if @ends is none { :opening_pass } else { none }
+
+  tile = laid.tile()
+  if not @hand.has(tile) and not @hidden.has(tile) { return :already_played(tile) }
+  if @to_move == :south and not @hand.has(tile) { return :not_in_hand(tile) }
+  if @to_move != :south and not @hidden.has(tile) { return :in_hand(tile) }
+  if @ends is some(ends) and not ends.has(laid.inner) { return :does_not_fit(tile) }
+  none
+}
+
+pub fn Position.make(edit self, move: Move) fails Refusal {
+  claim fails == (old @refusal(move) is not none)
+  claim if fails { identical(self, old self) }
+
+  if @refusal(move) is some(refusal) { fail refusal }
+  match move {
+    :pass => {
+      ends = @ends else panic("a pass is refused until a tile is down")
+      @turns.push(Turn { seat: @to_move, act: :passed(ends) })
+    }
+    :play(laid) => {
+      if @to_move == :south {
+        remove_tile(edit @hand, laid.tile())
+      } else {
+        remove_tile(edit @hidden, laid.tile())
+      }
+
+      @turns.push(Turn { seat: @to_move, act: :played(laid) })
+      @ends = ends_after(@ends, laid)
+    }
+  }
+
+  @to_move = @to_move.next()
+}
+
+pub fn ends_after(before: Ends?, laid: Laid) -> Ends {
+  ends = before else return Ends { left: laid.inner, right: laid.outer }
+  if ends.right == laid.inner {
+    Ends { ..ends, right: laid.outer }
+  } else {
+    Ends { ..ends, left: laid.outer }
+  }
+}

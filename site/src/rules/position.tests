@@ -1,0 +1,50 @@
+// South holds every nine.
+fn nines(opener: Seat) -> Position { Position(full_set()[45..], opener) }
+
+fn play(inner: Pips, outer: Pips) -> Move { :play(Laid { inner, outer }) }
+
+test "play goes to the right, and each tile changes the end that it's laid on" {
+  var position = nines(:west)
+  for move in [play(3, 5), play(3, 9), play(5, 1), :pass] { position.make(move) }
+
+  expect position.turns.map(turn => turn.seat) == [:west, :south, :east, :north]
+  expect position.turns[3].act == :passed(Ends { left: 9, right: 1 })
+  expect Seat.all.map(seat => position.tiles_left(seat)) == [9, 9, 10, 9]
+  expect position.hidden.size == 43
+}
+
+test "a move that can't have happened is refused" {
+  var position = nines(:south)
+  expect position.refusal(:pass) == :opening_pass
+  expect position.refusal(play(5, 5)) == :not_in_hand(Tile(5, 5))
+
+  position.make(play(9, 5))
+  expect position.refusal(play(5, 9)) == :already_played(Tile(9, 5))
+  expect position.refusal(play(9, 1)) == :in_hand(Tile(9, 1))
+  expect position.refusal(play(4, 1)) == :does_not_fit(Tile(4, 1))
+  expect position.refusal(play(1, 5)) == :does_not_fit(Tile(5, 1))
+  expect position.refusal(play(5, 1)) is none
+}
+
+test "four passes in a row block the hand" {
+  var position = nines(:south)
+  for move in [play(9, 5), :pass, :pass, :pass] { position.make(move) }
+  expect position.ending() is none
+
+  position.make(:pass)
+  expect position.ending() == :blocked
+  expect position.refusal(play(5, 1)) == :hand_is_over
+}
+
+test "the hand ends when a seat lays its tenth tile" {
+  var position = nines(:east)
+  path: [Pips; 11] = [0, 0, 1, 1, 2, 2, 3, 3, 4, 4, 5]
+  for at in 0..10 {
+    expect position.ending() is none
+    while position.to_move != :east { position.make(:pass) }
+    position.make(play(path[at], path[at + 1]))
+  }
+
+  expect position.ending() == :went_out(:east)
+  expect position.refusal(:pass) == :hand_is_over
+}
