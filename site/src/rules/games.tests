@@ -1,0 +1,51 @@
+// Hands for the other tests to work on.
+import random
+import ./notation
+import ./position { Laid, Move, Position }
+import ./seat { Seat }
+import ./tile { Tile, full_set }
+
+pub fn tiles(text: Str) -> List<Tile> {
+  notation.words(text).map(word => (notation.read_laid(word) else panic("not a tile")).tile())
+}
+
+pub const nines = "90 91 92 93 94 95 96 97 98 99"
+
+// The position after South has opened, and these moves have been made.
+pub fn after(dealt: Str, moves: Str) -> Position {
+  var position = Position(tiles(dealt), :south)
+  for move in notation.read_moves(moves, position) { position.make(move) }
+
+  position
+}
+
+// A whole hand, with the deal that South never gets to see.
+pub data Game { owners: Map<Tile, Seat>, moves: List<Move>, positions: List<Position> }
+
+// Shuffles, deals and plays to the end. `lie_percent` of the turns are passes, true or not.
+pub fn play_out(seed: u32, lie_percent: Int = 0) -> Game {
+  var rng = random.new(seed), shuffled = full_set()
+  rng.shuffle(edit shuffled)
+  var owners = Map<Tile, Seat>()
+  for at, tile in shuffled[..40] { owners[tile] = Seat.all[at / 10] }
+
+  var position = Position(shuffled[..10], Seat.all[rng.below(4)])
+  var game = Game { owners, moves: [], positions: [position] }
+  while position.ending() is none {
+    var plays = List<Move>()
+    for tile, owner in owners {
+      if owner != position.to_move { continue }
+      plays.push(:play(Laid { inner: tile.high, outer: tile.low }))
+      plays.push(:play(Laid { inner: tile.low, outer: tile.high }))
+    }
+
+    plays.retain(play => position.refusal(play) is none)
+    lies = position.ends is not none and rng.below(100) < lie_percent
+    move = if plays.is_empty() or lies { Move.pass } else { plays[rng.below(plays.size)] }
+    position.make(move)
+    game.moves.push(move)
+    game.positions.push(position)
+  }
+
+  game
+}

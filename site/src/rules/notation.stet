@@ -1,0 +1,53 @@
+// Moves as people type them, such as "9-9 9-5 pass 53".
+import ./position { Laid, Move, Position, Refusal }
+import ./tile { Pips }
+
+pub type Misread = unreadable(word: Text) | refused(word: Text, refusal: Refusal)
+
+const words_for_pass: List<Text> = ["p", "pass", "paso", "pasa"]
+
+pub fn words(text: Str) -> List<Text> {
+  text.replace(",", " ").words().list().map(word => word.utf8_lossy())
+}
+
+// Reads "9-5", "9/5" or "95".
+pub fn read_laid(word: Str) -> Laid? {
+  match word.bytes {
+    [a, b] | [a, '-' | '/', b] => Laid { inner: try read_pips(a), outer: try read_pips(b) }
+    else => none
+  }
+}
+
+fn read_pips(digit: u8) -> Pips? { Pips.of(try digit.to_digit(10)) }
+
+pub fn read_move(word: Str) -> Move? {
+  if words_for_pass.has(word.lower_ascii()) { :pass } else { :play(try read_laid(word)) }
+}
+
+pub fn write_move(move: Move) -> Text {
+  match move {
+    :pass => "pass"
+    :play(laid) => "{laid.inner}-{laid.outer}"
+  }
+}
+
+// Reads moves that follow on from a position. If one of them is wrong, none is returned.
+pub fn read_moves(text: Str, from: Position) -> List<Move> fails Misread {
+  var position = copy from, moves = List<Move>()
+  for word in words(text) {
+    move = turned_to_fit(read_move(word) else fail Misread.unreadable(word), position)
+    position.make(move) catch refusal { fail Misread.refused(word, refusal) }
+    moves.push(move)
+  }
+
+  moves
+}
+
+// A tile can be typed either way round. If it fits both ends, its first number touches the line.
+fn turned_to_fit(move: Move, position: Position) -> Move {
+  if move is :play(laid) and position.ends is some(ends) and not ends.has(laid.inner) {
+    return :play(Laid { inner: laid.outer, outer: laid.inner })
+  }
+
+  move
+}
