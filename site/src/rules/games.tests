@@ -26,10 +26,17 @@ pub data Game { owners: Map<Tile, Seat>, moves: List<Move>, positions: List<Posi
 pub fn play_out(seed: u32, lie_percent: Int = 0) -> Game {
   var rng = random.new(seed), shuffled = full_set()
   rng.shuffle(edit shuffled)
-  var owners = Map<Tile, Seat>()
-  for at, tile in shuffled[..40] { owners[tile] = Seat.all[at / 10] }
 
-  var position = Position(shuffled[..10], Seat.all[rng.below(4)])
+  // A fair deal seldom has enough passes to count from, so half of these deal the low tiles first.
+  if rng.below(2) == 0 {
+    shuffled.sort_by(tile => tile.high)
+    rng.shuffle(edit shuffled[..10 + rng.below(20)])
+  }
+
+  var owners = Map<Tile, Seat>()
+  for at, tile in shuffled[..40] { owners[tile] = Seat.all[3 - at / 10] }
+
+  var position = Position(shuffled[30..40], Seat.all[rng.below(4)])
   var game = Game { owners, moves: [], positions: [position] }
   while position.ending() is none {
     var plays = List<Move>()
@@ -49,3 +56,7 @@ pub fn play_out(seed: u32, lie_percent: Int = 0) -> Game {
 
   game
 }
+
+// With the nines in South's hand, East passes on everything from 4 up. That leaves East exactly the
+// ten tiles from 0-0 to 3-3.
+pub const east_is_cornered = "98 p 88 87  96 p 65 77  79 p 55 54  94 p"

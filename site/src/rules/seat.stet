@@ -20,3 +20,11 @@ pub fn Seat.next(self) -> Seat {
 }
 
 expect Seat.all.map(seat => seat.next()) == [:east, :north, :west, :south]
+
+// Where a tile that South can't see may be. The fifteen that nobody drew are said to be asleep.
+pub table Holder | seat: Seat? {
+  east           | Seat.east
+  north          | Seat.north
+  west           | Seat.west
+  asleep         | none
+}

@@ -1,0 +1,187 @@
+// Who could hold each hidden tile. A chart is made from one position alone, which knows nothing of
+// the moves that come after it.
+import ./passes { Pass, believed_passes, is_believed }
+import ./position { Position }
+import ./seat { Holder, tiles_asleep }
+import ./tile { Tile }
+
+// Some of the three hidden hands, taken together.
+pub data Group { east: Bool = false, north: Bool = false, west: Bool = false }
+
+// The smallest come first, so that the simplest reason is the one that's given.
+const groups: List<Group> = [
+  Group { east: true },
+  Group { north: true },
+  Group { west: true },
+  Group { east: true, north: true },
+  Group { east: true, west: true },
+  Group { north: true, west: true },
+  Group { east: true, north: true, west: true },
+]
+
+pub fn Group.has(self, holder: Holder) -> Bool {
+  match holder {
+    :east => @east
+    :north => @north
+    :west => @west
+    :asleep => false
+  }
+}
+
+// A group has `held` tiles between its hands, and its passes leave it `candidates` to choose from.
+pub data Tally { group: Group, held: Int, candidates: Int }
+
+pub type Verdict =
+  | possible
+  | no_tiles_left
+  | passed(Pass)
+  // Some other group has to hold every one of its candidates, and this tile is among them.
+  | counted_out(Tally)
+
+pub type Chart {
+  pub readonly position: Position,
+  pub readonly passes: List<Pass>,
+  tallies: List<Tally>,
+}
+  claim every pass: Pass { @passes.has(pass) == is_believed(@position.turns, pass) }
+  claim every tally in @tallies { tally == tally_of(@position, @passes, tally.group) }
+
+pub fn Chart.new(take position: Position) -> Chart {
+  claim result.position == position
+
+  passes = believed_passes(position.turns)
+  tallies = groups.map(group => tally_of(position, passes, group))
+  Chart { position, passes, tallies }
+}
+
+// How many of the hidden tiles a holder has.
+pub fn share(position: Position, holder: Holder) -> Int {
+  if holder.seat is some(seat) { position.tiles_left(seat) } else { tiles_asleep }
+}
+
+fn denies(pass: Pass, tile: Tile, holder: Holder) -> Bool {
+  holder.seat == pass.seat and pass.ends.accept(tile)
+}
+
+fn is_candidate(passes: [Pass], tile: Tile, group: Group) -> Bool {
+  Holder.all.any(holder => group.has(holder) and not passes.any(pass => denies(pass, tile, holder)))
+}
+
+fn tally_of(position: Position, passes: [Pass], group: Group) -> Tally {
+  Tally {
+    group,
+    held: Holder.all.sum(holder => if group.has(holder) { share(position, holder) } else { 0 }),
+    candidates: position.hidden.count(tile => is_candidate(passes, tile, group)),
+  }
+}
+
+// Finds a group whose passes leave it too few tiles to fill its hands. One of those passes was
+// false, though no play has yet shown which.
+pub fn Chart.shortfall(self) -> Tally? {
+  @tallies.first_where(tally => tally.candidates < tally.held)
+}
+
+// Says whether a holder could have a hidden tile, and if not, why not.
+pub fn Chart.verdict(self, tile: Tile, holder: Holder) -> Verdict {
+  if @passes.first_where(pass => denies(pass, tile, holder)) is some(pass) { return :passed(pass) }
+  if share(@position, holder) == 0 { return :no_tiles_left }
+
+  // Counting from passes that can't all be true could prove anything.
+  if @shortfall() is not none { return :possible }
+  for tally in @tallies {
+    if tally.candidates == tally.held
+        and not tally.group.has(holder)
+        and is_candidate(@passes, tile, tally.group) {
+      return :counted_out(tally)
+    }
+  }
+
+  :possible
+}
+
+pub fn Chart.holders(self, tile: Tile) -> List<Holder> {
+  Holder.all.filter(holder => @verdict(tile, holder) == :possible)
+}
+
+// One way that the hidden tiles might lie. A tile that isn't listed is asleep.
+pub type Deal = Map<Tile, Holder>
+
+pub spec fn holder_in(deal: Deal, tile: Tile) -> Holder { deal.get(tile) else :asleep }
+
+// A deal fits the evidence if each holder has the right number of tiles, and nobody holds a number
+// that they passed on, unless a play has already shown that pass to be false.
+pub spec fn fits(deal: Deal, position: Position) -> Bool {
+  (every holder: Holder {
+    position.hidden.count(tile => holder_in(deal, tile) == holder) == share(position, holder)
+  })
+    and every pass: Pass {
+      if is_believed(position.turns, pass) {
+        every tile in position.hidden {
+          if holder_in(deal, tile).seat == pass.seat {
+            not tile.has(pass.ends.left) and not tile.has(pass.ends.right)
+          }
+        }
+      }
+    }
+}
+
+// However the tiles really lie, if that fits the evidence, the chart hasn't crossed it off, and
+// doesn't say that the passes are impossible.
+pub proof fn only_evidence_rules_out(chart: Chart, deal: Deal, tile: Tile) {
+  require fits(deal, chart.position), chart.position.hidden.has(tile)
+  claim chart.verdict(tile, holder_in(deal, tile)) == :possible
+  claim chart.shortfall() is none
+
+  prove every tally in chart.tallies {
+    tally.candidates
+      >= tally.held + Int(
+        is_candidate(chart.passes, tile, tally.group) and not tally.group.has(holder_in(deal, tile))
+      )
+  } by {
+    group_holds_only_candidates(chart, deal, tile, tally.group)
+  }
+}
+
+// A pass crosses its seat off every tile that shows either of the open numbers.
+pub proof fn a_pass_rules_out(chart: Chart, pass: Pass, tile: Tile, holder: Holder) {
+  require is_believed(chart.position.turns, pass), holder.seat == pass.seat
+  require tile.has(pass.ends.left) or tile.has(pass.ends.right)
+  claim chart.verdict(tile, holder) is :passed(_)
+}
+
+// A group's tiles are all among its candidates. So if one candidate lies elsewhere, the group has
+// more candidates than tiles.
+proof fn group_holds_only_candidates(chart: Chart, deal: Deal, tile: Tile, group: Group) {
+  require fits(deal, chart.position), chart.position.hidden.has(tile)
+
+  spec tally = tally_of(chart.position, chart.passes, group)
+  claim tally.candidates
+    >= tally.held
+      + Int(is_candidate(chart.passes, tile, group) and not group.has(holder_in(deal, tile)))
+
+  count_candidates(chart.position.hidden, chart.passes, deal, tile, group)
+}
+
+spec fn held_in(tiles: [Tile], deal: Deal, group: Group, holder: Holder) -> Int {
+  if group.has(holder) { tiles.count(tile => holder_in(deal, tile) == holder) } else { 0 }
+}
+
+proof fn count_candidates(tiles: [Tile], passes: [Pass], deal: Deal, stray: Tile, group: Group) {
+  require every tile in tiles {
+    if group.has(holder_in(deal, tile)) { is_candidate(passes, tile, group) }
+  }
+
+  claim tiles.count(tile => is_candidate(passes, tile, group))
+    >= held_in(tiles, deal, group, :east)
+      + held_in(tiles, deal, group, :north)
+      + held_in(tiles, deal, group, :west)
+      + Int(
+        tiles.has(stray)
+          and is_candidate(passes, stray, group)
+          and not group.has(holder_in(deal, stray))
+      )
+
+  if tiles.size > 0 {
+    count_candidates(tiles[..tiles.size - 1], passes, deal, stray, group)
+  }
+}

@@ -1,0 +1,103 @@
+import ./games { after, east_is_cornered, nines, play_out }
+import ./position { Ends }
+
+test "before any pass, a hidden tile could be anywhere" {
+  chart = Chart(after(nines, "95 53"))
+  for tile in chart.position.hidden { expect chart.holders(tile) == Holder.all }
+}
+
+test "a pass crosses one seat off both open numbers" {
+  chart = Chart(after(nines, "95 53 32 21 97 p"))
+  pass = Pass { at: 5, seat: :east, ends: Ends { left: 7, right: 1 } }
+  expect chart.verdict(Tile(7, 4), :east) == :passed(pass)
+  expect chart.holders(Tile(1, 0)) == [:north, :west, :asleep]
+  expect chart.holders(Tile(4, 0)) == Holder.all
+}
+
+test "a pass counts until the play that contradicts it, and then for neither number" {
+  expect not Chart(after(nines, "95 53 32 21 97 p 11 10 09")).holders(Tile(6, 1)).has(:east)
+  expect Chart(after(nines, "95 53 32 21 97 p 11 10 09 74")).holders(Tile(6, 1)).has(:east)
+}
+
+test "a seat with as many tiles as candidates holds them all" {
+  chart = Chart(after(nines, east_is_cornered))
+  tally = Tally { group: Group { east: true }, held: 10, candidates: 10 }
+  expect chart.holders(Tile(3, 1)) == [:east]
+  expect chart.verdict(Tile(3, 1), :asleep) == :counted_out(tally)
+}
+
+test "passes that leave a seat too few tiles are reported, and nothing is counted from them" {
+  chart = Chart(after(nines, east_is_cornered.replace("94", "93")))
+  expect chart.shortfall() == Tally { group: Group { east: true }, held: 10, candidates: 6 }
+  expect chart.holders(Tile(2, 1)) == Holder.all
+}
+
+test "in an honest hand, the real holder is never crossed off" (seed: u32) {
+  game = play_out(seed)
+  for position in game.positions {
+    chart = Chart(position)
+    for tile in position.hidden {
+      expect chart.holders(tile).any(holder => holder.seat == game.owners.get(tile))
+    }
+  }
+}
+
+// The model does no counting. It hands out the tiles one at a time, moving others to make room.
+data Model { allowed: List<List<Holder>>, shares: List<Int>, given: List<Holder?> }
+
+fn Model.give(edit self, tile: Int, edit tried: Set<Holder>) -> Bool {
+  for holder in copy @allowed[tile] {
+    if tried.has(holder) { continue }
+    tried.add(holder)
+    held = List.filled_by(@given.size, at => at).filter(at => @given[at] == holder)
+    var has_room = held.size < @shares[Int(holder)]
+    for other in held { has_room = has_room or @give(other, edit tried) }
+
+    if has_room {
+      @given[tile] = holder
+      return true
+    }
+  }
+
+  false
+}
+
+fn can_deal(chart: Chart, fixed: (Tile, Holder)? = none) -> Bool {
+  allowed = chart.position.hidden.map(tile => Holder.all.filter(holder => {
+    if fixed is some((it, its_holder)) and it == tile and its_holder != holder { return false }
+    not chart.passes.any(pass => holder.seat == pass.seat and pass.ends.accept(tile))
+  }))
+
+  shares = Holder.all.map(holder => share(chart.position, holder))
+  var model = Model { allowed, shares, given: List.filled(allowed.size, none) }
+  for tile in 0..allowed.size {
+    var tried = Set<Holder>()
+    if not model.give(tile, edit tried) { return false }
+  }
+
+  true
+}
+
+test "a holder is left standing exactly when some whole deal gives it the tile" {
+  set_time_limit(120s)
+  var counted_out = 0, impossible = 0
+  for seed in 0..300 {
+    game = play_out(u32(seed), lie_percent: seed % 3 * 10)
+    for position in game.positions[max(0, game.positions.size - 6)..] {
+      chart = Chart(position)
+      expect can_deal(chart) == (chart.shortfall() is none)
+      if chart.shortfall() is not none {
+        impossible += 1
+        continue
+      }
+
+      for tile in position.hidden {
+        expect chart.holders(tile) == Holder.all.filter(it => can_deal(chart, (tile, it)))
+        counted_out += Holder.all.count(it => chart.verdict(tile, it) is :counted_out(_))
+      }
+    }
+  }
+
+  // These hands have to reach the rare cases, or the comparison would show little.
+  expect counted_out > 20 and impossible > 20
+}
