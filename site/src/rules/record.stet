@@ -1,0 +1,55 @@
+// A hand as the club wrote it down, which can be rewound to any move.
+import ./chart { Chart }
+import ./position { Dealt, Move, Position }
+import ./seat { Seat }
+import ./tile { Tile }
+
+pub data Record {
+  title: Text,
+  // The players' names are in the order of the seats, and may be blank.
+  names: [Text; 4],
+  dealt: Dealt,
+  opener: Seat,
+  moves: List<Move> = [],
+  // A tile is laid only once, so it names its play even if earlier moves are corrected.
+  disputes: Map<Tile, Text> = Map(),
+}
+
+// The position after the first `step` moves.
+pub fn Record.position_at(self, step: Int) -> Position {
+  require 0 <= step <= @moves.size
+
+  replay(@dealt, @opener, @moves[..step])
+}
+
+pub fn Record.chart_at(self, step: Int) -> Chart { Chart(@position_at(step)) }
+
+pub fn Record.last_position(self) -> Position { @position_at(@moves.size) }
+
+// Stops at a move that can't be made, which only a damaged record has.
+fn replay(dealt: Dealt, opener: Seat, moves: [Move]) -> Position {
+  var position = Position(dealt, opener)
+  for move in moves {
+    position.make(move) catch _ { break }
+  }
+
+  position
+}
+
+pub fn Record.add(edit self, move: Move) {
+  if @last_position().refusal(move) is none { @moves.push(move) }
+}
+
+pub fn Record.take_back(edit self) {
+  if @moves.pop() is some(:play(laid)) { _ = @disputes.swap_remove(laid.tile()) }
+}
+
+// Two hands that begin alike have the same chart until they part, however they go on.
+pub proof fn no_hindsight(one: Record, other: Record, step: Int) {
+  require one.dealt == other.dealt, one.opener == other.opener
+  require 0 <= step <= min(one.moves.size, other.moves.size)
+  require one.moves[..step] == other.moves[..step]
+  claim if one.chart_at(step) returns ours and other.chart_at(step) returns theirs {
+    ours == theirs
+  }
+}
