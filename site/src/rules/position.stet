@@ -33,6 +33,9 @@ pub fn Turn.tile(self) -> Tile? {
 
 pub fn Turn.is_play_by(self, seat: Seat) -> Bool { @seat == seat and @act is :played(_) }
 
+// Where a tile is, as far as South can see. A tile that was played has the index of its turn.
+pub type Place = in_hand | hidden | played(at: Int)
+
 pub type Ending = went_out(Seat) | blocked
 
 // Why a move can't have happened. A move that merely contradicts a pass can happen, so it isn't
@@ -93,6 +96,17 @@ fn remove_tile(edit tiles: List<Tile>, tile: Tile) {
 }
 
 pub fn Position.tiles_left(self, seat: Seat) -> Int { left_with(@turns, seat) }
+
+pub fn Position.place_of(self, tile: Tile) -> Place {
+  claim match result {
+    :in_hand => @hand.has(tile)
+    :hidden => @hidden.has(tile)
+    :played(at) => 0 <= at < @turns.size and @turns[at].tile() == tile
+  }
+
+  if @turns.find_where(turn => turn.tile() == tile) is some(at) { return :played(at) }
+  if @hand.has(tile) { :in_hand } else { :hidden }
+}
 
 pub fn Position.ending(self) -> Ending? {
   for seat in Seat.all {

@@ -1,0 +1,31 @@
+.page { max-width: 92rem; margin-inline: auto; padding: 0 1.25rem 2rem }
+
+header {
+  display: flex;
+  flex-wrap: wrap;
+  align-items: center;
+  justify-content: space-between;
+  gap: 0.5rem 1rem;
+  padding-block: 0.75rem;
+}
+
+h1 { margin: 0; font-size: 1.55rem; color: var(--primary-text) }
+hgroup p { margin: 0; font-size: 0.85rem }
+
+main {
+  display: grid;
+  grid-template-columns: minmax(0, 11fr) minmax(0, 14fr);
+  align-items: start;
+  gap: 1rem;
+}
+
+.replay { display: grid; grid-template-columns: minmax(0, 1fr); gap: 0.75rem }
+
+@media (width < 70rem) {
+  .page { max-width: 50rem; padding: 0 0.625rem 5rem }
+  main { grid-template-columns: minmax(0, 1fr) }
+}
+
+@media (width >= 70rem) and (height >= 44rem) {
+  .knowledge { position: sticky; top: 0.5rem }
+}

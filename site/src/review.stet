@@ -1,0 +1,46 @@
+// The hand that's open, the moment that it has been rewound to, and what follows from those.
+import ./rules/samples
+import ./rules/seat { Holder, Seat }
+import ./words { say }
+
+const time_per_move = 1.6s
+
+pub live record = samples.blocked
+
+// How many moves have been made at the moment that's showing.
+pub var step = 0
+pub var is_playing = false
+
+pub live last_step = @record.moves.size
+pub live chart = @record.chart_at(@step)
+pub live position = @chart.position
+
+pub fn name(seat: Seat) -> Text {
+  given = @record.names[Int(seat)]
+  if given.is_blank() { say(:seat_name(seat)) } else { given }
+}
+
+pub fn holder_name(holder: Holder) -> Text {
+  if holder.seat is some(seat) { name(seat) } else { say(:asleep) }
+}
+
+pub fn go_to(wanted: Int) {
+  @is_playing = false
+  @step = wanted.clamp(0, @last_step)
+}
+
+pub fn toggle_playing() {
+  if not @is_playing and @step == @last_step { @step = 0 }
+  @is_playing = not @is_playing
+}
+
+task play_through {
+  run while @is_playing
+
+  while @step < @last_step {
+    await sleep(time_per_move)
+    @step += 1
+  }
+
+  @is_playing = false
+}

@@ -1,0 +1,39 @@
+.chart {
+  container-type: inline-size;
+  display: grid;
+  grid-template-columns: repeat(5, minmax(0, 1fr));
+  gap: 0.125rem;
+}
+
+.cell {
+  --domino-width: 100%;
+  --letter-size: 4cqw;
+  display: grid;
+  grid-template-columns: minmax(0, 1fr);
+  align-content: start;
+  gap: 0.125rem;
+  padding: 0.25rem;
+  border-radius: 0.45rem;
+  transition: background-color 0.35s;
+}
+
+.cell[data-holder] { background: color-mix(in srgb, var(--holder) 24%, transparent) }
+.marks { display: flex; align-items: center; justify-content: space-around; height: var(--letter-size) }
+
+small {
+  overflow: hidden;
+  text-overflow: ellipsis;
+  white-space: nowrap;
+  font-size: 0.68rem;
+  font-weight: 600;
+  color: inherit;
+}
+
+.played :global(svg) { opacity: 0.25 }
+.played small { font-weight: 400; color: var(--muted-foreground) }
+
+/* With room for ten columns, the set is a staircase, where a number runs along a row and down a column. */
+@media (width >= 42rem) {
+  .chart { grid-template-columns: repeat(10, minmax(0, 1fr)) }
+  .cell { --letter-size: 2.05cqw; grid-area: var(--row) / var(--column) }
+}

@@ -1,0 +1,51 @@
+// All fifty-five tiles, each with the holders that it could still have.
+import locale
+import ../review
+import ../rules/seat { Holder }
+import ../rules/tile { Tile, full_set }
+import ../words { say }
+import ./domino { Domino, HolderBadge }
+
+const tiles = full_set()
+
+pub view TileChart() {
+  <div class="chart">
+    for tile in tiles key tile.name() { <Cell tile={tile}/> }
+  </div>
+}
+
+view Cell(tile: Tile) {
+  live place = review.position.place_of(tile)
+  live holders = review.chart.holders(tile)
+  live label = match @place {
+    :played(at) => say(:cell_played(tile.name(), review.name(review.position.turns[at].seat)))
+    :in_hand => "{tile.name()}: {review.name(:south)}"
+    :hidden => "{tile.name()}: {locale.list(@holders.map(it => review.holder_name(it)), list_type: :disjunction)}"
+  }
+
+  live known_holder: Text? = match @place {
+    :in_hand => "south"
+    :hidden if @holders is [only] => only.name
+    else => none
+  }
+
+  <button
+    class="plain cell"
+    class.played={@place is :played(_)}
+    data-holder={@known_holder}
+    aria-label={@label}
+    style.--row={tile.high + 1}
+    style.--column={tile.low + 1}
+  >
+    <Domino left={tile.high} right={tile.low}/>
+    <span class="marks">
+      match @place {
+        :played(at) => <small>{review.name(review.position.turns[at].seat)}</small>
+        :in_hand => <small>{review.name(:south)}</small>
+        :hidden => for holder in Holder.all {
+          <HolderBadge holder={holder} is_crossed={not @holders.has(holder)}/>
+        }
+      }
+    </span>
+  </button>
+}

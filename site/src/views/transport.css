@@ -1,0 +1,23 @@
+.transport { display: flex; align-items: center; gap: 0.125rem }
+.transport input { flex: 1; min-width: 0; margin-inline: 0.5rem }
+.primary { border-radius: 50% }
+
+.counter {
+  min-width: 3.4rem;
+  text-align: end;
+  white-space: nowrap;
+  font-variant-numeric: tabular-nums;
+  color: var(--muted-foreground);
+}
+
+/* In one column the chart is far below, so the controls stay within reach. */
+@media screen and (width < 70rem) {
+  .transport {
+    position: fixed;
+    inset: auto 0 0;
+    z-index: 5;
+    padding: 0.5rem 0.75rem;
+    border-top: 1px solid var(--rule);
+    background: var(--paper);
+  }
+}
