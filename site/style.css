@@ -12,7 +12,7 @@
   --on-holder: light-dark(#fff, #171a19);
 }
 
-body { background: var(--wall) }
+html, body { background: var(--wall) }
 
 /* Each holder has one color, wherever it appears. */
 [data-holder="south"] { --holder: light-dark(#1c7a4f, #69cf9c) }

@@ -1,6 +1,7 @@
 import site
 import widgets/shortcuts
 import widgets/tooltips
+import ./views/board { Board }
 import ./views/chart { TileChart }
 import ./views/ledger { Ledger }
 import ./views/transport { Transport }
@@ -20,6 +21,7 @@ view Page() {
     </header>
     <main>
       <div class="replay">
+        <Board/>
         <section class="panel"><Transport/></section>
       </div>
       <section class="panel knowledge" aria-label={say(:chart)}>

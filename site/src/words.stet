@@ -25,6 +25,14 @@ pub table Say                         | text: Literal? {
   ledger                              | `Where the 55 tiles are`
   on_table                            | `Played`
   cell_played(tile: Text, name: Text) | `{tile}: played by {name}`
+
+  // The table
+  the_table                           | `The table`
+  line_of_play                        | `The line of play`
+  open_ends(left: Int, right: Int)    | `Open: {left} and {right}`
+  opens(name: Text)                   | `{name} opens`
+  lacks(numbers: Text)                | `No {numbers}`
+  tile_count(count: Int)              | `{count, plural, one {# tile} other {# tiles}}`
 }
 
 pub Say is translated

@@ -2,8 +2,8 @@
 // the moves that come after it.
 import ./passes { Pass, believed_passes, is_believed }
 import ./position { Position }
-import ./seat { Holder, tiles_asleep }
-import ./tile { Tile }
+import ./seat { Holder, Seat, tiles_asleep }
+import ./tile { Pips, Tile, numbers }
 
 // Some of the three hidden hands, taken together.
 pub data Group { east: Bool = false, north: Bool = false, west: Bool = false }
@@ -101,6 +101,11 @@ pub fn Chart.verdict(self, tile: Tile, holder: Holder) -> Verdict {
 
 pub fn Chart.holders(self, tile: Tile) -> List<Holder> {
   Holder.all.filter(holder => @verdict(tile, holder) == :possible)
+}
+
+// The numbers that a seat has passed on, in the passes that are still believed.
+pub fn Chart.passed_numbers(self, seat: Seat) -> List<Pips> {
+  numbers.filter(pips => @passes.any(pass => pass.seat == seat and pass.ends.has(pips)))
 }
 
 // One way that the hidden tiles might lie. A tile that isn't listed is asleep.

@@ -2,8 +2,12 @@
 
 pub type Pips = Int where 0 <= it <= 9
 
+pub const numbers: List<Pips> = [0, 1, 2, 3, 4, 5, 6, 7, 8, 9]
+
 // The higher half comes first, so each of the fifty-five tiles can be written in only one way.
 pub data Tile { high: Pips, low: Pips } where low <= high
+
+pub Tile is Ordered
 
 pub fn Tile.new(a: Pips, b: Pips) -> Tile { Tile { high: max(a, b), low: min(a, b) } }
 

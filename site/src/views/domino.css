@@ -17,7 +17,7 @@
 }
 
 .letter.crossed {
-  background: linear-gradient(to top left, transparent 45%, var(--flag) 46% 54%, transparent 55%);
+  background: linear-gradient(to top left, transparent 46%, var(--flag) 48% 52%, transparent 54%);
   color: var(--muted-foreground);
   font-weight: 400;
 }

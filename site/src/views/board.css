@@ -1,0 +1,74 @@
+.board {
+  /* The cloth is dark by day too, so the seats wear their lighter colors on it. */
+  color-scheme: dark;
+  display: grid;
+  grid-template: 1.75rem 12.5rem auto / 4.25rem minmax(0, 1fr) 4.25rem;
+  gap: 0.25rem;
+  padding: 0.5rem;
+  border: 0.45rem solid #7b4a28;
+  border-radius: 1.1rem;
+  background: radial-gradient(ellipse at center, #1c7166, #0f4842);
+  box-shadow: inset 0 0 1rem #0007, 0 2px 6px #0003;
+  color: #fffaf0;
+  font-size: 0.8rem;
+}
+
+.line, .opening { grid-area: 2 / 2 }
+.line { width: 100%; height: 100%; overflow: visible; filter: drop-shadow(0 2px 1.5px #0008) }
+.laid { animation: appear 0.3s }
+.latest { fill: none; stroke: var(--gold); stroke-width: 0.16 }
+.opening { place-self: center; margin: 0; font: italic 1.2rem var(--font-heading) }
+.ends { grid-area: 3 / 1 / 4 / 4; place-self: end; margin: 0; padding: 0.2rem; font-weight: 600 }
+
+.player { display: flex; align-items: center; justify-content: center; gap: 0.35rem }
+.player[data-holder="north"] { grid-area: 1 / 1 / 2 / 4 }
+.player[data-holder="west"] { grid-area: 2 / 1; flex-direction: column }
+.player[data-holder="east"] { grid-area: 2 / 3; flex-direction: column }
+.player[data-holder="south"] { grid-area: 3 / 1 / 4 / 4; flex-wrap: wrap; justify-content: start }
+
+.nameplate {
+  display: flex;
+  align-items: center;
+  gap: 0.1rem 0.3rem;
+  min-width: 0;
+  max-width: 100%;
+  padding: 0.2rem 0.35rem;
+  border-radius: 0.45rem;
+}
+
+.nameplate b { max-width: 100%; overflow: hidden; text-overflow: ellipsis; white-space: nowrap }
+.to-move .nameplate { background: #0005; box-shadow: 0 0 0 2px var(--gold) }
+
+.hand {
+  --domino-width: calc(10% - 0.2rem);
+  display: flex;
+  order: -1;
+  justify-content: center;
+  align-items: center;
+  gap: 0.2rem;
+  width: 100%;
+  min-height: 1.6rem;
+}
+
+.backs { display: flex; gap: 2px }
+.backs i { width: 0.55rem; height: 1.2rem; border-radius: 2px; background: #e6d9bb; box-shadow: 0 1px 2px #0008 }
+
+:is([data-holder="west"], [data-holder="east"]) :is(.nameplate, .backs) { flex-direction: column }
+:is([data-holder="west"], [data-holder="east"]) .backs i { width: 1.2rem; height: 0.48rem }
+
+.lacks {
+  padding: 0.1rem 0.35rem;
+  border-radius: 0.35rem;
+  background: #0006;
+  color: var(--holder);
+  font-weight: 700;
+  line-height: 1.25;
+  text-align: center;
+}
+
+@keyframes appear { from { opacity: 0 } }
+
+@media (width < 42rem) {
+  .board { grid-template: 1.75rem 11.5rem auto / 3rem minmax(0, 1fr) 3rem; padding: 0.3rem; font-size: 0.68rem }
+  .nameplate { padding-inline: 0.15rem }
+}

@@ -1,0 +1,66 @@
+// The table as South sees it.
+import ../review
+import ../rules/line { half_width, lay_out }
+import ../rules/seat { Seat }
+import ../words { say }
+import ./domino { Domino, Face, SeatBadge }
+
+pub view Board() {
+  <section class="board" aria-label={say(:the_table)}>
+    for seat in Seat.all { <Player seat={seat}/> }
+    <Line/>
+    if review.position.ends is some(ends) {
+      <p class="ends">{say(:open_ends(min(ends.left, ends.right), max(ends.left, ends.right)))}</p>
+    } else {
+      <p class="opening">{say(:opens(review.name(review.position.to_move)))}</p>
+    }
+  </section>
+}
+
+view Player(seat: Seat) {
+  live is_to_move = review.position.to_move == seat and review.position.ending() is none
+  live lacking = review.chart.passed_numbers(seat)
+  live count = review.position.tiles_left(seat)
+
+  <div class="player" data-holder={seat.name} class.to-move={@is_to_move}>
+    <span class="nameplate"><SeatBadge seat={seat}/><b>{review.name(seat)}</b></span>
+    if seat == :south {
+      <span class="hand">
+        for tile in review.position.hand.sorted() key tile.name() {
+          <Domino left={tile.high} right={tile.low}/>
+        }
+      </span>
+    } else {
+      <span class="backs" role="img" aria-label={say(:tile_count(@count))}>
+        for _ in 0..@count { <i></i> }
+      </span>
+    }
+    if not @lacking.is_empty() {
+      <span class="lacks">{say(:lacks(@lacking.map(pips => "{pips}").join(" ")))}</span>
+    }
+  </div>
+}
+
+view Line() {
+  live line = lay_out(review.position.turns)
+
+  // The drawing shrinks to fit if one arm winds a long way.
+  live top = min(@line.map(placed => placed.y).min() else 0.0, -3.0) - 1.2
+  live bottom = max(@line.map(placed => placed.y).max() else 0.0, 3.0) + 1.2
+
+  <svg
+    class="line"
+    role="img"
+    aria-label={say(:line_of_play)}
+    viewBox="{-half_width} {@top} {2.0 * half_width} {@bottom - @top}"
+  >
+    for placed in @line {
+      <g class="laid" transform="translate({placed.x} {placed.y}) rotate({placed.degrees})">
+        <Face left={placed.laid.inner} right={placed.laid.outer}/>
+        if placed.at == review.step - 1 {
+          <rect class="latest" x="-1" y="-0.5" width="2" height="1" rx="0.16"/>
+        }
+      </g>
+    }
+  </svg>
+}

@@ -1,0 +1,20 @@
+import test_tabs { css, open_tab }
+
+test "the table shows the line, the hands and what each seat has passed on" with test_tabs {
+  tab = open_tab("/")
+  tab.type("Move", "0")
+  expect tab.is_visible("Caridad opens") and tab.count(css(".hand .domino")) == 10
+
+  // Caridad lays the double five, and Chucho passes.
+  tab.type("Move", "9")
+  expect tab.count(css(".laid:has(.latest) .pip")) == 10
+  tab.type("Move", "10")
+  expect tab.count(css(".laid")) == 8 and tab.count(css(".hand .domino")) == 7
+  expect tab.count(css(".latest")) == 0
+  expect tab.count(css("[data-holder=east] .backs i")) == 9
+  expect tab.count(css("[data-holder=west] .backs i")) == 8
+  expect tab.texts(css("[data-holder=east] .lacks")) == ["No 4 5 7"]
+    and tab.count(css(".lacks")) == 1
+  expect tab.texts(css(".to-move b")) == ["Ibrahim"]
+  expect tab.is_visible("Open: 5 and 7")
+}
