@@ -4,6 +4,8 @@ import widgets/tooltips
 import ./views/board { Board }
 import ./views/chart { TileChart }
 import ./views/ledger { Ledger }
+import ./views/sheet { Sheet }
+import ./views/story { Story }
 import ./views/transport { Transport }
 import ./words { say }
 
@@ -22,7 +24,8 @@ view Page() {
     <main>
       <div class="replay">
         <Board/>
-        <section class="panel"><Transport/></section>
+        <section class="panel"><Transport/><Sheet/></section>
+        <Story/>
       </div>
       <section class="panel knowledge" aria-label={say(:chart)}>
         <Ledger/>

@@ -1,4 +1,5 @@
 // The hand that's open, the moment that it has been rewound to, and what follows from those.
+import ./rules/news { News }
 import ./rules/samples
 import ./rules/seat { Holder, Seat }
 import ./words { say }
@@ -11,9 +12,12 @@ pub live record = samples.blocked
 pub var step = 0
 pub var is_playing = false
 
-pub live last_step = @record.moves.size
+pub live last_position = @record.last_position()
+pub live last_step = @last_position.turns.size
 pub live chart = @record.chart_at(@step)
 pub live position = @chart.position
+pub live previous_chart = @record.chart_at(max(@step - 1, 0))
+pub live news = News.between(@previous_chart, @chart)
 
 pub fn name(seat: Seat) -> Text {
   given = @record.names[Int(seat)]

@@ -2,37 +2,67 @@
 import messages
 import ./rules/seat { Holder, Seat }
 
-pub table Say                         | text: Literal? {
-  title                               | `Who Held That Domino`
-  tagline                             | `Replay a hand from one seat, and see what each play and pass gave away.`
+pub table Say                               | text: Literal? {
+  title                                     | `Who Held That Domino`
+  tagline                                   | `Replay a hand from one seat, and see what each play and pass gave away.`
 
   // The seats
-  seat_name(seat: Seat)               | `{seat, select, south {South} east {East} north {North} other {West}}`
-  seat_letter(seat: Seat)             | `{seat, select, south {S} east {E} north {N} other {W}}`
-  asleep                              | `Asleep`
+  seat_name(seat: Seat)                     | `{seat, select, south {South} east {East} north {North} other {West}}`
+  seat_letter(seat: Seat)                   | `{seat, select, south {S} east {E} north {N} other {W}}`
+  asleep                                    | `Asleep`
 
   // Rewinding
-  to_start                            | `Back to the deal`
-  step_back                           | `Previous move`
-  step_forward                        | `Next move`
-  to_end                              | `Last move`
-  autoplay                            | `Replay`
-  pause                               | `Pause`
-  move_slider                         | `Move`
+  to_start                                  | `Back to the deal`
+  step_back                                 | `Previous move`
+  step_forward                              | `Next move`
+  to_end                                    | `Last move`
+  autoplay                                  | `Replay`
+  pause                                     | `Pause`
+  move_slider                               | `Move`
 
   // The chart
-  chart                               | `Who could hold it`
-  ledger                              | `Where the 55 tiles are`
-  on_table                            | `Played`
-  cell_played(tile: Text, name: Text) | `{tile}: played by {name}`
+  chart                                     | `Who could hold it`
+  ledger                                    | `Where the 55 tiles are`
+  on_table                                  | `Played`
+  cell_played(tile: Text, name: Text)       | `{tile}: played by {name}`
 
   // The table
-  the_table                           | `The table`
-  line_of_play                        | `The line of play`
-  open_ends(left: Int, right: Int)    | `Open: {left} and {right}`
-  opens(name: Text)                   | `{name} opens`
-  lacks(numbers: Text)                | `No {numbers}`
-  tile_count(count: Int)              | `{count, plural, one {# tile} other {# tiles}}`
+  the_table                                 | `The table`
+  line_of_play                              | `The line of play`
+  open_ends(left: Int, right: Int)          | `Open: {left} and {right}`
+  opens(name: Text)                         | `{name} opens`
+  lacks(numbers: Text)                      | `No {numbers}`
+  tile_count(count: Int)                    | `{count, plural, one {# tile} other {# tiles}}`
+
+  // The list of moves
+  moves                                     | `Plays and passes`
+  pass_short                                | `pass`
+  move_label(number: Int, what: Text)       | `Move {number}: {what}`
+  flagged                                   | `flagged`
+
+  // What a move revealed
+  the_deal                                  | `The deal`
+  deal_story(name: Text)                    | `{name} can see ten tiles. Each of the other 45 could be in any of the three other hands, or among the 15 that nobody drew, which are asleep.`
+  plays(name: Text, tile: Text)             | `{name} plays {tile}`
+  passes(name: Text, left: Int, right: Int) | `{name} passes on {left} and {right}`
+  passes_one(name: Text, pips: Int)         | `{name} passes on {pips}`
+  own_move(name: Text)                      | `This tells {name} nothing new, though the rest of the table is watching.`
+  pass_crosses(name: Text, count: Int)      | `{count, plural, =0 {That crosses off nothing new.} one {That crosses {name} off # hidden tile.} other {That crosses {name} off # hidden tiles.}}`
+  was_known(name: Text)                     | `It was already certain that {name} had it.`
+  was_open(holders: Text)                   | `Until now, the chart allowed {holders}.`
+  tally(names: Text, hands: Int, held: Int) | `{hands, plural, one {{names} holds} other {Between them, {names} hold}} {held, plural, one {# tile, and the passes leave only one that it can be.} other {# tiles, and the passes leave only # that those can be.}}`
+  counted                                   | `So nobody else has any of those, and none is asleep.`
+  settled(name: Text)                       | `Now certain, {name}:`
+  reopened(count: Int)                      | `{count, plural, one {# tile gets} other {# tiles get}} a possible holder back.`
+  went_out(name: Text)                      | `{name} is out of tiles, and the hand is over.`
+  blocked                                   | `Four passes in a row: the hand is blocked.`
+
+  // Flags
+  contradicts(number: Int, what: Text)      | `This play contradicts move {number}, where {what}. From here on, that pass is no longer evidence.`
+  contradicted(number: Int, what: Text)     | `This pass is contradicted at move {number}, where {what}. The chart doesn't use that until it happens.`
+  withheld(name: Text, tiles: Text)         | `{name} could have played {tiles}.`
+  shortfall(names: Text, held: Int, candidates: Int) | `These passes can't all be true: {names} must hold {held, plural, one {# tile} other {# tiles}}, but the passes leave {candidates} to choose from. Until that's cleared up, the chart shows only the passes, with no counting and no odds.`
+  go_to_move(number: Int)                   | `Go to move {number}`
 }
 
 pub Say is translated

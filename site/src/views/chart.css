@@ -18,6 +18,7 @@
 }
 
 .cell[data-holder] { background: color-mix(in srgb, var(--holder) 24%, transparent) }
+.changed { box-shadow: inset 0 0 0 2px var(--gold) }
 .marks { display: flex; align-items: center; justify-content: space-around; height: var(--letter-size) }
 
 small {

@@ -1,5 +1,5 @@
 // All fifty-five tiles, each with the holders that it could still have.
-import locale
+import ../phrases
 import ../review
 import ../rules/seat { Holder }
 import ../rules/tile { Tile, full_set }
@@ -20,7 +20,7 @@ view Cell(tile: Tile) {
   live label = match @place {
     :played(at) => say(:cell_played(tile.name(), review.name(review.position.turns[at].seat)))
     :in_hand => "{tile.name()}: {review.name(:south)}"
-    :hidden => "{tile.name()}: {locale.list(@holders.map(it => review.holder_name(it)), list_type: :disjunction)}"
+    :hidden => "{tile.name()}: {phrases.any_of(@holders)}"
   }
 
   live known_holder: Text? = match @place {
@@ -32,6 +32,7 @@ view Cell(tile: Tile) {
   <button
     class="plain cell"
     class.played={@place is :played(_)}
+    class.changed={review.news.changed(tile) or @place == :played(review.step - 1)}
     data-holder={@known_holder}
     aria-label={@label}
     style.--row={tile.high + 1}

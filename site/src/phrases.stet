@@ -1,0 +1,28 @@
+// Puts the rules' values into words, with the players' names.
+import locale
+import ./review
+import ./rules/chart { Group, Tally }
+import ./rules/position { Turn }
+import ./rules/seat { Holder }
+import ./words { say }
+
+pub fn describe(turn: Turn) -> Text {
+  name = review.name(turn.seat)
+  say(match turn.act {
+    :played(laid) => :plays(name, "{laid.inner}-{laid.outer}")
+    :passed(ends) if ends.left == ends.right => :passes_one(name, ends.left)
+    :passed(ends) => :passes(name, min(ends.left, ends.right), max(ends.left, ends.right))
+  })
+}
+
+pub fn any_of(holders: [Holder]) -> Text {
+  locale.list(holders.map(holder => review.holder_name(holder)), list_type: :disjunction)
+}
+
+pub fn members(group: Group) -> Text {
+  locale.list(Holder.all.filter(holder => group.has(holder)).map(it => review.holder_name(it)))
+}
+
+pub fn explain(tally: Tally) -> Text {
+  say(:tally(members(tally.group), Holder.all.count(it => tally.group.has(it)), tally.held))
+}

@@ -1,0 +1,45 @@
+// The whole hand, with a row for each seat and a column for each round. Unlike the chart, this
+// shows the moves still to come, and their flags.
+import ../phrases
+import ../review
+import ../rules/passes
+import ../rules/position { Turn }
+import ../rules/seat { Seat }
+import ../words { say }
+import ./domino { SeatBadge }
+
+pub view Sheet() {
+  <div class="sheet">
+    <div class="seats">
+      for row in 0..4 {
+        <SeatBadge seat={Seat.all[(Int(review.record.opener) + row) % 4]}/>
+      }
+    </div>
+    <ol aria-label={say(:moves)}>
+      for at, turn in review.last_position.turns key at { <li><Entry at={at} turn={turn}/></li> }
+    </ol>
+  </div>
+}
+
+view Entry(at: Int, turn: Turn) {
+  live is_flagged = passes.is_flagged(review.last_position, at)
+  live label = say(:move_label(at + 1, phrases.describe(turn)))
+    + if @is_flagged { ", {say(:flagged)}" } else { "" }
+
+  <button
+    class="plain entry"
+    class.pass={turn.act is :passed(_)}
+    class.flagged={@is_flagged}
+    class.to-come={at >= review.step}
+    data-holder={turn.seat.name}
+    aria-label={@label}
+    data-tip={@label}
+    aria-current={if at + 1 == review.step { "step" }}
+    on.click={review.go_to(at + 1)}
+  >
+    match turn.act {
+      :played(laid) => "{laid.inner}-{laid.outer}"
+      :passed(_) => "{say(:pass_short)}"
+    }
+  </button>
+}

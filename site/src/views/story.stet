@@ -1,0 +1,85 @@
+// Tells what the latest move revealed, and raises any flag on it.
+import icons { Icon }
+import locale
+import ../phrases
+import ../review
+import ../rules/news { News }
+import ../rules/passes
+import ../rules/position { Turn }
+import ../words { say }
+import ./domino { Domino, HolderBadge }
+
+pub view Story() {
+  <section class="panel story" aria-live="polite">
+    if review.position.turns.last() is some(turn) {
+      <h2>{say(:move_label(review.step, phrases.describe(turn)))}</h2>
+      <Flags at={review.step - 1}/>
+      <p>{lesson(turn)}</p>
+      <Deductions news={review.news}/>
+    } else {
+      <h2>{say(:the_deal)}</h2>
+      <p>{say(:deal_story(review.name(:south)))}</p>
+    }
+    match review.position.ending() {
+      some(:went_out(seat)) => <p><b>{say(:went_out(review.name(seat)))}</b></p>
+      some(:blocked) => <p><b>{say(:blocked)}</b></p>
+      none => {}
+    }
+  </section>
+}
+
+fn lesson(turn: Turn) -> Text {
+  name = review.name(turn.seat)
+  if turn.seat == :south { return say(:own_move(name)) }
+  tile = turn.tile() else return say(:pass_crosses(name, review.news.crossed_by_pass.size))
+  holders = review.previous_chart.holders(tile)
+  if holders is [only] and only.seat == turn.seat { return say(:was_known(name)) }
+  say(:was_open(phrases.any_of(holders)))
+}
+
+view Deductions(news: News) {
+  if not news.reopened.is_empty() { <p>{say(:reopened(news.reopened.size))}</p> }
+  for at, tally in news.tallies key at { <p>"{phrases.explain(tally)} {say(:counted)}"</p> }
+  for holder, tiles in news.settled {
+    <div class="settled">
+      <HolderBadge holder={holder}/>
+      <b>{say(:settled(review.holder_name(holder)))}</b>
+      for tile in tiles key tile.name() { <Domino left={tile.high} right={tile.low}/> }
+    </div>
+  }
+}
+
+view Flags(at: Int) {
+  turns = review.last_position.turns
+
+  for pass in passes.passes_contradicted_by(turns, at) {
+    <Flag text={say(:contradicts(pass + 1, phrases.describe(turns[pass])))} other={pass}/>
+  }
+  for play in passes.plays_contradicting(turns, at) {
+    <Flag text={say(:contradicted(play + 1, phrases.describe(turns[play])))} other={play}/>
+  }
+
+  playable = passes.withheld(review.position, at).map(tile => tile.name())
+
+  if not playable.is_empty() {
+    <Flag
+      text={say(:withheld(review.name(:south), locale.list(playable, list_type: :disjunction)))}
+    />
+  }
+  if review.chart.shortfall() is some(tally) {
+    <Flag text={say(:shortfall(phrases.members(tally.group), tally.held, tally.candidates))}/>
+  }
+}
+
+view Flag(text: Str, other: Int? = none) {
+  <div class="flag">
+    <Icon name={icons.flag}/>
+    <div>
+      <span>{text}</span>
+      if other is some(at) {
+        " "
+        <button class="link" on.click={review.go_to(at + 1)}>{say(:go_to_move(at + 1))}</button>
+      }
+    </div>
+  </div>
+}

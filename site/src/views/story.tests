@@ -1,0 +1,30 @@
+import test_tabs { css, open_tab }
+
+with test_tabs
+
+test "picking a move on the sheet tells what it revealed" {
+  tab = open_tab("/")
+  expect tab.texts(css(".entry"))[..7] == ["9-9", "9-1", "1-1", "1-7", "9-4", "pass", "7-7"]
+  tab.click("Move 6: Chucho passes on 4 and 7")
+  expect tab.texts(css(".story p")) == ["That crosses Chucho off 14 hidden tiles."]
+  expect tab.count(css(".cell.changed")) == 14 and tab.count(css(".to-come")) == 42
+
+  tab.click("Next move")
+  expect tab.texts(css(".story h2")) == ["Move 7: Ibrahim plays 7-7"]
+  expect tab.texts(css(".story p")) == ["Until now, the chart allowed Ibrahim, Omara, or Asleep."]
+}
+
+test "the story says when a hand can be counted" {
+  // Chucho has only 0, 2, 3, 6 and 8, which make fifteen tiles. Caridad was dealt four of those,
+  // and this is the third that someone else has played.
+  tab = open_tab("/")
+  tab.click("Move 24: Omara plays 0-2")
+  expect tab.has_text(css(".story"), "Chucho holds 8 tiles, and the passes leave only 8")
+  expect tab.is_visible("Now certain, Chucho:") and tab.count(css(".settled .domino")) == 8
+
+  tab.click("Move 26: Chucho plays 8-8")
+  expect tab.texts(css(".story p")) == ["It was already certain that Chucho had it."]
+
+  tab.click("Last move")
+  expect tab.is_visible("Four passes in a row: the hand is blocked.")
+}
