@@ -4,22 +4,28 @@
 
 :root {
   --font-heading: "Iowan Old Style", "Palatino Linotype", Palatino, Georgia, serif;
-  --wall: light-dark(#f6efe0, #171a19);
-  --paper: light-dark(#fffdf7, #212624);
-  --rule: light-dark(#e4d9c1, #39413e);
+  --wall: #f6efe0;
+  --paper: #fffdf7;
+  --rule: #e4d9c1;
   --gold: #e9b234;
-  --flag: light-dark(#c01832, #ff8794);
-  --on-holder: light-dark(#fff, #171a19);
+  --flag: #c01832;
+  --on-holder: #fff;
 }
 
 html, body { background: var(--wall) }
 
-/* Each holder has one color, wherever it appears. */
-[data-holder="south"] { --holder: light-dark(#1c7a4f, #69cf9c) }
-[data-holder="east"] { --holder: light-dark(#bd4f1a, #f59a66) }
-[data-holder="north"] { --holder: light-dark(#1a6fa8, #74bcee) }
-[data-holder="west"] { --holder: light-dark(#93409a, #dc9be2) }
-[data-holder="asleep"] { --holder: light-dark(#756e62, #b0aa9e) }
+/* Each holder has one color wherever it appears, in a deep shade for paper and a pale one for the dark. */
+[data-holder] { --holder: var(--deep) }
+[data-holder="south"] { --deep: #1c7a4f; --pale: #69cf9c }
+[data-holder="east"] { --deep: #bd4f1a; --pale: #f59a66 }
+[data-holder="north"] { --deep: #1a6fa8; --pale: #74bcee }
+[data-holder="west"] { --deep: #93409a; --pale: #dc9be2 }
+[data-holder="asleep"] { --deep: #756e62; --pale: #b0aa9e }
+
+@media screen and (prefers-color-scheme: dark) {
+  :root { --wall: #171a19; --paper: #212624; --rule: #39413e; --flag: #ff8794; --on-holder: #171a19 }
+  [data-holder] { --holder: var(--pale) }
+}
 
 .panel {
   display: grid;

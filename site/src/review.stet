@@ -1,5 +1,6 @@
 // The hand that's open, the moment that it has been rewound to, and what follows from those.
 import ./rules/news { News }
+import ./rules/odds { Odds }
 import ./rules/samples
 import ./rules/seat { Holder, Seat }
 import ./words { say }
@@ -16,6 +17,7 @@ pub live last_position = @record.last_position()
 pub live last_step = @last_position.turns.size
 pub live chart = @record.chart_at(@step)
 pub live position = @chart.position
+pub live odds = Odds.from(@chart)
 pub live previous_chart = @record.chart_at(max(@step - 1, 0))
 pub live news = News.between(@previous_chart, @chart)
 

@@ -63,6 +63,22 @@ pub table Say                               | text: Literal? {
   withheld(name: Text, tiles: Text)         | `{name} could have played {tiles}.`
   shortfall(names: Text, held: Int, candidates: Int) | `These passes can't all be true: {names} must hold {held, plural, one {# tile} other {# tiles}}, but the passes leave {candidates} to choose from. Until that's cleared up, the chart shows only the passes, with no counting and no odds.`
   go_to_move(number: Int)                   | `Go to move {number}`
+
+  // One tile
+  who_held(tile: Text)                      | `Who held the {tile}?`
+  how_to_read                               | `Reading the chart`
+  key_possible(name: Text)                  | `{name} could hold the tile.`
+  key_crossed(name: Text)                   | `The evidence so far rules {name} out.`
+  key_asleep                                | `It could be asleep, among the 15 left out.`
+  key_changed                               | `The latest move changed it.`
+  pick_a_tile                               | `Pick any tile for its odds, and the reason for each cross.`
+  close                                     | `Close`
+  in_own_hand(name: Text)                   | `It's in {name}'s own hand.`
+  played_at(name: Text, number: Int)        | `{name} played it at move {number}.`
+  no_tiles_left                             | `Has no tiles left`
+  possible                                  | `Possible`
+  counted_out(names: Text, held: Int)       | `It takes this tile to make up the {held} held by {names}`
+  about_odds                                | `Odds treat every deal that fits the evidence as equally likely. They don't guess at anyone's style.`
 }
 
 pub Say is translated

@@ -1,6 +1,4 @@
 .board {
-  /* The cloth is dark by day too, so the seats wear their lighter colors on it. */
-  color-scheme: dark;
   display: grid;
   grid-template: 1.75rem 12.5rem auto / 4.25rem minmax(0, 1fr) 4.25rem;
   gap: 0.25rem;
@@ -12,6 +10,9 @@
   color: #fffaf0;
   font-size: 0.8rem;
 }
+
+/* The cloth is dark by day too, so the seats wear their pale colors on it. */
+.board :global([data-holder]) { --holder: var(--pale); --on-holder: #171a19 }
 
 .line, .opening { grid-area: 2 / 2 }
 .line { width: 100%; height: 100%; overflow: visible; filter: drop-shadow(0 2px 1.5px #0008) }

@@ -19,6 +19,7 @@
 
 .cell[data-holder] { background: color-mix(in srgb, var(--holder) 24%, transparent) }
 .changed { box-shadow: inset 0 0 0 2px var(--gold) }
+.cell[aria-pressed="true"] { box-shadow: inset 0 0 0 2px var(--foreground) }
 .marks { display: flex; align-items: center; justify-content: space-around; height: var(--letter-size) }
 
 small {

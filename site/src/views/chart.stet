@@ -5,16 +5,30 @@ import ../rules/seat { Holder }
 import ../rules/tile { Tile, full_set }
 import ../words { say }
 import ./domino { Domino, HolderBadge }
+import ./inspector { ChartKey, Inspector }
 
 const tiles = full_set()
 
 pub view TileChart() {
-  <div class="chart">
-    for tile in tiles key tile.name() { <Cell tile={tile}/> }
+  var picked: Tile? = none
+
+  <div class="chart" on.keydown.escape={@picked = none}>
+    if @picked is some(tile) {
+      <Inspector tile={tile} on.close={@picked = none}/>
+    } else {
+      <ChartKey/>
+    }
+    for tile in tiles key tile.name() {
+      <Cell
+        tile={tile}
+        is_picked={@picked == tile}
+        on.pick={@picked = if @picked == tile { none } else { tile }}
+      />
+    }
   </div>
 }
 
-view Cell(tile: Tile) {
+view Cell(tile: Tile, is_picked: Bool, on.pick) {
   live place = review.position.place_of(tile)
   live holders = review.chart.holders(tile)
   live label = match @place {
@@ -35,6 +49,8 @@ view Cell(tile: Tile) {
     class.changed={review.news.changed(tile) or @place == :played(review.step - 1)}
     data-holder={@known_holder}
     aria-label={@label}
+    aria-pressed={is_picked}
+    on.click={on.pick()}
     style.--row={tile.high + 1}
     style.--column={tile.low + 1}
   >

@@ -1,0 +1,42 @@
+aside {
+  display: grid;
+  grid-area: 1 / 1 / 2 / -1;
+  align-self: start;
+  gap: 0.4rem;
+  padding: 0.75rem 0.9rem;
+  border-radius: 0.7rem;
+  background: var(--wall);
+  font-size: 0.85rem;
+  line-height: 1.3;
+}
+
+header, .key p { display: flex; align-items: center; gap: 0.5rem }
+header h2 { flex: 1 }
+.ring { flex: none; width: 1.15rem; height: 1.15rem; border: 2px solid var(--gold); border-radius: 28% }
+
+.case { display: grid; grid-template-columns: auto 4.25rem minmax(0, 1fr); align-items: center; gap: 0.4rem }
+.case b { overflow: hidden; text-overflow: ellipsis; white-space: nowrap }
+.reason { font-size: 0.8rem }
+.reason .link { font-size: inherit; white-space: normal; text-align: start }
+
+.meter {
+  --ink: color-mix(in srgb, var(--holder) 38%, transparent);
+  display: block;
+  padding: 0.1rem 0.4rem;
+  border-radius: 0.25rem;
+  background: linear-gradient(to right, var(--ink) var(--filled), #8881 var(--filled));
+  font-variant-numeric: tabular-nums;
+  text-align: start;
+}
+
+.certain { --ink: var(--holder); color: var(--on-holder); font-weight: 700 }
+
+/* It fits in the empty corner above the staircase. */
+@media (width >= 42rem) {
+  aside { grid-area: 1 / 6 / 6 / -1; margin-inline-start: 0.25rem }
+}
+
+@media (width < 42rem) {
+  .key { margin-bottom: 0.5rem }
+  .inspector { position: fixed; inset: auto 0.5rem 4.25rem; z-index: 4; box-shadow: 0 2px 1.25rem #0007 }
+}

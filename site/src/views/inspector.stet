@@ -1,0 +1,65 @@
+// The case for and against each holder of the tile that's picked, or else a key to the chart.
+import icons { Icon }
+import ../phrases
+import ../review
+import ../rules/seat { Holder }
+import ../rules/tile { Tile }
+import ../words { say }
+import ./domino { Domino, HolderBadge }
+
+pub view Inspector(tile: Tile, on.close) {
+  <aside class="inspector">
+    <header>
+      <Domino left={tile.high} right={tile.low}/>
+      <h2>{say(:who_held(tile.name()))}</h2>
+      <button class="ghost icon small" aria-label={say(:close)} on.click={on.close()}>
+        <Icon name={icons.x}/>
+      </button>
+    </header>
+    match review.position.place_of(tile) {
+      :in_hand => <p>{say(:in_own_hand(review.name(:south)))}</p>
+      :played(at) => <p>{say(:played_at(review.name(review.position.turns[at].seat), at + 1))}</p>
+      :hidden => {
+        for holder in Holder.all { <Case tile={tile} holder={holder}/> }
+        if review.odds is not none { <p class="fine-print">{say(:about_odds)}</p> }
+      }
+    }
+  </aside>
+}
+
+view Case(tile: Tile, holder: Holder) {
+  <div class="case" data-holder={holder.name}>
+    verdict = review.chart.verdict(tile, holder)
+    <HolderBadge holder={holder} is_crossed={verdict != :possible}/>
+    <b>{review.holder_name(holder)}</b>
+    <span class="reason">
+      match verdict {
+        :possible => if review.odds is some(odds) {
+          <Meter percent={odds.holds(holder, tile).percent()}/>
+        } else {
+          {say(:possible)}
+        }
+        :no_tiles_left => "{say(:no_tiles_left)}"
+        :passed(pass) => <button class="link" on.click={review.go_to(pass.at + 1)}>
+          {say(:move_label(pass.at + 1, phrases.describe(review.position.turns[pass.at])))}
+        </button>
+        :counted_out(tally) => "{say(:counted_out(phrases.members(tally.group), tally.held))}"
+      }
+    </span>
+  </div>
+}
+
+pub view Meter(percent: Int) {
+  <span class="meter" class.certain={percent == 100} style.--filled="{percent}%">"{percent}%"</span>
+}
+
+pub view ChartKey() {
+  <aside class="key">
+    <h2>{say(:how_to_read)}</h2>
+    <p><HolderBadge holder={:east}/>{say(:key_possible(review.name(:east)))}</p>
+    <p><HolderBadge holder={:east} is_crossed={true}/>{say(:key_crossed(review.name(:east)))}</p>
+    <p><HolderBadge holder={:asleep}/>{say(:key_asleep)}</p>
+    <p><span class="ring"></span>{say(:key_changed)}</p>
+    <p class="fine-print">{say(:pick_a_tile)}</p>
+  </aside>
+}
