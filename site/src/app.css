@@ -19,6 +19,7 @@ main {
   gap: 1rem;
 }
 
+.lens { margin: 0; padding: 0 }
 .replay { display: grid; grid-template-columns: minmax(0, 1fr); gap: 0.75rem }
 
 @media (width < 70rem) {

@@ -1,7 +1,9 @@
 import site
 import widgets/shortcuts
+import widgets/tabs
 import widgets/tooltips
 import ./views/board { Board }
+import ./views/chances { Choices, Numbers }
 import ./views/chart { TileChart }
 import ./views/ledger { Ledger }
 import ./views/sheet { Sheet }
@@ -26,12 +28,34 @@ view Page() {
         <Board/>
         <section class="panel"><Transport/><Sheet/></section>
         <Story/>
+        <Choices/>
       </div>
-      <section class="panel knowledge" aria-label={say(:chart)}>
-        <Ledger/>
-        <TileChart/>
-      </section>
+      <Knowledge/>
     </main>
     <tooltips.Tooltips/>
   </div>
+}
+
+type Lens = tiles | numbers
+
+view Knowledge() {
+  var lens = Lens.tiles
+
+  <section class="panel knowledge">
+    <tabs.Tabs
+      id="lens"
+      aria-label={say(:chart)}
+      items={Lens.all}
+      selected={@lens}
+      on.select={@lens = value}
+    >
+      view label(tab) {
+        {say(if tab == :tiles { :by_tile } else { :by_number })}
+      }
+    </tabs.Tabs>
+    <Ledger/>
+    <tabs.Panel id="lens" class="lens">
+      if @lens == :tiles { <TileChart/> } else { <Numbers/> }
+    </tabs.Panel>
+  </section>
 }

@@ -9,7 +9,7 @@ import ./words { say }
 pub fn describe(turn: Turn) -> Text {
   name = review.name(turn.seat)
   say(match turn.act {
-    :played(laid) => :plays(name, "{laid.inner}-{laid.outer}")
+    :played(laid) => :plays(name, laid.name())
     :passed(ends) if ends.left == ends.right => :passes_one(name, ends.left)
     :passed(ends) => :passes(name, min(ends.left, ends.right), max(ends.left, ends.right))
   })

@@ -79,6 +79,19 @@ pub table Say                               | text: Literal? {
   possible                                  | `Possible`
   counted_out(names: Text, held: Int)       | `It takes this tile to make up the {held} held by {names}`
   about_odds                                | `Odds treat every deal that fits the evidence as equally likely. They don't guess at anyone's style.`
+
+  // The odds by number, and South's choices
+  by_tile                                   | `Tile by tile`
+  by_number                                 | `Number by number`
+  number                                    | `Number`
+  hidden                                    | `Hidden`
+  about_numbers                             | `Ten tiles show each number. The bars give each player's chance of holding at least one.`
+  no_odds                                   | `No deal fits these passes, so there are no odds to give.`
+  choices(name: Text)                       | `What {name} could play next`
+  choice                                    | `Play`
+  leaves                                    | `Leaves`
+  chosen                                    | `chosen`
+  about_choices                             | `The bars give each player's chance of holding a number that the play leaves open.`
 }
 
 pub Say is translated

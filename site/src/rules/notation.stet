@@ -27,7 +27,7 @@ pub fn read_move(word: Str) -> Move? {
 pub fn write_move(move: Move) -> Text {
   match move {
     :pass => "pass"
-    :play(laid) => "{laid.inner}-{laid.outer}"
+    :play(laid) => laid.name()
   }
 }
 

@@ -11,6 +11,8 @@ pub data Laid { inner: Pips, outer: Pips }
 
 pub fn Laid.tile(self) -> Tile { Tile(@inner, @outer) }
 
+pub fn Laid.name(self) -> Text { "{@inner}-{@outer}" }
+
 pub type Move = pass | play(Laid)
 
 // The two open numbers.
@@ -127,6 +129,20 @@ pub fn Position.refusal(self, move: Move) -> Refusal? {
   if @to_move != :south and not @hidden.has(tile) { return :in_hand(tile) }
   if @ends is some(ends) and not ends.has(laid.inner) { return :does_not_fit(tile) }
   none
+}
+
+// Every play that the seat to move might make, as far as South can see. An opening tile is the same
+// play either way round, so it's listed once.
+pub fn Position.plays(self) -> List<Laid> {
+  var plays = List<Laid>()
+  for tile in full_set() {
+    plays.push(Laid { inner: tile.high, outer: tile.low })
+    if @ends is not none and not tile.is_double() {
+      plays.push(Laid { inner: tile.low, outer: tile.high })
+    }
+  }
+
+  plays.filter(laid => @refusal(:play(laid)) is none)
 }
 
 pub fn Position.make(edit self, move: Move) fails Refusal {

@@ -26,6 +26,15 @@ test "a move that can't have happened is refused" {
   expect position.refusal(play(5, 1)) is none
 }
 
+test "a tile that fits both ends gives two plays, and a double gives one" {
+  var position = nines(:south)
+  expect position.plays().size == 10
+
+  for move in [play(9, 5), play(5, 3), :pass, :pass] { position.make(move) }
+  expect position.plays().filter(laid => laid.inner == 3) == [Laid { inner: 3, outer: 9 }]
+  expect position.plays().count(laid => laid.inner == 9) == 9
+}
+
 test "four passes in a row block the hand" {
   var position = nines(:south)
   for move in [play(9, 5), :pass, :pass, :pass] { position.make(move) }

@@ -38,7 +38,7 @@ view Entry(at: Int, turn: Turn) {
     on.click={review.go_to(at + 1)}
   >
     match turn.act {
-      :played(laid) => "{laid.inner}-{laid.outer}"
+      :played(laid) => "{laid.name()}"
       :passed(_) => "{say(:pass_short)}"
     }
   </button>

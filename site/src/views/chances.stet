@@ -1,0 +1,120 @@
+// Two tables of odds: who holds each number, and who could answer each of South's plays.
+import fields
+import extra/data_table { Column }
+import ../review
+import ../rules/odds { Odds }
+import ../rules/position { Laid, ends_after }
+import ../rules/seat { Seat, others }
+import ../rules/tile { Pips, numbers }
+import ../words { say }
+import ./domino { Domino }
+import ./inspector { Meter }
+
+// In both kinds of row, a seat's field is a percentage.
+data NumberRow {
+  pips: Pips,
+  played: Int,
+  in_hand: Int,
+  hidden: Int,
+  east: Int,
+  north: Int,
+  west: Int,
+}
+
+pub NumberRow is fields.Fields
+
+data ChoiceRow { play: Text, laid: Laid, leaves: Text, east: Int, north: Int, west: Int }
+pub ChoiceRow is fields.Fields
+
+live seat_columns = others.map(seat => data_table.column(seat.name, review.name(seat)))
+
+fn percent_holding(odds: Odds, seat: Seat, wanted: [Pips]) -> Int {
+  odds.lacks(seat, tile => wanted.any(pips => tile.has(pips))).opposite().percent()
+}
+
+fn number_row(odds: Odds, pips: Pips) -> NumberRow {
+  NumberRow {
+    pips,
+    played: review.position.turns.count(turn => turn.tile()?.has(pips) == true),
+    in_hand: review.position.hand.count(tile => tile.has(pips)),
+    hidden: review.position.hidden.count(tile => tile.has(pips)),
+    east: percent_holding(odds, :east, [pips]),
+    north: percent_holding(odds, :north, [pips]),
+    west: percent_holding(odds, :west, [pips]),
+  }
+}
+
+pub view Numbers() {
+  live rows = review.odds.map(odds => numbers.map(pips => number_row(odds, pips))) else []
+  live count_columns: List<Column> = [
+    data_table.column("pips", say(:number)),
+    data_table.column("played", say(:on_table)),
+    data_table.column("in_hand", review.name(:south)),
+    data_table.column("hidden", say(:hidden)),
+  ]
+  live table = data_table.table(@rows, row => "{row.pips}", @count_columns + @seat_columns)
+
+  <div class="numbers stack">
+    <data_table.Table table={@table} label={say(:by_number)} empty={say(:no_odds)} cards={false}>
+      view cell(row, field) {
+        <Figure field={field} text={@table.cell_text(row, field)}/>
+      }
+    </data_table.Table>
+    <p class="fine-print">"{say(:about_numbers)} {say(:about_odds)}"</p>
+  </div>
+}
+
+fn choice_row(odds: Odds, laid: Laid) -> ChoiceRow {
+  ends = ends_after(review.position.ends, laid)
+  open = [ends.left, ends.right].sorted()
+  ChoiceRow {
+    play: laid.name(),
+    laid,
+    leaves: "{open[0]} · {open[1]}",
+    east: percent_holding(odds, :east, open),
+    north: percent_holding(odds, :north, open),
+    west: percent_holding(odds, :west, open),
+  }
+}
+
+pub view Choices() {
+  live plays = if review.position.to_move == :south { review.position.plays() } else { [] }
+  live rows = review.odds.map(odds => @plays.map(laid => choice_row(odds, laid))) else []
+  live play_columns: List<Column> = [
+    data_table.column("play", say(:choice), sortable: false),
+    data_table.column("leaves", say(:leaves), sortable: false),
+  ]
+  live table = data_table.table(@rows, row => row.play, @play_columns + @seat_columns)
+
+  if @rows.is_empty() { return }
+  <section class="panel choices">
+    <h2>{say(:choices(review.name(:south)))}</h2>
+    <data_table.Table table={@table} label={say(:choices(review.name(:south)))} cards={false}>
+      view cell(row, field) {
+        if field == "play" {
+          <Choice laid={row.laid}/>
+        } else {
+          <Figure field={field} text={@table.cell_text(row, field)}/>
+        }
+      }
+    </data_table.Table>
+    <p class="fine-print">{say(:about_choices)}</p>
+  </section>
+}
+
+view Choice(laid: Laid) {
+  <span class="choice">
+    <Domino left={laid.inner} right={laid.outer}/>
+    if review.record.moves.get(review.step) == :play(laid) {
+      <span class="badge">{say(:chosen)}</span>
+    }
+  </span>
+}
+
+view Figure(field: Str, text: Str) {
+  if Seat.from_name(field) is some(seat) and text.to_int() is some(percent) {
+    <div data-holder={seat.name}><Meter percent={percent}/></div>
+  } else {
+    <span class.pips={field == "pips"}>{text}</span>
+  }
+}
