@@ -1,4 +1,5 @@
 import site
+import widgets/dialog
 import widgets/shortcuts
 import widgets/tabs
 import widgets/tooltips
@@ -8,6 +9,7 @@ import ./views/chart { TileChart }
 import ./views/ledger { Ledger }
 import ./views/sheet { Sheet }
 import ./views/story { Story }
+import ./views/toolbar { Toolbar }
 import ./views/transport { Transport }
 import ./words { say }
 
@@ -22,6 +24,7 @@ view Page() {
   >
     <header>
       <hgroup><h1>{say(:title)}</h1><p>{say(:tagline)}</p></hgroup>
+      <Toolbar/>
     </header>
     <main>
       <div class="replay">
@@ -32,6 +35,7 @@ view Page() {
       </div>
       <Knowledge/>
     </main>
+    <dialog.ConfirmDialog/>
     <tooltips.Tooltips/>
   </div>
 }

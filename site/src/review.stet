@@ -1,20 +1,28 @@
 // The hand that's open, the moment that it has been rewound to, and what follows from those.
+import storage
 import ./rules/news { News }
+import ./rules/notebook { Notebook }
 import ./rules/odds { Odds }
-import ./rules/samples
 import ./rules/seat { Holder, Seat }
 import ./words { say }
 
 const time_per_move = 1.6s
 
-pub live record = samples.blocked
+live notebook = storage.slot("notebook", Notebook())
 
-// How many moves have been made at the moment that's showing.
-pub var step = 0
+// Each tab has its own open hand, which another tab may shorten or delete.
+var wanted_id = @notebook.value.last_opened
+var wanted_step = 0
 pub var is_playing = false
 
+pub live hands = @notebook.value.hands
+pub live id = @notebook.value.surviving(@wanted_id)
+pub live record = @hands[@id]
 pub live last_position = @record.last_position()
 pub live last_step = @last_position.turns.size
+
+// How many moves have been made at the moment that's showing.
+pub live step = min(@wanted_step, @last_step)
 pub live chart = @record.chart_at(@step)
 pub live position = @chart.position
 pub live odds = Odds.from(@chart)
@@ -32,11 +40,22 @@ pub fn holder_name(holder: Holder) -> Text {
 
 pub fn go_to(wanted: Int) {
   @is_playing = false
-  @step = wanted.clamp(0, @last_step)
+  @wanted_step = wanted.clamp(0, @last_step)
+}
+
+pub fn open(chosen: Str) {
+  @notebook.change(it => it.last_opened = chosen)
+  @wanted_id = chosen
+  go_to(0)
+}
+
+pub fn delete(doomed: Str) {
+  @notebook.change(it => it.delete(doomed))
+  open(@hands.keys()[0])
 }
 
 pub fn toggle_playing() {
-  if not @is_playing and @step == @last_step { @step = 0 }
+  if not @is_playing and @step == @last_step { @wanted_step = 0 }
   @is_playing = not @is_playing
 }
 
@@ -45,7 +64,7 @@ task play_through {
 
   while @step < @last_step {
     await sleep(time_per_move)
-    @step += 1
+    @wanted_step = @step + 1
   }
 
   @is_playing = false

@@ -92,6 +92,14 @@ pub table Say                               | text: Literal? {
   leaves                                    | `Leaves`
   chosen                                    | `chosen`
   about_choices                             | `The bars give each player's chance of holding a number that the play leaves open.`
+
+  // The notebook
+  hands                                     | `Choose a hand`
+  untitled                                  | `Untitled hand`
+  delete_hand                               | `Delete this hand`
+  delete_question(title: Text)              | `Delete “{title}”?`
+  delete                                    | `Delete`
+  cancel                                    | `Cancel`
 }
 
 pub Say is translated

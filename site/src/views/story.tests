@@ -14,6 +14,24 @@ test "picking a move on the sheet tells what it revealed" {
   expect tab.texts(css(".story p")) == ["Until now, the chart allowed Ibrahim, Omara, or Asleep."]
 }
 
+test "a play that contradicts a pass is flagged with it, and each leads to the other" {
+  tab = open_tab("/")
+  tab.click(css("#hands"))
+  tab.click("El pase de Lázaro")
+  expect tab.texts(css(".entry.flagged")) == ["pass", "8-8", "7-8"]
+
+  tab.click("Move 28: Lázaro plays 8-8, flagged")
+  expect tab.has_text(css(".flag"), "contradicts move 8, where Lázaro passes on 7 and 8")
+  expect tab.is_visible("7-7: Eliades, Celia, Lázaro, or Asleep")
+
+  // Those are the 7-0, 7-2, 7-3, 7-7, 8-0, 8-4, 8-5, 8-6 and 8-7.
+  expect tab.is_visible("9 tiles get a possible holder back.")
+
+  tab.click("Go to move 8")
+  expect tab.has_text(css(".flag"), "contradicted at move 28, where Lázaro plays 8-8")
+  expect tab.is_visible("7-7: Eliades, Celia, or Asleep")
+}
+
 test "the story says when a hand can be counted" {
   // Chucho has only 0, 2, 3, 6 and 8, which make fifteen tiles. Caridad was dealt four of those,
   // and this is the third that someone else has played.

@@ -1,0 +1,34 @@
+import test_tabs { css, open_tab }
+
+with test_tabs
+
+test "the hand that was open is still open after a reload" {
+  tab = open_tab("/")
+  tab.click(css("#hands"))
+  tab.click("El pase de Lázaro")
+  tab.reload()
+  expect tab.texts(css("#hands")) == ["El pase de Lázaro"]
+}
+
+test "deleting asks first, and another tab on that hand moves on" {
+  (tab, other) = (open_tab("/"), open_tab("/"))
+  tab.click("Delete this hand")
+  tab.click("Cancel")
+  expect tab.texts(css("#hands")) == ["El tranque del sábado"]
+
+  other.click("Last move")
+  tab.click("Delete this hand")
+  tab.click("Delete")
+  expect other.texts(css("#hands")) == ["El pase de Lázaro"] and other.is_visible("44 / 44")
+
+  tab.click("Delete this hand")
+  tab.click("Delete")
+  expect tab.texts(css("#hands")) == ["El tranque del sábado"]
+}
+
+test "a damaged notebook gives way to the samples" {
+  tab = open_tab("/")
+  tab.store(:local, "notebook", each("nonsense", `{"hands":{},"last_opened":""}`))
+  tab.reload()
+  expect tab.texts(css("#hands")) == ["El tranque del sábado"]
+}
