@@ -2,9 +2,10 @@
 import locale
 import ./review
 import ./rules/chart { Group, Tally }
-import ./rules/position { Turn }
+import ./rules/notation { Misread }
+import ./rules/position { Refusal, Turn }
 import ./rules/seat { Holder }
-import ./words { say }
+import ./words { Say, say }
 
 pub fn describe(turn: Turn) -> Text {
   name = review.name(turn.seat)
@@ -25,4 +26,20 @@ pub fn members(group: Group) -> Text {
 
 pub fn explain(tally: Tally) -> Text {
   say(:tally(members(tally.group), Holder.all.count(it => tally.group.has(it)), tally.held))
+}
+
+pub fn complaint(misread: Misread) -> Text {
+  match misread {
+    :unreadable(word) => say(:unreadable(word))
+    :refused(number, word, refusal) => say(:refused(number, word, say(reason(refusal))))
+  }
+}
+
+table reason(refusal: Refusal) -> Say {
+  :hand_is_over   => :hand_is_over
+  :opening_pass   => :opening_pass
+  :already_played => :already_played
+  :not_in_hand    => :not_in_hand
+  :in_hand        => :in_hand
+  :does_not_fit   => :does_not_fit
 }

@@ -3,6 +3,7 @@ import storage
 import ./rules/news { News }
 import ./rules/notebook { Notebook }
 import ./rules/odds { Odds }
+import ./rules/record { Record }
 import ./rules/seat { Holder, Seat }
 import ./words { say }
 
@@ -12,12 +13,14 @@ live notebook = storage.slot("notebook", Notebook())
 
 // Each tab has its own open hand, which another tab may shorten or delete.
 var wanted_id = @notebook.value.last_opened
-var wanted_step = 0
-pub var is_playing = false
 
 pub live hands = @notebook.value.hands
 pub live id = @notebook.value.surviving(@wanted_id)
 pub live record = @hands[@id]
+
+var wanted_step = @record.first_step()
+pub var is_playing = false
+
 pub live last_position = @record.last_position()
 pub live last_step = @last_position.turns.size
 
@@ -46,7 +49,12 @@ pub fn go_to(wanted: Int) {
 pub fn open(chosen: Str) {
   @notebook.change(it => it.last_opened = chosen)
   @wanted_id = chosen
-  go_to(0)
+  go_to(@record.first_step())
+}
+
+pub fn save(saved_id: Str, saved: Record) {
+  @notebook.change(it => it.put(saved_id, saved))
+  open(saved_id)
 }
 
 pub fn delete(doomed: Str) {

@@ -100,6 +100,30 @@ pub table Say                               | text: Literal? {
   delete_question(title: Text)              | `Delete “{title}”?`
   delete                                    | `Delete`
   cancel                                    | `Cancel`
+
+  // Setting up a hand
+  new_hand                                  | `New hand`
+  edit_hand                                 | `Edit this hand`
+  hand_title                                | `Title`
+  south_field                               | `South, whose tiles these are`
+  east_field                                | `East, who plays next`
+  north_field                               | `North, the partner`
+  west_field                                | `West`
+  opener                                    | `Who opened`
+  dealt(count: Int)                         | `South's tiles: {count} of 10`
+  moves_hint                                | `Type them in order, as in 99 95 p 53, where p is a pass. Or leave this empty, and tap them in at the table.`
+  save                                      | `Save`
+
+  // Mistakes
+  too_few_tiles(missing: Int)               | `Pick {missing, plural, one {# more tile} other {# more tiles}}.`
+  unreadable(word: Text)                    | `“{word}” isn't a move. Write a tile as 95 or 9-5, and a pass as p.`
+  refused(number: Int, word: Text, reason: Text) | `Move {number} can't be “{word}”. {reason}`
+  hand_is_over                              | `The hand is already over.`
+  opening_pass                              | `The hand has to open with a tile.`
+  already_played                            | `That tile has already been played.`
+  not_in_hand                               | `It's South's turn, and South doesn't have that tile.`
+  in_hand                                   | `That's one of South's tiles, and it isn't South's turn.`
+  does_not_fit                              | `That tile fits neither open end.`
 }
 
 pub Say is translated

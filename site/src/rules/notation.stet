@@ -2,7 +2,7 @@
 import ./position { Laid, Move, Position, Refusal }
 import ./tile { Pips }
 
-pub type Misread = unreadable(word: Text) | refused(word: Text, refusal: Refusal)
+pub type Misread = unreadable(word: Text) | refused(number: Int, word: Text, refusal: Refusal)
 
 const words_for_pass: List<Text> = ["p", "pass", "paso", "pasa"]
 
@@ -36,7 +36,10 @@ pub fn read_moves(text: Str, from: Position) -> List<Move> fails Misread {
   var position = copy from, moves = List<Move>()
   for word in words(text) {
     move = turned_to_fit(read_move(word) else fail Misread.unreadable(word), position)
-    position.make(move) catch refusal { fail Misread.refused(word, refusal) }
+    position.make(move) catch refusal {
+      fail Misread.refused(position.turns.size + 1, word, refusal)
+    }
+
     moves.push(move)
   }
 

@@ -1,12 +1,11 @@
 import ./games { after, nines, play_out }
-import ./tile { Tile }
 
 fn tidied(text: Str) -> Text { read_moves(text, after(nines, "")).map(write_move).join(" ") }
 
 expect tidied("") == ""
 expect tidied(" 9/5,35\n P  paso ") == "9-5 5-3 pass pass"
 expect tidied("9-5 10-2") fails Misread.unreadable("10-2")
-expect tidied("9-5 2-1") fails Misread.refused("2-1", :does_not_fit(Tile { high: 2, low: 1 }))
+expect tidied("9-5 2-1") fails Misread.refused(2, "2-1", :does_not_fit)
 
 test "a tile that fits both ends is laid on its first number" {
   expect tidied("95 53 p p 39") == "9-5 5-3 pass pass 3-9"

@@ -21,7 +21,18 @@ pub fn Notebook.surviving(self, id: Str) -> Text {
   if @hands.has(id) { id } else { @hands.keys()[0] }
 }
 
-pub fn Notebook.put(edit self, id: Str, take record: Record) { @hands[id] = record }
+// Adds a hand, or replaces one with its correction, which inherits the disputes of any plays that
+// it still has.
+pub fn Notebook.put(edit self, id: Str, take record: Record) {
+  if @hands.get(id) is some(earlier) {
+    position = record.last_position()
+    for tile, note in earlier.disputes {
+      if position.place_of(tile) is :played(_) { record.disputes[tile] = note }
+    }
+  }
+
+  @hands[id] = record
+}
 
 // Deleting the last hand brings the samples back.
 pub fn Notebook.delete(edit self, id: Str) {

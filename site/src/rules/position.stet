@@ -45,10 +45,10 @@ pub type Ending = went_out(Seat) | blocked
 pub type Refusal =
   | hand_is_over
   | opening_pass
-  | already_played(Tile)
-  | not_in_hand(Tile)
-  | in_hand(Tile)
-  | does_not_fit(Tile)
+  | already_played
+  | not_in_hand
+  | in_hand
+  | does_not_fit
 
 pub type Position {
   pub readonly hand: List<Tile>,
@@ -124,10 +124,10 @@ pub fn Position.refusal(self, move: Move) -> Refusal? {
   :play(laid) = move else return if @ends is none { :opening_pass } else { none }
 
   tile = laid.tile()
-  if not @hand.has(tile) and not @hidden.has(tile) { return :already_played(tile) }
-  if @to_move == :south and not @hand.has(tile) { return :not_in_hand(tile) }
-  if @to_move != :south and not @hidden.has(tile) { return :in_hand(tile) }
-  if @ends is some(ends) and not ends.has(laid.inner) { return :does_not_fit(tile) }
+  if not @hand.has(tile) and not @hidden.has(tile) { return :already_played }
+  if @to_move == :south and not @hand.has(tile) { return :not_in_hand }
+  if @to_move != :south and not @hidden.has(tile) { return :in_hand }
+  if @ends is some(ends) and not ends.has(laid.inner) { return :does_not_fit }
   none
 }
 

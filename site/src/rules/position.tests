@@ -16,13 +16,13 @@ test "play goes to the right, and each tile changes the end that it's laid on" {
 test "a move that can't have happened is refused" {
   var position = nines(:south)
   expect position.refusal(:pass) == :opening_pass
-  expect position.refusal(play(5, 5)) == :not_in_hand(Tile(5, 5))
+  expect position.refusal(play(5, 5)) == :not_in_hand
 
   position.make(play(9, 5))
-  expect position.refusal(play(5, 9)) == :already_played(Tile(9, 5))
-  expect position.refusal(play(9, 1)) == :in_hand(Tile(9, 1))
-  expect position.refusal(play(4, 1)) == :does_not_fit(Tile(4, 1))
-  expect position.refusal(play(1, 5)) == :does_not_fit(Tile(5, 1))
+  expect position.refusal(play(5, 9)) == :already_played
+  expect position.refusal(play(9, 1)) == :in_hand
+  expect position.refusal(play(4, 1)) == :does_not_fit
+  expect position.refusal(play(1, 5)) == :does_not_fit
   expect position.refusal(play(5, 1)) is none
 }
 

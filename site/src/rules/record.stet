@@ -26,6 +26,12 @@ pub fn Record.chart_at(self, step: Int) -> Chart { Chart(@position_at(step)) }
 
 pub fn Record.last_position(self) -> Position { @position_at(@moves.size) }
 
+// Where to open the hand. One that's unfinished opens at its end, ready for the next move.
+pub fn Record.first_step(self) -> Int {
+  position = @last_position()
+  if position.ending() is none { position.turns.size } else { 0 }
+}
+
 // Stops at a move that can't be made, which only a damaged record has.
 fn replay(dealt: Dealt, opener: Seat, moves: [Move]) -> Position {
   var position = Position(dealt, opener)

@@ -1,4 +1,5 @@
 import test_tabs { css, open_tab }
+import ../steps { open_nines }
 
 with test_tabs
 
@@ -25,4 +26,11 @@ test "South's choices are listed on South's turn, with the one that was made" {
 
   tab.click("Next move")
   expect tab.count(css(".choices")) == 0
+}
+
+test "each player has their own chance of answering a choice" {
+  // After the 9-3, only a three will do. West has passed on those, and eight of the 43 hidden tiles
+  // have one. East has nine of the 33 that West doesn't, and misses all eight 5.3% of the time.
+  tab = open_nines("95 55 53 p")
+  expect tab.texts(css(".choices tr:has([aria-label='9-3']) .meter")) == ["95%", "95%", "0%"]
 }

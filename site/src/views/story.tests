@@ -1,4 +1,6 @@
 import test_tabs { css, open_tab }
+import ../rules/games { east_is_cornered }
+import ../steps { open_nines }
 
 with test_tabs
 
@@ -45,4 +47,19 @@ test "the story says when a hand can be counted" {
 
   tab.click("Last move")
   expect tab.is_visible("Four passes in a row: the hand is blocked.")
+}
+
+test "South's own false pass is flagged with what could have been played" {
+  tab = open_nines("95 53 32 21 94 44 45 55 p")
+  expect tab.texts(css(".flag")) == ["South could have played 9-1."]
+}
+
+test "passes that can't all be true are flagged, and the odds are withdrawn" {
+  tab = open_nines(east_is_cornered.replace("94", "93"))
+  expect tab.has_text(css(".flag"), "East must hold 10 tiles, but the passes leave 6")
+  tab.click("Number by number")
+  expect tab.is_visible("No deal fits these passes, so there are no odds to give.")
+
+  tab.click("Previous move")
+  expect tab.count(css(".flag")) == 0
 }

@@ -1,10 +1,25 @@
 // Choosing a hand, and what can be done to it as a whole.
 import icons { Icon }
+import uuid
 import widgets/dialog
 import widgets/menus
 import ../review
+import ../rules/draft { Draft }
 import ../rules/record { Record }
 import ../words { say }
+import ./editor { Editor }
+
+data Editing { id: Text, heading: Text, start: Draft }
+
+var editing: Editing? = none
+
+fn add_hand() {
+  @editing = Editing { id: "{uuid.v4(Random.bytes(16))}", heading: say(:new_hand), start: Draft {} }
+}
+
+fn edit_hand() {
+  @editing = Editing { id: review.id, heading: say(:edit_hand), start: Draft.from(review.record) }
+}
 
 fn title_of(record: Record) -> Text {
   if record.title.is_blank() { say(:untitled) } else { record.title }
@@ -37,8 +52,21 @@ pub view Toolbar() {
         </menus.RadioItem>
       }
     </menus.Menu>
+    <Tool label={say(:edit_hand)} on.use={edit_hand()}><Icon name={icons.pencil}/></Tool>
     <Tool label={say(:delete_hand)} on.use={ask_to_delete()}><Icon name={icons.trash_2}/></Tool>
+    <button class="primary" on.click={add_hand()}><Icon name={icons.plus}/>{say(:new_hand)}</button>
   </div>
+  if @editing is some(editing) {
+    <Editor
+      heading={editing.heading}
+      start={editing.start}
+      on.save={
+        review.save(editing.id, value)
+        @editing = none
+      }
+      on.close={@editing = none}
+    />
+  }
 }
 
 view Tool(label: Str, on.use, children: view()) {

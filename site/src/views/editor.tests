@@ -1,0 +1,67 @@
+import test_tabs { css }
+import ../steps { draft_nines, open_nines, pick }
+
+with test_tabs
+
+test "a new hand keeps its title, names, opener and moves through a reload" {
+  tab = draft_nines()
+  tab.type("Title", " Jueves ")
+  tab.type("North, the partner", "Beny")
+  tab.type(css("#opener"), "North")
+  tab.type(css("#written-moves"), "53 p 93")
+  tab.click("Save")
+  tab.reload()
+  expect tab.texts(css("#hands")) == ["Jueves"]
+  expect tab.is_visible("Move 1: Beny plays 5-3")
+    and tab.is_visible("Move 2: West passes on 3 and 5")
+  expect tab.texts(css(".story h2")) == ["Move 3: South plays 3-9"]
+  expect tab.texts(css(".seats .letter")) == ["N", "W", "S", "E"]
+}
+
+test "a hand needs exactly ten tiles" {
+  tab = draft_nines()
+  expect tab.count(css(".picker button:disabled")) == 45
+
+  pick(tab, "9-4")
+  tab.click("Save")
+  expect tab.is_visible("Pick 1 more tile.")
+
+  pick(tab, "4-4")
+  expect not tab.is_visible("Pick 1 more tile.")
+}
+
+test "a wrong move is explained, and nothing that was typed is lost" {
+  (moves, complaint) = each(
+    ("99 9x", "“9x” isn't a move. Write a tile as 95 or 9-5, and a pass as p."),
+    ("p", "Move 1 can't be “p”. The hand has to open with a tile."),
+    ("55", "Move 1 can't be “55”. It's South's turn, and South doesn't have that tile."),
+    ("95 91", "Move 2 can't be “91”. That's one of South's tiles, and it isn't South's turn."),
+    ("95 55 55", "Move 3 can't be “55”. That tile has already been played."),
+    ("95 p 21", "Move 3 can't be “21”. That tile fits neither open end."),
+    ("95 p p p p 51", "Move 6 can't be “51”. The hand is already over."),
+  )
+  tab = open_nines(moves)
+  expect tab.is_visible(complaint) and tab.value(css("#written-moves")) == moves
+}
+
+test "a move in the middle can be corrected, and canceling changes nothing" {
+  tab = open_nines("95 p 53 31")
+  for button in ["Cancel", "Save"] {
+    tab.click("Edit this hand")
+    expect tab.value(css("#written-moves")) == "9-5 pass 5-3 3-1"
+    tab.type(css("#written-moves"), "9-5 55 5-3 3-1")
+    tab.click(button)
+  }
+
+  expect tab.texts(css(".entry")) == ["9-5", "5-5", "5-3", "3-1"]
+  tab.click(css("#hands"))
+  expect tab.count(css("[role=menuitemradio]")) == 3
+}
+
+test "two tabs that each have a new hand open keep both" {
+  (tab, other) = (draft_nines(), draft_nines())
+  tab.click("Save")
+  other.click("Save")
+  tab.click(css("#hands"))
+  expect tab.count(css("[role=menuitemradio]")) == 4
+}
