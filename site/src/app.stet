@@ -6,6 +6,7 @@ import widgets/tooltips
 import ./views/board { Board }
 import ./views/chances { Choices, Numbers }
 import ./views/chart { TileChart }
+import ./views/entry { MoveEntry }
 import ./views/ledger { Ledger }
 import ./views/sheet { Sheet }
 import ./views/story { Story }
@@ -30,6 +31,7 @@ view Page() {
       <div class="replay">
         <Board/>
         <section class="panel"><Transport/><Sheet/></section>
+        <MoveEntry/>
         <Story/>
         <Choices/>
       </div>

@@ -3,6 +3,7 @@ import storage
 import ./rules/news { News }
 import ./rules/notebook { Notebook }
 import ./rules/odds { Odds }
+import ./rules/position { Move }
 import ./rules/record { Record }
 import ./rules/seat { Holder, Seat }
 import ./words { say }
@@ -60,6 +61,24 @@ pub fn save(saved_id: Str, saved: Record) {
 pub fn delete(doomed: Str) {
   @notebook.change(it => it.delete(doomed))
   open(@hands.keys()[0])
+}
+
+pub fn add_moves(moves: [Move]) {
+  change_record(it => {
+    for move in moves { it.add(move) }
+  })
+
+  go_to(@last_step)
+}
+
+pub fn take_back() {
+  change_record(it => it.take_back())
+  go_to(@last_step)
+}
+
+fn change_record(make_change: pure fn(edit Record)) {
+  open_id = copy @id
+  @notebook.change(it => it.change(open_id, make_change))
 }
 
 pub fn toggle_playing() {

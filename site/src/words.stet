@@ -124,6 +124,18 @@ pub table Say                               | text: Literal? {
   not_in_hand                               | `It's South's turn, and South doesn't have that tile.`
   in_hand                                   | `That's one of South's tiles, and it isn't South's turn.`
   does_not_fit                              | `That tile fits neither open end.`
+
+  // Entering moves
+  what_next(name: Text)                     | `What did {name} do?`
+  pass                                      | `Pass`
+  on_end(pips: Int)                         | `On {pips}`
+  nothing_fits                              | `No tile could go here.`
+  lay(tile: Text)                           | `Play {tile}`
+  would_contradict                          | `This would contradict a pass`
+  type_moves                                | `Or type moves, as in 95 p 53`
+  add                                       | `Add`
+  take_back                                 | `Take back the last move`
+  go_on                                     | `Go on entering moves`
 }
 
 pub Say is translated

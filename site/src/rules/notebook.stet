@@ -34,6 +34,10 @@ pub fn Notebook.put(edit self, id: Str, take record: Record) {
   @hands[id] = record
 }
 
+pub fn Notebook.change(edit self, id: Str, make_change: fn(edit Record)) {
+  if edit @hands.get(id) is some(record) { make_change(edit record) }
+}
+
 // Deleting the last hand brings the samples back.
 pub fn Notebook.delete(edit self, id: Str) {
   var kept = copy @hands

@@ -1,0 +1,112 @@
+// Adds moves to the end of the open hand, by tapping or by typing.
+import icons { Icon }
+import ../phrases
+import ../review
+import ../rules/notation
+import ../rules/position { Laid }
+import ../rules/tile { numbers }
+import ../words { say }
+import ./domino { Domino, SeatBadge }
+
+pub view MoveEntry() {
+  is_finished = review.last_position.ending() is not none
+
+  if review.step < review.last_step {
+    if not is_finished {
+      <button on.click={review.go_to(review.last_step)}>{say(:go_on)}</button>
+    }
+  } else if is_finished {
+    <button class="ghost" on.click={review.take_back()}>
+      <Icon name={icons.undo_2}/>{say(:take_back)}
+    </button>
+  } else {
+    <section class="panel next-move" tabindex="-1">
+      <Prompt/>
+      <Trays/>
+      <TypedMoves key={review.id}/>
+    </section>
+  }
+}
+
+view Prompt() {
+  <header>
+    <SeatBadge seat={review.position.to_move}/>
+    <h2>{say(:what_next(review.name(review.position.to_move)))}</h2>
+    <button disabled={review.step == 0} on.click={review.add_moves([:pass])}>{say(:pass)}</button>
+    <button
+      class="ghost icon"
+      aria-label={say(:take_back)}
+      data-tip={say(:take_back)}
+      disabled={review.step == 0}
+      on.click={review.take_back()}
+    >
+      <Icon name={icons.undo_2}/>
+    </button>
+  </header>
+}
+
+view Trays() {
+  live plays = review.position.plays()
+
+  if review.position.ends is some(ends) {
+    for pips in numbers if ends.has(pips) {
+      <div class="tray">
+        <b>{say(:on_end(pips))}</b>
+        <Plays plays={@plays.filter(laid => laid.inner == pips)}/>
+      </div>
+    }
+  } else {
+    <Plays plays={@plays}/>
+  }
+}
+
+view Plays(plays: [Laid]) {
+  live lacking = review.chart.passed_numbers(review.position.to_move)
+
+  <div class="plays">
+    if plays.is_empty() { <span class="fine-print">{say(:nothing_fits)}</span> }
+    for laid in plays key laid.name() {
+      is_suspect = @lacking.any(pips => laid.tile().has(pips))
+      <button
+        class="plain play"
+        class.suspect={is_suspect}
+        aria-label={say(:lay(laid.name()))}
+        data-tip={if is_suspect { say(:would_contradict) }}
+        on.click={review.add_moves([:play(laid)])}
+      >
+        <Domino left={laid.inner} right={laid.outer}/>
+      </button>
+    }
+  </div>
+}
+
+view TypedMoves() {
+  var typed = ""
+
+  // A complaint is about one step, and is hidden once the hand has moved on.
+  var complaint: (Int, Text)? = none
+
+  fn add() {
+    moves = notation.read_moves(@typed, review.position) catch misread {
+      @complaint = (review.step, phrases.complaint(misread))
+      return
+    }
+
+    review.add_moves(moves)
+    @typed = ""
+    @complaint = none
+  }
+
+  <form on.submit={add()}>
+    <input
+      aria-label={say(:type_moves)}
+      placeholder={say(:type_moves)}
+      autocomplete="off"
+      value={edit @typed}
+    />
+    <button disabled={@typed.is_blank()}>{say(:add)}</button>
+  </form>
+  if @complaint is some((step, text)) and step == review.step {
+    <p class="danger" role="alert">{text}</p>
+  }
+}

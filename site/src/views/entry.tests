@@ -1,0 +1,66 @@
+import test_tabs { css, open_tab }
+import ../steps { open_nines }
+
+with test_tabs
+
+const field = "Or type moves, as in 95 p 53"
+
+test "a hand can be tapped in, from just the tiles that could be played" {
+  tab = open_nines("")
+  expect tab.is_disabled("Pass") and tab.count(css(".play")) == 10
+
+  // South has all the nines, so only the nine hidden fives are left for East.
+  tab.click("Play 9-5")
+  expect tab.is_visible("What did East do?") and tab.count(css(".play")) == 9
+  expect tab.is_visible("No tile could go here.")
+
+  for button in ["Pass", "Play 5-3", "Pass", "Play 9-1"] { tab.click(button) }
+  expect tab.count(css(".suspect")) == 1
+
+  tab.click("Play 1-5")
+  tab.reload()
+  expect tab.texts(css(".entry")) == ["9-5", "pass", "5-3", "pass", "9-1", "1-5"]
+  expect tab.texts(css(".entry.flagged")) == ["pass", "1-5"]
+
+  tab.click("Take back the last move")
+  expect tab.count(css(".entry.flagged")) == 0 and tab.is_visible("5 / 5")
+}
+
+test "typed moves are added all together, or not at all" {
+  tab = open_nines("95")
+  tab.type(field, "35 p 21")
+  tab.click("Add")
+  expect tab.is_visible("Move 4 can't be “21”. That tile fits neither open end.")
+    and tab.is_visible("1 / 1")
+
+  tab.type(field, "35 p 31")
+  tab.press_in(field, "left")
+  tab.press_in(field, "enter")
+  expect tab.texts(css(".entry")) == ["9-5", "5-3", "pass", "3-1"]
+  expect tab.value(field) == "" and tab.count(css(".next-move [role=alert]")) == 0
+}
+
+test "moves are added only at the end of a hand that isn't over" {
+  tab = open_nines("95 p p p")
+  tab.click("Previous move")
+  expect not tab.is_visible("Pass")
+
+  tab.click("Go on entering moves")
+  tab.click("Pass")
+  expect not tab.is_visible("Pass")
+
+  tab.click("Take back the last move")
+  expect tab.is_visible("What did South do?")
+}
+
+test "two tabs can take turns entering one hand" {
+  tab = open_nines("95")
+  other = open_tab("/")
+  other.click("Play 5-3")
+  tab.click("Go on entering moves")
+  tab.click("Play 3-1")
+  expect other.texts(css(".entry")) == ["9-5", "5-3", "3-1"]
+
+  for _ in 0..3 { tab.click("Take back the last move") }
+  expect other.is_visible("0 / 0")
+}
