@@ -6,6 +6,7 @@ import widgets/tooltips
 import ./views/board { Board }
 import ./views/chances { Choices, Numbers }
 import ./views/chart { TileChart }
+import ./views/disputes { Dispute, DisputeList }
 import ./views/entry { MoveEntry }
 import ./views/ledger { Ledger }
 import ./views/sheet { Sheet }
@@ -30,9 +31,10 @@ view Page() {
     <main>
       <div class="replay">
         <Board/>
-        <section class="panel"><Transport/><Sheet/></section>
+        <section class="panel"><Transport/><Sheet/><DisputeList/></section>
         <MoveEntry/>
         <Story/>
+        <Dispute/>
         <Choices/>
       </div>
       <Knowledge/>

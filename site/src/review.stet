@@ -6,6 +6,7 @@ import ./rules/odds { Odds }
 import ./rules/position { Move }
 import ./rules/record { Record }
 import ./rules/seat { Holder, Seat }
+import ./rules/tile { Tile }
 import ./words { say }
 
 const time_per_move = 1.6s
@@ -74,6 +75,12 @@ pub fn add_moves(moves: [Move]) {
 pub fn take_back() {
   change_record(it => it.take_back())
   go_to(@last_step)
+}
+
+pub fn note_dispute(tile: Tile, note: Str) { change_record(it => it.disputes[tile] = note) }
+
+pub fn settle_dispute(tile: Tile) {
+  change_record(it => it.disputes.retain((other, _) => other != tile))
 }
 
 fn change_record(make_change: pure fn(edit Record)) {

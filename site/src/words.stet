@@ -136,6 +136,18 @@ pub table Say                               | text: Literal? {
   add                                       | `Add`
   take_back                                 | `Take back the last move`
   go_on                                     | `Go on entering moves`
+
+  // Disputes
+  dispute                                   | `Dispute this play`
+  disputes                                  | `Disputed:`
+  disputed                                  | `disputed`
+  before_move(number: Int, what: Text)      | `Before {number}: {what}`
+  in_dispute(what: Text)                    | `In dispute: {what}`
+  own_dispute(name: Text)                   | `That's the next move. The chart shows what {name} could have known before making it.`
+  other_dispute(viewer: Text, name: Text)   | `That's the next move. The chart is still {viewer}'s view: {name} saw different tiles, but heard the same passes.`
+  had_passed(pips: Int, names: Text)        | `It leaves {pips} open, after a pass on that number by {names}.`
+  dispute_note                              | `What's the argument?`
+  settle                                    | `Settled`
 }
 
 pub Say is translated

@@ -26,10 +26,20 @@ pub fn Record.chart_at(self, step: Int) -> Chart { Chart(@position_at(step)) }
 
 pub fn Record.last_position(self) -> Position { @position_at(@moves.size) }
 
-// Where to open the hand. One that's unfinished opens at its end, ready for the next move.
+// The moment just before each disputed play.
+pub fn Record.disputed_steps(self) -> List<Int> {
+  var steps = List<Int>()
+  for at, turn in @last_position().turns {
+    if turn.tile() is some(tile) and @disputes.has(tile) { steps.push(at) }
+  }
+
+  steps
+}
+
+// A finished hand opens at its first dispute, and any other at its end, ready for the next move.
 pub fn Record.first_step(self) -> Int {
   position = @last_position()
-  if position.ending() is none { position.turns.size } else { 0 }
+  if position.ending() is none { position.turns.size } else { @disputed_steps().first() else 0 }
 }
 
 // Stops at a move that can't be made, which only a damaged record has.

@@ -15,7 +15,7 @@ pub const blocked = Record {
       28 88 p p  04 83 43 37  32 26 p p  p 63 31 15  p p p 59  p p p p
       """,
   ),
-  disputes: Map.of([Tile(8, 2)], tile => (tile, "")),
+  disputes: Map.of([Tile(8, 2)], tile => (tile, "¿Y por qué no el 0-4?")),
 }
 
 // Lázaro passes on sevens and eights, and twenty moves later lays the double eight.

@@ -27,6 +27,7 @@ li { display: grid; margin: 0 }
 
 .pass { background: var(--holder); color: var(--on-holder) }
 .to-come { background: none; color: var(--muted-foreground); font-weight: 400 }
+.disputed { text-decoration: underline wavy var(--gold) 1.5px; text-underline-offset: 2px; font-weight: 700 }
 .entry:hover { box-shadow: inset 0 0 0 1px var(--holder) }
 .entry[aria-current] { z-index: 1; box-shadow: 0 0 0 3px var(--gold) }
 

@@ -23,13 +23,16 @@ pub view Sheet() {
 
 view Entry(at: Int, turn: Turn) {
   live is_flagged = passes.is_flagged(review.last_position, at)
+  live is_disputed = turn.tile() is some(tile) and review.record.disputes.has(tile)
   live label = say(:move_label(at + 1, phrases.describe(turn)))
-    + if @is_flagged { ", {say(:flagged)}" } else { "" }
+    + (if @is_flagged { ", {say(:flagged)}" } else { "" })
+    + (if @is_disputed { ", {say(:disputed)}" } else { "" })
 
   <button
     class="plain entry"
     class.pass={turn.act is :passed(_)}
     class.flagged={@is_flagged}
+    class.disputed={@is_disputed}
     class.to-come={at >= review.step}
     data-holder={turn.seat.name}
     aria-label={@label}

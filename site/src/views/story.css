@@ -1,4 +1,5 @@
 .story { gap: 0.4rem }
+header { display: flex; flex-wrap: wrap; align-items: center; justify-content: space-between; min-height: 1.75rem }
 .settled { --domino-width: 2.5rem; display: flex; flex-wrap: wrap; align-items: center; gap: 0.25rem }
 
 .flag {

@@ -6,13 +6,21 @@ import ../review
 import ../rules/news { News }
 import ../rules/passes
 import ../rules/position { Turn }
+import ../rules/tile { Tile }
 import ../words { say }
 import ./domino { Domino, HolderBadge }
 
 pub view Story() {
   <section class="panel story" aria-live="polite">
     if review.position.turns.last() is some(turn) {
-      <h2>{say(:move_label(review.step, phrases.describe(turn)))}</h2>
+      <header>
+        <h2>{say(:move_label(review.step, phrases.describe(turn)))}</h2>
+        if turn.tile() is some(tile) and not review.record.disputes.has(tile) {
+          <button class="ghost small" on.click={dispute(tile)}>
+            <Icon name={icons.message_circle_question}/>{say(:dispute)}
+          </button>
+        }
+      </header>
       <Flags at={review.step - 1}/>
       <p>{lesson(turn)}</p>
       <Deductions news={review.news}/>
@@ -26,6 +34,11 @@ pub view Story() {
       none => {}
     }
   </section>
+}
+
+fn dispute(tile: Tile) {
+  review.note_dispute(tile, "")
+  review.go_to(review.step - 1)
 }
 
 fn lesson(turn: Turn) -> Text {

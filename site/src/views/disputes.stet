@@ -1,0 +1,70 @@
+// Marks the plays that people argue about, and rewinds to the moment before each.
+import icons { Icon }
+import locale
+import ../phrases
+import ../review
+import ../rules/position { Laid, Turn, ends_after }
+import ../rules/seat { Seat }
+import ../rules/tile { numbers }
+import ../words { say }
+
+pub view DisputeList() {
+  live steps = review.record.disputed_steps()
+
+  if @steps.is_empty() { return }
+  <div class="disputes">
+    <b>{say(:disputes)}</b>
+    for step in @steps {
+      <button class="small" aria-pressed={step == review.step} on.click={review.go_to(step)}>
+        <Icon name={icons.rewind}/>
+        {say(:before_move(step + 1, phrases.describe(review.last_position.turns[step])))}
+      </button>
+    }
+  </div>
+}
+
+// Shows only while the next move is in dispute.
+pub view Dispute() {
+  turn = review.last_position.turns.get(review.step) else return
+  :played(laid) = turn.act else return
+  note = review.record.disputes.get(laid.tile()) else return
+
+  <section class="panel dispute" key="{review.id} {review.step}">
+    <h2>{say(:in_dispute(phrases.describe(turn)))}</h2>
+    <p>{whose_view(turn)}</p>
+    <Heard laid={laid}/>
+    <div class="note">
+      <input
+        aria-label={say(:dispute_note)}
+        placeholder={say(:dispute_note)}
+        value={note}
+        on.input={review.note_dispute(laid.tile(), value)}
+      />
+      <button on.click={review.settle_dispute(laid.tile())}>
+        <Icon name={icons.check}/>{say(:settle)}
+      </button>
+    </div>
+  </section>
+}
+
+fn whose_view(turn: Turn) -> Text {
+  viewer = review.name(:south)
+  say(
+    if turn.seat == :south {
+      :own_dispute(viewer)
+    } else {
+      :other_dispute(viewer, review.name(turn.seat))
+    }
+  )
+}
+
+// Everyone hears a pass, so this much was known to whoever made the play.
+view Heard(laid: Laid) {
+  ends = ends_after(review.position.ends, laid)
+
+  for pips in numbers if ends.has(pips) {
+    seats = Seat.all.filter(seat => review.chart.passed_numbers(seat).has(pips))
+    if seats.is_empty() { continue }
+    <p class="heard">{say(:had_passed(pips, locale.list(seats.map(seat => review.name(seat)))))}</p>
+  }
+}

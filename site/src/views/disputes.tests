@@ -1,0 +1,40 @@
+import test_tabs { css, open_tab }
+import ../steps { open_nines }
+
+with test_tabs
+
+test "a first visit opens just before the sample's disputed play" {
+  tab = open_tab("/")
+  expect tab.is_visible("24 / 48") and tab.is_visible("In dispute: Caridad plays 2-8")
+  expect tab.is_visible("8-2: Caridad") and tab.texts(css(".entry.disputed")) == ["2-8"]
+
+  // Ibrahim passes on blanks three moves later, which nobody could know yet.
+  expect tab.is_visible("5-0: Ibrahim, Omara, or Asleep") and tab.count(css(".heard")) == 0
+}
+
+test "a play can be disputed, noted, found again and settled" {
+  tab = open_nines("95 p 53 31 94 15 54")
+  tab.click("Previous move")
+  tab.click("Dispute this play")
+  expect tab.is_visible("5 / 7") and tab.has_text(css(".dispute"), "East saw different tiles")
+  expect tab.texts(css(".heard")) == ["It leaves 5 open, after a pass on that number by East."]
+
+  tab.type("What's the argument?", "He had a five!")
+  tab.reload()
+  tab.click("Before 6: East plays 1-5")
+  expect tab.value("What's the argument?") == "He had a five!"
+
+  tab.click("Settled")
+  expect tab.count(css(".dispute, .disputes, .disputed")) == 0
+}
+
+test "a dispute stays with its play through a correction, and goes when the play does" {
+  tab = open_nines("95 p 53")
+  tab.click("Dispute this play")
+  for (moves, disputed) in [("95 53", 1), ("95", 0), ("95 53", 0)] {
+    tab.click("Edit this hand")
+    tab.type(css("#written-moves"), moves)
+    tab.click("Save")
+    expect tab.count(css(".entry.disputed", text: "5-3")) == disputed
+  }
+}
