@@ -2,6 +2,7 @@ import site
 import widgets/dialog
 import widgets/shortcuts
 import widgets/tabs
+import widgets/toasts
 import widgets/tooltips
 import ./views/board { Board }
 import ./views/chances { Choices, Numbers }
@@ -40,6 +41,7 @@ view Page() {
       <Knowledge/>
     </main>
     <dialog.ConfirmDialog/>
+    <toasts.ToastList/>
     <tooltips.Tooltips/>
   </div>
 }

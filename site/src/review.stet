@@ -1,5 +1,6 @@
 // The hand that's open, the moment that it has been rewound to, and what follows from those.
 import storage
+import uuid
 import ./rules/news { News }
 import ./rules/notebook { Notebook }
 import ./rules/odds { Odds }
@@ -57,6 +58,13 @@ pub fn open(chosen: Str) {
 pub fn save(saved_id: Str, saved: Record) {
   @notebook.change(it => it.put(saved_id, saved))
   open(saved_id)
+}
+
+pub fn new_id() -> Text { "{uuid.v4(Random.bytes(16))}" }
+
+// A hand that's already in the notebook isn't added again.
+pub fn receive(sent: Record) {
+  save(@hands.keys().first_where(kept => @hands[kept] == sent) else new_id(), sent)
 }
 
 pub fn delete(doomed: Str) {

@@ -148,6 +148,15 @@ pub table Say                               | text: Literal? {
   had_passed(pips: Int, names: Text)        | `It leaves {pips} open, after a pass on that number by {names}.`
   dispute_note                              | `What's the argument?`
   settle                                    | `Settled`
+
+  // Sharing
+  share                                     | `Share this hand`
+  share_link                                | `Link`
+  about_link                                | `The whole hand is inside the link, with its names and notes. Nothing is uploaded.`
+  copy_link                                 | `Copy`
+  copied                                    | `Copied.`
+  not_copied                                | `This browser wouldn't copy it. Select the link and copy it by hand.`
+  bad_link                                  | `That link is damaged or cut short, so its hand couldn't be opened.`
 }
 
 pub Say is translated

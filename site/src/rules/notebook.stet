@@ -21,16 +21,9 @@ pub fn Notebook.surviving(self, id: Str) -> Text {
   if @hands.has(id) { id } else { @hands.keys()[0] }
 }
 
-// Adds a hand, or replaces one with its correction, which inherits the disputes of any plays that
-// it still has.
+// Adds a hand, or replaces one with its correction, which inherits its disputes.
 pub fn Notebook.put(edit self, id: Str, take record: Record) {
-  if @hands.get(id) is some(earlier) {
-    position = record.last_position()
-    for tile, note in earlier.disputes {
-      if position.place_of(tile) is :played(_) { record.disputes[tile] = note }
-    }
-  }
-
+  if @hands.get(id) is some(earlier) { record.adopt_disputes(earlier.disputes) }
   @hands[id] = record
 }
 

@@ -60,6 +60,14 @@ pub fn Record.take_back(edit self) {
   if @moves.pop() is some(:play(laid)) { _ = @disputes.swap_remove(laid.tile()) }
 }
 
+// Takes on those of the disputes whose plays are in this hand.
+pub fn Record.adopt_disputes(edit self, disputes: Map<Tile, Text>) {
+  position = @last_position()
+  for tile, note in disputes {
+    if position.place_of(tile) is :played(_) { @disputes[tile] = note }
+  }
+}
+
 // Two hands that begin alike have the same chart until they part, however they go on.
 pub proof fn no_hindsight(one: Record, other: Record, step: Int) {
   require one.dealt == other.dealt, one.opener == other.opener

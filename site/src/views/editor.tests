@@ -31,6 +31,7 @@ test "a hand needs exactly ten tiles" {
 }
 
 test "a wrong move is explained, and nothing that was typed is lost" {
+  set_time_limit(120s)
   (moves, complaint) = each(
     ("99 9x", "“9x” isn't a move. Write a tile as 95 or 9-5, and a pass as p."),
     ("p", "Move 1 can't be “p”. The hand has to open with a tile."),

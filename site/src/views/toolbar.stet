@@ -1,6 +1,5 @@
 // Choosing a hand, and what can be done to it as a whole.
 import icons { Icon }
-import uuid
 import widgets/dialog
 import widgets/menus
 import ../review
@@ -8,13 +7,14 @@ import ../rules/draft { Draft }
 import ../rules/record { Record }
 import ../words { say }
 import ./editor { Editor }
+import ./sharing { ShareDialog }
 
 data Editing { id: Text, heading: Text, start: Draft }
 
 var editing: Editing? = none
 
 fn add_hand() {
-  @editing = Editing { id: "{uuid.v4(Random.bytes(16))}", heading: say(:new_hand), start: Draft {} }
+  @editing = Editing { id: review.new_id(), heading: say(:new_hand), start: Draft {} }
 }
 
 fn edit_hand() {
@@ -41,6 +41,8 @@ action ask_to_delete() {
 }
 
 pub view Toolbar() {
+  var is_sharing = false
+
   <div class="toolbar">
     <menus.Menu id="hands" class="hands" popup_label={say(:hands)}>
       view label() {
@@ -53,9 +55,11 @@ pub view Toolbar() {
       }
     </menus.Menu>
     <Tool label={say(:edit_hand)} on.use={edit_hand()}><Icon name={icons.pencil}/></Tool>
+    <Tool label={say(:share)} on.use={@is_sharing = true}><Icon name={icons.share_2}/></Tool>
     <Tool label={say(:delete_hand)} on.use={ask_to_delete()}><Icon name={icons.trash_2}/></Tool>
     <button class="primary" on.click={add_hand()}><Icon name={icons.plus}/>{say(:new_hand)}</button>
   </div>
+  if @is_sharing { <ShareDialog on.close={@is_sharing = false}/> }
   if @editing is some(editing) {
     <Editor
       heading={editing.heading}
