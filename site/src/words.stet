@@ -38,6 +38,7 @@ pub table Say                               | text: Literal? {
   moves                                     | `Plays and passes`
   pass_short                                | `pass`
   move_label(number: Int, what: Text)       | `Move {number}: {what}`
+  doubted                                   | `in doubt`
   flagged                                   | `flagged`
 
   // What a move revealed

@@ -81,6 +81,12 @@ pub fn Chart.shortfall(self) -> Tally? {
   @tallies.first_where(tally => tally.candidates < tally.held)
 }
 
+// The passes behind a shortfall, at least one of which was false.
+pub fn Chart.doubted_passes(self) -> List<Pass> {
+  tally = @shortfall() else return []
+  @passes.filter(pass => Holder.all.any(it => tally.group.has(it) and it.seat == pass.seat))
+}
+
 // Says whether a holder could have a hidden tile, and if not, why not.
 pub fn Chart.verdict(self, tile: Tile, holder: Holder) -> Verdict {
   if @passes.first_where(pass => denies(pass, tile, holder)) is some(pass) { return :passed(pass) }

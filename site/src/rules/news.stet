@@ -9,7 +9,7 @@ pub data News {
   crossed_by_count: Set<Tile> = Set(),
   // The counts that did that crossing.
   tallies: List<Tally> = [],
-  // Tiles that got a possible holder back, because a pass turned out to be false.
+  // Tiles that got a possible holder back, because a pass is no longer trusted.
   reopened: Set<Tile> = Set(),
   // Tiles that have just been left with one holder.
   settled: Map<Holder, List<Tile>> = Map(),

@@ -1,5 +1,6 @@
 // A hand as the club wrote it down, which can be rewound to any move.
 import ./chart { Chart }
+import ./passes { Pass }
 import ./position { Dealt, Move, Position }
 import ./seat { Seat }
 import ./tile { Tile }
@@ -34,6 +35,21 @@ pub fn Record.disputed_steps(self) -> List<Int> {
   }
 
   steps
+}
+
+// The turns that can't all be right: each move that brings on a shortfall, and the passes behind
+// it.
+pub fn Record.doubted_turns(self) -> Set<Int> {
+  var doubted = Set<Int>(), before = List<Pass>()
+  for at in 0..@moves.size {
+    passes = @chart_at(at + 1).doubted_passes()
+    if passes.any(pass => not before.has(pass)) { doubted.add(at) }
+    for pass in passes { doubted.add(pass.at) }
+
+    before = passes
+  }
+
+  doubted
 }
 
 // A finished hand opens at its first dispute, and any other at its end, ready for the next move.

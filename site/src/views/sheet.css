@@ -31,9 +31,9 @@ li { display: grid; margin: 0 }
 .entry:hover { box-shadow: inset 0 0 0 1px var(--holder) }
 .entry[aria-current] { z-index: 1; box-shadow: 0 0 0 3px var(--gold) }
 
-.entry.flagged { border: 2px solid var(--flag); background: var(--paper); color: var(--flag); font-weight: 700 }
+.entry:is(.flagged, .doubted) { border: 2px solid var(--flag); background: var(--paper); color: var(--flag); font-weight: 700 }
 
-.flagged::after {
+:is(.flagged, .doubted)::after {
   content: "!";
   position: absolute;
   inset: -5px -5px auto auto;
@@ -45,3 +45,6 @@ li { display: grid; margin: 0 }
   font-size: 0.6rem;
   line-height: 0.75rem;
 }
+
+.entry.doubted { border-style: dashed }
+.doubted::after { content: "?" }

@@ -9,6 +9,8 @@ import ../words { say }
 import ./domino { SeatBadge }
 
 pub view Sheet() {
+  live doubted = review.record.doubted_turns()
+
   <div class="sheet">
     <div class="seats">
       for row in 0..4 {
@@ -16,22 +18,26 @@ pub view Sheet() {
       }
     </div>
     <ol aria-label={say(:moves)}>
-      for at, turn in review.last_position.turns key at { <li><Entry at={at} turn={turn}/></li> }
+      for at, turn in review.last_position.turns key at {
+        <li><Entry at={at} turn={turn} is_doubted={@doubted.has(at)}/></li>
+      }
     </ol>
   </div>
 }
 
-view Entry(at: Int, turn: Turn) {
+view Entry(at: Int, turn: Turn, is_doubted: Bool) {
   live is_flagged = passes.is_flagged(review.last_position, at)
   live is_disputed = turn.tile() is some(tile) and review.record.disputes.has(tile)
   live label = say(:move_label(at + 1, phrases.describe(turn)))
     + (if @is_flagged { ", {say(:flagged)}" } else { "" })
+    + (if is_doubted { ", {say(:doubted)}" } else { "" })
     + (if @is_disputed { ", {say(:disputed)}" } else { "" })
 
   <button
     class="plain entry"
     class.pass={turn.act is :passed(_)}
     class.flagged={@is_flagged}
+    class.doubted={is_doubted and not @is_flagged}
     class.disputed={@is_disputed}
     class.to-come={at >= review.step}
     data-holder={turn.seat.name}

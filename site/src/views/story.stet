@@ -66,10 +66,10 @@ view Flags(at: Int) {
   turns = review.last_position.turns
 
   for pass in passes.passes_contradicted_by(turns, at) {
-    <Flag text={say(:contradicts(pass + 1, phrases.describe(turns[pass])))} other={pass}/>
+    <Flag text={say(:contradicts(pass + 1, phrases.describe(turns[pass])))} others={[pass]}/>
   }
   for play in passes.plays_contradicting(turns, at) {
-    <Flag text={say(:contradicted(play + 1, phrases.describe(turns[play])))} other={play}/>
+    <Flag text={say(:contradicted(play + 1, phrases.describe(turns[play])))} others={[play]}/>
   }
 
   playable = passes.withheld(review.position, at).map(tile => tile.name())
@@ -80,16 +80,19 @@ view Flags(at: Int) {
     />
   }
   if review.chart.shortfall() is some(tally) {
-    <Flag text={say(:shortfall(phrases.members(tally.group), tally.held, tally.candidates))}/>
+    <Flag
+      text={say(:shortfall(phrases.members(tally.group), tally.held, tally.candidates))}
+      others={review.chart.doubted_passes().map(pass => pass.at)}
+    />
   }
 }
 
-view Flag(text: Str, other: Int? = none) {
+view Flag(text: Str, others: [Int] = []) {
   <div class="flag">
     <Icon name={icons.flag}/>
     <div>
       <span>{text}</span>
-      if other is some(at) {
+      for at in others {
         " "
         <button class="link" on.click={review.go_to(at + 1)}>{say(:go_to_move(at + 1))}</button>
       }

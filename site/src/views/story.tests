@@ -63,3 +63,9 @@ test "passes that can't all be true are flagged, and the odds are withdrawn" {
   tab.click("Previous move")
   expect tab.count(css(".flag")) == 0
 }
+
+test "a play of a tile that was counted into another hand is flagged with that hand's passes" {
+  tab = open_nines("{east_is_cornered} 43 32 92")
+  expect tab.texts(css(".entry.doubted")) == ["pass", "pass", "pass", "pass", "3-2"]
+  expect tab.texts(css(".flag button")) == [2, 6, 10, 14].map(move => "Go to move {move}")
+}
