@@ -7,6 +7,8 @@
   --wall: #f6efe0;
   --paper: #fffdf7;
   --rule: #e4d9c1;
+  --cloth: radial-gradient(ellipse at center, #1c7166, #0f4842);
+  --wood: #7b4a28;
   --gold: #e9b234;
   --flag: #c01832;
   --on-holder: #fff;
@@ -39,8 +41,14 @@ html, body { background: var(--wall) }
 
 .panel :is(h2, h3, p, ul) { margin: 0 }
 .panel h2 { font-size: 1.15rem }
+.panel :is(table, thead, tr, th, td) { background: none }
 .fine-print { font-size: 0.8rem; color: var(--muted-foreground) }
 
 @media (prefers-reduced-motion: reduce) {
   * { animation: none !important; transition: none !important }
+}
+
+@media (width < 42rem) {
+  .panel { padding-inline: 0.7rem }
+  .panel :is(th, td) { min-width: 0; padding-inline: 0.15rem; font-size: 0.75rem }
 }

@@ -24,7 +24,7 @@ main {
 
 @media (width < 70rem) {
   .page { max-width: 50rem; padding: 0 0.625rem 5rem }
-  main { grid-template-columns: minmax(0, 1fr) }
+  main { grid-template-columns: minmax(0, 1fr); gap: 0.75rem }
 }
 
 @media (width >= 70rem) and (height >= 44rem) {

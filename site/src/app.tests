@@ -50,3 +50,26 @@ test "a replay runs to the end, starts over from there, and stops when someone s
   wait(10s)
   expect tab.is_visible("2 / 48")
 }
+
+test "an arrow key does one thing, whichever control has the focus" {
+  tab = open_tab("/")
+  tab.press_in("Move", "right")
+  expect tab.is_visible("25 / 48")
+
+  tab.press_in("Tile by tile", "right")
+  expect tab.count(css(".numbers")) == 1 and tab.is_visible("25 / 48")
+}
+
+test "the page fits a phone" {
+  set_time_limit(120s)
+  tab = open_tab("/")
+  tab.resize(360, 740)
+  expect not tab.overflows_horizontally(css("html"))
+  tab.click("New hand")
+  expect not tab.overflows_horizontally(css("dialog"))
+}
+
+test "nothing that's done at random breaks the page" {
+  set_time_limit(120s)
+  open_tab("/").run_random_steps(80)
+}

@@ -31,7 +31,7 @@ pub table Say                               | text: Literal? {
   line_of_play                              | `The line of play`
   open_ends(left: Int, right: Int)          | `Open: {left} and {right}`
   opens(name: Text)                         | `{name} opens`
-  lacks(numbers: Text)                      | `No {numbers}`
+  lacks(numbers: Text)                      | `Passed on {numbers}`
   tile_count(count: Int)                    | `{count, plural, one {# tile} other {# tiles}}`
 
   // The list of moves
@@ -84,7 +84,7 @@ pub table Say                               | text: Literal? {
   // The odds by number, and South's choices
   by_tile                                   | `Tile by tile`
   by_number                                 | `Number by number`
-  number                                    | `Number`
+  number                                    | `No.`
   hidden                                    | `Hidden`
   about_numbers                             | `Ten tiles show each number. The bars give each player's chance of holding at least one.`
   no_odds                                   | `No deal fits these passes, so there are no odds to give.`
@@ -106,7 +106,7 @@ pub table Say                               | text: Literal? {
   new_hand                                  | `New hand`
   edit_hand                                 | `Edit this hand`
   hand_title                                | `Title`
-  south_field                               | `South, whose tiles these are`
+  south_field                               | `South, whose view it is`
   east_field                                | `East, who plays next`
   north_field                               | `North, the partner`
   west_field                                | `West`

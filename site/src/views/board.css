@@ -3,9 +3,9 @@
   grid-template: 1.75rem 12.5rem auto / 4.25rem minmax(0, 1fr) 4.25rem;
   gap: 0.25rem;
   padding: 0.5rem;
-  border: 0.45rem solid #7b4a28;
+  border: 0.45rem solid var(--wood);
   border-radius: 1.1rem;
-  background: radial-gradient(ellipse at center, #1c7166, #0f4842);
+  background: var(--cloth);
   box-shadow: inset 0 0 1rem #0007, 0 2px 6px #0003;
   color: #fffaf0;
   font-size: 0.8rem;
@@ -58,10 +58,11 @@
 :is([data-holder="west"], [data-holder="east"]) .backs i { width: 1.2rem; height: 0.48rem }
 
 .lacks {
-  padding: 0.1rem 0.35rem;
+  padding: 0.15rem 0.25rem;
   border-radius: 0.35rem;
   background: #0006;
   color: var(--holder);
+  font-size: 0.9em;
   font-weight: 700;
   line-height: 1.25;
   text-align: center;
@@ -70,6 +71,6 @@
 @keyframes appear { from { opacity: 0 } }
 
 @media (width < 42rem) {
-  .board { grid-template: 1.75rem 11.5rem auto / 3rem minmax(0, 1fr) 3rem; padding: 0.3rem; font-size: 0.68rem }
+  .board { grid-template: 1.75rem 12.5rem auto / 3.6rem minmax(0, 1fr) 3.6rem; gap: 0.125rem; padding: 0.3rem; font-size: 0.68rem }
   .nameplate { padding-inline: 0.15rem }
 }

@@ -13,7 +13,7 @@ test "the table shows the line, the hands and what each seat has passed on" with
   expect tab.count(css(".latest")) == 0
   expect tab.count(css("[data-holder=east] .backs i")) == 9
   expect tab.count(css("[data-holder=west] .backs i")) == 8
-  expect tab.texts(css("[data-holder=east] .lacks")) == ["No 4 5 7"]
+  expect tab.texts(css("[data-holder=east] .lacks")) == ["Passed on 4 5 7"]
     and tab.count(css(".lacks")) == 1
   expect tab.texts(css(".to-move b")) == ["Ibrahim"]
   expect tab.is_visible("Open: 5 and 7")

@@ -47,10 +47,10 @@ fn number_row(odds: Odds, pips: Pips) -> NumberRow {
 pub view Numbers() {
   live rows = review.odds.map(odds => numbers.map(pips => number_row(odds, pips))) else []
   live count_columns: List<Column> = [
-    data_table.column("pips", say(:number)),
-    data_table.column("played", say(:on_table)),
-    data_table.column("in_hand", review.name(:south)),
-    data_table.column("hidden", say(:hidden)),
+    data_table.column("pips", say(:number), sortable: false),
+    data_table.column("played", say(:on_table), sortable: false),
+    data_table.column("in_hand", review.name(:south), sortable: false),
+    data_table.column("hidden", say(:hidden), sortable: false),
   ]
   live table = data_table.table(@rows, row => "{row.pips}", @count_columns + @seat_columns)
 

@@ -80,6 +80,12 @@ view TilePicker(edit draft: Draft) {
   <fieldset>
     <legend>{say(:dealt(@draft.picked.size))}</legend>
     <div class="picker">
+      <div class="rack" aria-hidden="true">
+        for tile in @draft.picked.sorted() key tile.name() {
+          <Domino left={tile.high} right={tile.low}/>
+        }
+        for _ in @draft.picked.size..tiles_each { <i></i> }
+      </div>
       for tile in tiles key tile.name() {
         is_picked = @draft.picked.has(tile)
         <button

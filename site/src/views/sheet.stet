@@ -8,8 +8,19 @@ import ../rules/seat { Seat }
 import ../words { say }
 import ./domino { SeatBadge }
 
+const round_pixels = 34
+const rounds_behind = 5
+
 pub view Sheet() {
   live doubted = review.record.doubted_turns()
+
+  // Where the sheet is too wide to fit, it scrolls to keep the current round in view.
+  task follow_step {
+    restart on review.step
+
+    await next_draw()
+    Window.scroll("rounds", (review.step / 4 - rounds_behind) * round_pixels, 0)
+  }
 
   <div class="sheet">
     <div class="seats">
@@ -17,7 +28,7 @@ pub view Sheet() {
         <SeatBadge seat={Seat.all[(Int(review.record.opener) + row) % 4]}/>
       }
     </div>
-    <ol aria-label={say(:moves)}>
+    <ol id="rounds" aria-label={say(:moves)}>
       for at, turn in review.last_position.turns key at {
         <li><Entry at={at} turn={turn} is_doubted={@doubted.has(at)}/></li>
       }

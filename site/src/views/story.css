@@ -10,4 +10,5 @@ header { display: flex; flex-wrap: wrap; align-items: center; justify-content: s
   background: color-mix(in srgb, var(--flag) 11%, transparent);
 }
 
+.flag .link { margin-inline-end: 0.4rem }
 .flag > :global(svg) { flex: none; margin-top: 0.2rem; color: var(--flag); fill: currentColor }

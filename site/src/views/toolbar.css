@@ -1,3 +1,4 @@
-.toolbar { display: flex; flex-wrap: wrap; align-items: center; gap: 0.25rem; max-width: 100% }
-.hands { max-width: min(18rem, 100%) }
+.toolbar { display: flex; align-items: center; gap: 0.25rem; max-width: 100% }
+.toolbar > button { flex: none }
+.toolbar > .hands { flex: 0 1 auto; min-width: 0; max-width: 18rem }
 .title { overflow: hidden; text-overflow: ellipsis; white-space: nowrap }
