@@ -1,3 +1,4 @@
+import locale
 import site
 import widgets/dialog
 import widgets/shortcuts
@@ -26,7 +27,7 @@ view Page() {
     on.keydown={if @keys.press(event, transport.commands) is some(id) { transport.run(id) }}
   >
     <header>
-      <hgroup><h1>{say(:title)}</h1><p>{say(:tagline)}</p></hgroup>
+      <hgroup><h1>{say(:title)}</h1><p>"{say(:tagline)} "<OtherLanguage/></p></hgroup>
       <Toolbar/>
     </header>
     <main>
@@ -44,6 +45,15 @@ view Page() {
     <toasts.ToastList/>
     <tooltips.Tooltips/>
   </div>
+}
+
+// Each language has its own document. A static host goes by its name, and Stet's by the query.
+view OtherLanguage() {
+  if locale.language() == "es" {
+    <a href="index.html?lang=en" lang="en" rel="external">"English"</a>
+  } else {
+    <a href="index.es.html?lang=es" lang="es" rel="external">"Español"</a>
+  }
 }
 
 type Lens = tiles | numbers

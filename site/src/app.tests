@@ -73,3 +73,13 @@ test "nothing that's done at random breaks the page" {
   set_time_limit(120s)
   open_tab("/").run_random_steps(80)
 }
+
+test "the page can be read in Spanish, and back in English" {
+  tab = open_tab("/")
+  tab.click("Español")
+  expect tab.texts(css(".story h2")) == ["Jugada 24: Omara juega 0-2"]
+  expect tab.has_text(css(".story"), "Chucho tiene 8 fichas, y los pases dejan solo 8 posibles.")
+
+  tab.click("English")
+  expect tab.is_visible("New hand")
+}

@@ -1,0 +1,170 @@
+{
+  "deps/extra/data_table/data_table.Say.table_search: Search": "Buscar",
+  "deps/extra/data_table/data_table.Say.table_filter: Filter by {column}": "Filtrar por {column}",
+  "deps/extra/data_table/data_table.Say.table_filter_in_use: Filter by {column} ({count, number})": "Filtrar por {column} ({count, number})",
+  "deps/extra/data_table/data_table.Say.table_yes: Yes": "Sí",
+  "deps/extra/data_table/data_table.Say.table_no: No": "No",
+  "deps/extra/data_table/data_table.Say.table_number: {n, number}": "{n, number}",
+  "deps/extra/data_table/data_table.Say.table_reset: Reset": "Restablecer",
+  "deps/extra/data_table/data_table.Say.table_columns: Columns": "Columnas",
+  "deps/extra/data_table/data_table.Say.table_resize: Resize {column}": "Ajustar {column}",
+  "deps/extra/data_table/data_table.Say.table_sort: Sort by": "Ordenar por",
+  "deps/extra/data_table/data_table.Say.table_unsorted: Default order": "Orden inicial",
+  "deps/extra/data_table/data_table.Say.table_ascending: {column}, ascending": "{column}, ascendente",
+  "deps/extra/data_table/data_table.Say.table_descending: {column}, descending": "{column}, descendente",
+  "deps/extra/data_table/data_table.Say.table_sort_rank: {column}, sort {rank, number}": "{column}, orden {rank, number}",
+  "deps/extra/data_table/data_table.Say.table_blank: (blank)": "(en blanco)",
+  "deps/extra/data_table/data_table.Say.table_loading: Loading…": "Cargando…",
+  "deps/extra/data_table/data_table.Say.table_no_rows: Nothing here yet": "Todavía no hay nada",
+  "deps/extra/data_table/data_table.Say.table_no_matches: No results": "Sin resultados",
+  "deps/extra/data_table/data_table.Say.table_no_matches_hint: Try other words, or fewer filters.": "Prueba con otras palabras o con menos filtros.",
+  "deps/extra/data_table/data_table.Say.table_clear_filters: Clear filters": "Quitar los filtros",
+  "deps/extra/data_table/data_table.Say.table_select_row: Select {row}": "Seleccionar {row}",
+  "deps/extra/data_table/data_table.Say.table_select_page: Select all rows shown": "Seleccionar las filas visibles",
+  "deps/extra/data_table/data_table.Say.table_select_all: Select all {total, number}": "Seleccionar las {total, number}",
+  "deps/extra/data_table/data_table.Say.table_selected: {count, number} of {total, number} selected": "{count, number} de {total, number} seleccionadas",
+  "deps/extra/data_table/data_table.Say.table_clear_selection: Clear selection": "Quitar la selección",
+  "deps/extra/data_table/data_table.Say.table_showing: {first, number}–{last, number} of {total, number}": "{first, number}–{last, number} de {total, number}",
+  "deps/extra/data_table/data_table.Say.table_page_size: Rows per page": "Filas por página",
+  "site/src/words.Say.title: Who Held That Domino": "¿Quién tenía esa ficha?",
+  "site/src/words.Say.tagline: Replay a hand from one seat, and see what each play and pass gave away.": "Repasa una data desde un asiento y mira lo que delató cada jugada y cada pase.",
+  "site/src/words.Say.seat_name: {seat, select, south {South} east {East} north {North} other {West}}": "{seat, select, south {Sur} east {Este} north {Norte} other {Oeste}}",
+  "site/src/words.Say.seat_letter: {seat, select, south {S} east {E} north {N} other {W}}": "{seat, select, south {S} east {E} north {N} other {O}}",
+  "site/src/words.Say.asleep: Asleep": "Dormidas",
+  "site/src/words.Say.to_start: Back to the deal": "Volver al reparto",
+  "site/src/words.Say.step_back: Previous move": "Jugada anterior",
+  "site/src/words.Say.step_forward: Next move": "Jugada siguiente",
+  "site/src/words.Say.to_end: Last move": "Última jugada",
+  "site/src/words.Say.autoplay: Replay": "Reproducir",
+  "site/src/words.Say.pause: Pause": "Pausa",
+  "site/src/words.Say.move_slider: Move": "Jugada",
+  "site/src/words.Say.chart: Who could hold it": "Quién podría tenerla",
+  "site/src/words.Say.ledger: Where the 55 tiles are": "Dónde están las 55 fichas",
+  "site/src/words.Say.on_table: Played": "Jugadas",
+  "site/src/words.Say.cell_played: {tile}: played by {name}": "{tile}: la jugó {name}",
+  "site/src/words.Say.the_table: The table": "La mesa",
+  "site/src/words.Say.line_of_play: The line of play": "Las fichas jugadas",
+  "site/src/words.Say.open_ends: Open: {left} and {right}": "Puntas: {left} y {right}",
+  "site/src/words.Say.opens: {name} opens": "Sale {name}",
+  "site/src/words.Say.lacks: Passed on {numbers}": "Pasó a {numbers}",
+  "site/src/words.Say.tile_count: {count, plural, one {# tile} other {# tiles}}": "{count, plural, one {# ficha} other {# fichas}}",
+  "site/src/words.Say.moves: Plays and passes": "Jugadas y pases",
+  "site/src/words.Say.pass_short: pass": "pasa",
+  "site/src/words.Say.move_label: Move {number}: {what}": "Jugada {number}: {what}",
+  "site/src/words.Say.doubted: in doubt": "en duda",
+  "site/src/words.Say.flagged: flagged": "señalada",
+  "site/src/words.Say.the_deal: The deal": "El reparto",
+  "site/src/words.Say.deal_story: {name} can see ten tiles. Each of the other 45 could be in any of the three other hands, or among the 15 that nobody drew, which are asleep.": "{name} ve diez fichas. Cada una de las otras 45 puede estar en cualquiera de las otras tres manos, o entre las 15 que nadie robó, las dormidas.",
+  "site/src/words.Say.plays: {name} plays {tile}": "{name} juega {tile}",
+  "site/src/words.Say.passes: {name} passes on {left} and {right}": "{name} se pasa a {left} y {right}",
+  "site/src/words.Say.passes_one: {name} passes on {pips}": "{name} se pasa a {pips}",
+  "site/src/words.Say.own_move: This tells {name} nothing new, though the rest of the table is watching.": "Esto no le dice nada nuevo a {name}, aunque el resto de la mesa está mirando.",
+  "site/src/words.Say.pass_crosses: {count, plural, =0 {That crosses off nothing new.} one {That crosses {name} off # hidden tile.} other {That crosses {name} off # hidden tiles.}}": "{count, plural, =0 {Eso no descarta nada nuevo.} one {Eso descarta a {name} para # ficha oculta.} other {Eso descarta a {name} para # fichas ocultas.}}",
+  "site/src/words.Say.was_known: It was already certain that {name} had it.": "Ya era seguro que la tenía {name}.",
+  "site/src/words.Say.was_open: Until now, the chart allowed {holders}.": "Hasta ahora, el cuadro admitía: {holders}.",
+  "site/src/words.Say.tally: {hands, plural, one {{names} holds} other {Between them, {names} hold}} {held, plural, one {# tile, and the passes leave only one that it can be.} other {# tiles, and the passes leave only # that those can be.}}": "{hands, plural, one {{names} tiene} other {Entre {names} tienen}} {held, plural, one {# ficha, y los pases dejan solo una posible.} other {# fichas, y los pases dejan solo # posibles.}}",
+  "site/src/words.Say.counted: So nobody else has any of those, and none is asleep.": "Así que nadie más tiene ninguna de esas, y ninguna está dormida.",
+  "site/src/words.Say.settled: Now certain, {name}:": "Ya es seguro, {name}:",
+  "site/src/words.Say.reopened: {count, plural, one {# tile gets} other {# tiles get}} a possible holder back.": "{count, plural, one {# ficha recupera} other {# fichas recuperan}} un posible dueño.",
+  "site/src/words.Say.went_out: {name} is out of tiles, and the hand is over.": "{name} se pegó, y se acabó la data.",
+  "site/src/words.Say.blocked: Four passes in a row: the hand is blocked.": "Cuatro pases seguidos: se trancó el juego.",
+  "site/src/words.Say.contradicts: This play contradicts move {number}, where {what}. From here on, that pass is no longer evidence.": "Esta jugada contradice la {number}, en la que {what}. Desde aquí, ese pase ya no cuenta como prueba.",
+  "site/src/words.Say.contradicted: This pass is contradicted at move {number}, where {what}. The chart doesn't use that until it happens.": "Este pase queda desmentido en la jugada {number}, en la que {what}. El cuadro no lo tiene en cuenta hasta que ocurre.",
+  "site/src/words.Say.withheld: {name} could have played {tiles}.": "{name} podía haber jugado {tiles}.",
+  "site/src/words.Say.shortfall: These passes can't all be true: {names} must hold {held, plural, one {# tile} other {# tiles}}, but the passes leave {candidates} to choose from. Until that's cleared up, the chart shows only the passes, with no counting and no odds.": "Estos pases no pueden ser todos ciertos: en manos de {names} hay {held, plural, one {# ficha} other {# fichas}}, pero los pases dejan {candidates} para escoger. Hasta que se aclare, el cuadro muestra solo los pases, sin conteo ni probabilidades.",
+  "site/src/words.Say.go_to_move: Go to move {number}": "Ir a la jugada {number}",
+  "site/src/words.Say.who_held: Who held the {tile}?": "¿Quién tenía el {tile}?",
+  "site/src/words.Say.how_to_read: Reading the chart": "Cómo leer el cuadro",
+  "site/src/words.Say.key_possible: {name} could hold the tile.": "{name} podría tener la ficha.",
+  "site/src/words.Say.key_crossed: The evidence so far rules {name} out.": "Lo visto hasta ahora descarta a {name}.",
+  "site/src/words.Say.key_asleep: It could be asleep, among the 15 left out.": "Podría estar entre las 15 dormidas.",
+  "site/src/words.Say.key_changed: The latest move changed it.": "Cambió con esta jugada.",
+  "site/src/words.Say.pick_a_tile: Pick any tile for its odds, and the reason for each cross.": "Toca una ficha para ver sus probabilidades y el motivo de cada tachón.",
+  "site/src/words.Say.close: Close": "Cerrar",
+  "site/src/words.Say.in_own_hand: It's in {name}'s own hand.": "Está en la mano de {name}.",
+  "site/src/words.Say.played_at: {name} played it at move {number}.": "{name} la puso en la jugada {number}.",
+  "site/src/words.Say.no_tiles_left: Has no tiles left": "Ya no tiene fichas",
+  "site/src/words.Say.possible: Possible": "Es posible",
+  "site/src/words.Say.counted_out: It takes this tile to make up the {held} held by {names}": "Hace falta para completar {held} en manos de {names}",
+  "site/src/words.Say.about_odds: Odds treat every deal that fits the evidence as equally likely. They don't guess at anyone's style.": "Las probabilidades dan el mismo peso a cada reparto que cuadra con lo visto. No adivinan el estilo de nadie.",
+  "site/src/words.Say.by_tile: Tile by tile": "Ficha por ficha",
+  "site/src/words.Say.by_number: Number by number": "Número por número",
+  "site/src/words.Say.number: No.": "N.º",
+  "site/src/words.Say.hidden: Hidden": "Ocultas",
+  "site/src/words.Say.about_numbers: Ten tiles show each number. The bars give each player's chance of holding at least one.": "Cada número sale en diez fichas. Las barras dan la probabilidad de que cada jugador lleve al menos una.",
+  "site/src/words.Say.no_odds: No deal fits these passes, so there are no odds to give.": "Ningún reparto cuadra con estos pases, así que no hay probabilidades.",
+  "site/src/words.Say.choices: What {name} could play next": "Lo que {name} podía jugar ahora",
+  "site/src/words.Say.choice: Play": "Jugada",
+  "site/src/words.Say.leaves: Leaves": "Deja",
+  "site/src/words.Say.chosen: chosen": "elegida",
+  "site/src/words.Say.about_choices: The bars give each player's chance of holding a number that the play leaves open.": "Las barras dan la probabilidad de que cada jugador lleve alguno de los números que quedan en las puntas.",
+  "site/src/words.Say.hands: Choose a hand": "Elige una data",
+  "site/src/words.Say.untitled: Untitled hand": "Data sin título",
+  "site/src/words.Say.delete_hand: Delete this hand": "Borrar esta data",
+  "site/src/words.Say.delete_question: Delete “{title}”?": "¿Borrar «{title}»?",
+  "site/src/words.Say.delete: Delete": "Borrar",
+  "site/src/words.Say.cancel: Cancel": "Cancelar",
+  "site/src/words.Say.new_hand: New hand": "Nueva data",
+  "site/src/words.Say.edit_hand: Edit this hand": "Editar esta data",
+  "site/src/words.Say.hand_title: Title": "Título",
+  "site/src/words.Say.south_field: South, whose view it is": "Sur, desde donde se mira",
+  "site/src/words.Say.east_field: East, who plays next": "Este, que juega después",
+  "site/src/words.Say.north_field: North, the partner": "Norte, su pareja",
+  "site/src/words.Say.west_field: West": "Oeste",
+  "site/src/words.Say.opener: Who opened": "Quién salió",
+  "site/src/words.Say.dealt: South's tiles: {count} of 10": "Fichas de Sur: {count} de 10",
+  "site/src/words.Say.moves_hint: Type them in order, as in 99 95 p 53, where p is a pass. Or leave this empty, and tap them in at the table.": "Escríbelas en orden, como 99 95 p 53, donde p es un pase. O deja esto vacío y márcalas luego en la mesa.",
+  "site/src/words.Say.save: Save": "Guardar",
+  "site/src/words.Say.too_few_tiles: Pick {missing, plural, one {# more tile} other {# more tiles}}.": "Elige {missing, plural, one {# ficha más} other {# fichas más}}.",
+  "site/src/words.Say.unreadable: “{word}” isn't a move. Write a tile as 95 or 9-5, and a pass as p.": "«{word}» no es una jugada. Escribe una ficha como 95 o 9-5, y un pase como p.",
+  "site/src/words.Say.refused: Move {number} can't be “{word}”. {reason}": "La jugada {number} no puede ser «{word}». {reason}",
+  "site/src/words.Say.hand_is_over: The hand is already over.": "La data ya terminó.",
+  "site/src/words.Say.opening_pass: The hand has to open with a tile.": "Hay que salir con una ficha.",
+  "site/src/words.Say.already_played: That tile has already been played.": "Esa ficha ya se jugó.",
+  "site/src/words.Say.not_in_hand: It's South's turn, and South doesn't have that tile.": "Le toca a Sur, y Sur no tiene esa ficha.",
+  "site/src/words.Say.in_hand: That's one of South's tiles, and it isn't South's turn.": "Esa ficha es de Sur, y no le toca a Sur.",
+  "site/src/words.Say.does_not_fit: That tile fits neither open end.": "Esa ficha no va por ninguna punta.",
+  "site/src/words.Say.what_next: What did {name} do?": "¿Qué hizo {name}?",
+  "site/src/words.Say.pass: Pass": "Se pasó",
+  "site/src/words.Say.on_end: On {pips}": "Por el {pips}",
+  "site/src/words.Say.nothing_fits: No tile could go here.": "Por aquí no va ninguna ficha.",
+  "site/src/words.Say.lay: Play {tile}": "Jugar {tile}",
+  "site/src/words.Say.would_contradict: This would contradict a pass": "Esto contradiría un pase",
+  "site/src/words.Say.type_moves: Or type moves, as in 95 p 53": "O escribe jugadas, como 95 p 53",
+  "site/src/words.Say.add: Add": "Añadir",
+  "site/src/words.Say.take_back: Take back the last move": "Quitar la última jugada",
+  "site/src/words.Say.go_on: Go on entering moves": "Seguir anotando jugadas",
+  "site/src/words.Say.dispute: Dispute this play": "Discutir esta jugada",
+  "site/src/words.Say.disputes: Disputed:": "En discusión:",
+  "site/src/words.Say.disputed: disputed": "en discusión",
+  "site/src/words.Say.before_move: Before {number}: {what}": "Antes de la {number}: {what}",
+  "site/src/words.Say.in_dispute: In dispute: {what}": "En discusión: {what}",
+  "site/src/words.Say.own_dispute: That's the next move. The chart shows what {name} could have known before making it.": "Es la próxima jugada. El cuadro muestra lo que {name} podía saber antes de hacerla.",
+  "site/src/words.Say.other_dispute: That's the next move. The chart is still {viewer}'s view: {name} saw different tiles, but heard the same passes.": "Es la próxima jugada. El cuadro sigue siendo lo que ve {viewer}: {name} veía otras fichas, pero oyó los mismos pases.",
+  "site/src/words.Say.had_passed: It leaves {pips} open, after a pass on that number by {names}.": "Deja el {pips} en una punta, tras un pase de {names} a ese número.",
+  "site/src/words.Say.dispute_note: What's the argument?": "¿Qué se discute?",
+  "site/src/words.Say.settle: Settled": "Resuelto",
+  "site/src/words.Say.share: Share this hand": "Compartir esta data",
+  "site/src/words.Say.share_link: Link": "Enlace",
+  "site/src/words.Say.about_link: The whole hand is inside the link, with its names and notes. Nothing is uploaded.": "La data entera va dentro del enlace, con sus nombres y notas. No se sube nada.",
+  "site/src/words.Say.copy_link: Copy": "Copiar",
+  "site/src/words.Say.copied: Copied.": "Copiado.",
+  "site/src/words.Say.not_copied: This browser wouldn't copy it. Select the link and copy it by hand.": "El navegador no dejó copiarlo. Selecciona el enlace y cópialo a mano.",
+  "site/src/words.Say.bad_link: That link is damaged or cut short, so its hand couldn't be opened.": "Ese enlace está dañado o incompleto, y no se pudo abrir la data.",
+  "document: Who Held That Domino": "¿Quién tenía esa ficha?",
+  "text: This page changed before you could answer “{text}”": "La página cambió antes de que pudieras responder a «{text}»",
+  "text: Your changes couldn't be saved on this device.": "No se pudieron guardar los cambios en este dispositivo.",
+  "text: A change wasn't kept, because its item has been closed, replaced or removed.": "No se guardó un cambio, porque su elemento se cerró, se sustituyó o se borró.",
+  "text: Dismiss": "Cerrar",
+  "text: This isn't valid.": "Esto no es válido.",
+  "text: That could be two numbers. Write {whole} or {decimal}.": "Podrían ser dos números. Escribe {whole} o {decimal}.",
+  "text: This page has changed, and your text may not have been saved. You had typed: “{text}”": "La página cambió, y puede que tu texto no se haya guardado. Habías escrito: «{text}»",
+  "text: Something went wrong.": "Algo salió mal.",
+  "text: This page did not load fully.": "La página no cargó del todo.",
+  "text: Reload": "Recargar",
+  "text: (what you haven't saved will be lost)": "(se perderá lo que no hayas guardado)",
+  "text: Cancel": "Cancelar",
+  "text: OK": "Aceptar",
+  "text: Notifications": "Avisos",
+  "text: This browser is too old for this page, so parts of it may not work.": "Este navegador es demasiado antiguo, y puede que partes de la página no funcionen."
+}
