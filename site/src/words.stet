@@ -1,6 +1,6 @@
 // Everything that the page says.
 import messages
-import ./rules/seat { Holder, Seat }
+import ./rules/seat { Seat }
 
 pub table Say                               | text: Literal? {
   title                                     | `Who Held That Domino`

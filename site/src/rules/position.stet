@@ -149,6 +149,17 @@ pub fn Position.make(edit self, move: Move) fails Refusal {
   claim fails == (old @refusal(move) is not none)
   claim if fails { identical(self, old self) }
 
+  // The move is put down to the seat whose turn it was, and a pass to the ends that were open.
+  claim if succeeds {
+    @turns.last() is some(turn)
+      and @turns == old @turns + [turn]
+      and turn.seat == old @to_move
+      and match turn.act {
+        :passed(ends) => move == :pass and old @ends == ends
+        :played(laid) => move == :play(laid)
+      }
+  }
+
   if @refusal(move) is some(refusal) { fail refusal }
   match move {
     :pass => {
@@ -171,6 +182,12 @@ pub fn Position.make(edit self, move: Move) fails Refusal {
 }
 
 pub fn ends_after(before: Ends?, laid: Laid) -> Ends {
+  // The number that the tile is laid on gives way to its other half, and the far end stays.
+  claim if before is some(open) and open.has(laid.inner) {
+    result.has(laid.outer)
+      and result.left + result.right == open.left + open.right - laid.inner + laid.outer
+  }
+
   ends = before else return Ends { left: laid.inner, right: laid.outer }
   if ends.right == laid.inner {
     Ends { ..ends, right: laid.outer }
