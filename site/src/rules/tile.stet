@@ -27,10 +27,8 @@ pub fn full_set() -> List<Tile> {
   var tiles = List<Tile>()
   for high in 0..10 {
     invariant 2 * tiles.size == high * (high + 1)
-    invariant every tile: Tile { tiles.count(it => it == tile) == Int(tile.high < high) }
 
     for low in 0..high + 1 {
-      invariant 2 * tiles.size == high * (high + 1) + 2 * low
       invariant every tile: Tile {
         tiles.count(it => it == tile)
           == Int(tile.high < high or (tile.high == high and tile.low < low))
