@@ -66,3 +66,12 @@ test "two tabs that each have a new hand open keep both" {
   tab.click(css("#hands"))
   expect tab.count(css("[role=menuitemradio]")) == 4
 }
+
+test "a hand can still be entered when the browser can't save it" {
+  tab = draft_nines()
+  tab.set_storage_full(true)
+  tab.click("Save")
+  tab.click("Play 9-5")
+  expect tab.texts(css(".entry")) == ["9-5"]
+  expect tab.has_text(css("body"), "Your changes couldn't be saved on this device.")
+}
