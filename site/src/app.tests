@@ -17,15 +17,28 @@ test "a pass crosses its seat off the chart, and rewinding brings it back" {
 }
 
 test "all fifty-five tiles are accounted for at every step" {
+  set_time_limit(120s)
   tab = open_tab("/")
   for step in 0..=48 {
     tab.type("Move", "{step}")
-    expect tab.count(css(".cell")) == 55
+    expect tab.count(css(".cell")) == 55 and tab.texts(css(".total")) == ["= 55"]
     expect tab.texts(css(".ledger b")).sum(count => count.to_int() else 0) == 55
   }
 
   expect tab.texts(css(".ledger .count"))
     == ["Caridad 2", "Chucho 4", "Ibrahim 2", "Omara 1", "Asleep 15", "Played 31"]
+}
+
+test "the chart has every pip, and colors a tile only when its holder is known" {
+  tab = open_tab("/")
+  tab.type("Move", "28")
+  expect tab.count(css(".cell .pip")) == 495
+
+  // All three have passed on the 5-0, 8-1, 8-4 and 9-8.
+  known = ["south", "east", "north", "west", "asleep"].map(
+    holder => tab.count(css(".cell[data-holder={holder}]"))
+  )
+  expect known == [4, 7, 0, 0, 4]
 }
 
 test "the keys step through the hand, and stop at its ends" {

@@ -18,3 +18,10 @@ test "the table shows the line, the hands and what each seat has passed on" with
   expect tab.texts(css(".to-move b")) == ["Ibrahim"]
   expect tab.is_visible("Open: 5 and 7")
 }
+
+test "a tile is drawn with its matching half toward the line" with test_tabs {
+  tab = open_tab("/")
+  tab.click("Move 5: Caridad plays 9-4")
+  expect tab.attribute(css(".laid:has(.latest)"), "transform") == "translate(-1.5 0) rotate(180)"
+  expect tab.count(css(".laid:has(.latest) .pip[cx^='-']")) == 9
+}
