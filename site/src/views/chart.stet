@@ -15,9 +15,8 @@ pub view TileChart() {
   <div class="chart" on.keydown.escape={@picked = none}>
     if @picked is some(tile) {
       <Inspector tile={tile} on.close={@picked = none}/>
-    } else {
-      <ChartKey/>
     }
+    <ChartKey/>
     for tile in tiles key tile.name() {
       <Cell
         tile={tile}

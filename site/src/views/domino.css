@@ -1,4 +1,4 @@
-.domino { display: block; flex: none; width: var(--domino-width, 3.25rem); height: auto }
+.domino { display: block; flex: none; width: var(--domino-width, 3.25rem); height: auto; overflow: visible }
 .ivory { fill: #fffaf0; stroke: #a89a7e; stroke-width: 0.04 }
 .bar { stroke: #a89a7e; stroke-width: 0.04 }
 .pip { fill: #221d17 }

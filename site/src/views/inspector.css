@@ -34,6 +34,7 @@ header h2 { flex: 1 }
 /* It fits in the empty corner above the staircase. */
 @media (width >= 42rem) {
   aside { grid-area: 1 / 6 / 6 / -1; margin-inline-start: 0.25rem }
+  .inspector + .key { display: none }
 }
 
 @media (width < 42rem) {

@@ -21,6 +21,7 @@ test "a picked tile is followed through the hand, with its odds and reasons" wit
   tab.click(css(".reason button"))
   expect tab.texts(css(".story h2")) == ["Move 10: Chucho passes on 5 and 7"]
 
+  expect not tab.is_visible("Reading the chart")
   tab.click("Close")
   expect tab.is_visible("Reading the chart")
 }
