@@ -1,5 +1,8 @@
 // Steps that several page tests take.
 import test_tabs { BrowserTab, css, open_tab }
+import ./rules/link
+import ./rules/record { Record }
+import ./rules/tile { Tile }
 
 pub fn pick(tab: BrowserTab, tile: Str) { tab.click(css(".picker button[aria-label='{tile}']")) }
 
@@ -17,4 +20,15 @@ pub fn open_nines(moves: Str) -> BrowserTab {
   tab.type(css("#written-moves"), moves)
   tab.click("Save")
   tab
+}
+
+pub fn open_record(record: Record, browser: Str = "club") -> BrowserTab {
+  open_tab("/#{link.pack(record)}", browser: browser)
+}
+
+pub fn cell(tile: Tile) -> Text { ".cell[aria-label^='{tile.name()}:']" }
+
+// Picks a tile on the chart, unless it's picked already.
+pub fn inspect(tab: BrowserTab, tile: Tile) {
+  if tab.attribute(css(cell(tile)), "aria-pressed") != "true" { tab.click(css(cell(tile))) }
 }

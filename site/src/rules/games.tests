@@ -2,6 +2,7 @@
 import random
 import ./notation
 import ./position { Laid, Move, Position }
+import ./record { Record }
 import ./seat { Seat }
 import ./tile { Tile, full_set }
 
@@ -17,6 +18,17 @@ pub fn after(dealt: Str, moves: Str) -> Position {
   for move in notation.read_moves(moves, position) { position.make(move) }
 
   position
+}
+
+// A hand in which South has every nine, and opens.
+pub fn nines_record(moves: Str) -> Record {
+  Record {
+    title: "",
+    names: ["South", "East", "North", "West"],
+    dealt: tiles(nines),
+    opener: :south,
+    moves: notation.read_moves(moves, after(nines, "")),
+  }
 }
 
 // A whole hand, with the deal that South never gets to see.

@@ -1,4 +1,5 @@
 import test_tabs { css, open_tab }
+import ../steps { open_nines }
 
 test "the table shows the line, the hands and what each seat has passed on" with test_tabs {
   tab = open_tab("/")
@@ -24,4 +25,12 @@ test "a tile is drawn with its matching half toward the line" with test_tabs {
   tab.click("Move 5: Caridad plays 9-4")
   expect tab.attribute(css(".laid:has(.latest)"), "transform") == "translate(-1.5 0) rotate(180)"
   expect tab.count(css(".laid:has(.latest) .pip[cx^='-']")) == 9
+}
+
+test "a number is shown as passed on from the pass until a play contradicts it" with test_tabs {
+  tab = open_nines("95 p 53 31 94 15")
+  for (step, shown) in [(1, ""), (2, "Passed on 5 9"), (5, "Passed on 5 9"), (6, "")] {
+    tab.type("Move", "{step}")
+    expect tab.texts(css(".lacks")).join(", ") == shown
+  }
 }

@@ -38,3 +38,11 @@ test "a dispute stays with its play through a correction, and goes when the play
     expect tab.count(css(".entry.disputed", text: "5-3")) == disputed
   }
 }
+
+test "a dispute recalls only the passes that came before its play" {
+  // North leaves 9 and 3 open, and West passes on both just afterward.
+  tab = open_nines("95 p 53 p")
+  tab.click("Previous move")
+  tab.click("Dispute this play")
+  expect tab.texts(css(".heard")) == ["It leaves 9 open, after a pass on that number by East."]
+}

@@ -1,4 +1,5 @@
 import test_tabs { css, open_tab }
+import ../steps { open_nines }
 
 test "a picked tile is followed through the hand, with its odds and reasons" with test_tabs {
   tab = open_tab("/")
@@ -24,4 +25,15 @@ test "a picked tile is followed through the hand, with its odds and reasons" wit
   expect not tab.is_visible("Reading the chart")
   tab.click("Close")
   expect tab.is_visible("Reading the chart")
+}
+
+test "a picked tile has a cross from the pass until a play contradicts it" with test_tabs {
+  tab = open_nines("95 p 53 31 94 15")
+  tab.click(css("[aria-label^='5-2:']"))
+  reason = "Move 2: East passes on 5 and 9"
+  for (step, crossed, why) in [(1, "", ""), (2, "E", reason), (5, "E", reason), (6, "", "")] {
+    tab.type("Move", "{step}")
+    expect tab.texts(css(".case .crossed")).join(" ") == crossed
+    expect tab.texts(css(".reason button")).join(" ") == why
+  }
 }
