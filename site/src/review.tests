@@ -2,8 +2,9 @@
 import test_tabs { BrowserTab, css }
 import ./rules/chart { Chart }
 import ./rules/games { east_is_cornered, nines_record }
+import ./rules/position { Position }
 import ./rules/samples
-import ./steps { inspect, open_record }
+import ./steps { cell, inspect, open_record }
 
 with test_tabs
 
@@ -55,6 +56,60 @@ test "a rewound hand shows what it would if the later moves had never been enter
     expect rewound.count(css(".case")) == 4
     for part in parts_without_hindsight {
       expect (at, part, rewound.texts(css(part))) == (at, part, cut.texts(css(part)))
+    }
+  }
+}
+
+test "the page draws the chart of just the moves so far, at every step" {
+  set_time_limit(240s)
+  whole = each(Hand.blocked, :false_pass, :shortfall).record()
+  tab = open_record(whole)
+  var so_far = Position(whole.dealt, whole.opener)
+  for at, move in whole.moves {
+    before = Chart(so_far)
+    so_far.make(move)
+    now = Chart(so_far)
+    tab.type("Move", "{at + 1}")
+    expect_crosses(tab, now)
+    expect_players(tab, now)
+    expect_cases(tab, now, telltale(now, before))
+  }
+}
+
+fn expect_crosses(tab: BrowserTab, chart: Chart) {
+  hidden = chart.position.hidden
+  expect tab.count(css(".cell .letter")) == 4 * hidden.size
+  for holder in Holder.all {
+    cross = ".crossed[data-holder={holder.name}]"
+    cells = hidden.filter(tile => not chart.holders(tile).has(holder)).map(cell)
+    expect tab.count(css(".cell {cross}")) == cells.size
+    expect cells.is_empty() or tab.count(css(":is({cells.join(", ")}) {cross}")) == cells.size
+  }
+}
+
+fn expect_players(tab: BrowserTab, chart: Chart) {
+  left = Seat.all.map(seat => chart.position.tiles_left(seat))
+  expect tab.texts(css(".ledger b")) == (left + [15, 40 - left.sum()]).map(count => "{count}")
+  for seat in Seat.all {
+    passed = chart.passed_numbers(seat).map(pips => "{pips}").join(" ")
+    shown = tab.texts(css(".player[data-holder={seat.name}] .lacks")).join("")
+    expect shown == if passed.is_empty() { "" } else { "Passed on {passed}" }
+  }
+}
+
+fn expect_cases(tab: BrowserTab, chart: Chart, tile: Tile) {
+  inspect(tab, tile)
+  reasons = tab.texts(css(".case .reason"))
+  for at, holder in Holder.all {
+    verdict = chart.verdict(tile, holder)
+    expect tab.count(css(".case[data-holder={holder.name}] .crossed")) == Int(verdict != :possible)
+    expect match verdict {
+      :possible if Odds.from(chart) is some(odds) =>
+        reasons[at] == "{odds.holds(holder, tile).percent()}%"
+      :possible => reasons[at] == "Possible"
+      :no_tiles_left => reasons[at] == "Has no tiles left"
+      :passed(pass) => reasons[at].starts_with("Move {pass.at + 1}: ")
+      :counted_out(tally) => reasons[at].contains("make up the {tally.held} held")
     }
   }
 }
