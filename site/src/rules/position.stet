@@ -72,6 +72,28 @@ pub type Position {
       + left_with(@turns, :west)
   claim @hand.size == left_with(@turns, :south)
   claim every seat: Seat { left_with(@turns, seat) >= 0 }
+  // The turn has gone one seat to the right with each move, whether it was a play or a pass.
+  claim every at in 0..@turns.size { is_seats_after(@to_move, @turns[at].seat, @turns.size - at) }
+  // The open numbers are those that the plays have left, both now and at each pass.
+  claim if @ends is some(ends) { are_left_open(ends, @turns) } else { @turns.is_empty() }
+  claim every at in 0..@turns.size {
+    if @turns[at].act is :passed(ends) { are_left_open(ends, @turns[..at]) }
+  }
+
+pub spec fn is_seats_after(later: Seat, earlier: Seat, count: Int) -> Bool {
+  Int(later) == (Int(earlier) + count) % 4
+}
+
+// Works out the ends without following the line. The opening tile opens both of its numbers, and
+// each later one covers a number and opens another.
+pub spec fn are_left_open(ends: Ends, turns: [Turn]) -> Bool {
+  turns.size > 0 and turns[0].act is :played(opening) and every pips: Pips {
+    Int(ends.left == pips) + Int(ends.right == pips)
+      == 2 * Int(opening.inner == pips)
+        + turns.count(turn => turn.act is :played(laid) and laid.outer == pips)
+        - turns.count(turn => turn.act is :played(laid) and laid.inner == pips)
+  }
+}
 
 fn left_with(turns: [Turn], seat: Seat) -> Int {
   tiles_each - turns.count(turn => turn.is_play_by(seat))
@@ -160,6 +182,21 @@ pub fn Position.make(edit self, move: Move) fails Refusal {
       }
   }
 
+  // It's then the turn of the seat to the right.
+  claim if succeeds { is_seats_after(@to_move, old @to_move, 1) }
+
+  // A pass leaves the ends alone. A play leaves its outer half open, along with the end that it
+  // wasn't laid on, or with its own inner half if it opens the hand.
+  claim if succeeds {
+    match (move, old @ends) {
+      (:pass, _) => @ends == old @ends
+      (:play(laid), none) => shows(@ends, laid.outer, laid.inner)
+      (:play(laid), some(open)) => (open.left == laid.inner
+          and shows(@ends, laid.outer, open.right))
+        or (open.right == laid.inner and shows(@ends, laid.outer, open.left))
+    }
+  }
+
   if @refusal(move) is some(refusal) { fail refusal }
   match move {
     :pass => {
@@ -179,6 +216,10 @@ pub fn Position.make(edit self, move: Move) fails Refusal {
   }
 
   @to_move = @to_move.next()
+}
+
+spec fn shows(ends: Ends?, one: Pips, other: Pips) -> Bool {
+  ends == Ends { left: one, right: other } or ends == Ends { left: other, right: one }
 }
 
 pub fn ends_after(before: Ends?, laid: Laid) -> Ends {

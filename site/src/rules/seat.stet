@@ -11,6 +11,8 @@ pub type Seat = south | east | north | west
 pub const others: List<Seat> = [:east, :north, :west]
 
 pub fn Seat.next(self) -> Seat {
+  claim Int(result) == (Int(self) + 1) % 4
+
   match self {
     :south => :east
     :east => :north
