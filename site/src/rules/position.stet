@@ -33,6 +33,13 @@ pub fn Turn.tile(self) -> Tile? {
   }
 }
 
+pub spec fn Turn.is_of(self, move: Move) -> Bool {
+  match move {
+    :play(laid) => @act == :played(laid)
+    :pass => @act is :passed(_)
+  }
+}
+
 pub fn Turn.is_play_by(self, seat: Seat) -> Bool { @seat == seat and @act is :played(_) }
 
 // Where a tile is, as far as South can see. A tile that was played has the index of its turn.
@@ -180,6 +187,13 @@ pub fn Position.make(edit self, move: Move) fails Refusal {
         :passed(ends) => move == :pass and old @ends == ends
         :played(laid) => move == :play(laid)
       }
+  }
+
+  // South's hand loses the tile that's played, if it had it, and no other.
+  claim if succeeds {
+    every tile: Tile {
+      @hand.has(tile) == (old @hand.has(tile) and not (move is :play(laid) and laid.tile() == tile))
+    }
   }
 
   // It's then the turn of the seat to the right.

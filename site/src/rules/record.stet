@@ -1,5 +1,6 @@
 // A hand as the club wrote it down, which can be rewound to any move.
 import ./chart { Chart }
+import ./laws { are_legal, is_after, is_replay_of }
 import ./passes { Pass }
 import ./position { Dealt, Move, Position }
 import ./seat { Seat }
@@ -16,16 +17,31 @@ pub data Record {
   disputes: Map<Tile, Text> = Map(),
 }
 
+pub spec fn Record.is_legal(self) -> Bool { are_legal(@dealt, @opener, @moves) }
+
 // The position after the first `step` moves.
 pub fn Record.position_at(self, step: Int) -> Position {
   require 0 <= step <= @moves.size
+  claim is_replay_of(result, @dealt, @opener, @moves[..step])
 
   replay(@dealt, @opener, @moves[..step])
 }
 
-pub fn Record.chart_at(self, step: Int) -> Chart { Chart(@position_at(step)) }
+pub fn Record.chart_at(self, step: Int) -> Chart {
+  require 0 <= step <= @moves.size
+  claim is_replay_of(result.position, @dealt, @opener, @moves[..step])
 
-pub fn Record.last_position(self) -> Position { @position_at(@moves.size) }
+  // Unless the record is damaged, the chart has its first `step` moves, all of them and in order.
+  claim if @is_legal() { is_after(result.position, @dealt, @opener, @moves[..step]) }
+
+  Chart(@position_at(step))
+}
+
+pub fn Record.last_position(self) -> Position {
+  claim is_replay_of(result, @dealt, @opener, @moves)
+
+  @position_at(@moves.size)
+}
 
 // The moment just before each disputed play.
 pub fn Record.disputed_steps(self) -> List<Int> {
@@ -60,8 +76,14 @@ pub fn Record.first_step(self) -> Int {
 
 // Stops at a move that can't be made, which only a damaged record has.
 fn replay(dealt: Dealt, opener: Seat, moves: [Move]) -> Position {
+  claim is_replay_of(result, dealt, opener, moves)
+
   var position = Position(dealt, opener)
-  for move in moves {
+  for at, move in moves {
+    invariant is_after(position, dealt, opener, moves[..at])
+    invariant are_legal(dealt, opener, moves[..at])
+
+    proof laws.only_illegal_moves_are_refused(position, dealt, opener, moves[..at], move)
     position.make(move) catch _ { break }
   }
 

@@ -25,3 +25,9 @@ test "a dispute goes when its play is taken back" {
   record.take_back()
   expect record.disputes.is_empty()
 }
+
+test "a damaged record is replayed up to its bad move, and no further" {
+  var record = copy samples.blocked
+  record.moves.insert(3, :play(Laid { inner: 9, outer: 9 }))
+  expect record.last_position() == samples.blocked.position_at(3)
+}
