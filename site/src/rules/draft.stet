@@ -34,6 +34,10 @@ pub fn Draft.toggle(edit self, tile: Tile) {
 }
 
 pub fn Draft.finish(self) -> Record fails Problem {
+  claim if succeeds {
+    result.is_legal() and result.opener == @opener and is_permutation(result.dealt, @picked)
+  }
+
   dealt = Dealt.of(@picked.sorted()) else fail Problem.too_few_tiles(tiles_each - @picked.size)
   moves = notation.read_moves(@moves, Position(dealt, @opener)) catch misread {
     fail Problem.misread(misread)

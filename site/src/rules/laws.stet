@@ -1,15 +1,15 @@
 // The rules of play, stated of a bare list of moves. Only claims use these, and they call none of
 // the code that judges a move, so that one slip can't change both.
-import ./position { Dealt, Move, Position, Turn, is_seats_after }
+import ./position { Move, Position, Turn, is_seats_after }
 import ./seat { Seat }
 import ./tile { Pips, Tile }
 
 // Each of these moves could have been made in its turn.
-pub spec fn are_legal(dealt: Dealt, opener: Seat, moves: [Move]) -> Bool {
+pub spec fn are_legal(dealt: [Tile], opener: Seat, moves: [Move]) -> Bool {
   every at in 0..moves.size { can_follow(dealt, opener, moves[..at], moves[at]) }
 }
 
-pub spec fn can_follow(dealt: Dealt, opener: Seat, moves: [Move], next: Move) -> Bool {
+pub spec fn can_follow(dealt: [Tile], opener: Seat, moves: [Move], next: Move) -> Bool {
   if is_over(opener, moves) { return false }
   :play(laid) = next else return moves.size > 0
 
@@ -41,7 +41,7 @@ spec fn times_open(moves: [Move], pips: Pips) -> Int {
 
 // The position has these moves, all of them and in order. The first was the opener's, and South
 // holds what's left of the deal. Position's own claims settle the rest of it.
-pub spec fn is_after(position: Position, dealt: Dealt, opener: Seat, moves: [Move]) -> Bool {
+pub spec fn is_after(position: Position, dealt: [Tile], opener: Seat, moves: [Move]) -> Bool {
   position.turns.size == moves.size
     and (every at in 0..moves.size { position.turns[at].is_of(moves[at]) })
     and is_seats_after(position.to_move, opener, moves.size)
@@ -51,7 +51,7 @@ pub spec fn is_after(position: Position, dealt: Dealt, opener: Seat, moves: [Mov
 }
 
 // The position is after all of these moves, or else just before the first one that's illegal.
-pub spec fn is_replay_of(position: Position, dealt: Dealt, opener: Seat, moves: [Move]) -> Bool {
+pub spec fn is_replay_of(position: Position, dealt: [Tile], opener: Seat, moves: [Move]) -> Bool {
   made = position.turns.size
   made <= moves.size
     and is_after(position, dealt, opener, moves[..made])
@@ -63,7 +63,7 @@ pub spec fn is_replay_of(position: Position, dealt: Dealt, opener: Seat, moves: 
 // gets a play refused.
 pub proof fn only_illegal_moves_are_refused(
   position: Position,
-  dealt: Dealt,
+  dealt: [Tile],
   opener: Seat,
   moves: [Move],
   next: Move,

@@ -13,6 +13,8 @@ pub fn pack(record: Record) -> Text {
 }
 
 pub fn unpack(text: Str) -> Record? {
+  claim if result is some(record) { record.is_legal() }
+
   bytes = try codec.from_base64(text)
   packed = try json.try_decode<Packed>(try bytes.utf8())
   var record = packed.draft.finish() catch _ { return none }

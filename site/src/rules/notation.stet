@@ -1,4 +1,5 @@
 // Moves as people type them, such as "9-9 9-5 pass 53".
+import ./laws { are_legal, is_after }
 import ./position { Laid, Move, Position, Refusal }
 import ./tile { Pips }
 
@@ -33,9 +34,21 @@ pub fn write_move(move: Move) -> Text {
 
 // Reads moves that follow on from a position. If one of them is wrong, none is returned.
 pub fn read_moves(text: Str, from: Position) -> List<Move> fails Misread {
+  // A hand that's read from its start has only legal moves.
+  claim if succeeds and from.turns.is_empty() { are_legal(from.hand, from.to_move, result) }
+
   var position = copy from, moves = List<Move>()
   for word in words(text) {
+    invariant if from.turns.is_empty() {
+      is_after(position, from.hand, from.to_move, moves)
+        and are_legal(from.hand, from.to_move, moves)
+    }
+
     move = turned_to_fit(read_move(word) else fail Misread.unreadable(word), position)
+    proof if from.turns.is_empty() {
+      laws.only_illegal_moves_are_refused(position, from.hand, from.to_move, moves, move)
+    }
+
     position.make(move) catch refusal {
       fail Misread.refused(position.turns.size + 1, word, refusal)
     }

@@ -1,6 +1,6 @@
 // A hand as the club wrote it down, which can be rewound to any move.
 import ./chart { Chart }
-import ./laws { are_legal, is_after, is_replay_of }
+import ./laws { are_legal, can_follow, is_after, is_replay_of }
 import ./passes { Pass }
 import ./position { Dealt, Move, Position }
 import ./seat { Seat }
@@ -91,10 +91,33 @@ fn replay(dealt: Dealt, opener: Seat, moves: [Move]) -> Position {
 }
 
 pub fn Record.add(edit self, move: Move) {
-  if @last_position().refusal(move) is none { @moves.push(move) }
+  claim identical(self, Record { ..old self, moves: @moves })
+
+  // A legal move goes on the end, and any other is left out.
+  claim if old @is_legal() {
+    @is_legal()
+      and if can_follow(@dealt, @opener, old @moves, move) {
+        @moves == old @moves + [move]
+      } else {
+        @moves == old @moves
+      }
+  }
+
+  position = @last_position()
+  proof laws.only_illegal_moves_are_refused(
+    position,
+    @dealt,
+    @opener,
+    @moves[..position.turns.size],
+    move,
+  )
+  if position.refusal(move) is none { @moves.push(move) }
 }
 
 pub fn Record.take_back(edit self) {
+  claim @moves == (old @moves)[..max(old @moves.size - 1, 0)]
+  claim if old @is_legal() { @is_legal() }
+
   if @moves.pop() is some(:play(laid)) { _ = @disputes.swap_remove(laid.tile()) }
 }
 
