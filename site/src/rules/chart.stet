@@ -56,6 +56,13 @@ pub fn Chart.new(take position: Position) -> Chart {
 
 // How many of the hidden tiles a holder has.
 pub fn share(position: Position, holder: Holder) -> Int {
+  claim result == match holder {
+    :east => position.tiles_left(:east)
+    :north => position.tiles_left(:north)
+    :west => position.tiles_left(:west)
+    :asleep => 15
+  }
+
   if holder.seat is some(seat) { position.tiles_left(seat) } else { tiles_asleep }
 }
 
@@ -106,11 +113,21 @@ pub fn Chart.verdict(self, tile: Tile, holder: Holder) -> Verdict {
 }
 
 pub fn Chart.holders(self, tile: Tile) -> List<Holder> {
+  claim every holder: Holder { result.has(holder) == (@verdict(tile, holder) == :possible) }
+
   Holder.all.filter(holder => @verdict(tile, holder) == :possible)
 }
 
 // The numbers that a seat has passed on, in the passes that are still believed.
 pub fn Chart.passed_numbers(self, seat: Seat) -> List<Pips> {
+  claim every pips: Pips {
+    result.has(pips) == any pass: Pass {
+      is_believed(@position.turns, pass)
+        and pass.seat == seat
+        and (pass.ends.left == pips or pass.ends.right == pips)
+    }
+  }
+
   numbers.filter(pips => @passes.any(pass => pass.seat == seat and pass.ends.has(pips)))
 }
 
@@ -158,6 +175,25 @@ pub proof fn a_pass_rules_out(chart: Chart, pass: Pass, tile: Tile, holder: Hold
   require is_believed(chart.position.turns, pass), holder.seat == pass.seat
   require tile.has(pass.ends.left) or tile.has(pass.ends.right)
   claim chart.verdict(tile, holder) is :passed(_)
+}
+
+// The reason that's given for a cross is true.
+pub proof fn reasons_are_true(chart: Chart, tile: Tile, holder: Holder) {
+  spec verdict = chart.verdict(tile, holder)
+  claim match verdict {
+    :possible => true
+    :no_tiles_left => holder.seat is some(seat) and chart.position.tiles_left(seat) == 0
+    :passed(pass) => is_believed(chart.position.turns, pass)
+      and holder.seat == pass.seat
+      and (tile.has(pass.ends.left) or tile.has(pass.ends.right))
+    :counted_out(tally) => tally == tally_of(chart.position, chart.passes, tally.group)
+      and tally.held == tally.candidates
+      and is_candidate(chart.passes, tile, tally.group)
+      and not tally.group.has(holder)
+  }
+
+  // Nothing is counted from passes that can't all be true.
+  claim if chart.shortfall() is not none { verdict is not :counted_out(_) }
 }
 
 // A group's tiles are all among its candidates. So if one candidate lies elsewhere, the group has

@@ -107,6 +107,14 @@ pub proof fn both_are_flagged(position: Position, pass: Int, play: Int) {
   claim is_flagged(position, pass) and is_flagged(position, play)
 }
 
+// South's pass is flagged while a tile that could have been played is still in hand. Once that tile
+// is played, it contradicts the pass.
+pub proof fn a_withheld_tile_is_flagged(position: Position, pass: Int, ends: Ends, tile: Tile) {
+  require position.turns.get(pass) == Turn { seat: :south, act: :passed(ends) }
+  require position.hand.has(tile), tile.has(ends.left) or tile.has(ends.right)
+  claim is_flagged(position, pass)
+}
+
 // Nobody is accused without a tile to show for it, either on the table or in South's hand.
 pub proof fn nobody_is_wrongly_flagged(position: Position, at: Int) {
   require 0 <= at < position.turns.size, is_flagged(position, at)

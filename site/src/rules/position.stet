@@ -9,7 +9,11 @@ pub type Dealt = List<Tile>
 // A tile as it's laid: `inner` touches the line, and `outer` is left open.
 pub data Laid { inner: Pips, outer: Pips }
 
-pub fn Laid.tile(self) -> Tile { Tile(@inner, @outer) }
+pub fn Laid.tile(self) -> Tile {
+  claim every pips: Pips { result.has(pips) == (pips == @inner or pips == @outer) }
+
+  Tile(@inner, @outer)
+}
 
 pub fn Laid.name(self) -> Text { "{@inner}-{@outer}" }
 
@@ -126,7 +130,11 @@ fn remove_tile(edit tiles: List<Tile>, tile: Tile) {
   if tiles.find(tile) is some(at) { _ = tiles.remove(at) }
 }
 
-pub fn Position.tiles_left(self, seat: Seat) -> Int { left_with(@turns, seat) }
+pub fn Position.tiles_left(self, seat: Seat) -> Int {
+  claim result == 10 - @turns.count(turn => turn.seat == seat and turn.act is :played(_))
+
+  left_with(@turns, seat)
+}
 
 pub fn Position.place_of(self, tile: Tile) -> Place {
   claim match result {
