@@ -28,6 +28,14 @@ pub fn Group.has(self, holder: Holder) -> Bool {
   }
 }
 
+pub fn Group.made(self, pass: Pass) -> Bool {
+  Holder.all.any(holder => @has(holder) and holder.seat == pass.seat)
+}
+
+fn Group.is_inside(self, larger: Group) -> Bool {
+  self != larger and Holder.all.all(holder => larger.has(holder) or not @has(holder))
+}
+
 // A group has `held` tiles between its hands, and its passes leave it `candidates` to choose from.
 pub data Tally { group: Group, held: Int, candidates: Int }
 
@@ -88,10 +96,16 @@ pub fn Chart.shortfall(self) -> Tally? {
   @tallies.first_where(tally => tally.candidates < tally.held)
 }
 
-// The passes behind a shortfall, at least one of which was false.
+// Lists every such group, apart from those that would still be short with fewer members.
+pub fn Chart.shortfalls(self) -> List<Tally> {
+  short = @tallies.filter(tally => tally.candidates < tally.held)
+  short.filter(tally => not short.any(other => other.group.is_inside(tally.group)))
+}
+
+// The passes behind the shortfalls. At least one of each group's was false.
 pub fn Chart.doubted_passes(self) -> List<Pass> {
-  tally = @shortfall() else return []
-  @passes.filter(pass => Holder.all.any(it => tally.group.has(it) and it.seat == pass.seat))
+  shortfalls = @shortfalls()
+  @passes.filter(pass => shortfalls.any(tally => tally.group.made(pass)))
 }
 
 // Says whether a holder could have a hidden tile, and if not, why not.

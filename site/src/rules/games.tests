@@ -72,3 +72,7 @@ pub fn play_out(seed: u32, lie_percent: Int = 0) -> Game {
 // With the nines in South's hand, East passes on everything from 4 up. That leaves East exactly the
 // ten tiles from 0-0 to 3-3.
 pub const east_is_cornered = "98 p 88 87  96 p 65 77  79 p 55 54  94 p"
+
+// East's passes leave too few tiles from move 14, and West's do too at move 24. North's one pass,
+// at move 23, has nothing to do with either.
+pub const two_are_short = "98 p 87 p  96 p 65 p  79 p 54 p  93 p 38 p  49 p 86 p  92 p p p"

@@ -79,10 +79,11 @@ view Flags(at: Int) {
       text={say(:withheld(review.name(:south), locale.list(playable, list_type: :disjunction)))}
     />
   }
-  if review.chart.shortfall() is some(tally) {
+  for index, tally in review.chart.shortfalls() key index {
+    doubted = review.chart.doubted_passes().filter(pass => tally.group.made(pass))
     <Flag
       text={say(:shortfall(phrases.members(tally.group), tally.held, tally.candidates))}
-      others={review.chart.doubted_passes().map(pass => pass.at)}
+      others={doubted.map(pass => pass.at)}
     />
   }
 }

@@ -1,5 +1,5 @@
 import test_tabs { css, open_tab }
-import ../rules/games { east_is_cornered }
+import ../rules/games { east_is_cornered, two_are_short }
 import ../steps { open_nines }
 
 with test_tabs
@@ -68,4 +68,17 @@ test "a play of a tile that was counted into another hand is flagged with that h
   tab = open_nines("{east_is_cornered} 43 32 92")
   expect tab.texts(css(".entry.doubted")) == ["pass", "pass", "pass", "pass", "3-2"]
   expect tab.texts(css(".flag button")) == [2, 6, 10, 14].map(move => "Go to move {move}")
+}
+
+test "two players who are each short of tiles are both doubted, and the third isn't" {
+  tab = open_nines(two_are_short)
+  for (seat, doubted) in [("south", 0), ("east", 6), ("north", 0), ("west", 6)] {
+    expect tab.count(css(".entry.doubted[data-holder={seat}]")) == doubted
+  }
+
+  expect tab.count(css(".flag")) == 2
+  expect tab.has_text(css(".story"), "East must hold 10 tiles, but the passes leave 3 ")
+  expect tab.has_text(css(".story"), "West must hold 10 tiles, but the passes leave 6 ")
+  expect tab.texts(css(".flag button"))
+    == [2, 6, 10, 14, 18, 22, 4, 8, 12, 16, 20, 24].map(move => "Go to move {move}")
 }
