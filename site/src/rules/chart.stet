@@ -29,6 +29,13 @@ pub fn Group.has(self, holder: Holder) -> Bool {
 }
 
 pub fn Group.made(self, pass: Pass) -> Bool {
+  claim result == match pass.seat {
+    :south => false
+    :east => @east
+    :north => @north
+    :west => @west
+  }
+
   Holder.all.any(holder => @has(holder) and holder.seat == pass.seat)
 }
 
@@ -53,6 +60,9 @@ pub type Chart {
 }
   claim every pass: Pass { @passes.has(pass) == is_believed(@position.turns, pass) }
   claim every tally in @tallies { tally == tally_of(@position, @passes, tally.group) }
+  claim every group: Group {
+    group == Group {} or any tally in @tallies { tally.group == group }
+  }
 
 pub fn Chart.new(take position: Position) -> Chart {
   claim result.position == position
@@ -96,14 +106,55 @@ pub fn Chart.shortfall(self) -> Tally? {
   @tallies.first_where(tally => tally.candidates < tally.held)
 }
 
-// Lists every such group, apart from those that would still be short with fewer members.
+// The group's passes leave it too few tiles, and that takes every one of its members.
+pub spec fn Chart.is_to_blame(self, group: Group) -> Bool {
+  @is_short(group) and every part: Group {
+    if part != group
+        and part.east <= group.east
+        and part.north <= group.north
+        and part.west <= group.west {
+      not @is_short(part)
+    }
+  }
+}
+
+spec fn Chart.is_short(self, group: Group) -> Bool {
+  tally = tally_of(@position, @passes, group)
+  tally.candidates < tally.held
+}
+
+// Lists every group that's short, apart from those that still would be with fewer members.
 pub fn Chart.shortfalls(self) -> List<Tally> {
+  claim every tally in result {
+    @is_to_blame(tally.group) and tally == tally_of(@position, @passes, tally.group)
+  }
+
+  claim every group: Group {
+    if @is_to_blame(group) {
+      any tally in result { tally.group == group }
+    }
+  }
+
   short = @tallies.filter(tally => tally.candidates < tally.held)
-  short.filter(tally => not short.any(other => other.group.is_inside(tally.group)))
+  smallest = short.filter(tally => not short.any(other => other.group.is_inside(tally.group)))
+  prove not @is_short(Group {})
+  prove every tally in @tallies { short.has(tally) == @is_short(tally.group) }
+  prove every tally in short {
+    if @is_to_blame(tally.group) { smallest.has(tally) }
+  }
+
+  smallest
 }
 
 // The passes behind the shortfalls. At least one of each group's was false.
 pub fn Chart.doubted_passes(self) -> List<Pass> {
+  // A player who has nothing to do with a shortfall isn't doubted, and South never is.
+  claim every pass: Pass {
+    result.has(pass)
+      == (is_believed(@position.turns, pass)
+        and any group: Group { @is_to_blame(group) and group.made(pass) })
+  }
+
   shortfalls = @shortfalls()
   @passes.filter(pass => shortfalls.any(tally => tally.group.made(pass)))
 }
@@ -150,21 +201,24 @@ pub type Deal = Map<Tile, Holder>
 
 pub spec fn holder_in(deal: Deal, tile: Tile) -> Holder { deal.get(tile) else :asleep }
 
+pub spec fn fills_the_hands(deal: Deal, position: Position) -> Bool {
+  every holder: Holder {
+    position.hidden.count(tile => holder_in(deal, tile) == holder) == share(position, holder)
+  }
+}
+
 // A deal fits the evidence if each holder has the right number of tiles, and nobody holds a number
 // that they passed on, unless a play has already shown that pass to be false.
 pub spec fn fits(deal: Deal, position: Position) -> Bool {
-  (every holder: Holder {
-    position.hidden.count(tile => holder_in(deal, tile) == holder) == share(position, holder)
-  })
-    and every pass: Pass {
-      if is_believed(position.turns, pass) {
-        every tile in position.hidden {
-          if holder_in(deal, tile).seat == pass.seat {
-            not tile.has(pass.ends.left) and not tile.has(pass.ends.right)
-          }
+  fills_the_hands(deal, position) and every pass: Pass {
+    if is_believed(position.turns, pass) {
+      every tile in position.hidden {
+        if holder_in(deal, tile).seat == pass.seat {
+          not tile.has(pass.ends.left) and not tile.has(pass.ends.right)
         }
       }
     }
+  }
 }
 
 // However the tiles really lie, if that fits the evidence, the chart hasn't crossed it off, and
@@ -208,6 +262,24 @@ pub proof fn reasons_are_true(chart: Chart, tile: Tile, holder: Holder) {
 
   // Nothing is counted from passes that can't all be true.
   claim if chart.shortfall() is not none { verdict is not :counted_out(_) }
+}
+
+// However the tiles really lie, someone in a doubted group holds a tile that they passed on.
+pub proof fn a_doubted_group_has_a_false_pass(chart: Chart, deal: Deal, group: Group) {
+  require fills_the_hands(deal, chart.position), chart.is_to_blame(group)
+  claim any tile in chart.position.hidden {
+    any pass in chart.passes {
+      group.made(pass)
+        and holder_in(deal, tile).seat == pass.seat
+        and (tile.has(pass.ends.left) or tile.has(pass.ends.right))
+    }
+  }
+
+  if every tile in chart.position.hidden {
+    if group.has(holder_in(deal, tile)) { is_candidate(chart.passes, tile, group) }
+  } {
+    count_candidates(chart.position.hidden, chart.passes, deal, Tile(0, 0), group)
+  }
 }
 
 // A group's tiles are all among its candidates. So if one candidate lies elsewhere, the group has

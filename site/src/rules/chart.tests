@@ -1,5 +1,6 @@
 import ./games { after, east_is_cornered, nines, play_out }
 import ./position { Ends }
+import ./seat { others }
 
 test "before any pass, a hidden tile could be anywhere" {
   chart = Chart(after(nines, "95 53"))
@@ -62,10 +63,11 @@ fn Model.give(edit self, tile: Int, edit tried: Set<Holder>) -> Bool {
   false
 }
 
-fn can_deal(chart: Chart, fixed: (Tile, Holder)? = none) -> Bool {
+fn can_deal(chart: Chart, fixed: (Tile, Holder)? = none, trusted: [Seat] = others) -> Bool {
+  passes = chart.passes.filter(pass => trusted.has(pass.seat))
   allowed = chart.position.hidden.map(tile => Holder.all.filter(holder => {
     if fixed is some((it, its_holder)) and it == tile and its_holder != holder { return false }
-    not chart.passes.any(pass => holder.seat == pass.seat and pass.ends.accept(tile))
+    not passes.any(pass => holder.seat == pass.seat and pass.ends.accept(tile))
   }))
 
   shares = Holder.all.map(holder => share(chart.position, holder))
@@ -100,4 +102,35 @@ test "a holder is left standing exactly when some whole deal gives it the tile" 
 
   // These hands have to reach the rare cases, or the comparison would show little.
   expect counted_out > 20 and impossible > 20
+}
+
+// Lists each set of players whose passes no deal fits, unless any one of them is let off.
+fn culprits(chart: Chart) -> List<List<Seat>> {
+  sets = List.filled_by(8, bits => others.filter(seat => ((bits >> (Int(seat) - 1)) & 1) == 1))
+  sets.filter(
+    seats => not can_deal(chart, trusted: seats)
+      and seats.all(let_off => can_deal(chart, trusted: seats.filter(seat => seat != let_off)))
+  )
+}
+
+test "a pass is doubted exactly when its player is among those whose passes no deal fits" {
+  set_time_limit(120s)
+  var together = 0, several = 0, bystanders = 0
+  for seed in 0..1500 {
+    game = play_out(u32(seed), lie_percent: 10 + seed % 4 * 10)
+    for position in game.positions {
+      chart = Chart(position)
+      found = if can_deal(chart) { [] } else { culprits(chart) }
+      doubted = chart.passes.filter(pass => found.any(seats => seats.has(pass.seat)))
+      expect chart.doubted_passes() == doubted and chart.shortfalls().size == found.size
+
+      if found.is_empty() { continue }
+      together += found.count(seats => seats.size > 1)
+      several += Int(found.size > 1)
+      bystanders += Int(chart.passes.any(pass => pass.seat != :south and not doubted.has(pass)))
+    }
+  }
+
+  // These hands have to reach the rare cases too.
+  expect together > 0 and several > 0 and bystanders > 0
 }
