@@ -1,3 +1,4 @@
+import ./games { east_is_cornered, nines_record }
 import ./position { Laid }
 import ./samples
 
@@ -30,4 +31,24 @@ test "a damaged record is replayed up to its bad move, and no further" {
   var record = copy samples.blocked
   record.moves.insert(3, :play(Laid { inner: 9, outer: 9 }))
   expect record.last_position() == samples.blocked.position_at(3)
+}
+
+// Numbers the moves from 1, as the page does.
+fn doubted_moves(moves: Str) -> List<Int> {
+  record = nines_record(moves)
+  doubted = record.doubted_turns()
+  List.filled_by(record.moves.size, at => at + 1).filter(move => doubted.has(move - 1))
+}
+
+test "the move that brings on a shortfall is doubted, and the others around it aren't" {
+  expect doubted_moves("").is_empty() and doubted_moves("{east_is_cornered} 43").is_empty()
+
+  // West lays one of the ten tiles that East must have. Then South plays, East passes again, and
+  // North and West pass too.
+  expect doubted_moves("{east_is_cornered} 43 32") == [2, 6, 10, 14, 16]
+  expect doubted_moves("{east_is_cornered} 43 32 92 p p p") == [2, 6, 10, 14, 16, 18]
+}
+
+test "question marks stay once a play has shown which pass was false" {
+  expect doubted_moves("{east_is_cornered} 43 32 92 24") == [2, 6, 10, 14, 16]
 }

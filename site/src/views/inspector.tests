@@ -37,3 +37,12 @@ test "a picked tile has a cross from the pass until a play contradicts it" with 
     expect tab.texts(css(".reason button")).join(" ") == why
   }
 }
+
+test "a picked tile of South's is in hand until it's played" with test_tabs {
+  tab = open_nines("95")
+  tab.click(css("[aria-label^='9-5:']"))
+  expect tab.texts(css(".inspector p")) == ["South played it at move 1."]
+
+  tab.click("Previous move")
+  expect tab.texts(css(".inspector p")) == ["It's in South's own hand."]
+}

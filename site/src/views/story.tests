@@ -82,3 +82,20 @@ test "two players who are each short of tiles are both doubted, and the third is
   expect tab.texts(css(".flag button"))
     == [2, 6, 10, 14, 18, 22, 4, 8, 12, 16, 20, 24].map(move => "Go to move {move}")
 }
+
+test "South's false pass lists the tiles that were in hand at the time" {
+  tab = open_nines("95 53 32 21 94 44 45 55 p p p 51 19")
+  tab.type("Move", "9")
+  expect tab.is_visible("South could have played 9-1.")
+}
+
+test "a play that contradicts two passes is flagged with both, wherever the hand is rewound to" {
+  tab = open_nines("95 p 55 p 93 p 51 p 19 35")
+  expect tab.texts(css(".flag button")) == ["Go to move 2", "Go to move 6"]
+  for step in 0..=10 {
+    tab.type("Move", "{step}")
+    expect tab.count(css(".entry.flagged")) == 3
+    expect tab.texts(css(".entry.flagged[data-holder=east]")) == ["pass", "pass", "3-5"]
+    expect tab.is_visible("Go to move 10") == (step is 2 | 6)
+  }
+}
