@@ -41,23 +41,36 @@ const parts_without_hindsight: List<Text> = [
   ".choices td:not(:first-child)",
 ]
 
-test "a rewound hand shows what it would if the later moves had never been entered" {
-  set_time_limit(240s)
-  whole = each(Hand.blocked, :false_pass, :shortfall).record()
+// Goes back through a hand in two browsers. One rewinds, and the other takes each move back for
+// good.
+fn expect_no_hindsight(whole: Record, look_at: fn(BrowserTab, Int)) {
   (rewound, cut) = (open_record(whole), open_record(whole, browser: "other"))
   for at in reverse 0..whole.moves.size {
     rewound.type("Move", "{at}")
     cut.type("Move", "{at + 1}")
     cut.click("Take back the last move")
-    for tab in [rewound, cut] {
-      inspect(tab, telltale(whole.chart_at(at), whole.chart_at(at + 1)))
-    }
+    for tab in [rewound, cut] { look_at(tab, at) }
 
-    expect rewound.count(css(".case")) == 4
     for part in parts_without_hindsight {
       expect (at, part, rewound.texts(css(part))) == (at, part, cut.texts(css(part)))
     }
   }
+}
+
+test "a rewound hand shows what it would if the later moves had never been entered" {
+  set_time_limit(240s)
+  whole = each(Hand.blocked, :false_pass, :shortfall).record()
+  expect_no_hindsight(whole, (tab, at) => {
+    inspect(tab, telltale(whole.chart_at(at), whole.chart_at(at + 1)))
+    expect tab.count(css(".case")) == 4
+  })
+}
+
+test "the table of numbers knows nothing of the later moves either" {
+  set_time_limit(240s)
+  expect_no_hindsight(Hand.shortfall.record(), (tab, _) => {
+    if tab.count(css(".numbers")) == 0 { tab.click("Number by number") }
+  })
 }
 
 test "the page draws the chart of just the moves so far, at every step" {
@@ -71,7 +84,8 @@ test "the page draws the chart of just the moves so far, at every step" {
     now = Chart(so_far)
     tab.type("Move", "{at + 1}")
     expect_crosses(tab, now)
-    expect_players(tab, now)
+    expect_table(tab, so_far)
+    expect_passed_numbers(tab, now)
     expect_cases(tab, now, telltale(now, before))
   }
 }
@@ -87,9 +101,20 @@ fn expect_crosses(tab: BrowserTab, chart: Chart) {
   }
 }
 
-fn expect_players(tab: BrowserTab, chart: Chart) {
-  left = Seat.all.map(seat => chart.position.tiles_left(seat))
+fn expect_table(tab: BrowserTab, seen: Position) {
+  left = Seat.all.map(seat => seen.tiles_left(seat))
   expect tab.texts(css(".ledger b")) == (left + [15, 40 - left.sum()]).map(count => "{count}")
+  expect tab.count(css(".board .laid")) == 40 - left.sum()
+  for at, seat in Seat.all {
+    expect tab.count(css(".player[data-holder={seat.name}] :is(.domino, .backs i)")) == left[at]
+  }
+
+  ends = seen.ends else panic("a tile is down")
+  expect tab.texts(css(".ends"))
+    == ["Open: {min(ends.left, ends.right)} and {max(ends.left, ends.right)}"]
+}
+
+fn expect_passed_numbers(tab: BrowserTab, chart: Chart) {
   for seat in Seat.all {
     passed = chart.passed_numbers(seat).map(pips => "{pips}").join(" ")
     shown = tab.texts(css(".player[data-holder={seat.name}] .lacks")).join("")

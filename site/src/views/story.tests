@@ -99,3 +99,11 @@ test "a play that contradicts two passes is flagged with both, wherever the hand
     expect tab.is_visible("Go to move 10") == (step is 2 | 6)
   }
 }
+
+test "a shortfall still leads to its passes when it's about to be cleared up" {
+  tab = open_nines("{east_is_cornered} 43 32 92 24")
+  expect tab.texts(css(".flag button")) == ["Go to move 14"]
+
+  tab.click("Previous move")
+  expect tab.texts(css(".flag button")) == [2, 6, 10, 14].map(move => "Go to move {move}")
+}
