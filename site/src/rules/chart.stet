@@ -74,13 +74,6 @@ pub fn Chart.new(take position: Position) -> Chart {
 
 // How many of the hidden tiles a holder has.
 pub fn share(position: Position, holder: Holder) -> Int {
-  claim result == match holder {
-    :east => position.tiles_left(:east)
-    :north => position.tiles_left(:north)
-    :west => position.tiles_left(:west)
-    :asleep => 15
-  }
-
   if holder.seat is some(seat) { position.tiles_left(seat) } else { tiles_asleep }
 }
 
@@ -243,6 +236,18 @@ pub proof fn a_pass_rules_out(chart: Chart, pass: Pass, tile: Tile, holder: Hold
   require is_believed(chart.position.turns, pass), holder.seat == pass.seat
   require tile.has(pass.ends.left) or tile.has(pass.ends.right)
   claim chart.verdict(tile, holder) is :passed(_)
+}
+
+// Each player has ten tiles, less those that they've played, and fifteen stay asleep.
+pub proof fn shares_follow_the_deal(position: Position, seat: Seat, holder: Holder) {
+  claim position.tiles_left(seat)
+    == 10 - position.turns.count(turn => turn.seat == seat and turn.act is :played(_))
+  claim share(position, holder) == match holder {
+    :east => position.tiles_left(:east)
+    :north => position.tiles_left(:north)
+    :west => position.tiles_left(:west)
+    :asleep => 15
+  }
 }
 
 // The reason that's given for a cross is true.

@@ -130,11 +130,7 @@ fn remove_tile(edit tiles: List<Tile>, tile: Tile) {
   if tiles.find(tile) is some(at) { _ = tiles.remove(at) }
 }
 
-pub fn Position.tiles_left(self, seat: Seat) -> Int {
-  claim result == 10 - @turns.count(turn => turn.seat == seat and turn.act is :played(_))
-
-  left_with(@turns, seat)
-}
+pub fn Position.tiles_left(self, seat: Seat) -> Int { left_with(@turns, seat) }
 
 pub fn Position.place_of(self, tile: Tile) -> Place {
   claim match result {
