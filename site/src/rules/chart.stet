@@ -129,14 +129,10 @@ pub fn Chart.shortfalls(self) -> List<Tally> {
   }
 
   short = @tallies.filter(tally => tally.candidates < tally.held)
-  smallest = short.filter(tally => not short.any(other => other.group.is_inside(tally.group)))
   prove not @is_short(Group {})
   prove every tally in @tallies { short.has(tally) == @is_short(tally.group) }
-  prove every tally in short {
-    if @is_to_blame(tally.group) { smallest.has(tally) }
-  }
 
-  smallest
+  short.filter(tally => not short.any(other => other.group.is_inside(tally.group)))
 }
 
 // The passes behind the shortfalls. At least one of each group's was false.

@@ -81,6 +81,8 @@ fn replay(dealt: Dealt, opener: Seat, moves: [Move]) -> Position {
   var position = Position(dealt, opener)
   for at, move in moves {
     invariant is_after(position, dealt, opener, moves[..at])
+
+    // None of the moves so far was refused.
     invariant are_legal(dealt, opener, moves[..at])
 
     proof laws.only_illegal_moves_are_refused(position, dealt, opener, moves[..at], move)
