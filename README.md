@@ -16,28 +16,36 @@ The page opens on one of two made-up hands, just before a disputed play.
 
 ## The rules that it keeps
 
-| Rule | What's proved |
-|-|-|
-| All fifty-five tiles are accounted for at every step. | Each tile is in exactly one place: played, in South's hand, or hidden. The hidden ones are just enough for the other three hands and the fifteen asleep. |
-| A holder is ruled out only by evidence available at that point. | If the hidden tiles could lie some way, given the size of each hand and the passes not yet contradicted, then the chart crosses off no part of it. Such a pass does cross its player off both open numbers. The chart at a move is the same whatever moves come after. |
-| A play that contradicts an earlier pass is flagged along with that pass. | Both are flagged, for every such pair. The only other move to get that flag is a pass by South with a playable tile in hand. |
+| Rule | What's proved | What's only tested |
+|-|-|-|
+| All fifty-five tiles are accounted for at every step. | Each tile is in exactly one place: played, in South's hand, or hidden. The hidden ones are just enough for the other three hands and the fifteen asleep. | The counts on the page, which are read back at every step of three hands. |
+| A holder is ruled out only by evidence… | If the hidden tiles could lie some way, given the size of each hand and the passes not yet contradicted, then the chart crosses off no part of it. Such a pass does cross its player off both open numbers, and those are exactly the numbers listed as passed on. A pass that's given as the reason for a cross is such a pass, by that player, on a number of that tile. | That the chart crosses off *all* that it could. It's compared with a search for a whole deal. |
+| …available at that point. | The chart at a step of a legal hand is made from the moves up to there, all of them and in order. It's the same whatever moves come after. | That the page draws that chart. At every step of three hands, the crosses, the table and one picked tile are read back, and compared with a page whose later moves have been taken back. *Number by number* is compared in that way for one hand. |
+| A play that contradicts an earlier pass is flagged along with that pass. | Both are flagged, for every such pair. So is a pass by South with a playable tile in hand, and no other move gets that flag. | That the page shows the flags, and that each leads to the other. |
 
-It's also proved that rounding shows 0% or 100% only when none or all of the counted deals agree. The claims are in site/src/rules/, and cover the calls that return.
+These are proved too:
 
-These are only tested:
+- **Each pass has the right seat and numbers.** The opener moves first, and the turn goes to the right. A play changes only the end that it's laid on, and a pass changes neither. A pass is recorded with the numbers that the plays before it left open.
+- **A move is refused exactly when it breaks the rules of play** in rules/laws.stet, and a hand ends exactly when someone has gone out or four have passed in a row.
+- **A hand from the form or a link has only legal moves,** and adding a move or taking one back keeps it so. That the page changes its moves in no other way isn't proved. If a saved hand is damaged, its replay stops just before the first illegal move.
+- **The passes in doubt at a step** are exactly the uncontradicted ones of each smallest group of players that's short of tiles. However the hidden tiles lie, someone in that group passed falsely.
+- Rounding shows 0% or 100% only when none or all of the counted deals agree.
 
-- That the chart crosses off *all* that it could. It's compared with a search for a whole deal.
+The claims are in site/src/rules/, and cover the calls that return. None covers review.stet or a view. Where a link or a saved hand is read, it's checked at run time that South has ten different tiles, and that each number is from 0 to 9.
+
+These are only tested too:
+
+- That a group is found to be short whenever no deal fits its passes. That's compared with a search for a whole deal.
+- Gathering each step's doubts into the question marks on the list of moves, with the move that brought them on.
 - The count of deals behind the odds, which is compared with a slow count.
-- Which moves are refused, whose turn it is and when a hand ends.
-- The question marks on passes that can't all be true.
-- Typed moves, links, saving, and all that's drawn, including that the page shows the chart for the right move.
+- That typed moves and links are read as they were meant, saving, and all that's drawn.
 
 ## What the brief left open
 
 - Play goes to the right: South, East, North, West. Anyone may open, with any tile. A hand ends when someone goes out, or after four passes in a row. It isn't scored.
 - Counting is evidence too. If passes leave a player with eight tiles only eight candidates, nobody else has those. The same goes for two or three players together.
 - A play that contradicts a pass is accepted, since that does happen. From that play on, the pass is evidence for neither number. Rewound to before it, the chart still believes the pass, as the table did. The list of moves shows both flags at every step.
-- Passes can leave players too few tiles to fill their hands, with no play to show which was false. Those passes get a question mark, as does the move that brought it on. While that lasts, the chart shows the passes, with no counting or odds.
+- Passes can leave players too few tiles to fill their hands, with no play to show which was false. Those passes get a question mark, as does the move that brought it on. Each player or group that's short gets its own flag, and a group isn't doubted if part of it is short without the rest. While a shortfall lasts, the chart shows the passes, with no counting or odds.
 - The view is always South's, even when someone else's play is in dispute.
 - The odds treat every deal that fits the evidence as equally likely. They read nothing into which tile a player chose.
 
