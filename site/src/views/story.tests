@@ -107,3 +107,12 @@ test "a shortfall still leads to its passes when it's about to be cleared up" {
   tab.click("Previous move")
   expect tab.texts(css(".flag button")) == [2, 6, 10, 14].map(move => "Go to move {move}")
 }
+
+test "no tile is called certain while the passes can't all be true" {
+  // All three have passed on the 6-0, but East must hold seven tiles that East passed on.
+  tab = open_nines(two_are_short)
+  tab.type("Move", "23")
+  expect tab.has_text(css(".flag"), "East must hold 10 tiles, but the passes leave 3 ")
+  expect tab.count(css(".settled")) == 0
+  expect tab.count(css(".cell[data-holder=asleep]")) == 0
+}
