@@ -172,6 +172,11 @@ pub fn Chart.holders(self, tile: Tile) -> List<Holder> {
   Holder.all.filter(holder => @verdict(tile, holder) == :possible)
 }
 
+// The holder that a hidden tile is known to have.
+pub fn Chart.certain_holder(self, tile: Tile) -> Holder? {
+  if @holders(tile) is [only] { only } else { none }
+}
+
 // The numbers that a seat has passed on, in the passes that are still believed.
 pub fn Chart.passed_numbers(self, seat: Seat) -> List<Pips> {
   claim every pips: Pips {
@@ -225,6 +230,16 @@ pub proof fn only_evidence_rules_out(chart: Chart, deal: Deal, tile: Tile) {
   } by {
     group_holds_only_candidates(chart, deal, tile, tally.group)
   }
+}
+
+// A tile that's called certain is there in every deal that fits. If the passes can't all be true,
+// no deal fits, so then it has to be there in any deal at all.
+pub proof fn what_is_certain_is_so(chart: Chart, deal: Deal, tile: Tile) {
+  require fills_the_hands(deal, chart.position), chart.position.hidden.has(tile)
+  require chart.shortfall() is not none or fits(deal, chart.position)
+  claim if chart.certain_holder(tile) is some(holder) { holder_in(deal, tile) == holder }
+
+  if fits(deal, chart.position) { only_evidence_rules_out(chart, deal, tile) }
 }
 
 // A pass crosses its seat off every tile that shows either of the open numbers.

@@ -104,6 +104,23 @@ test "a holder is left standing exactly when some whole deal gives it the tile" 
   expect counted_out > 20 and impossible > 20
 }
 
+test "a holder is certain exactly when some deal gives it the tile, and none gives it to another" {
+  set_time_limit(120s)
+  var certain = 0, unfounded = 0
+  for seed in 0..200 {
+    game = play_out(u32(seed), lie_percent: seed % 4 * 10)
+    chart = Chart(game.positions[game.moves.size])
+    for tile in chart.position.hidden {
+      holders = Holder.all.filter(holder => can_deal(chart, (tile, holder)))
+      expect chart.certain_holder(tile) == if holders is [only] { some(only) } else { none }
+      certain += Int(holders.size == 1)
+      unfounded += Int(holders.is_empty() and chart.holders(tile).size == 1)
+    }
+  }
+
+  expect certain > 20 and unfounded > 20
+}
+
 // Lists each set of players whose passes no deal fits, unless any one of them is let off.
 fn culprits(chart: Chart) -> List<List<Seat>> {
   sets = List.filled_by(8, bits => others.filter(seat => ((bits >> (Int(seat) - 1)) & 1) == 1))

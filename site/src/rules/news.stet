@@ -11,7 +11,7 @@ pub data News {
   tallies: List<Tally> = [],
   // Tiles that got a possible holder back, because a pass is no longer trusted.
   reopened: Set<Tile> = Set(),
-  // Tiles that have just been left with one holder.
+  // Tiles whose holder has just become certain.
   settled: Map<Holder, List<Tile>> = Map(),
 }
 
@@ -31,8 +31,8 @@ pub fn News.between(before: Chart, after: Chart) -> News {
       }
     }
 
-    if after.holders(tile) is [only] and before.holders(tile).size > 1 {
-      found.settled.get_or_insert(only, []).push(tile)
+    if after.certain_holder(tile) is some(holder) and before.certain_holder(tile) != holder {
+      found.settled.get_or_insert(holder, []).push(tile)
     }
   }
 

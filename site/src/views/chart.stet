@@ -38,7 +38,7 @@ view Cell(tile: Tile, is_picked: Bool, on.pick) {
 
   live known_holder: Text? = match @place {
     :in_hand => "south"
-    :hidden if @holders is [only] => only.name
+    :hidden if review.chart.certain_holder(tile) is some(holder) => holder.name
     else => none
   }
 

@@ -45,9 +45,8 @@ fn lesson(turn: Turn) -> Text {
   name = review.name(turn.seat)
   if turn.seat == :south { return say(:own_move(name)) }
   tile = turn.tile() else return say(:pass_crosses(name, review.news.crossed_by_pass.size))
-  holders = review.previous_chart.holders(tile)
-  if holders is [only] and only.seat == turn.seat { return say(:was_known(name)) }
-  say(:was_open(phrases.any_of(holders)))
+  if review.previous_chart.certain_holder(tile)?.seat == turn.seat { return say(:was_known(name)) }
+  say(:was_open(phrases.any_of(review.previous_chart.holders(tile))))
 }
 
 view Deductions(news: News) {
