@@ -172,9 +172,9 @@ pub fn Chart.holders(self, tile: Tile) -> List<Holder> {
   Holder.all.filter(holder => @verdict(tile, holder) == :possible)
 }
 
-// The holder that a hidden tile is known to have.
+// The holder that a hidden tile is known to have. Passes that can't all be true settle nothing.
 pub fn Chart.certain_holder(self, tile: Tile) -> Holder? {
-  if @holders(tile) is [only] { only } else { none }
+  if @shortfall() is none and @holders(tile) is [only] { only } else { none }
 }
 
 // The numbers that a seat has passed on, in the passes that are still believed.
