@@ -151,3 +151,31 @@ test "a pass is doubted exactly when its player is among those whose passes no d
   // These hands have to reach the rare cases too.
   expect together > 0 and several > 0 and bystanders > 0
 }
+
+test "a move has a question mark exactly when it makes new culprits, or is a pass of a culprit's" {
+  set_time_limit(120s)
+  var narrowed = 0
+  for seed in 0..1500 {
+    game = play_out(u32(seed), lie_percent: 10 + seed % 4 * 10)
+    var marked = Set<Int>(), before = List<List<Seat>>()
+    for at, position in game.positions[1..] {
+      chart = Chart(position)
+      found = if chart.shortfall() is none { [] } else { culprits(chart) }
+      for seats in found {
+        for pass in chart.passes.filter(it => seats.has(it.seat)) { marked.add(pass.at) }
+
+        if before.has(seats) { continue }
+        marked.add(at)
+        narrowed += Int(
+          game.moves[at] != :pass and before.any(it => seats.all(seat => it.has(seat)))
+        )
+      }
+
+      before = found
+    }
+
+    expect (seed, game.record().doubted_turns()) == (seed, marked)
+  }
+
+  expect narrowed > 0
+}

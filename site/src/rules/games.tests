@@ -34,6 +34,16 @@ pub fn nines_record(moves: Str) -> Record {
 // A whole hand, with the deal that South never gets to see.
 pub data Game { owners: Map<Tile, Seat>, moves: List<Move>, positions: List<Position> }
 
+pub fn Game.record(self) -> Record {
+  Record {
+    title: "",
+    names: ["", "", "", ""],
+    dealt: @positions[0].hand.sorted(),
+    opener: @positions[0].to_move,
+    moves: @moves,
+  }
+}
+
 // Shuffles, deals and plays to the end. `lie_percent` of the turns are passes, true or not.
 pub fn play_out(seed: u32, lie_percent: Int = 0) -> Game {
   var rng = random.new(seed), shuffled = full_set()
