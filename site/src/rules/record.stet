@@ -1,7 +1,6 @@
 // A hand as the club wrote it down, which can be rewound to any move.
-import ./chart { Chart }
+import ./chart { Chart, Group }
 import ./laws { are_legal, can_follow, is_after, is_replay_of }
-import ./passes { Pass }
 import ./position { Dealt, Move, Position }
 import ./seat { Seat }
 import ./tile { Tile }
@@ -56,13 +55,14 @@ pub fn Record.disputed_steps(self) -> List<Int> {
 // The turns that can't all be right: each move that brings on a shortfall, and the passes behind
 // it.
 pub fn Record.doubted_turns(self) -> Set<Int> {
-  var doubted = Set<Int>(), before = List<Pass>()
+  var doubted = Set<Int>(), before = List<Group>()
   for at in 0..@moves.size {
-    passes = @chart_at(at + 1).doubted_passes()
-    if passes.any(pass => not before.has(pass)) { doubted.add(at) }
-    for pass in passes { doubted.add(pass.at) }
+    after = @chart_at(at + 1)
+    short = after.shortfalls().map(tally => tally.group)
+    if short.any(group => not before.has(group)) { doubted.add(at) }
+    for pass in after.doubted_passes() { doubted.add(pass.at) }
 
-    before = passes
+    before = short
   }
 
   doubted

@@ -1,4 +1,3 @@
-import ./chart { Group }
 import ./draft { Draft }
 import ./games { east_is_cornered, nines_record, tiles }
 import ./position { Laid }
