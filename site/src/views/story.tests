@@ -1,6 +1,7 @@
 import test_tabs { css, open_tab }
 import ../rules/games { east_is_cornered, two_are_short }
-import ../steps { open_nines }
+import ../rules/samples
+import ../steps { open_nines, open_record }
 
 with test_tabs
 
@@ -115,4 +116,14 @@ test "no tile is called certain while the passes can't all be true" {
   expect tab.has_text(css(".flag"), "East must hold 10 tiles, but the passes leave 3 ")
   expect tab.count(css(".settled")) == 0
   expect tab.count(css(".cell[data-holder=asleep]")) == 0
+}
+
+test "going out rings the tiles that it crosses the player off" {
+  // Eighteen tiles are still hidden, and the 1-0 that Lázaro lays is ringed too.
+  tab = open_record(samples.false_pass)
+  tab.type("Move", "43")
+  expect tab.count(css(".cell .crossed[data-holder=west]")) == 0
+  tab.click("Next move")
+  expect tab.count(css(".cell .crossed[data-holder=west]")) == 18
+  expect tab.count(css(".cell.changed")) == 19
 }
