@@ -84,6 +84,7 @@ test "the page draws the chart of just the moves so far, at every step" {
     now = Chart(so_far)
     tab.type("Move", "{at + 1}")
     expect_crosses(tab, now)
+    expect_rings(tab, before, now)
     expect_table(tab, so_far)
     expect_passed_numbers(tab, now)
     expect_cases(tab, now, telltale(now, before))
@@ -99,6 +100,16 @@ fn expect_crosses(tab: BrowserTab, chart: Chart) {
     expect tab.count(css(".cell {cross}")) == cells.size
     expect cells.is_empty() or tab.count(css(":is({cells.join(", ")}) {cross}")) == cells.size
   }
+}
+
+// A tile is ringed if it has just been laid, or has gained or lost a cross.
+fn expect_rings(tab: BrowserTab, before: Chart, now: Chart) {
+  var ringed = now.position.hidden.filter(tile => before.holders(tile) != now.holders(tile))
+  if now.position.turns.last()?.tile() is some(laid) { ringed.push(laid) }
+
+  cells = ringed.map(cell)
+  expect tab.count(css(".cell.changed")) == cells.size
+  expect cells.is_empty() or tab.count(css(":is({cells.join(", ")}).changed")) == cells.size
 }
 
 fn expect_table(tab: BrowserTab, seen: Position) {
