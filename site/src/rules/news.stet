@@ -4,10 +4,11 @@ import ./seat { Holder }
 import ./tile { Tile }
 
 pub data News {
-  // Tiles that lost a possible holder, to a pass or to counting.
+  // Tiles that lost or gained a possible holder, for any reason.
+  changed: Set<Tile> = Set(),
+  // Tiles that lost one to a pass.
   crossed_by_pass: Set<Tile> = Set(),
-  crossed_by_count: Set<Tile> = Set(),
-  // The counts that did that crossing.
+  // The counts that crossed off a holder.
   tallies: List<Tally> = [],
   // Tiles that got a possible holder back, because a pass is no longer trusted.
   reopened: Set<Tile> = Set(),
@@ -18,14 +19,12 @@ pub data News {
 pub fn News.between(before: Chart, after: Chart) -> News {
   var found = News {}
   for tile in after.position.hidden {
+    if before.holders(tile) != after.holders(tile) { found.changed.add(tile) }
     for holder in Holder.all {
       match (before.verdict(tile, holder), after.verdict(tile, holder)) {
         (:possible, :possible) => {}
         (:possible, :passed(_)) => found.crossed_by_pass.add(tile)
-        (:possible, :counted_out(tally)) => {
-          found.crossed_by_count.add(tile)
-          if not found.tallies.has(tally) { found.tallies.push(tally) }
-        }
+        (:possible, :counted_out(tally)) if not found.tallies.has(tally) => found.tallies.push(tally)
         (_, :possible) => found.reopened.add(tile)
         else => {}
       }
@@ -37,8 +36,4 @@ pub fn News.between(before: Chart, after: Chart) -> News {
   }
 
   found
-}
-
-pub fn News.changed(self, tile: Tile) -> Bool {
-  @crossed_by_pass.has(tile) or @crossed_by_count.has(tile) or @reopened.has(tile)
 }

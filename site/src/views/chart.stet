@@ -45,7 +45,7 @@ view Cell(tile: Tile, is_picked: Bool, on.pick) {
   <button
     class="plain cell"
     class.played={@place is :played(_)}
-    class.changed={review.news.changed(tile) or @place == :played(review.step - 1)}
+    class.changed={review.news.changed.has(tile) or @place == :played(review.step - 1)}
     data-holder={@known_holder}
     aria-label={@label}
     aria-pressed={is_picked}
