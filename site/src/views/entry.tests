@@ -64,3 +64,20 @@ test "two tabs can take turns entering one hand" {
   for _ in 0..3 { tab.click("Take back the last move") }
   expect other.is_visible("0 / 0")
 }
+
+test "a saved hand with an illegal move says so, and can be mended with nothing lost" {
+  tab = open_nines("95 53 31")
+  saved = tab.stored(:local, "notebook") else panic("nothing was saved")
+  tab.store(:local, "notebook", saved.replace(`"inner":5,"outer":3`, `"inner":4,"outer":3`))
+  tab.reload()
+  notice = "The replay stops early, because move 2 of this saved hand is damaged. "
+    + "Edit the hand to correct it."
+  expect tab.is_visible(notice) and tab.count(css(".next-move")) == 0
+
+  tab.click("Edit this hand")
+  expect tab.value(css("#written-moves")) == "9-5 4-3 3-1"
+  tab.type(css("#written-moves"), "9-5 5-3 3-1")
+  tab.click("Save")
+  tab.click("Pass")
+  expect not tab.is_visible(notice) and tab.texts(css(".entry")) == ["9-5", "5-3", "3-1", "pass"]
+}

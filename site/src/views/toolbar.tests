@@ -26,9 +26,12 @@ test "deleting asks first, and another tab on that hand moves on" {
   expect tab.texts(css("#hands")) == ["El tranque del sábado"]
 }
 
-test "a damaged notebook gives way to the samples" {
+test "a damaged notebook gives way to the samples, and the page says so" {
+  notice = "The hands that were saved in this browser couldn't be read."
   tab = open_tab("/")
+  expect not tab.is_visible(notice)
+
   tab.store(:local, "notebook", each("nonsense", `{"hands":{},"last_opened":""}`))
   tab.reload()
-  expect tab.texts(css("#hands")) == ["El tranque del sábado"]
+  expect tab.texts(css("#hands")) == ["El tranque del sábado"] and tab.is_visible(notice)
 }
