@@ -95,6 +95,9 @@ fn replay(dealt: Dealt, opener: Seat, moves: [Move]) -> Position {
 pub fn Record.add(edit self, move: Move) {
   claim identical(self, Record { ..old self, moves: @moves })
 
+  // No move is put where a replay wouldn't reach it, even in a damaged record.
+  claim @moves == old @moves or @is_legal()
+
   // A legal move goes on the end, and any other is left out.
   claim if old @is_legal() {
     @is_legal()
