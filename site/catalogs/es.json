@@ -104,6 +104,8 @@
   "site/src/words.Say.delete_question: Delete “{title}”?": "¿Borrar «{title}»?",
   "site/src/words.Say.delete: Delete": "Borrar",
   "site/src/words.Say.cancel: Cancel": "Cancelar",
+  "site/src/words.Say.unreadable_notebook: The hands that were saved in this browser couldn't be read.": "No se pudieron leer las datas guardadas en este navegador.",
+  "site/src/words.Say.damaged_hand: The replay stops early, because move {number} of this saved hand is damaged. Edit the hand to correct it.": "El repaso se corta antes del final, porque la jugada {number} de esta data guardada está dañada. Edita la data para corregirla.",
   "site/src/words.Say.new_hand: New hand": "Nueva data",
   "site/src/words.Say.edit_hand: Edit this hand": "Editar esta data",
   "site/src/words.Say.hand_title: Title": "Título",

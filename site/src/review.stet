@@ -1,6 +1,7 @@
 // The hand that's open, the moment that it has been rewound to, and what follows from those.
 import storage
 import uuid
+import widgets/toasts
 import ./rules/news { News }
 import ./rules/notebook { Notebook }
 import ./rules/odds { Odds }
@@ -13,6 +14,12 @@ import ./words { say }
 const time_per_move = 1.6s
 
 live notebook = storage.slot("notebook", Notebook())
+
+task report_unreadable {
+  run while @notebook.is_unreadable
+
+  toasts.show(say(:unreadable_notebook), kind: :error, duration: 0s)
+}
 
 // Each tab has its own open hand, which another tab may shorten or delete.
 var wanted_id = @notebook.value.last_opened

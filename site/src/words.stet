@@ -101,6 +101,8 @@ pub table Say                               | text: Literal? {
   delete_question(title: Text)              | `Delete “{title}”?`
   delete                                    | `Delete`
   cancel                                    | `Cancel`
+  unreadable_notebook                       | `The hands that were saved in this browser couldn't be read.`
+  damaged_hand(number: Int)                 | `The replay stops early, because move {number} of this saved hand is damaged. Edit the hand to correct it.`
 
   // Setting up a hand
   new_hand                                  | `New hand`

@@ -42,6 +42,13 @@ pub fn Record.last_position(self) -> Position {
   @position_at(@moves.size)
 }
 
+// Only a hand that was changed in the browser's storage can be.
+pub fn Record.is_damaged(self) -> Bool {
+  claim result == not @is_legal()
+
+  @last_position().turns.size < @moves.size
+}
+
 // The moment just before each disputed play.
 pub fn Record.disputed_steps(self) -> List<Int> {
   var steps = List<Int>()
@@ -108,14 +115,9 @@ pub fn Record.add(edit self, move: Move) {
       }
   }
 
+  if @is_damaged() { return }
   position = @last_position()
-  proof laws.only_illegal_moves_are_refused(
-    position,
-    @dealt,
-    @opener,
-    @moves[..position.turns.size],
-    move,
-  )
+  proof laws.only_illegal_moves_are_refused(position, @dealt, @opener, @moves, move)
   if position.refusal(move) is none { @moves.push(move) }
 }
 

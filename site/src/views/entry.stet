@@ -11,7 +11,9 @@ import ./domino { Domino, SeatBadge }
 pub view MoveEntry() {
   is_finished = review.last_position.ending() is not none
 
-  if review.step < review.last_step {
+  if review.record.is_damaged() {
+    <p class="danger" role="alert">{say(:damaged_hand(review.last_step + 1))}</p>
+  } else if review.step < review.last_step {
     if not is_finished {
       <button on.click={review.go_to(review.last_step)}>{say(:go_on)}</button>
     }

@@ -1,4 +1,5 @@
-import test_tabs { css, open_tab }
+import test_tabs { css, open_blank_tab, open_tab }
+import ../rules/games { nines_record }
 import ../steps { open_nines }
 
 with test_tabs
@@ -30,4 +31,12 @@ test "a damaged link says so, and leaves the page working" {
   tab = open_tab("/#eyJkcmFmdCI6")
   expect tab.is_visible("That link is damaged or cut short, so its hand couldn't be opened.")
   expect tab.count(css(".cell")) == 55
+}
+
+test "a link that's saved over a damaged notebook doesn't hide the damage" {
+  tab = open_blank_tab()
+  tab.store(:local, "notebook", "nonsense")
+  tab.visit("/#{link.pack(nines_record("95"))}")
+  expect tab.texts(css(".entry")) == ["9-5"]
+  expect tab.is_visible("The hands that were saved in this browser couldn't be read.")
 }
