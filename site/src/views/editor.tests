@@ -1,4 +1,4 @@
-import test_tabs { css }
+import test_tabs { css, open_tab }
 import ../steps { draft_nines, open_nines, pick }
 
 with test_tabs
@@ -74,4 +74,16 @@ test "a hand can still be entered when the browser can't save it" {
   tab.click("Play 9-5")
   expect tab.texts(css(".entry")) == ["9-5"]
   expect tab.has_text(css("body"), "Your changes couldn't be saved on this device.")
+}
+
+test "saving the form doesn't erase the moves that another tab has added meanwhile" {
+  tab = open_nines("95")
+  other = open_tab("/")
+  tab.click("Edit this hand")
+  other.click("Play 5-3")
+  tab.type("Title", "Jueves")
+  tab.click("Save")
+  expect other.texts(css(".entry")) == ["9-5", "5-3"]
+  expect tab.texts(css("#hands")) == ["Jueves"] and tab.texts(css(".entry")) == ["9-5"]
+  expect tab.is_visible("Another tab has changed this hand, so yours was saved as a separate one.")
 }
