@@ -106,6 +106,8 @@
   "site/src/words.Say.cancel: Cancel": "Cancelar",
   "site/src/words.Say.unreadable_notebook: The hands that were saved in this browser couldn't be read.": "No se pudieron leer las datas guardadas en este navegador.",
   "site/src/words.Say.damaged_hand: The replay stops early, because move {number} of this saved hand is damaged. Edit the hand to correct it.": "El repaso se corta antes del final, porque la jugada {number} de esta data guardada está dañada. Edita la data para corregirla.",
+  "site/src/words.Say.out_of_date: Another tab has changed this hand, so that wasn't done. Check the hand, and try again.": "Otra pestaña cambió esta data, así que eso no se hizo. Revisa la data e inténtalo de nuevo.",
+  "site/src/words.Say.saved_apart: Another tab has changed this hand, so yours was saved as a separate one.": "Otra pestaña cambió esta data, así que la tuya se guardó aparte.",
   "site/src/words.Say.new_hand: New hand": "Nueva data",
   "site/src/words.Say.edit_hand: Edit this hand": "Editar esta data",
   "site/src/words.Say.hand_title: Title": "Título",

@@ -62,16 +62,28 @@ pub fn open(chosen: Str) {
   go_to(@record.first_step())
 }
 
-pub fn save(saved_id: Str, saved: Record) {
-  @notebook.change(it => it.put(saved_id, saved))
-  open(saved_id)
+pub fn add_hand(added: Record) {
+  new_id = "{uuid.v4(Random.bytes(16))}"
+  if not @notebook.change(it => it.put(new_id, added, none)) { panic("a new id is in use") }
+  open(new_id)
 }
 
-pub fn new_id() -> Text { "{uuid.v4(Random.bytes(16))}" }
+// If another tab has changed the hand since the form was opened, both versions are kept.
+pub fn correct(hand_id: Str, original: Record, correction: Record) {
+  if @notebook.change(it => it.put(hand_id, correction, original)) {
+    open(hand_id)
+  } else {
+    add_hand(correction)
+    toasts.show(say(:saved_apart), kind: :warning, duration: 0s)
+  }
+}
 
 // A hand that's already in the notebook isn't added again.
 pub fn receive(sent: Record) {
-  save(@hands.keys().first_where(kept => @hands[kept] == sent) else new_id(), sent)
+  match @hands.keys().first_where(it => @hands[it] == sent) {
+    some(kept) => open(kept)
+    none => add_hand(sent)
+  }
 }
 
 pub fn delete(doomed: Str) {
@@ -79,12 +91,13 @@ pub fn delete(doomed: Str) {
   open(@hands.keys()[0])
 }
 
-pub fn add_moves(moves: [Move]) {
-  change_record(it => {
+pub fn add_moves(moves: [Move]) -> ignorable Bool {
+  were_added = change_record(it => {
     for move in moves { it.add(move) }
   })
 
   go_to(@last_step)
+  were_added
 }
 
 pub fn take_back() {
@@ -98,9 +111,15 @@ pub fn settle_dispute(tile: Tile) {
   change_record(it => it.disputes.retain((other, _) => other != tile))
 }
 
-fn change_record(make_change: pure fn(edit Record)) {
-  open_id = copy @id
-  @notebook.change(it => it.change(open_id, make_change))
+// A change is meant for the hand that's showing, so it isn't made if another tab has saved a
+// different one that this tab hadn't heard of.
+fn change_record(make_change: fn(edit Record)) -> ignorable Bool {
+  (open_id, shown) = (copy @id, copy @record)
+  var changed = copy shown
+  make_change(edit changed)
+  was_made = @notebook.change(it => it.put(open_id, changed, shown))
+  if not was_made { toasts.show(say(:out_of_date), kind: :warning) }
+  was_made
 }
 
 pub fn toggle_playing() {

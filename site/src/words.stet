@@ -103,6 +103,8 @@ pub table Say                               | text: Literal? {
   cancel                                    | `Cancel`
   unreadable_notebook                       | `The hands that were saved in this browser couldn't be read.`
   damaged_hand(number: Int)                 | `The replay stops early, because move {number} of this saved hand is damaged. Edit the hand to correct it.`
+  out_of_date                               | `Another tab has changed this hand, so that wasn't done. Check the hand, and try again.`
+  saved_apart                               | `Another tab has changed this hand, so yours was saved as a separate one.`
 
   // Setting up a hand
   new_hand                                  | `New hand`

@@ -21,14 +21,16 @@ pub fn Notebook.surviving(self, id: Str) -> Text {
   if @hands.has(id) { id } else { @hands.keys()[0] }
 }
 
-// Adds a hand, or replaces one with its correction, which inherits its disputes.
-pub fn Notebook.put(edit self, id: Str, take record: Record) {
-  if @hands.get(id) is some(earlier) { record.adopt_disputes(earlier.disputes) }
-  @hands[id] = record
-}
+// Puts a hand in place of the one that it was made from, which is none for a new hand. Returns false
+// if that's no longer what the notebook has, as when another tab has changed it.
+pub fn Notebook.put(edit self, id: Str, take record: Record, made_from: read Record?) -> Bool {
+  claim result == ((old @hands).get(id) == made_from)
+  claim if result { @hands.get(id) == record } else { identical(self, old self) }
+  claim every other, hand in old @hands { other == id or @hands.get(other) == hand }
 
-pub fn Notebook.change(edit self, id: Str, make_change: fn(edit Record)) {
-  if edit @hands.get(id) is some(record) { make_change(edit record) }
+  if @hands.get(id) != made_from { return false }
+  @hands[id] = record
+  true
 }
 
 // Deleting the last hand brings the samples back.

@@ -94,8 +94,7 @@ view TypedMoves() {
       return
     }
 
-    review.add_moves(moves)
-    @typed = ""
+    if review.add_moves(moves) { @typed = "" }
     @complaint = none
   }
 

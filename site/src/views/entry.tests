@@ -81,3 +81,16 @@ test "a saved hand with an illegal move says so, and can be mended with nothing 
   tab.click("Pass")
   expect not tab.is_visible(notice) and tab.texts(css(".entry")) == ["9-5", "5-3", "3-1", "pass"]
 }
+
+test "a tab that was out of date catches up, and keeps the moves that it couldn't add" {
+  tab = open_nines("95 53")
+  newest = tab.stored(:local, "notebook")
+  tab.click("Take back the last move")
+  tab.store(:local, "notebook", newest, is_heard: false)
+  tab.type(field, "p")
+  tab.click("Add")
+  expect tab.is_visible("What did North do?") and tab.value(field) == "p"
+
+  tab.click("Add")
+  expect tab.texts(css(".entry")) == ["9-5", "5-3", "pass"]
+}

@@ -9,16 +9,24 @@ import ../words { say }
 import ./editor { Editor }
 import ./sharing { ShareDialog }
 
-data Editing { id: Text, heading: Text, start: Draft }
+type Editing = new_hand | correction(id: Text, original: Record)
 
 var editing: Editing? = none
 
-fn add_hand() {
-  @editing = Editing { id: review.new_id(), heading: say(:new_hand), start: Draft {} }
-}
+fn add_hand() { @editing = :new_hand }
 
-fn edit_hand() {
-  @editing = Editing { id: review.id, heading: say(:edit_hand), start: Draft.from(review.record) }
+fn edit_hand() { @editing = :correction(review.id, review.record) }
+
+fn save(edited: Editing, take record: Record) {
+  match edited {
+    :new_hand => review.add_hand(record)
+    :correction(id, original) => {
+      record.adopt_disputes(original.disputes)
+      review.correct(id, original, record)
+    }
+  }
+
+  @editing = none
 }
 
 fn title_of(record: Record) -> Text {
@@ -62,12 +70,9 @@ pub view Toolbar() {
   if @is_sharing { <ShareDialog on.close={@is_sharing = false}/> }
   if @editing is some(editing) {
     <Editor
-      heading={editing.heading}
-      start={editing.start}
-      on.save={
-        review.save(editing.id, value)
-        @editing = none
-      }
+      heading={say(if editing is :new_hand { :new_hand } else { :edit_hand })}
+      start={if editing is :correction(_, original) { Draft.from(original) } else { Draft {} }}
+      on.save={save(editing, value)}
       on.close={@editing = none}
     />
   }
