@@ -1,4 +1,4 @@
-import test_tabs { css, open_tab }
+import test_tabs { BrowserTab, css, open_tab }
 import ../steps { open_nines }
 
 with test_tabs
@@ -45,4 +45,20 @@ test "a dispute recalls only the passes that came before its play" {
   tab.click("Previous move")
   tab.click("Dispute this play")
   expect tab.texts(css(".heard")) == ["It leaves 9 open, after a pass on that number by East."]
+}
+
+// North's 5-3 is the last move, and has a note.
+fn open_noted() -> BrowserTab {
+  tab = open_nines("95 p 53")
+  tab.click("Dispute this play")
+  tab.type("What's the argument?", "Why not 5-5?")
+  tab.click("Last move")
+  tab
+}
+
+test "taking back a play asks before it erases the play's note" {
+  tab = open_noted()
+  tab.click("Take back the last move")
+  expect tab.texts(css(".entry.disputed")) == ["5-3"]
+  expect tab.has_text(css(".confirm"), "Why not 5-5?")
 }
