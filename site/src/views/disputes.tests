@@ -62,3 +62,41 @@ test "taking back a play asks before it erases the play's note" {
   expect tab.texts(css(".entry.disputed")) == ["5-3"]
   expect tab.has_text(css(".confirm"), "Why not 5-5?")
 }
+
+type Removal = take_back | cut_short | replace_play
+
+fn Removal.make(self, tab: BrowserTab) {
+  if self == :take_back {
+    tab.click("Take back the last move")
+    return
+  }
+
+  tab.click("Edit this hand")
+  tab.type(css("#written-moves"), if self == :cut_short { "95 p" } else { "95 p 52" })
+  tab.click("Save")
+}
+
+test "however a play is removed, its note is erased only if someone agrees to that" {
+  set_time_limit(120s)
+  (removal, agrees) = (each(Removal.take_back, :cut_short, :replace_play), each(false, true))
+  tab = open_noted()
+  removal.make(tab)
+  expect tab.has_text(css("body"), "Why not 5-5?")
+
+  tab.click(css(".confirm button", text: if agrees { "Delete" } else { "Cancel" }))
+  expect tab.count(css("#written-moves")) == Int(removal != :take_back and not agrees)
+  tab.reload()
+  expect tab.count(css(".entry", text: "5-3")) == Int(not agrees)
+  if agrees { return }
+  tab.click("Before 3: North plays 5-3")
+  expect tab.value("What's the argument?") == "Why not 5-5?"
+}
+
+test "a correction that keeps a play keeps its note, without asking" {
+  tab = open_noted()
+  tab.click("Edit this hand")
+  tab.type(css("#written-moves"), "95 53")
+  tab.click("Save")
+  tab.click("Before 2: East plays 5-3")
+  expect tab.value("What's the argument?") == "Why not 5-5?"
+}
