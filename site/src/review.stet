@@ -1,6 +1,7 @@
 // The hand that's open, the moment that it has been rewound to, and what follows from those.
 import storage
 import uuid
+import widgets/dialog
 import widgets/toasts
 import ./rules/news { News }
 import ./rules/notebook { Notebook }
@@ -100,9 +101,27 @@ pub fn add_moves(moves: [Move]) -> ignorable Bool {
   were_added
 }
 
-pub fn take_back() {
-  change_record(it => it.take_back())
+pub action take_back() {
+  skip if running
+
+  (open_id, shown) = (copy @id, copy @record)
+  var shorter = copy shown
+  shorter.take_back()
+  if not await may_drop(shown.notes_dropped_by(shorter)) { return }
+  save_change(open_id, shown, shorter)
   go_to(@last_step)
+}
+
+// A note goes when its play does, and can't be brought back.
+pub fn may_drop(notes: List<Text>) -> Bool {
+  if notes.is_empty() { return true }
+  await dialog.confirm(
+    say(:drop_notes_question(notes.size)),
+    detail: notes.join(" · "),
+    accept: say(:delete),
+    decline: say(:cancel),
+    is_destructive: true,
+  )
 }
 
 pub fn note_dispute(tile: Tile, note: Str) { change_record(it => it.disputes[tile] = note) }
@@ -111,13 +130,16 @@ pub fn settle_dispute(tile: Tile) {
   change_record(it => it.disputes.retain((other, _) => other != tile))
 }
 
-// A change is meant for the hand that's showing, so it isn't made if another tab has saved a
-// different one that this tab hadn't heard of.
 fn change_record(make_change: fn(edit Record)) -> ignorable Bool {
-  (open_id, shown) = (copy @id, copy @record)
-  var changed = copy shown
+  var changed = copy @record
   make_change(edit changed)
-  was_made = @notebook.change(it => it.put(open_id, changed, shown))
+  save_change(copy @id, copy @record, changed)
+}
+
+// A change is meant for the hand that was showing, so it isn't made if another tab has saved a
+// different one since.
+fn save_change(hand_id: Str, shown: Record, changed: Record) -> ignorable Bool {
+  was_made = @notebook.change(it => it.put(hand_id, changed, shown))
   if not was_made { toasts.show(say(:out_of_date), kind: :warning) }
   was_made
 }

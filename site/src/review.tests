@@ -50,6 +50,7 @@ fn expect_no_hindsight(whole: Record, look_at: fn(BrowserTab, Int)) {
     rewound.type("Move", "{at}")
     cut.type("Move", "{at + 1}")
     cut.click("Take back the last move")
+    if whole.disputed_steps().has(at) { cut.click("Delete") }
     for tab in [rewound, cut] { look_at(tab, at) }
 
     for part in parts_without_hindsight {

@@ -136,6 +136,12 @@ pub fn Record.adopt_disputes(edit self, disputes: Map<Tile, Text>) {
   }
 }
 
+// The written notes that a later version of this hand no longer has a dispute for.
+pub fn Record.notes_dropped_by(self, later: Record) -> List<Text> {
+  dropped = @disputes.keys().filter(tile => not later.disputes.has(tile))
+  dropped.map(tile => @disputes[tile]).filter(note => not note.is_blank())
+}
+
 // Two hands that begin alike have the same chart until they part, however they go on.
 pub proof fn no_hindsight(one: Record, other: Record, step: Int) {
   require one.dealt == other.dealt, one.opener == other.opener

@@ -100,3 +100,11 @@ test "a correction that keeps a play keeps its note, without asking" {
   tab.click("Before 2: East plays 5-3")
   expect tab.value("What's the argument?") == "Why not 5-5?"
 }
+
+test "a move that another tab adds while the question is open isn't the one taken back" {
+  tab = open_noted()
+  tab.click("Take back the last move")
+  open_tab("/").click("Pass")
+  tab.click("Delete")
+  expect tab.texts(css(".entry")) == ["9-5", "pass", "5-3", "pass"]
+}

@@ -17,12 +17,16 @@ fn add_hand() { @editing = :new_hand }
 
 fn edit_hand() { @editing = :correction(review.id, review.record) }
 
-fn save(edited: Editing, take record: Record) {
+action save(edited: Editing, record: Record) {
+  skip if running
+
   match edited {
     :new_hand => review.add_hand(record)
     :correction(id, original) => {
-      record.adopt_disputes(original.disputes)
-      review.correct(id, original, record)
+      var correction = copy record
+      correction.adopt_disputes(original.disputes)
+      if not await review.may_drop(original.notes_dropped_by(correction)) { return }
+      review.correct(id, original, correction)
     }
   }
 
