@@ -87,3 +87,10 @@ test "saving the form doesn't erase the moves that another tab has added meanwhi
   expect tab.texts(css("#hands")) == ["Jueves"] and tab.texts(css(".entry")) == ["9-5"]
   expect tab.is_visible("Another tab has changed this hand, so yours was saved as a separate one.")
 }
+
+test "Escape doesn't throw away a hand that's being entered" {
+  tab = draft_nines()
+  tab.type(css("#written-moves"), "95 p 53")
+  tab.press("escape")
+  expect tab.count(css("#written-moves")) == 1
+}

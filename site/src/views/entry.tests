@@ -94,3 +94,10 @@ test "a tab that was out of date catches up, and keeps the moves that it couldn'
   tab.click("Add")
   expect tab.texts(css(".entry")) == ["9-5", "5-3", "pass"]
 }
+
+test "typed moves outlast a look at an earlier move" {
+  tab = open_nines("95")
+  tab.type(field, "53 p 31")
+  for button in ["Previous move", "Next move"] { tab.click(button) }
+  expect tab.value(field) == "53 p 31"
+}
