@@ -94,3 +94,43 @@ test "Escape doesn't throw away a hand that's being entered" {
   tab.press("escape")
   expect tab.count(css("#written-moves")) == 1
 }
+
+type Part = title | name | opener | tiles | moves
+
+test "whichever part of the form has been changed, Escape and a reload ask first" {
+  set_time_limit(120s)
+  tab = open_tab("/")
+  tab.click(each("New hand", "Edit this hand"))
+  match Part.all[each(0..Part.all.size)] {
+    :title => tab.type("Title", "Jueves")
+    :name => tab.type("North, the partner", "Beny")
+    :opener => tab.type(css("#opener"), "North")
+    :tiles => pick(tab, "9-9")
+    :moves => tab.type(css("#written-moves"), "99")
+  }
+
+  typed = tab.screen()
+  tab.press("escape")
+  expect tab.is_visible("Discard what you've entered?")
+  tab.click("Keep editing")
+  expect tab.screen() == typed
+
+  tab.reload()
+  expect tab.browser_messages() == ["Leave site?"]
+}
+
+test "nothing is asked once there's nothing to lose" {
+  tab = open_tab("/")
+  tab.click("Edit this hand")
+  tab.press("escape")
+  expect tab.count(css("dialog")) == 0
+
+  tab.click("New hand")
+  tab.type("Title", "Jueves")
+  tab.press("escape")
+  tab.click("Discard")
+  expect tab.count(css("dialog")) == 0
+
+  tab.reload()
+  expect tab.browser_messages().is_empty()
+}

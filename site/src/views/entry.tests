@@ -101,3 +101,42 @@ test "typed moves outlast a look at an earlier move" {
   for button in ["Previous move", "Next move"] { tab.click(button) }
   expect tab.value(field) == "53 p 31"
 }
+
+type Interruption = replay | other_hand | correction | other_tab
+
+test "whatever takes the field off the page, its moves are kept until they're added" {
+  set_time_limit(120s)
+  tab = open_nines("95")
+  tab.type(field, "53 p 31")
+  match Interruption.all[each(0..Interruption.all.size)] {
+    :replay => tab.click("Replay")
+    :other_hand => for title in ["El pase de Lázaro", "Untitled hand"] {
+      tab.click(css("#hands"))
+      tab.click(title)
+    }
+    :correction => for moves in ["95 p p p p", "95"] {
+      tab.click("Edit this hand")
+      tab.type(css("#written-moves"), moves)
+      tab.click("Save")
+    }
+    :other_tab => open_tab("/").click("Pass")
+  }
+
+  if tab.is_enabled("Last move") { tab.click("Last move") }
+  expect tab.value(field) == "53 p 31"
+
+  tab.reload()
+  expect tab.browser_messages() == ["Leave site?"]
+}
+
+test "typed moves belong to their own hand, and go when it's deleted" {
+  tab = open_nines("95")
+  tab.type(field, "53")
+  for button in ["Delete this hand", "Delete", "Last move", "Take back the last move"] {
+    tab.click(button)
+  }
+
+  expect tab.value(field) == ""
+  tab.reload()
+  expect tab.browser_messages().is_empty()
+}
