@@ -119,6 +119,9 @@
   "site/src/words.Say.dealt: South's tiles: {count} of 10": "Fichas de Sur: {count} de 10",
   "site/src/words.Say.moves_hint: Type them in order, as in 99 95 p 53, where p is a pass. Or leave this empty, and tap them in at the table.": "Escríbelas en orden, como 99 95 p 53, donde p es un pase. O deja esto vacío y márcalas luego en la mesa.",
   "site/src/words.Say.save: Save": "Guardar",
+  "site/src/words.Say.discard_question: Discard what you've entered?": "¿Descartar lo que anotaste?",
+  "site/src/words.Say.discard: Discard": "Descartar",
+  "site/src/words.Say.keep_editing: Keep editing": "Seguir editando",
   "site/src/words.Say.too_few_tiles: Pick {missing, plural, one {# more tile} other {# more tiles}}.": "Elige {missing, plural, one {# ficha más} other {# fichas más}}.",
   "site/src/words.Say.unreadable: “{word}” isn't a move. Write a tile as 95 or 9-5, and a pass as p.": "«{word}» no es una jugada. Escribe una ficha como 95 o 9-5, y un pase como p.",
   "site/src/words.Say.refused: Move {number} can't be “{word}”. {reason}": "La jugada {number} no puede ser «{word}». {reason}",

@@ -118,6 +118,9 @@ pub table Say                               | text: Literal? {
   dealt(count: Int)                         | `South's tiles: {count} of 10`
   moves_hint                                | `Type them in order, as in 99 95 p 53, where p is a pass. Or leave this empty, and tap them in at the table.`
   save                                      | `Save`
+  discard_question                          | `Discard what you've entered?`
+  discard                                   | `Discard`
+  keep_editing                              | `Keep editing`
 
   // Mistakes
   too_few_tiles(missing: Int)               | `Pick {missing, plural, one {# more tile} other {# more tiles}}.`

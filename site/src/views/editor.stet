@@ -1,4 +1,5 @@
 // The form that sets up a new hand, or corrects an old one.
+import router
 import widgets/dialog
 import ../phrases
 import ../rules/draft { Draft }
@@ -22,12 +23,25 @@ pub view Editor(heading: Str, start: Draft, on.save: Record, on.close) {
   var has_tried = false
   live problem = find_problem(@draft)
 
+  task ask_before_leaving {
+    run while @draft != start
+
+    await router.ask_before_leaving(say(:discard_question))
+  }
+
+  // Escape and a phone's Back button are easily pressed by mistake.
+  action dismiss() {
+    skip if running
+
+    if @draft == start or await may_discard() { await on.close() }
+  }
+
   fn save() {
     @has_tried = true
     on.save(@draft.finish() catch _ { return })
   }
 
-  <dialog.AlertDialog class="editor" aria-label={heading} on.close={on.close()}>
+  <dialog.AlertDialog class="editor" aria-label={heading} on.close={dismiss()}>
     <h2>{heading}</h2>
     <form on.submit={save()}>
       <Players draft={edit @draft}/>
@@ -44,6 +58,15 @@ pub view Editor(heading: Str, start: Draft, on.save: Record, on.close) {
       </footer>
     </form>
   </dialog.AlertDialog>
+}
+
+fn may_discard() -> Bool {
+  await dialog.confirm(
+    say(:discard_question),
+    accept: say(:discard),
+    decline: say(:keep_editing),
+    is_destructive: true,
+  )
 }
 
 fn find_problem(draft: Draft) -> Text? {

@@ -91,8 +91,16 @@ test "saving the form doesn't erase the moves that another tab has added meanwhi
 test "Escape doesn't throw away a hand that's being entered" {
   tab = draft_nines()
   tab.type(css("#written-moves"), "95 p 53")
-  tab.press("escape")
-  expect tab.count(css("#written-moves")) == 1
+
+  // A browser closes a dialog by itself if Escape is pressed again and again.
+  for _ in 0..5 {
+    tab.press("escape")
+    expect tab.count(css("#written-moves")) == 1
+  }
+
+  tab.click("Keep editing")
+  tab.click("Save")
+  expect tab.texts(css(".entry")) == ["9-5", "pass", "5-3"]
 }
 
 type Part = title | name | opener | tiles | moves

@@ -1,5 +1,6 @@
 // Adds moves to the end of the open hand, by tapping or by typing.
 import icons { Icon }
+import router
 import ../phrases
 import ../review
 import ../rules/notation
@@ -82,8 +83,18 @@ view Plays(plays: [Laid]) {
   </div>
 }
 
+// What has been typed for each hand, and not yet added. It outlasts its field, which goes whenever
+// the hand is rewound.
+var typed_by_hand = Map<Text, Text>()
+
+task ask_before_leaving {
+  run while @typed_by_hand.any((id, typed) => review.hands.has(id) and not typed.is_blank())
+
+  await router.ask_before_leaving(say(:discard_question))
+}
+
 view TypedMoves() {
-  var typed = ""
+  live typed: Text = @typed_by_hand.get(review.id) else ""
 
   // A complaint is about one step, and is hidden once the hand has moved on.
   var complaint: (Int, Text)? = none
@@ -94,7 +105,7 @@ view TypedMoves() {
       return
     }
 
-    if review.add_moves(moves) { @typed = "" }
+    if review.add_moves(moves) { @typed_by_hand[review.id] = "" }
     @complaint = none
   }
 
@@ -103,7 +114,8 @@ view TypedMoves() {
       aria-label={say(:type_moves)}
       placeholder={say(:type_moves)}
       autocomplete="off"
-      value={edit @typed}
+      value={@typed}
+      on.input={@typed_by_hand[review.id] = value}
     />
     <button disabled={@typed.is_blank()}>{say(:add)}</button>
   </form>
