@@ -1,4 +1,5 @@
 import test_tabs { css, open_tab }
+import ../steps { open_nines }
 
 with test_tabs
 
@@ -34,4 +35,13 @@ test "a damaged notebook gives way to the samples, and the page says so" {
   tab.store(:local, "notebook", each("nonsense", `{"hands":{},"last_opened":""}`))
   tab.reload()
   expect tab.texts(css("#hands")) == ["El tranque del sábado"] and tab.is_visible(notice)
+}
+
+test "a hand outlasts a power cut" {
+  // A test can't kill the browser, so this undoes what a killed one may lose: the writes to :local.
+  tab = open_nines("95 p 53")
+  for key in tab.stored_keys(:local) { tab.store(:local, key, none, is_heard: false) }
+
+  tab.reload()
+  expect tab.texts(css(".entry")) == ["9-5", "pass", "5-3"]
 }
