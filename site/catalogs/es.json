@@ -163,6 +163,8 @@
   "text: This page changed before you could answer “{text}”": "La página cambió antes de que pudieras responder a «{text}»",
   "text: Your changes couldn't be saved on this device.": "No se pudieron guardar los cambios en este dispositivo.",
   "text: A change wasn't kept, because its item has been closed, replaced or removed.": "No se guardó un cambio, porque su elemento se cerró, se sustituyó o se borró.",
+  "text: Part of it may have been done, so please check.": "Puede que se haya hecho una parte, así que revísalo.",
+  "text: This may or may not have been saved. Please check.": "No se sabe si esto se guardó. Revísalo.",
   "text: Dismiss": "Cerrar",
   "text: This isn't valid.": "Esto no es válido.",
   "text: That could be two numbers. Write {whole} or {decimal}.": "Podrían ser dos números. Escribe {whole} o {decimal}.",

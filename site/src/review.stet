@@ -14,10 +14,13 @@ import ./words { say }
 
 const time_per_move = 1.6s
 
-live notebook = storage.slot("notebook", Notebook())
+// Only :unsent outlasts a browser that's killed. Earlier versions saved in :local, so the notebook
+// starts from whatever is there.
+live earlier_notebook = storage.slot("notebook", Notebook())
+live notebook = storage.slot("notebook", @earlier_notebook.value, area: :unsent)
 
 task report_unreadable {
-  run while @notebook.is_unreadable
+  run while @notebook.is_unreadable or (@notebook.found is none and @earlier_notebook.is_unreadable)
 
   toasts.show(say(:unreadable_notebook), kind: :error, duration: 0s)
 }

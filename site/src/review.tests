@@ -176,7 +176,7 @@ fn Change.make(self, tab: BrowserTab) {
 }
 
 fn saved_text(tab: BrowserTab) -> Text {
-  tab.stored(:local, "notebook") else panic("nothing was saved")
+  tab.stored(:unsent, "notebook") else panic("nothing was saved")
 }
 
 test "a tab that has missed a change, as a frozen one does, can't undo it or build on it blindly" {
@@ -190,8 +190,8 @@ test "a tab that has missed a change, as a frozen one does, can't undo it or bui
   seen = saved_text(tab)
   missed.make(tab)
   newest = saved_text(tab)
-  tab.store(:local, "notebook", seen)
-  tab.store(:local, "notebook", newest, is_heard: false)
+  tab.store(:unsent, "notebook", seen)
+  tab.store(:unsent, "notebook", newest, is_heard: false)
 
   late.make(tab)
   kept = json.decode<Notebook>(saved_text(tab)).hands

@@ -24,7 +24,8 @@ pub fn News.between(before: Chart, after: Chart) -> News {
       match (before.verdict(tile, holder), after.verdict(tile, holder)) {
         (:possible, :possible) => {}
         (:possible, :passed(_)) => found.crossed_by_pass.add(tile)
-        (:possible, :counted_out(tally)) if not found.tallies.has(tally) => found.tallies.push(tally)
+        (:possible, :counted_out(tally)) if not found.tallies.has(tally) =>
+          found.tallies.push(tally)
         (_, :possible) => found.reopened.add(tile)
         else => {}
       }

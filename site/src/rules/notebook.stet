@@ -21,8 +21,8 @@ pub fn Notebook.surviving(self, id: Str) -> Text {
   if @hands.has(id) { id } else { @hands.keys()[0] }
 }
 
-// Puts a hand in place of the one that it was made from, which is none for a new hand. Returns false
-// if that's no longer what the notebook has, as when another tab has changed it.
+// Puts a hand in place of the one that it was made from, which is none for a new hand. Returns
+// false if that's no longer what the notebook has, as when another tab has changed it.
 pub fn Notebook.put(edit self, id: Str, take record: Record, made_from: read Record?) -> Bool {
   claim result == ((old @hands).get(id) == made_from)
   claim if result { @hands.get(id) == record } else { identical(self, old self) }

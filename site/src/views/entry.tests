@@ -67,8 +67,8 @@ test "two tabs can take turns entering one hand" {
 
 test "a saved hand with an illegal move says so, and can be mended with nothing lost" {
   tab = open_nines("95 53 31")
-  saved = tab.stored(:local, "notebook") else panic("nothing was saved")
-  tab.store(:local, "notebook", saved.replace(`"inner":5,"outer":3`, `"inner":4,"outer":3`))
+  saved = tab.stored(:unsent, "notebook") else panic("nothing was saved")
+  tab.store(:unsent, "notebook", saved.replace(`"inner":5,"outer":3`, `"inner":4,"outer":3`))
   tab.reload()
   notice = "The replay stops early, because move 2 of this saved hand is damaged. "
     + "Edit the hand to correct it."
@@ -84,9 +84,9 @@ test "a saved hand with an illegal move says so, and can be mended with nothing 
 
 test "a tab that was out of date catches up, and keeps the moves that it couldn't add" {
   tab = open_nines("95 53")
-  newest = tab.stored(:local, "notebook")
+  newest = tab.stored(:unsent, "notebook")
   tab.click("Take back the last move")
-  tab.store(:local, "notebook", newest, is_heard: false)
+  tab.store(:unsent, "notebook", newest, is_heard: false)
   tab.type(field, "p")
   tab.click("Add")
   expect tab.is_visible("What did North do?") and tab.value(field) == "p"

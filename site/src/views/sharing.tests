@@ -1,4 +1,4 @@
-import test_tabs { css, open_blank_tab, open_tab }
+import test_tabs { TabStorageArea, css, open_tab }
 import ../rules/games { nines_record }
 import ../steps { open_nines }
 
@@ -34,9 +34,8 @@ test "a damaged link says so, and leaves the page working" {
 }
 
 test "a link that's saved over a damaged notebook doesn't hide the damage" {
-  tab = open_blank_tab()
-  tab.store(:local, "notebook", "nonsense")
-  tab.visit("/#{link.pack(nines_record("95"))}")
+  open_tab("/").store(each(TabStorageArea.unsent, :local), "notebook", "nonsense")
+  tab = open_tab("/#{link.pack(nines_record("95"))}")
   expect tab.texts(css(".entry")) == ["9-5"]
   expect tab.is_visible("The hands that were saved in this browser couldn't be read.")
 }

@@ -1,4 +1,4 @@
-import test_tabs { css, open_tab }
+import test_tabs { TabStorageArea, css, open_blank_tab, open_tab }
 import ../steps { open_nines }
 
 with test_tabs
@@ -32,7 +32,8 @@ test "a damaged notebook gives way to the samples, and the page says so" {
   tab = open_tab("/")
   expect not tab.is_visible(notice)
 
-  tab.store(:local, "notebook", each("nonsense", `{"hands":{},"last_opened":""}`))
+  area = each(TabStorageArea.unsent, :local)
+  tab.store(area, "notebook", each("nonsense", `{"hands":{},"last_opened":""}`))
   tab.reload()
   expect tab.texts(css("#hands")) == ["El tranque del sábado"] and tab.is_visible(notice)
 }
@@ -44,4 +45,18 @@ test "a hand outlasts a power cut" {
 
   tab.reload()
   expect tab.texts(css(".entry")) == ["9-5", "pass", "5-3"]
+}
+
+test "the hands that an earlier version saved in :local are carried over" {
+  tab = open_blank_tab(browser: "upgraded")
+  tab.store(:local, "notebook", open_nines("95 p").stored(:unsent, "notebook"))
+  tab.visit("/")
+  tab.click("Play 5-3")
+  tab.reload()
+  expect tab.texts(css(".entry")) == ["9-5", "pass", "5-3"]
+
+  for button in ["Delete this hand", "Delete"] { tab.click(button) }
+  tab.reload()
+  tab.click(css("#hands"))
+  expect tab.count(css("[role=menuitemradio]")) == 2
 }
