@@ -38,6 +38,8 @@ pub fn Draft.finish(self) -> Record fails Problem {
     result.is_legal() and result.opener == @opener and is_permutation(result.dealt, @picked)
   }
 
+  claim if succeeds { notation.are_read_from(notation.words(@moves), result.moves) }
+
   dealt = Dealt.of(@picked.sorted()) else fail Problem.too_few_tiles(tiles_each - @picked.size)
   moves = notation.read_moves(@moves, Position(dealt, @opener)) catch misread {
     fail Problem.misread(misread)

@@ -37,8 +37,13 @@ pub fn read_moves(text: Str, from: Position) -> List<Move> fails Misread {
   // A hand that's read from its start has only legal moves.
   claim if succeeds and from.turns.is_empty() { are_legal(from.hand, from.to_move, result) }
 
+  // Each word gives one move, in order. It's what the word says, or that tile the other way round.
+  claim if succeeds { are_read_from(words(text), result) }
+
   var position = copy from, moves = List<Move>()
-  for word in words(text) {
+  typed = words(text)
+  for at, word in typed {
+    invariant are_read_from(typed[..at], moves)
     invariant if from.turns.is_empty() {
       is_after(position, from.hand, from.to_move, moves)
         and are_legal(from.hand, from.to_move, moves)
@@ -57,6 +62,15 @@ pub fn read_moves(text: Str, from: Position) -> List<Move> fails Misread {
   }
 
   moves
+}
+
+pub spec fn are_read_from(typed: [Text], moves: [Move]) -> Bool {
+  moves.size == typed.size and every at in 0..moves.size {
+    match moves[at] {
+      :pass => read_move(typed[at]) == some(:pass)
+      :play(laid) => read_move(typed[at]) is some(:play(written)) and written.tile() == laid.tile()
+    }
+  }
 }
 
 // A tile can be typed either way round. If it fits both ends, its first number touches the line.

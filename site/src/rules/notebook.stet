@@ -35,6 +35,8 @@ pub fn Notebook.put(edit self, id: Str, take record: Record, made_from: read Rec
 
 // Deleting the last hand brings the samples back.
 pub fn Notebook.delete(edit self, id: Str) {
+  claim every other, hand in old @hands { other == id or @hands.get(other) == hand }
+
   var kept = copy @hands
   kept.retain((other, _) => other != id)
   @hands = if kept.is_empty() { Notebook().hands } else { kept }

@@ -125,6 +125,12 @@ pub fn Record.take_back(edit self) {
   claim @moves == (old @moves)[..max(old @moves.size - 1, 0)]
   claim if old @is_legal() { @is_legal() }
 
+  // Nothing else goes with the move, apart from its own dispute.
+  claim identical(self, Record { ..old self, moves: @moves, disputes: @disputes })
+  claim every tile, note in old @disputes {
+    @disputes.get(tile) == note or (old @moves.last() is some(:play(laid)) and laid.tile() == tile)
+  }
+
   if @moves.pop() is some(:play(laid)) { _ = @disputes.swap_remove(laid.tile()) }
 }
 
