@@ -117,7 +117,7 @@
   "site/src/words.Say.west_field: West": "Oeste",
   "site/src/words.Say.opener: Who opened": "Quién salió",
   "site/src/words.Say.dealt: South's tiles: {count} of 10": "Fichas de Sur: {count} de 10",
-  "site/src/words.Say.moves_hint: Type them in order, as in 99 95 p 53, where p is a pass. Or leave this empty, and tap them in at the table.": "Escríbelas en orden, como 99 95 p 53, donde p es un pase. O deja esto vacío y márcalas luego en la mesa.",
+  "site/src/words.Say.moves_hint: Type them in order, as in 99 95 p 53, where p is a pass. If a tile fits both ends, begin with the number that it was laid on. Or leave this empty, and tap them in at the table.": "Escríbelas en orden, como 99 95 p 53, donde p es un pase. Si una ficha va por las dos puntas, empieza por el número por el que se puso. O deja esto vacío y márcalas luego en la mesa.",
   "site/src/words.Say.save: Save": "Guardar",
   "site/src/words.Say.discard_question: Discard what you've entered?": "¿Descartar lo que anotaste?",
   "site/src/words.Say.discard: Discard": "Descartar",

@@ -116,7 +116,7 @@ pub table Say                               | text: Literal? {
   west_field                                | `West`
   opener                                    | `Who opened`
   dealt(count: Int)                         | `South's tiles: {count} of 10`
-  moves_hint                                | `Type them in order, as in 99 95 p 53, where p is a pass. Or leave this empty, and tap them in at the table.`
+  moves_hint                                | `Type them in order, as in 99 95 p 53, where p is a pass. If a tile fits both ends, begin with the number that it was laid on. Or leave this empty, and tap them in at the table.`
   save                                      | `Save`
   discard_question                          | `Discard what you've entered?`
   discard                                   | `Discard`
