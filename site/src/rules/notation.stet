@@ -41,9 +41,7 @@ pub fn read_moves(text: Str, from: Position) -> List<Move> fails Misread {
   claim if succeeds { are_read_from(words(text), result) }
 
   var position = copy from, moves = List<Move>()
-  typed = words(text)
-  for at, word in typed {
-    invariant are_read_from(typed[..at], moves)
+  for word in words(text) {
     invariant if from.turns.is_empty() {
       is_after(position, from.hand, from.to_move, moves)
         and are_legal(from.hand, from.to_move, moves)

@@ -42,7 +42,7 @@ pub fn Record.last_position(self) -> Position {
   @position_at(@moves.size)
 }
 
-// Only a hand that was changed in the browser's storage can be.
+// The page saves only legal moves, but the browser's storage can be changed from outside it.
 pub fn Record.is_damaged(self) -> Bool {
   claim result == not @is_legal()
 
@@ -87,6 +87,7 @@ fn replay(dealt: Dealt, opener: Seat, moves: [Move]) -> Position {
 
   var position = Position(dealt, opener)
   for at, move in moves {
+    // The position has just the moves so far.
     invariant is_after(position, dealt, opener, moves[..at])
 
     // None of the moves so far was refused.
