@@ -4,6 +4,12 @@ A web page that replays a hand of Cuban partnership dominoes from one seat, and 
 
 It's written in Stet, whose pages are experimental. It has been tried only in Chromium.
 
+## Questions for the owner
+
+- **Should a pass that's in doubt still cross its player off?** When some passes can't all be true, the chart flags them and keeps their crosses, so at least one cross is wrong. It could drop those crosses instead, and would then lose the true ones too.
+- **Should a player who was caught passing falsely be believed again?** Only the contradicted pass is dropped, and that player's other passes still count. They could all be dropped.
+- **Should *Settled* ask first?** It erases the dispute's note in one press.
+
 ## Using it
 
 The page opens on one of two made-up hands, just before a disputed play.
@@ -11,23 +17,32 @@ The page opens on one of two made-up hands, just before a disputed play.
 - **Enter a hand.** Press *New hand* and pick one player's ten tiles. That player sits South. Then tap in the moves, or type them, as in `99 95 p 53`. A tile that fits both ends is laid on the number that's typed first. The pencil corrects any of it later.
 - **Rewind** with the slider, the arrow keys or the list of moves.
 - **Read the chart.** Under each hidden tile are its four possible holders, crossed off as they're ruled out. Pick a tile for its odds and the reason for each cross. *Number by number* gives each player's chance of holding each number.
-- **Dispute a play** to mark it, note the argument and go back to the moment before. On South's turn, every play that was open is listed, with the chance that each player could answer it.
+- **Dispute a play** to mark it, note the argument and go back to the moment before. On South's turn, every play that was open is listed, with the chance that each player could answer it, unless the passes can't all be true.
 - **Share** gives a link with the whole hand inside. Otherwise hands stay in the browser.
+
+## Keeping people's work
+
+- Each change is saved at once, in storage that outlasts a crash of the browser.
+- The page asks before Escape closes a changed form, before a reload loses that form or typed moves, and before a note goes with its play. A form or typed moves that were never saved don't outlast a crash.
+- A change is made only to the hand that was showing. If another tab has changed that hand, the page says so and catches up, and a correction from the form is saved as a separate hand. If two tabs save within a few milliseconds, one change can still be lost.
+- If a saved hand has an illegal move, its replay stops just before that move and says so, until the hand is corrected in the form. If the notebook can't be read at all, the page says so and shows the samples.
 
 ## The rules that it keeps
 
 | Rule | What's proved | What's only tested |
 |-|-|-|
 | All fifty-five tiles are accounted for at every step. | Each tile is in exactly one place: played, in South's hand, or hidden. The hidden ones are just enough for the other three hands and the fifteen asleep. | The counts on the page, which are read back at every step of three hands. |
-| A holder is ruled out only by evidence… | If the hidden tiles could lie some way, given the size of each hand and the passes not yet contradicted, then the chart crosses off no part of it. Such a pass does cross its player off both open numbers, and those are exactly the numbers listed as passed on. A pass that's given as the reason for a cross is such a pass, by that player, on a number of that tile. | That the chart crosses off *all* that it could. It's compared with a search for a whole deal. |
-| …available at that point. | The chart at a step of a legal hand is made from the moves up to there, all of them and in order. It's the same whatever moves come after. | That the page draws that chart. At every step of three hands, the crosses, the table and one picked tile are read back, and compared with a page whose later moves have been taken back. *Number by number* is compared in that way for one hand. |
+| A holder is ruled out only by evidence… | If the hidden tiles could lie some way, given the size of each hand and the passes not yet contradicted, then the chart crosses off no part of it. Such a pass does cross its player off both open numbers, and those are exactly the numbers listed as passed on. A pass that's given as the reason for a cross is such a pass, by that player, on a number of that tile. A tile that's called certain has that holder in every deal that fits. While passes are in doubt, none of them makes a tile certain. | That the chart crosses off, and calls certain, *all* that it could. It's compared with a search for a whole deal. |
+| …available at that point. | The chart at a step of a legal hand is made from the moves up to there, all of them and in order. It's the same whatever moves come after. | That the page draws that chart. At every step of three hands, the crosses, the rings, the table and one picked tile are read back, and compared with a page whose later moves have been taken back. *Number by number* is compared in that way for one hand. |
 | A play that contradicts an earlier pass is flagged along with that pass. | Both are flagged, for every such pair. So is a pass by South with a playable tile in hand, and no other move gets that flag. | That the page shows the flags, and that each leads to the other. |
 
 These are proved too:
 
 - **Each pass has the right seat and numbers.** The opener moves first, and the turn goes to the right. A play changes only the end that it's laid on, and a pass changes neither. A pass is recorded with the numbers that the plays before it left open.
 - **A move is refused exactly when it breaks the rules of play** in rules/laws.stet, and a hand ends exactly when someone has gone out or four have passed in a row.
-- **A hand from the form or a link has only legal moves,** and adding a move or taking one back keeps it so. That the page changes its moves in no other way isn't proved. If a saved hand is damaged, its replay stops just before the first illegal move.
+- **A hand from the form or a link has only legal moves,** and adding a move or taking one back keeps it so. That the page changes its moves in no other way isn't proved. A saved hand is found to be damaged exactly when it has an illegal move. Its replay stops just before the first, and no move is added to it.
+- **Each typed word that's accepted gives one move, in order,** with the tile or pass that it was read as. Splitting and reading the words, and which end the tile goes on, are only tested.
+- **The notebook replaces a hand exactly when it still has the one that the change was made from.** Neither that nor deleting a hand touches any other, and taking back a move removes only that move and its dispute. That the page passes the right hand is only tested.
 - **The passes in doubt at a step** are exactly the uncontradicted ones of each smallest group of players that's short of tiles. However the hidden tiles lie, someone in that group passed falsely.
 - Rounding shows 0% or 100% only when none or all of the counted deals agree.
 
@@ -36,16 +51,16 @@ The claims are in site/src/rules/, and cover the calls that return. None covers 
 These are only tested too:
 
 - That a group is found to be short whenever no deal fits its passes. That's compared with a search for a whole deal.
-- Gathering each step's doubts into the question marks on the list of moves, with the move that brought them on.
+- Gathering each step's doubts into the question marks on the list of moves, with the move that brought them on. That's compared with the same search.
 - The count of deals behind the odds, which is compared with a slow count.
-- That typed moves and links are read as they were meant, saving, and all that's drawn.
+- That typed moves and links are read as they were meant, saving, asking before work is lost, and all that's drawn.
 
 ## What the brief left open
 
 - Play goes to the right: South, East, North, West. Anyone may open, with any tile. A hand ends when someone goes out, or after four passes in a row. It isn't scored.
 - Counting is evidence too. If passes leave a player with eight tiles only eight candidates, nobody else has those. The same goes for two or three players together.
 - A play that contradicts a pass is accepted, since that does happen. From that play on, the pass is evidence for neither number. Rewound to before it, the chart still believes the pass, as the table did. The list of moves shows both flags at every step.
-- Passes can leave players too few tiles to fill their hands, with no play to show which was false. Those passes get a question mark, as does the move that brought it on. Each player or group that's short gets its own flag, and a group isn't doubted if part of it is short without the rest. While a shortfall lasts, the chart shows the passes, with no counting or odds.
+- Passes can leave players too few tiles to fill their hands, with no play to show which was false. Those passes get a question mark, as does the move that brought it on. Each player or group that's short gets its own flag, and a group isn't doubted if part of it is short without the rest. While a shortfall lasts, the chart shows the passes, with no counting or odds, and calls no tile certain.
 - The view is always South's, even when someone else's play is in dispute.
 - The odds treat every deal that fits the evidence as equally likely. They read nothing into which tile a player chose.
 
