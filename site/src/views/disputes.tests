@@ -108,3 +108,27 @@ test "a move that another tab adds while the question is open isn't the one take
   tab.click("Delete")
   expect tab.texts(css(".entry")) == ["9-5", "pass", "5-3", "pass"]
 }
+
+test "settling a dispute asks before it erases the note, and shows the note" {
+  tab = open_tab("/")
+  tab.click("Settled")
+  expect tab.has_text(css("body"), "¿Y por qué no el 0-4?")
+
+  tab.click("Cancel")
+  tab.reload()
+  expect tab.value("What's the argument?") == "¿Y por qué no el 0-4?"
+
+  tab.click("Settled")
+  tab.click("Delete")
+  expect tab.count(css(".dispute, .disputes, .disputed")) == 0
+  tab.reload()
+  expect tab.count(css(".dispute, .disputes, .disputed")) == 0
+}
+
+test "a dispute with a blank note is settled in one press" {
+  tab = open_nines("95 p 53")
+  tab.click("Dispute this play")
+  if each(false, true) { tab.type("What's the argument?", "  ") }
+  tab.click("Settled")
+  expect tab.count(css(".confirm, .dispute, .disputes, .disputed")) == 0
+}
