@@ -5,6 +5,8 @@ import widgets/shortcuts
 import widgets/tabs
 import widgets/toasts
 import widgets/tooltips
+import ./review
+import ./rules/notebook { Notebook }
 import ./views/board { Board }
 import ./views/chances { Choices, Numbers }
 import ./views/chart { TileChart }
@@ -18,6 +20,20 @@ import ./views/transport { Transport }
 import ./words { say }
 
 const config = site.Config { base: "./" }
+
+// No handler saves a hand without one of its notes, unless someone was shown that note and agreed.
+claim before Notebook.put(_, _, saved, made_from) {
+  if made_from is some(before_change) {
+    every tile, note in before_change.disputes {
+      note.is_blank()
+        or saved.disputes.has(tile)
+        or any review.may_drop(shown) returned true { shown.has(note) }
+    }
+  }
+}
+
+// Nor does one delete a hand unasked.
+claim before Notebook.delete(_, _) { dialog.confirm returned true }
 
 view Page() {
   var keys = shortcuts.Listener()

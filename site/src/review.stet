@@ -117,6 +117,8 @@ pub action take_back() {
 
 // A note goes when its play does, and can't be brought back.
 pub fn may_drop(notes: List<Text>) -> Bool {
+  claim if result and not notes.is_empty() { dialog.confirm returned true }
+
   if notes.is_empty() { return true }
   await dialog.confirm(
     say(:drop_notes_question(notes.size)),

@@ -145,6 +145,10 @@ pub fn Record.adopt_disputes(edit self, disputes: Map<Tile, Text>) {
 
 // The written notes that a later version of this hand no longer has a dispute for.
 pub fn Record.notes_dropped_by(self, later: Record) -> List<Text> {
+  claim every tile, note in @disputes {
+    note.is_blank() or later.disputes.has(tile) or result.has(note)
+  }
+
   dropped = @disputes.keys().filter(tile => not later.disputes.has(tile))
   dropped.map(tile => @disputes[tile]).filter(note => not note.is_blank())
 }
