@@ -8,7 +8,6 @@ It's written in Stet, whose pages are experimental. It has been tried only in Ch
 
 - **Should a pass that's in doubt still cross its player off?** When some passes can't all be true, the chart flags them and keeps their crosses, so at least one cross is wrong. It could drop those crosses instead, and would then lose the true ones too.
 - **Should a player who was caught passing falsely be believed again?** Only the contradicted pass is dropped, and that player's other passes still count. They could all be dropped.
-- **Should *Settled* ask first?** It erases the dispute's note in one press.
 
 ## Using it
 
@@ -23,7 +22,8 @@ The page opens on one of two made-up hands, just before a disputed play.
 ## Keeping people's work
 
 - Each change is saved at once, in storage that outlasts a crash of the browser.
-- The page asks before Escape closes a changed form, before a reload loses that form or typed moves, and before a note goes with its play. A form or typed moves that were never saved don't outlast a crash.
+- Apart from typing in its own field, a note is erased only when someone agrees to erase that note, or to delete its hand. So *Settled*, taking back a move and a correction each show the note and ask first, unless it's blank.
+- The page asks before Escape closes a changed form, and before a reload loses that form or typed moves. A form or typed moves that were never saved don't outlast a crash.
 - A change is made only to the hand that was showing. If another tab has changed that hand, the page says so and catches up, and a correction from the form is saved as a separate hand. If two tabs save within a few milliseconds, one change can still be lost.
 - If a saved hand has an illegal move, its replay stops just before that move and says so, until the hand is corrected in the form. If the notebook can't be read at all, the page says so and shows the samples.
 
@@ -43,17 +43,18 @@ These are proved too:
 - **A hand from the form or a link has only legal moves,** and adding a move or taking one back keeps it so. That the page changes its moves in no other way isn't proved. A saved hand is found to be damaged exactly when it has an illegal move. Its replay stops just before the first, and no move is added to it.
 - **Each typed word that's accepted gives one move, in order,** with the tile or pass that it was read as. Splitting and reading the words, and which end the tile goes on, are only tested.
 - **The notebook replaces a hand exactly when it still has the one that the change was made from.** Neither that nor deleting a hand touches any other, and taking back a move removes only that move and its dispute. That the page passes the right hand is only tested.
+- **No written note is removed from a hand, and no hand is deleted, until a question has been answered yes.** That covers every control on the page. That the question shows the note, and that only typing changes a note's words, are only tested.
 - **The passes in doubt at a step** are exactly the uncontradicted ones of each smallest group of players that's short of tiles. However the hidden tiles lie, someone in that group passed falsely.
 - Rounding shows 0% or 100% only when none or all of the counted deals agree.
 
-The claims are in site/src/rules/, and cover the calls that return. None covers review.stet or a view. Where a link or a saved hand is read, it's checked at run time that South has ten different tiles, and that each number is from 0 to 9.
+The claims are in site/src/rules/, and cover the calls that return. Those about asking first are in app.stet and review.stet, and rest on Stet's experimental model of a page. None covers what a view draws. Where a link or a saved hand is read, it's checked at run time that South has ten different tiles, and that each number is from 0 to 9.
 
 These are only tested too:
 
 - That a group is found to be short whenever no deal fits its passes. That's compared with a search for a whole deal.
 - Gathering each step's doubts into the question marks on the list of moves, with the move that brought them on. That's compared with the same search.
 - The count of deals behind the odds, which is compared with a slow count.
-- That typed moves and links are read as they were meant, saving, asking before work is lost, and all that's drawn.
+- That typed moves and links are read as they were meant, saving, asking before a form or typed moves are lost, and all that's drawn.
 
 ## What the brief left open
 

@@ -151,6 +151,7 @@
   "site/src/words.Say.had_passed: It leaves {pips} open, after a pass on that number by {names}.": "Deja el {pips} en una punta, tras un pase de {names} a ese número.",
   "site/src/words.Say.dispute_note: What's the argument?": "¿Qué se discute?",
   "site/src/words.Say.settle: Settled": "Resuelto",
+  "site/src/words.Say.settle_question: Settle this dispute, and delete its note?": "¿Dar la discusión por resuelta y borrar su nota?",
   "site/src/words.Say.drop_notes_question: {count, plural, one {Delete this note along with its play?} other {Delete these notes along with their plays?}}": "{count, plural, one {¿Borrar esta nota junto con su jugada?} other {¿Borrar estas notas junto con sus jugadas?}}",
   "site/src/words.Say.share: Share this hand": "Compartir esta data",
   "site/src/words.Say.share_link: Link": "Enlace",

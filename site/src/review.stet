@@ -10,7 +10,7 @@ import ./rules/position { Move }
 import ./rules/record { Record }
 import ./rules/seat { Holder, Seat }
 import ./rules/tile { Tile }
-import ./words { say }
+import ./words { Say, say }
 
 const time_per_move = 1.6s
 
@@ -115,13 +115,13 @@ pub action take_back() {
   go_to(@last_step)
 }
 
-// A note goes when its play does, and can't be brought back.
-pub fn may_drop(notes: List<Text>) -> Bool {
+// A note goes with its play or its dispute, and can't be brought back.
+pub fn may_drop(notes: List<Text>, question: Say? = none) -> Bool {
   claim if result and not notes.is_empty() { dialog.confirm returned true }
 
   if notes.is_empty() { return true }
   await dialog.confirm(
-    say(:drop_notes_question(notes.size)),
+    say(question else :drop_notes_question(notes.size)),
     detail: notes.join(" · "),
     accept: say(:delete),
     decline: say(:cancel),
@@ -131,8 +131,14 @@ pub fn may_drop(notes: List<Text>) -> Bool {
 
 pub fn note_dispute(tile: Tile, note: Str) { change_record(it => it.disputes[tile] = note) }
 
-pub fn settle_dispute(tile: Tile) {
-  change_record(it => it.disputes.retain((other, _) => other != tile))
+pub action settle_dispute(tile: Tile) {
+  skip if running
+
+  (open_id, shown) = (copy @id, copy @record)
+  var settled = copy shown
+  settled.disputes.retain((other, _) => other != tile)
+  if not await may_drop(shown.notes_dropped_by(settled), question: :settle_question) { return }
+  save_change(open_id, shown, settled)
 }
 
 fn change_record(make_change: fn(edit Record)) -> ignorable Bool {

@@ -156,6 +156,7 @@ pub table Say                               | text: Literal? {
   had_passed(pips: Int, names: Text)        | `It leaves {pips} open, after a pass on that number by {names}.`
   dispute_note                              | `What's the argument?`
   settle                                    | `Settled`
+  settle_question                           | `Settle this dispute, and delete its note?`
   drop_notes_question(count: Int)           | `{count, plural, one {Delete this note along with its play?} other {Delete these notes along with their plays?}}`
 
   // Sharing

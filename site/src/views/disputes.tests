@@ -25,6 +25,7 @@ test "a play can be disputed, noted, found again and settled" {
   expect tab.value("What's the argument?") == "He had a five!"
 
   tab.click("Settled")
+  tab.click("Delete")
   expect tab.count(css(".dispute, .disputes, .disputed")) == 0
 }
 
@@ -131,4 +132,13 @@ test "a dispute with a blank note is settled in one press" {
   if each(false, true) { tab.type("What's the argument?", "  ") }
   tab.click("Settled")
   expect tab.count(css(".confirm, .dispute, .disputes, .disputed")) == 0
+}
+
+test "a note that another tab rewrites while the question is open isn't the one agreed to" {
+  (tab, other) = (open_tab("/"), open_tab("/"))
+  tab.click("Settled")
+  other.type("What's the argument?", "Porque no tenía cuatros.")
+  tab.click("Delete")
+  expect tab.value("What's the argument?") == "Porque no tenía cuatros."
+  expect tab.has_text(css(".toast"), "Another tab has changed this hand")
 }
