@@ -1,0 +1,71 @@
+import test_tabs { BrowserTab, css, open_tab }
+import ../steps { open_nines }
+
+with test_tabs
+
+fn damage(tab: BrowserTab, sound: Str, damaged: Str) {
+  saved = tab.stored(:unsent, "notebook") else panic("nothing was saved")
+  expect saved.contains(sound)
+  tab.store(:unsent, "notebook", saved.replace(sound, damaged))
+  tab.reload()
+}
+
+fn download(tab: BrowserTab) -> Text {
+  tab.click("Download the saved text")
+  (tab.downloads().last() else panic("no file was given")).text()
+}
+
+fn titles(tab: BrowserTab) -> List<Text> {
+  tab.click(css("#hands"))
+  listed = tab.texts(css("[role=menuitemradio]"))
+  tab.press("escape")
+  listed
+}
+
+// Only "El pase de Lázaro" is dealt the 1-1.
+const double_one = `{"high":1,"low":1}`
+const eleven_one = `{"high":11,"low":1}`
+const one_is_unread = "One hand that was saved in this browser couldn't be read."
+const all_are_unread = "The hands that were saved in this browser couldn't be read."
+
+test "a hand that can't be read costs no other, and its text is kept until it's discarded" {
+  set_time_limit(120s)
+  tab = open_nines("95 p 53")
+  tab.click("Dispute this play")
+  tab.type("What's the argument?", "Why not 5-5?")
+  damage(tab, double_one, eleven_one)
+  expect titles(tab) == ["El tranque del sábado", "Untitled hand"]
+  expect tab.is_visible(one_is_unread)
+  tab.click("Before 3: North plays 5-3")
+  expect tab.value("What's the argument?") == "Why not 5-5?"
+
+  for button in ["Last move", "Play 3-1"] { tab.click(button) }
+  tab.reload()
+  expect tab.texts(css(".entry")) == ["9-5", "pass", "5-3", "3-1"] and tab.is_visible(one_is_unread)
+  file = download(tab)
+  expect file.starts_with(`{"title":"El pase de Lázaro",`) and file.ends_with(`"disputes":[]}`)
+  expect file.contains(eleven_one) and not file.contains("Why not")
+
+  for answer in ["Cancel", "Discard"] {
+    tab.click("Discard that text")
+    tab.click(answer)
+    tab.reload()
+    expect tab.count(css(".unread")) == Int(answer == "Cancel")
+  }
+
+  expect titles(tab) == ["El tranque del sábado", "Untitled hand"]
+}
+
+test "a notebook that's nonsense is offered whole, even after a new hand is saved" {
+  tab = open_tab("/")
+  tab.store(:unsent, "notebook", "nonsense")
+  tab.reload()
+  expect titles(tab) == ["El tranque del sábado", "El pase de Lázaro"]
+  expect tab.is_visible(all_are_unread) and download(tab) == "nonsense"
+
+  tab.click("New hand")
+  for low in 0..=9 { steps.pick(tab, "9-{low}") }
+  tab.click("Save")
+  tab.reload()
+  expect titles(tab).size == 3 and tab.is_visible(all_are_unread) and download(tab) == "nonsense"
+}
