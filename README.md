@@ -25,7 +25,9 @@ The page opens on one of two made-up hands, just before a disputed play.
 - Apart from typing in its own field, a note is erased only when someone agrees to erase that note, or to delete its hand. So *Settled*, taking back a move and a correction each show the note and ask first, unless it's blank.
 - The page asks before Escape closes a changed form, and before a reload loses that form or typed moves. A form or typed moves that were never saved don't outlast a crash.
 - A change is made only to the hand that was showing. If another tab has changed that hand, the page says so and catches up, and a correction from the form is saved as a separate hand. If two tabs save within a few milliseconds, one change can still be lost.
-- If a saved hand has an illegal move, its replay stops just before that move and says so, until the hand is corrected in the form. If the notebook can't be read at all, the page says so and shows the samples.
+- If a saved hand has an illegal move, its replay stops just before that move and says so, until the hand is corrected in the form.
+- Damage to one saved hand never costs another. A notice says how many hands couldn't be read, and offers their saved text as a file. It's back at each visit, whatever is saved meanwhile, until someone discards that text and confirms it.
+- If the hands can't be told apart, the notice offers the whole text and the samples show, along with any hand that's still in one piece. In a browser that has hands from before the storage outlasted a crash, those show in place of the samples.
 
 ## The rules that it keeps
 
@@ -43,7 +45,8 @@ These are proved too:
 - **A hand from the form or a link has only legal moves,** and adding a move or taking one back keeps it so. That the page changes its moves in no other way isn't proved. A saved hand is found to be damaged exactly when it has an illegal move. Its replay stops just before the first, and no move is added to it.
 - **Each typed word that's accepted gives one move, in order,** with the tile or pass that it was read as. Splitting and reading the words, and which end the tile goes on, are only tested.
 - **The notebook replaces a hand exactly when it still has the one that the change was made from.** Neither that nor deleting a hand touches any other, and taking back a move removes only that move and its dispute. That the page passes the right hand is only tested.
-- **No written note is removed from a hand, and no hand is deleted, until a question has been answered yes.** That covers every control on the page. That the question shows the note, and that only typing changes a note's words, are only tested.
+- **Once the saved hands have been told apart, each one opens or has its text kept,** whatever state the others are in. Saving or deleting a hand leaves that text alone, and discarding removes just the text that it's given. Telling the hands apart, reading one, and the file are only tested. The tests damage each letter of three hands in turn.
+- **No written note is removed from a hand, no hand is deleted, and no unreadable text is discarded, until a question has been answered yes.** That covers every control on the page. That the question shows the note, and that only typing changes a note's words, are only tested.
 - **The passes in doubt at a step** are exactly the uncontradicted ones of each smallest group of players that's short of tiles. However the hidden tiles lie, someone in that group passed falsely.
 - Rounding shows 0% or 100% only when none or all of the counted deals agree.
 

@@ -105,6 +105,13 @@
   "site/src/words.Say.delete: Delete": "Borrar",
   "site/src/words.Say.cancel: Cancel": "Cancelar",
   "site/src/words.Say.unreadable_notebook: The hands that were saved in this browser couldn't be read.": "No se pudieron leer las datas guardadas en este navegador.",
+  "site/src/words.Say.hands_in_one_piece: Any that could be picked out of the saved text are still listed.": "Las que se pudieron sacar del texto guardado siguen en la lista.",
+  "site/src/words.Say.unreadable_hands: {count, plural, one {One hand that was} other {# hands that were}} saved in this browser couldn't be read.": "{count, plural, one {No se pudo leer una data guardada} other {No se pudieron leer # datas guardadas}} en este navegador.",
+  "site/src/words.Say.download_unread: Download the saved text": "Descargar el texto guardado",
+  "site/src/words.Say.unread_file: unreadable-hands.txt": "datas-ilegibles.txt",
+  "site/src/words.Say.discard_unread: Discard that text": "Descartar ese texto",
+  "site/src/words.Say.discard_unread_question: Discard the text that couldn't be read?": "¿Descartar el texto que no se pudo leer?",
+  "site/src/words.Say.about_discarding: It can't be brought back, so download it first if you may want it.": "No se podrá recuperar, así que descárgalo antes si te puede hacer falta.",
   "site/src/words.Say.damaged_hand: The replay stops early, because move {number} of this saved hand is damaged. Edit the hand to correct it.": "El repaso se corta antes del final, porque la jugada {number} de esta data guardada está dañada. Edita la data para corregirla.",
   "site/src/words.Say.out_of_date: Another tab has changed this hand, so that wasn't done. Check the hand, and try again.": "Otra pestaña cambió esta data, así que eso no se hizo. Revisa la data e inténtalo de nuevo.",
   "site/src/words.Say.saved_apart: Another tab has changed this hand, so yours was saved as a separate one.": "Otra pestaña cambió esta data, así que la tuya se guardó aparte.",

@@ -17,6 +17,7 @@ import ./views/sheet { Sheet }
 import ./views/story { Story }
 import ./views/toolbar { Toolbar }
 import ./views/transport { Transport }
+import ./views/unread { UnreadNotice }
 import ./words { say }
 
 const config = site.Config { base: "./" }
@@ -32,8 +33,9 @@ claim before Notebook.put(_, _, saved, made_from) {
   }
 }
 
-// Nor does one delete a hand unasked.
+// Nor does one delete a hand unasked, or discard text that couldn't be read.
 claim before Notebook.delete(_, _) { dialog.confirm returned true }
+claim before Notebook.discard(_, _) { dialog.confirm returned true }
 
 view Page() {
   var keys = shortcuts.Listener()
@@ -46,6 +48,7 @@ view Page() {
       <hgroup><h1>{say(:title)}</h1><p>"{say(:tagline)} "<OtherLanguage/></p></hgroup>
       <Toolbar/>
     </header>
+    <UnreadNotice/>
     <main>
       <div class="replay">
         <Board/>

@@ -8,6 +8,7 @@ import ./rules/notebook { Notebook }
 import ./rules/odds { Odds }
 import ./rules/position { Move }
 import ./rules/record { Record }
+import ./rules/saved
 import ./rules/seat { Holder, Seat }
 import ./rules/tile { Tile }
 import ./words { Say, say }
@@ -16,14 +17,16 @@ const time_per_move = 1.6s
 
 // Only :unsent outlasts a browser that's killed. Earlier versions saved in :local, so the notebook
 // starts from whatever is there.
-live earlier_notebook = storage.slot("notebook", Notebook())
-live notebook = storage.slot("notebook", @earlier_notebook.value, area: :unsent)
+live earlier_notebook = storage.slot("notebook", Notebook(), from_text: text => saved.read(text))
 
-task report_unreadable {
-  run while @notebook.is_unreadable or (@notebook.found is none and @earlier_notebook.is_unreadable)
+live notebook = storage.slot(
+  "notebook",
+  @earlier_notebook.value,
+  from_text: text => saved.read(text, spare: @earlier_notebook.value.hands),
+  area: :unsent,
+)
 
-  toasts.show(say(:unreadable_notebook), kind: :error, duration: 0s)
-}
+pub live unread = @notebook.value.unread
 
 // Each tab has its own open hand, which another tab may shorten or delete.
 var wanted_id = @notebook.value.last_opened
@@ -93,6 +96,21 @@ pub fn receive(sent: Record) {
 pub fn delete(doomed: Str) {
   @notebook.change(it => it.delete(doomed))
   open(@hands.keys()[0])
+}
+
+pub action discard_unread() {
+  skip if running
+
+  offered = copy @unread
+  if await dialog.confirm(
+    say(:discard_unread_question),
+    detail: say(:about_discarding),
+    accept: say(:discard),
+    decline: say(:cancel),
+    is_destructive: true,
+  ) {
+    @notebook.change(it => it.discard(offered))
+  }
 }
 
 pub fn add_moves(moves: [Move]) -> ignorable Bool {

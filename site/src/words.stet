@@ -102,6 +102,13 @@ pub table Say                               | text: Literal? {
   delete                                    | `Delete`
   cancel                                    | `Cancel`
   unreadable_notebook                       | `The hands that were saved in this browser couldn't be read.`
+  hands_in_one_piece                        | `Any that could be picked out of the saved text are still listed.`
+  unreadable_hands(count: Int)              | `{count, plural, one {One hand that was} other {# hands that were}} saved in this browser couldn't be read.`
+  download_unread                           | `Download the saved text`
+  unread_file                               | `unreadable-hands.txt`
+  discard_unread                            | `Discard that text`
+  discard_unread_question                   | `Discard the text that couldn't be read?`
+  about_discarding                          | `It can't be brought back, so download it first if you may want it.`
   damaged_hand(number: Int)                 | `The replay stops early, because move {number} of this saved hand is damaged. Edit the hand to correct it.`
   out_of_date                               | `Another tab has changed this hand, so that wasn't done. Check the hand, and try again.`
   saved_apart                               | `Another tab has changed this hand, so yours was saved as a separate one.`

@@ -1,4 +1,5 @@
 // A hand as the club wrote it down, which can be rewound to any move.
+import json { Json }
 import ./chart { Chart, Group }
 import ./laws { are_legal, can_follow, is_after, is_replay_of }
 import ./position { Dealt, Move, Position }
@@ -15,6 +16,8 @@ pub data Record {
   // A tile is laid only once, so it names its play even if earlier moves are corrected.
   disputes: Map<Tile, Text> = Map(),
 }
+
+pub Record is Json
 
 pub spec fn Record.is_legal(self) -> Bool { are_legal(@dealt, @opener, @moves) }
 

@@ -4,9 +4,6 @@ import ./notebook { Notebook }
 import ./record { Record }
 import ./tile { Tile }
 
-// This is how the page reads its notebook.
-fn read(text: Str) -> Notebook { json.try_decode<Notebook>(text) else Notebook() }
-
 // Three hands of a member's own, with words that could be taken for the JSON around them.
 fn own_hands() -> Notebook {
   var book = Notebook()
@@ -64,4 +61,61 @@ test "whatever takes the place of a stretch of a hand, the other hands are read"
   (start, end) = span_of(text, id)
   cuts = [one, other].map(at => start + Int(at) % (end - start + 1)).sorted()
   expect_others_are_kept(book, id, text[..cuts[0]] + junk + text[cuts[1]..])
+}
+
+test "a hand with one wrong letter opens with all its moves and notes, or its text is kept" {
+  set_time_limit(120s)
+  book = own_hands()
+  text = json.encode(book)
+  (start, end) = span_of(text, "b")
+  junk = each("7", "z", `"`, "}")
+  for at in start..end {
+    damaged = text[..at] + junk + text[at + 1..]
+    found = read(damaged)
+    match found.unread[..] {
+      [] => expect found.hands.values().map(it => (it.moves.size, it.disputes.size))
+        == [(1, 1), (3, 1), (2, 1)]
+      [:hand(kept)] => expect kept == damaged[start + `"b":`.size..end]
+      else => expect found.unread == [:notebook(damaged)]
+    }
+
+    expect read(json.encode(found)) == found
+  }
+}
+
+test "a notebook that's cut short has the samples, and the hands before the cut" {
+  book = own_hands()
+  text = json.encode(book)
+  cut = text[..span_of(text, "c").1 - 1]
+  found = read(cut)
+  expect found.hands.keys() == ["blocked", "false-pass", "a", "b"]
+  expect found.hands["b"] == book.hands["b"] and found.unread == [:notebook(cut)]
+}
+
+test "the samples stand in when no hand can be read, and each hand's text is kept" {
+  found = read(`{"hands":{"a":null,"b":{"title":1,"title":2},"c":"x"},"last_opened":"a"}`)
+  expect found.hands == Notebook().hands
+  expect found.unread == [:hand("null"), :hand(`{"title":1,"title":2}`), :hand(`"x"`)]
+}
+
+test "a hand opens as it used to if it has a field too many, or lacks one that has a default" {
+  (sound, changed) = each(
+    (`"opener":`, `"score":3,"opener":`),
+    (`,"disputes":[]`, ""),
+    (`"last_opened":"blocked"`, `"last_opened":7`),
+  )
+  found = read(json.encode(Notebook()).replace(sound, changed))
+  expect found.hands == Notebook().hands and found.unread.is_empty()
+}
+
+test "text that was set aside outlasts any later damage" {
+  text = json.encode(read("nonsense"))
+  (sound, damaged) = each(
+    (`"high":1,`, `"high":11,`),
+    (`"hands":`, `"hands"`),
+    (`"unread":`, `"unred":`),
+    (`"notebook":`, `"book":`),
+  )
+  expect text.contains(sound)
+  expect read(text.replace(sound, damaged)).unread.count(it => it.text().contains("nonsense")) == 1
 }

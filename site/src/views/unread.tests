@@ -1,5 +1,5 @@
-import test_tabs { BrowserTab, css, open_tab }
-import ../steps { open_nines }
+import test_tabs { BrowserTab, css, open_blank_tab, open_tab }
+import ../steps { open_nines, pick }
 
 with test_tabs
 
@@ -64,8 +64,53 @@ test "a notebook that's nonsense is offered whole, even after a new hand is save
   expect tab.is_visible(all_are_unread) and download(tab) == "nonsense"
 
   tab.click("New hand")
-  for low in 0..=9 { steps.pick(tab, "9-{low}") }
+  for low in 0..=9 { pick(tab, "9-{low}") }
   tab.click("Save")
   tab.reload()
   expect titles(tab).size == 3 and tab.is_visible(all_are_unread) and download(tab) == "nonsense"
+}
+
+test "damage adds up, outlasts every hand, and is discarded only as far as it was offered" {
+  set_time_limit(120s)
+  tab = open_nines("95")
+  damage(tab, double_one, eleven_one)
+  tab.click("Pass")
+  damage(tab, `"pass"],"disputes":[]`, `"paso"],"disputes":[]`)
+  for button in ["Delete this hand", "Delete"] { tab.click(button) }
+  expect tab.is_visible("2 hands that were saved in this browser couldn't be read.")
+  expect download(tab).contains(eleven_one) and download(tab).contains("paso")
+
+  tab.click("Discard that text")
+  damage(open_tab("/"), `"Caridad",`, `"Caridad","Fifth",`)
+  tab.click("Discard")
+  expect tab.is_visible(one_is_unread) and download(tab).contains("Fifth")
+}
+
+test "damage to what an earlier version saved in :local is treated in the same way" {
+  set_time_limit(120s)
+  earlier = open_nines("95").stored(:unsent, "notebook") else panic("nothing was saved")
+  tab = open_blank_tab(browser: "upgraded")
+  tab.store(:local, "notebook", earlier.replace(double_one, eleven_one))
+  tab.visit("/")
+  tab.click("Pass")
+  tab.reload()
+  expect tab.texts(css(".entry")) == ["9-5", "pass"] and download(tab).contains(eleven_one)
+
+  for button in ["Discard that text", "Discard"] { tab.click(button) }
+  tab.reload()
+  expect tab.count(css(".unread")) == 0
+
+  // Those hands stand in for a notebook that's nonsense, and the discarded text doesn't come back.
+  tab.store(:unsent, "notebook", "nonsense")
+  tab.reload()
+  expect titles(tab) == ["El tranque del sábado", "Untitled hand"] and download(tab) == "nonsense"
+}
+
+test "the notice and its file are in Spanish too" {
+  tab = open_nines("95")
+  damage(tab, double_one, eleven_one)
+  tab.click("Español")
+  expect tab.is_visible("No se pudo leer una data guardada en este navegador.")
+  tab.click("Descargar el texto guardado")
+  expect tab.downloads().map(file => file.name) == ["datas-ilegibles.txt"]
 }
