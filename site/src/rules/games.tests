@@ -1,5 +1,6 @@
 // Hands for the other tests to work on.
 import random
+import ./draft { Draft }
 import ./notation
 import ./position { Laid, Move, Position }
 import ./record { Record }
@@ -86,3 +87,12 @@ pub const east_is_cornered = "98 p 88 87  96 p 65 77  79 p 55 54  94 p"
 // East's passes leave too few tiles from move 14, and West's do too at move 24. North's one pass,
 // at move 23, has nothing to do with either.
 pub const two_are_short = "98 p 87 p  96 p 65 p  79 p 54 p  93 p 38 p  49 p 86 p  92 p p p"
+
+// North's passes leave too few tiles from move 10, until North contradicts two of them at move 14.
+pub fn north_is_doubted() -> Record {
+  Draft {
+    picked: tiles("10 30 41 51 60 64 70 74 90 99"),
+    opener: :east,
+    moves: "95 p 92 51  p p 26 10  p p p 03  34 65",
+  }.finish()
+}
