@@ -96,3 +96,12 @@ pub fn north_is_doubted() -> Record {
     moves: "95 p 92 51  p p 26 10  p p p 03  34 65",
   }.finish()
 }
+
+// North and West are short between them, until the last play leaves West short alone.
+pub fn north_and_west_are_short() -> Record {
+  Draft {
+    picked: tiles("10 21 30 40 43 62 94 95 96 99"),
+    opener: :east,
+    moves: "60 p 64 p  p 47 78 03  33 p 36 62  85 p p p  56 24 p 49  67 p p p  77 p p 99  73 31",
+  }.finish()
+}

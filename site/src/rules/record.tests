@@ -1,5 +1,4 @@
-import ./draft { Draft }
-import ./games { east_is_cornered, nines_record, tiles }
+import ./games { east_is_cornered, nines_record, north_and_west_are_short }
 import ./position { Laid }
 import ./samples
 
@@ -55,11 +54,7 @@ test "question marks stay once a play has shown which pass was false" {
 }
 
 test "a play that brings on a shortfall is doubted, though its passes already were" {
-  record = Draft {
-    picked: tiles("10 21 30 40 43 62 94 95 96 99"),
-    opener: :east,
-    moves: "60 p 64 p  p 47 78 03  33 p 36 62  85 p p p  56 24 p 49  67 p p p  77 p p 99  73 31",
-  }.finish()
+  record = north_and_west_are_short()
 
   // Two players were short between them, and the last play leaves one of them short alone.
   expect record.chart_at(29).shortfalls().map(it => it.group) == [Group { north: true, west: true }]

@@ -1,6 +1,8 @@
 import test_tabs { BrowserTab, css }
-import ../rules/games { north_is_doubted }
-import ../rules/seat { others }
+import ../rules/chart { Chart }
+import ../rules/games { nines_record, north_and_west_are_short, north_is_doubted, two_are_short }
+import ../rules/position { Position }
+import ../rules/seat { Seat, others }
 import ../steps { cell, inspect, open_record }
 
 with test_tabs
@@ -46,4 +48,50 @@ test "once a play has shown which passes were false, no cross is in doubt" {
   expect not tab.has_text(css(".key"), key_to_doubt) and tab.count(css(".key .doubted")) == 0
   inspect(tab, Tile(2, 2))
   expect tab.texts(css(".case[data-holder=north] .reason")) == ["Move 6: North passes on 1 and 2"]
+}
+
+// The hidden tiles that a seat has passed on, in a pass that's in doubt.
+fn doubted_tiles(chart: Chart, seat: Seat) -> List<Tile> {
+  passes = chart.doubted_passes().filter(pass => pass.seat == seat)
+  chart.position.hidden.filter(tile => passes.any(pass => pass.ends.accept(tile)))
+}
+
+fn expect_just(tab: BrowserTab, wanted: [Tile], part: Str) {
+  cells = wanted.map(cell).join(", ")
+  expect tab.count(css(".cell{part}")) == wanted.size
+  expect wanted.is_empty() or tab.count(css(":is({cells}){part}")) == wanted.size
+}
+
+test "at every step, a cross is marked exactly when its pass is in doubt at that step" {
+  set_time_limit(240s)
+  whole = each(north_is_doubted(), nines_record(two_are_short), north_and_west_are_short())
+  tab = open_record(whole)
+  var so_far = Position(whole.dealt, whole.opener)
+  for at, move in whole.moves {
+    so_far.make(move)
+    now = Chart(so_far)
+    tab.type("Move", "{at + 1}")
+    picked = so_far.hidden[at % so_far.hidden.size]
+    inspect(tab, picked)
+
+    var marks = 0
+    for holder in Holder.all {
+      seat = holder.seat else continue
+      (doubted, its) = (doubted_tiles(now, seat), "[data-holder={seat.name}]")
+      marks += doubted.size
+      expect_just(tab, doubted, " .crossed.doubted{its}")
+      expect tab.has_text(css(".case{its} .reason"), "in doubt") == doubted.has(picked)
+      expect tab.count(css(".case{its} .doubted")) == Int(doubted.has(picked))
+
+      warning = (tab.attribute(css(cell(picked)), "aria-label") else "").cut('.').1 else ""
+      expect warning.lower_ascii().contains(seat.name) == doubted.has(picked)
+    }
+
+    expect tab.count(css(".cell .doubted")) == marks
+    labeled = so_far.hidden.filter(tile => others.any(it => doubted_tiles(now, it).has(tile)))
+    expect_just(tab, labeled, "[aria-label$=' in doubt.']")
+
+    tab.click("Close")
+    expect tab.has_text(css(".key"), key_to_doubt) == (marks > 0)
+  }
 }
