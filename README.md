@@ -4,18 +4,13 @@ A web page that replays a hand of Cuban partnership dominoes from one seat, and 
 
 It's written in Stet, whose pages are experimental. It has been tried only in Chromium.
 
-## Questions for the owner
-
-- **Should a pass that's in doubt still cross its player off?** When some passes can't all be true, the chart flags them and keeps their crosses, so at least one cross is wrong. It could drop those crosses instead, and would then lose the true ones too.
-- **Should a player who was caught passing falsely be believed again?** Only the contradicted pass is dropped, and that player's other passes still count. They could all be dropped.
-
 ## Using it
 
 The page opens on one of two made-up hands, just before a disputed play.
 
 - **Enter a hand.** Press *New hand* and pick one player's ten tiles. That player sits South. Then tap in the moves, or type them, as in `99 95 p 53`. A tile that fits both ends is laid on the number that's typed first. The pencil corrects any of it later.
 - **Rewind** with the slider, the arrow keys or the list of moves.
-- **Read the chart.** Under each hidden tile are its four possible holders, crossed off as they're ruled out. Pick a tile for its odds and the reason for each cross. *Number by number* gives each player's chance of holding each number.
+- **Read the chart.** Under each hidden tile are its four possible holders, crossed off as they're ruled out. A cross with a dashed frame and a question mark rests on a pass that's in doubt. Pick a tile for its odds and the reason for each cross. *Number by number* gives each player's chance of holding each number.
 - **Dispute a play** to mark it, note the argument and go back to the moment before. On South's turn, every play that was open is listed, with the chance that each player could answer it, unless the passes can't all be true.
 - **Share** gives a link with the whole hand inside. Otherwise hands stay in the browser.
 
@@ -48,6 +43,7 @@ These are proved too:
 - **Once the saved hands have been told apart, each one opens or has its text kept,** whatever state the others are in. Saving or deleting a hand leaves that text alone, and discarding removes just the text that it's given. Telling the hands apart, reading one, and the file are only tested. The tests damage each letter of three hands in turn.
 - **No written note is removed from a hand, no hand is deleted, and no unreadable text is discarded, until a question has been answered yes.** That covers every control on the page. That the question shows the note, and that only typing changes a note's words, are only tested.
 - **The passes in doubt at a step** are exactly the uncontradicted ones of each smallest group of players that's short of tiles. However the hidden tiles lie, someone in that group passed falsely.
+- **The chart counts a cross as in doubt exactly when one of those passes gives it.** If no other pass that's still believed was false, every wrong cross is among them. That the page draws and names just those is only tested, at every step of three hands.
 - Rounding shows 0% or 100% only when none or all of the counted deals agree.
 
 The claims are in site/src/rules/, and cover the calls that return. Those about asking first are in app.stet and review.stet, and rest on Stet's experimental model of a page. None covers what a view draws. Where a link or a saved hand is read, it's checked at run time that South has ten different tiles, and that each number is from 0 to 9.
@@ -63,8 +59,9 @@ These are only tested too:
 
 - Play goes to the right: South, East, North, West. Anyone may open, with any tile. A hand ends when someone goes out, or after four passes in a row. It isn't scored.
 - Counting is evidence too. If passes leave a player with eight tiles only eight candidates, nobody else has those. The same goes for two or three players together.
-- A play that contradicts a pass is accepted, since that does happen. From that play on, the pass is evidence for neither number. Rewound to before it, the chart still believes the pass, as the table did. The list of moves shows both flags at every step.
+- A play that contradicts a pass is accepted, since that does happen. From that play on, the pass is evidence for neither number, and that player's other passes are still believed. Rewound to before it, the chart still believes the pass, as the table did. The list of moves shows both flags at every step.
 - Passes can leave players too few tiles to fill their hands, with no play to show which was false. Those passes get a question mark, as does the move that brought it on. Each player or group that's short gets its own flag, and a group isn't doubted if part of it is short without the rest. While a shortfall lasts, the chart shows the passes, with no counting or odds, and calls no tile certain.
+- A pass that's in doubt still crosses its player off, since most such crosses are true. A cross is marked as in doubt exactly when its pass is in doubt at the step that's showing. The key, the picked tile's reason and the tile's label for screen readers all say so.
 - The view is always South's, even when someone else's play is in dispute.
 - The odds treat every deal that fits the evidence as equally likely. They read nothing into which tile a player chose.
 

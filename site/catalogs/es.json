@@ -42,6 +42,7 @@
   "site/src/words.Say.ledger: Where the 55 tiles are": "Dónde están las 55 fichas",
   "site/src/words.Say.on_table: Played": "Jugadas",
   "site/src/words.Say.cell_played: {tile}: played by {name}": "{tile}: la jugó {name}",
+  "site/src/words.Say.crosses_in_doubt: {count, plural, one {The cross for {names} is} other {The crosses for {names} are}} in doubt.": "{count, plural, one {El tachón de {names} está} other {Los tachones de {names} están}} en duda.",
   "site/src/words.Say.the_table: The table": "La mesa",
   "site/src/words.Say.line_of_play: The line of play": "Las fichas jugadas",
   "site/src/words.Say.open_ends: Open: {left} and {right}": "Puntas: {left} y {right}",
@@ -77,6 +78,7 @@
   "site/src/words.Say.how_to_read: Reading the chart": "Cómo leer el cuadro",
   "site/src/words.Say.key_possible: {name} could hold the tile.": "{name} podría tener la ficha.",
   "site/src/words.Say.key_crossed: The evidence so far rules {name} out.": "Lo visto hasta ahora descarta a {name}.",
+  "site/src/words.Say.key_doubted: This cross rests on a pass that's in doubt, so it may be wrong.": "Un tachón así viene de un pase en duda, y puede ser falso.",
   "site/src/words.Say.key_asleep: It could be asleep, among the 15 left out.": "Podría estar entre las 15 dormidas.",
   "site/src/words.Say.key_changed: The latest move changed it.": "Cambió con esta jugada.",
   "site/src/words.Say.pick_a_tile: Pick any tile for its odds, and the reason for each cross.": "Toca una ficha para ver sus probabilidades y el motivo de cada tachón.",

@@ -20,9 +20,11 @@ pub fn any_of(holders: [Holder]) -> Text {
   locale.list(holders.map(holder => review.holder_name(holder)), list_type: :disjunction)
 }
 
-pub fn members(group: Group) -> Text {
-  locale.list(Holder.all.filter(holder => group.has(holder)).map(it => review.holder_name(it)))
+pub fn all_of(holders: [Holder]) -> Text {
+  locale.list(holders.map(holder => review.holder_name(holder)))
 }
+
+pub fn members(group: Group) -> Text { all_of(Holder.all.filter(holder => group.has(holder))) }
 
 pub fn explain(tally: Tally) -> Text {
   say(:tally(members(tally.group), Holder.all.count(it => tally.group.has(it)), tally.held))

@@ -36,6 +36,7 @@ const parts_without_hindsight: List<Text> = [
   ".board .laid",
   ".knowledge",
   ".knowledge .crossed",
+  ".knowledge .doubted",
   ".knowledge .changed",
   ".knowledge .cell[data-holder]",
   ".story :is(h2, p, .settled)",

@@ -25,6 +25,7 @@ pub table Say                               | text: Literal? {
   ledger                                    | `Where the 55 tiles are`
   on_table                                  | `Played`
   cell_played(tile: Text, name: Text)       | `{tile}: played by {name}`
+  crosses_in_doubt(count: Int, names: Text) | `{count, plural, one {The cross for {names} is} other {The crosses for {names} are}} in doubt.`
 
   // The table
   the_table                                 | `The table`
@@ -70,6 +71,7 @@ pub table Say                               | text: Literal? {
   how_to_read                               | `Reading the chart`
   key_possible(name: Text)                  | `{name} could hold the tile.`
   key_crossed(name: Text)                   | `The evidence so far rules {name} out.`
+  key_doubted                               | `This cross rests on a pass that's in doubt, so it may be wrong.`
   key_asleep                                | `It could be asleep, among the 15 left out.`
   key_changed                               | `The latest move changed it.`
   pick_a_tile                               | `Pick any tile for its odds, and the reason for each cross.`

@@ -172,6 +172,18 @@ pub fn Chart.holders(self, tile: Tile) -> List<Holder> {
   Holder.all.filter(holder => @verdict(tile, holder) == :possible)
 }
 
+// Whether a holder is crossed off a hidden tile by a pass that's in doubt.
+pub fn Chart.is_doubted(self, tile: Tile, holder: Holder) -> Bool {
+  claim result == any pass in @doubted_passes() {
+    holder.seat == pass.seat and (tile.has(pass.ends.left) or tile.has(pass.ends.right))
+  }
+
+  // The pass that's given as the reason is itself in doubt.
+  claim result == (@verdict(tile, holder) is :passed(pass) and @doubted_passes().has(pass))
+
+  @doubted_passes().any(pass => denies(pass, tile, holder))
+}
+
 // The holder that a hidden tile is known to have. Passes that can't all be true settle nothing.
 pub fn Chart.certain_holder(self, tile: Tile) -> Holder? {
   if @shortfall() is none and @holders(tile) is [only] { only } else { none }
@@ -240,6 +252,21 @@ pub proof fn what_is_certain_is_so(chart: Chart, deal: Deal, tile: Tile) {
   claim if chart.certain_holder(tile) is some(holder) { holder_in(deal, tile) == holder }
 
   if fits(deal, chart.position) { only_evidence_rules_out(chart, deal, tile) }
+}
+
+// However the tiles really lie, if the only false passes are in doubt, every wrong cross is marked.
+pub proof fn a_wrong_cross_is_marked(chart: Chart, deal: Deal, tile: Tile) {
+  require fills_the_hands(deal, chart.position), chart.position.hidden.has(tile)
+  require every pass in chart.passes {
+    chart.doubted_passes().has(pass) or every hidden in chart.position.hidden {
+      not denies(pass, hidden, holder_in(deal, hidden))
+    }
+  }
+
+  spec holder = holder_in(deal, tile)
+  claim chart.verdict(tile, holder) == :possible or chart.is_doubted(tile, holder)
+
+  if chart.shortfall() is none { only_evidence_rules_out(chart, deal, tile) }
 }
 
 // A pass crosses its seat off every tile that shows either of the open numbers.

@@ -30,10 +30,13 @@ pub view TileChart() {
 view Cell(tile: Tile, is_picked: Bool, on.pick) {
   live place = review.position.place_of(tile)
   live holders = review.chart.holders(tile)
+  live doubted = Holder.all.filter(holder => review.chart.is_doubted(tile, holder))
   live label = match @place {
     :played(at) => say(:cell_played(tile.name(), review.name(review.position.turns[at].seat)))
     :in_hand => "{tile.name()}: {review.name(:south)}"
-    :hidden => "{tile.name()}: {phrases.any_of(@holders)}"
+    :hidden if @doubted.is_empty() => "{tile.name()}: {phrases.any_of(@holders)}"
+    :hidden => "{tile.name()}: {phrases.any_of(@holders)}. "
+      + say(:crosses_in_doubt(@doubted.size, phrases.all_of(@doubted)))
   }
 
   live known_holder: Text? = match @place {
@@ -59,7 +62,11 @@ view Cell(tile: Tile, is_picked: Bool, on.pick) {
         :played(at) => <small>{review.name(review.position.turns[at].seat)}</small>
         :in_hand => <small>{review.name(:south)}</small>
         :hidden => for holder in Holder.all {
-          <HolderBadge holder={holder} is_crossed={not @holders.has(holder)}/>
+          <HolderBadge
+            holder={holder}
+            is_crossed={not @holders.has(holder)}
+            is_doubted={@doubted.has(holder)}
+          />
         }
       }
     </span>

@@ -21,3 +21,18 @@
   color: var(--muted-foreground);
   font-weight: 400;
 }
+
+/* Like its pass on the list of moves, a cross that's in doubt has a dashed frame and a question mark. */
+.letter.doubted { position: relative; outline: 1px dashed var(--flag); outline-offset: -1px }
+
+.doubted::after {
+  content: "?";
+  position: absolute;
+  inset: -0.55em -0.3em auto auto;
+  width: 1.1em;
+  border-radius: 50%;
+  background: var(--flag);
+  color: var(--on-holder);
+  font: 700 0.85em / 1.1 var(--font-sans);
+  text-align: center;
+}

@@ -52,8 +52,14 @@ pub view SeatBadge(seat: Seat) {
   <span class="letter" data-holder={seat.name} aria-hidden="true">{say(:seat_letter(seat))}</span>
 }
 
-pub view HolderBadge(holder: Holder, is_crossed: Bool = false) {
-  <span class="letter" class.crossed={is_crossed} data-holder={holder.name} aria-hidden="true">
+pub view HolderBadge(holder: Holder, is_crossed: Bool = false, is_doubted: Bool = false) {
+  <span
+    class="letter"
+    class.crossed={is_crossed}
+    class.doubted={is_doubted}
+    data-holder={holder.name}
+    aria-hidden="true"
+  >
     {letter(holder)}
   </span>
 }

@@ -18,6 +18,7 @@ header h2 { flex: 1 }
 .case b { overflow: hidden; text-overflow: ellipsis; white-space: nowrap }
 .reason { font-size: 0.8rem }
 .reason .link { font-size: inherit; white-space: normal; text-align: start }
+.reason strong { color: var(--flag) }
 
 .meter {
   --ink: color-mix(in srgb, var(--holder) 38%, transparent);

@@ -30,7 +30,8 @@ pub view Inspector(tile: Tile, on.close) {
 view Case(tile: Tile, holder: Holder) {
   <div class="case" data-holder={holder.name}>
     verdict = review.chart.verdict(tile, holder)
-    <HolderBadge holder={holder} is_crossed={verdict != :possible}/>
+    is_doubted = review.chart.is_doubted(tile, holder)
+    <HolderBadge holder={holder} is_crossed={verdict != :possible} is_doubted={is_doubted}/>
     <b>{review.holder_name(holder)}</b>
     <span class="reason">
       match verdict {
@@ -42,6 +43,7 @@ view Case(tile: Tile, holder: Holder) {
         :no_tiles_left => "{say(:no_tiles_left)}"
         :passed(pass) => <button class="link" on.click={review.go_to(pass.at + 1)}>
           {say(:move_label(pass.at + 1, phrases.describe(review.position.turns[pass.at])))}
+          if is_doubted { ", " <strong>{say(:doubted)}</strong> }
         </button>
         :counted_out(tally) => "{say(:counted_out(phrases.members(tally.group), tally.held))}"
       }
@@ -54,10 +56,17 @@ pub view Meter(percent: Int) {
 }
 
 pub view ChartKey() {
+  live doubted = Holder.all.first_where(
+    holder => review.position.hidden.any(tile => review.chart.is_doubted(tile, holder))
+  )
+
   <aside class="key">
     <h2>{say(:how_to_read)}</h2>
     <p><HolderBadge holder={:east}/>{say(:key_possible(review.name(:east)))}</p>
     <p><HolderBadge holder={:east} is_crossed={true}/>{say(:key_crossed(review.name(:east)))}</p>
+    if @doubted is some(holder) {
+      <p><HolderBadge holder={holder} is_crossed={true} is_doubted={true}/>{say(:key_doubted)}</p>
+    }
     <p><HolderBadge holder={:asleep}/>{say(:key_asleep)}</p>
     <p><span class="ring"></span>{say(:key_changed)}</p>
     <p class="fine-print">{say(:pick_a_tile)}</p>
