@@ -1,9 +1,10 @@
 // Whatever the players are called, the page has to fit a phone.
 import test_tabs { BrowserTab, css }
-import ./rules/games { nines_record }
+import ./rules/games { nines_record, north_is_doubted }
 import ./rules/record { Record }
+import ./rules/samples
 import ./rules/tile { Tile }
-import ./steps { open_record }
+import ./steps { inspect, open_record }
 
 with test_tabs
 
@@ -26,4 +27,57 @@ test "four names of twenty Ws don't make a phone's page scroll sideways" {
     go_to(tab, step)
     expect (step, tab.overflows_horizontally(css("html"))) == (step, false)
   }
+}
+
+// Nothing spills out of these, and no table has columns that have to be scrolled to.
+const boxes: List<Text> = ["html", ".board", ".panel", ".key", ".panel :has(> table)"]
+
+fn expect_fit(tab: BrowserTab, parts: [Text]) {
+  for part in parts {
+    if tab.count(css(part)) == 0 { continue }
+    expect (part, tab.overflows_horizontally(css(part))) == (part, false)
+  }
+}
+
+// The form takes any twenty letters, and a few are ten times as wide as a W. A test can't count on
+// having their fonts.
+const widest_name = "W".repeat(200)
+
+test "whatever the page says about a player, the widest name stays inside its box" {
+  set_time_limit(240s)
+
+  // These steps have the deal, counting, a dispute, South's choices, every flag, the prompt for a
+  // move, and going out.
+  (record, steps) = each(
+    (samples.blocked, [0, 24, 26]),
+    (samples.false_pass, [8, 28, 44]),
+    (north_is_doubted(), [1, 11, 14]),
+    (nines_record("95 53 32 21 94 44 45 55 p"), [6, 8, 9]),
+  )
+  tab = open_on_phone(record, each("W".repeat(20), widest_name), each(false, true))
+  for step in steps {
+    go_to(tab, step)
+    expect_fit(tab, boxes)
+    if step > 0 {
+      ends = tab.bounding_box(css(".ends"))
+      souths = tab.bounding_boxes(css(".player[data-holder=south] :is(.nameplate, .lacks)"))
+      expect not souths.any(box => box.overlaps(ends))
+    }
+
+    inspect(tab, Tile(0, 0))
+    expect_fit(tab, ["html", ".inspector"])
+    tab.click(css("[role=tab]:last-child"))
+    expect_fit(tab, boxes)
+    tab.click(css("[role=tab]:first-child"))
+  }
+}
+
+test "a long title or note stays inside the question about it" {
+  set_time_limit(120s)
+  var record = Record { ..samples.blocked, title: "W".repeat(80) }
+  record.disputes[Tile(8, 2)] = widest_name
+  tab = open_on_phone(record, widest_name, false)
+  tab.click(each("Settled", "Delete this hand"))
+  expect tab.count(css("dialog")) == 1
+  expect_fit(tab, ["html", "dialog"])
 }
