@@ -39,6 +39,10 @@ html, body { background: var(--wall) }
   background: var(--paper);
 }
 
+/* A name, a title or a note can be wider than a phone, with nowhere to break. A table's figures stay whole. */
+body { overflow-wrap: anywhere }
+table { overflow-wrap: normal }
+
 .panel :is(h2, h3, p, ul) { margin: 0 }
 .panel h2 { font-size: 1.15rem }
 .panel :is(table, thead, tr, th, td) { background: none }
@@ -51,4 +55,16 @@ html, body { background: var(--wall) }
 @media (width < 42rem) {
   .panel { padding-inline: 0.7rem }
   .panel :is(th, td) { min-width: 0; padding-inline: 0.15rem; font-size: 0.75rem }
+
+  /* Three players' columns have to fit beside the others, so a long name wraps. */
+  .panel th button {
+    width: max-content;
+    max-width: 17vw;
+    height: auto;
+    margin-inline: 0;
+    padding-inline: 0;
+    gap: 0;
+    white-space: normal;
+    overflow-wrap: anywhere;
+  }
 }

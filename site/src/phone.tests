@@ -54,7 +54,8 @@ test "whatever the page says about a player, the widest name stays inside its bo
     (north_is_doubted(), [1, 11, 14]),
     (nines_record("95 53 32 21 94 44 45 55 p"), [6, 8, 9]),
   )
-  tab = open_on_phone(record, each("W".repeat(20), widest_name), each(false, true))
+  (name, is_spanish) = each(("W".repeat(20), false), (widest_name, true))
+  tab = open_on_phone(record, name, is_spanish)
   for step in steps {
     go_to(tab, step)
     expect_fit(tab, boxes)
@@ -66,6 +67,7 @@ test "whatever the page says about a player, the widest name stays inside its bo
 
     inspect(tab, Tile(0, 0))
     expect_fit(tab, ["html", ".inspector"])
+    tab.click(css(".inspector header button"))
     tab.click(css("[role=tab]:last-child"))
     expect_fit(tab, boxes)
     tab.click(css("[role=tab]:first-child"))

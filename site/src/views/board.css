@@ -18,7 +18,7 @@
 .line { width: 100%; height: 100%; overflow: visible; filter: drop-shadow(0 2px 1.5px #0008) }
 .laid { animation: appear 0.3s }
 .latest { fill: none; stroke: var(--gold); stroke-width: 0.16 }
-.opening { place-self: center; margin: 0; font: italic 1.2rem var(--font-heading) }
+.opening { place-self: center; max-height: 100%; overflow: hidden; text-align: center; margin: 0; font: italic 1.2rem var(--font-heading) }
 .ends { grid-area: 3 / 1 / 4 / 4; place-self: end; margin: 0; padding: 0.2rem; font-weight: 600 }
 
 .player { display: flex; align-items: center; justify-content: center; gap: 0.35rem }
@@ -38,6 +38,12 @@
 }
 
 .nameplate b { max-width: 100%; overflow: hidden; text-overflow: ellipsis; white-space: nowrap }
+
+/* A long name gives way to its player's passes, and to the open numbers in the corner. */
+.player[data-holder="south"] .nameplate { flex: 1 1 5em; max-width: fit-content }
+.player[data-holder="south"]::after { content: ""; width: 7em }
+.player[data-holder="north"] .lacks { flex: none }
+
 .to-move .nameplate { background: #0005; box-shadow: 0 0 0 2px var(--gold) }
 
 .hand {
