@@ -32,3 +32,18 @@ pub fn cell(tile: Tile) -> Text { ".cell[aria-label^='{tile.name()}:']" }
 pub fn inspect(tab: BrowserTab, tile: Tile) {
   if tab.attribute(css(cell(tile)), "aria-pressed") != "true" { tab.click(css(cell(tile))) }
 }
+
+// Disputes a move, which is numbered from 1, and writes its note.
+pub fn dispute_move(tab: BrowserTab, number: Int, note: Str) {
+  tab.type("Move", "{number}")
+  tab.click("Dispute this play")
+  tab.type("What's the argument?", note)
+}
+
+// Goes through the disputes that are listed, and gives each one's button and note.
+pub fn listed_notes(tab: BrowserTab) -> List<(Text, Text)> {
+  tab.texts(css(".disputes button")).map(button => {
+    tab.click(button)
+    (button, tab.value("What's the argument?"))
+  })
+}

@@ -1,5 +1,5 @@
 import test_tabs { BrowserTab, css, open_tab }
-import ../steps { open_nines }
+import ../steps { dispute_move, listed_notes, open_nines }
 
 with test_tabs
 
@@ -141,4 +141,23 @@ test "a note that another tab rewrites while the question is open isn't the one 
   tab.click("Delete")
   expect tab.value("What's the argument?") == "Porque no tenía cuatros."
   expect tab.has_text(css(".toast"), "Another tab has changed this hand")
+}
+
+test "disputing, noting or settling one play leaves every other dispute alone" {
+  set_time_limit(120s)
+  first: (Text, Text) = ("Before 3: North plays 5-3", "first")
+  second: (Text, Text) = ("Before 4: West plays 3-1", "second")
+  tab = open_nines("95 p 53 31")
+  dispute_move(tab, 3, "first")
+  dispute_move(tab, 4, "second")
+  tab.reload()
+  expect listed_notes(tab) == [first, second]
+
+  (settled, kept) = each((first, second), (second, first))
+  for button in [settled.0, "Settled"] { tab.click(button) }
+  expect tab.has_text(css(".confirm"), settled.1) and not tab.has_text(css(".confirm"), kept.1)
+  tab.click("Delete")
+  expect listed_notes(tab) == [kept]
+  tab.reload()
+  expect listed_notes(tab) == [kept]
 }
