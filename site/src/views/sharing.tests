@@ -1,6 +1,8 @@
-import test_tabs { TabStorageArea, css, open_tab }
+import test_tabs { BrowserTab, TabStorageArea, css, open_tab }
 import ../rules/games { nines_record }
-import ../steps { open_nines }
+import ../rules/record { Record }
+import ../rules/tile { Tile }
+import ../steps { dispute_move, listed_notes, open_nines, open_record }
 
 with test_tabs
 
@@ -38,4 +40,51 @@ test "a link that's saved over a damaged notebook doesn't hide the damage" {
   tab = open_tab("/#{link.pack(nines_record("95"))}")
   expect tab.texts(css(".entry")) == ["9-5"]
   expect tab.is_visible("The hands that were saved in this browser couldn't be read.")
+}
+
+fn shared_address(tab: BrowserTab) -> Text {
+  tab.click("Share this hand")
+  packed = tab.value(css("dialog input")).cut('#').1 else panic("the link has no hand")
+  tab.click("Close")
+  "/#{packed}"
+}
+
+fn hand_count(tab: BrowserTab) -> Int {
+  tab.click(css("#hands"))
+  count = tab.count(css("[role=menuitemradio]"))
+  tab.press("escape")
+  count
+}
+
+test "a hand that's shared again with another note arrives with both" {
+  set_time_limit(120s)
+  tab = open_nines("95 p 53 31")
+  dispute_move(tab, 3, "first")
+  earlier = shared_address(tab)
+  dispute_move(tab, 4, "second")
+  later = shared_address(tab)
+
+  friend = open_tab(earlier, browser: "friend")
+  expect listed_notes(friend).map(it => it.1) == ["first"]
+  for _ in 0..2 {
+    friend.visit(later)
+    expect listed_notes(friend).map(it => it.1) == ["first", "second"] and hand_count(friend) == 4
+  }
+}
+
+test "a link opens the hand as it was sent, whichever part differs from one that's kept" {
+  set_time_limit(120s)
+  var kept = nines_record("95 p 53")
+  kept.disputes[Tile(5, 3)] = "first"
+  sent = each(
+    Record { ..kept, title: "Jueves" },
+    Record { ..kept, names: ["South", "East", "Beny", "West"] },
+    Record { ..kept, disputes: Map.of([Tile(5, 3)], tile => (tile, "reworded")) },
+    Record { ..kept, disputes: Map() },
+  )
+  tab = open_record(kept)
+  for record in [sent, kept] {
+    tab.visit("/#{link.pack(record)}")
+    expect link.unpack(shared_address(tab)[2..]) == record and hand_count(tab) == 4
+  }
 }
