@@ -79,5 +79,6 @@ The page uses Stet's look, data tables, dialogs, menus, tabs, toasts, tooltips, 
 
 - extra/data_table for the chart and the list of moves, which are grids of buttons in fixed places, with no rows to sort.
 - The combobox's MultiSelect, since players find a tile by its face and not by typing.
+- A toast for the notice of unreadable hands, which has two buttons and stays until its text is discarded. It's the look's alert.
 - extra/undo, since taking back a move is a change to the saved hand, which has to work after a reload too.
 - extra/zoomable and extra/panes, since the line of play shrinks to fit and the chart has one shape.

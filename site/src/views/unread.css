@@ -1,1 +1,2 @@
-.unread { margin-bottom: 0.75rem; border-color: var(--flag); background: color-mix(in srgb, var(--flag) 11%, var(--paper)) }
+.unread { display: grid; gap: 0.5rem; margin-bottom: 0.75rem }
+p { margin: 0 }

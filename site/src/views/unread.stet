@@ -7,7 +7,7 @@ pub view UnreadNotice() {
   live hand_count = review.unread.count(it => it is :hand(_))
 
   if review.unread.is_empty() { return }
-  <section class="panel unread">
+  <section class="alert danger unread">
     <div role="alert">
       if @hand_count > 0 { <p><b>{say(:unreadable_hands(@hand_count))}</b></p> }
       if @hand_count < review.unread.size {
