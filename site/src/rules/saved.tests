@@ -119,3 +119,20 @@ test "text that was set aside outlasts any later damage" {
   expect text.contains(sound)
   expect read(text.replace(sound, damaged)).unread.count(it => it.text().contains("nonsense")) == 1
 }
+
+test "a notebook from before there was any text to set aside still opens" {
+  found = read(
+    `{"hands":{"mine":{"title":"Jueves","names":["South","East","North","West"],"dealt":[{"hi`
+      + `gh":9,"low":0},{"high":9,"low":1},{"high":9,"low":2},{"high":9,"low":3},{"high":9,"low":`
+      + `4},{"high":9,"low":5},{"high":9,"low":6},{"high":9,"low":7},{"high":9,"low":8},{"high":9`
+      + `,"low":9}],"opener":"south","moves":[{"play":{"inner":9,"outer":5}},"pass",{"play":{"inn`
+      + `er":5,"outer":3}}],"disputes":[[{"high":5,"low":3},"¿Por qué?"]]}},"last_opened":"mine"}`
+  )
+  hand = Record {
+    ..nines_record("95 p 53"),
+    title: "Jueves",
+    disputes: Map.of([Tile(5, 3)], tile => (tile, "¿Por qué?")),
+  }
+
+  expect found.hands.values() == [hand] and found.last_opened == "mine" and found.unread.is_empty()
+}
