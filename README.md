@@ -41,7 +41,7 @@ These are proved too:
 - **Each typed word that's accepted gives one move, in order,** with the tile or pass that it was read as. Splitting and reading the words, and which end the tile goes on, are only tested.
 - **The notebook replaces a hand exactly when it still has the one that the change was made from.** Neither that nor deleting a hand touches any other, and taking back a move removes only that move and its dispute. That the page passes the right hand is only tested.
 - **Once the saved hands have been told apart, each one opens or has its text kept,** whatever state the others are in. Saving or deleting a hand leaves that text alone, and discarding removes just the text that it's given. Telling the hands apart, reading one, and the file are only tested. The tests damage each letter of three hands in turn.
-- **No written note is removed from a hand, no hand is deleted, and no unreadable text is discarded, until a question has been answered yes.** That covers every control on the page. That the question shows the note, and that only typing changes a note's words, are only tested.
+- **No written note is removed from a hand, no hand is deleted, and no unreadable text is discarded, until a question has been answered yes.** That's proved wherever the page saves a hand, deletes one or discards text. That the question shows the note, and that only typing changes a note's words, are only tested.
 - **The passes in doubt at a step** are exactly the uncontradicted ones of each smallest group of players that's short of tiles. However the hidden tiles lie, someone in that group passed falsely.
 - **The chart counts a cross as in doubt exactly when one of those passes gives it.** If no other pass that's still believed was false, every wrong cross is among them. That the page draws and names just those is only tested, at every step of three hands.
 - Rounding shows 0% or 100% only when none or all of the counted deals agree.
@@ -53,6 +53,7 @@ These are only tested too:
 - That a group is found to be short whenever no deal fits its passes. That's compared with a search for a whole deal.
 - Gathering each step's doubts into the question marks on the list of moves, with the move that brought them on. That's compared with the same search.
 - The count of deals behind the odds, which is compared with a slow count.
+- That disputing or settling one play leaves the other disputes alone, and that a link opens its hand as it was sent, even beside a kept hand with the same moves.
 - That typed moves and links are read as they were meant, saving, asking before a form or typed moves are lost, and all that's drawn.
 
 ## What the brief left open
