@@ -258,9 +258,8 @@ pub proof fn what_is_certain_is_so(chart: Chart, deal: Deal, tile: Tile) {
 pub proof fn a_wrong_cross_is_marked(chart: Chart, deal: Deal, tile: Tile) {
   require fills_the_hands(deal, chart.position), chart.position.hidden.has(tile)
   require every pass in chart.passes {
-    chart.doubted_passes().has(pass) or every hidden in chart.position.hidden {
-      not denies(pass, hidden, holder_in(deal, hidden))
-    }
+    chart.doubted_passes().has(pass)
+      or every hidden in chart.position.hidden { not denies(pass, hidden, holder_in(deal, hidden)) }
   }
 
   spec holder = holder_in(deal, tile)
