@@ -8,16 +8,20 @@ It's written in Stet, whose pages are experimental. It has been tried only in Ch
 
 The page opens on one of two made-up hands, just before a disputed play.
 
-- **Enter a hand.** Press *New hand* and pick one player's ten tiles. That player sits South. Then tap in the moves, or type them, as in `99 95 p 53`. A tile that fits both ends is laid on the number that's typed first. The pencil corrects any of it later.
+- **Enter a hand.** Press *New hand* and pick one player's ten tiles. That player sits South. Then tap in the moves, or type them, as in `99 95 p 53`. A tile that fits both ends is laid on the number that's typed first. If a later tile would fit only with that play on the other end, its refusal says so, and how to write the play. The pencil corrects any of it later.
 - **Rewind** with the slider, the arrow keys or the list of moves.
 - **Read the chart.** Under each hidden tile are its four possible holders, crossed off as they're ruled out. A cross with a dashed frame and a question mark rests on a pass that's in doubt. Pick a tile for its odds and the reason for each cross. *Number by number* gives each player's chance of holding each number.
-- **Dispute a play** to mark it, note the argument and go back to the moment before. On South's turn, every play that was open is listed, with the chance that each player could answer it, unless the passes can't all be true.
+- **Dispute a play** to mark it, note the argument and go back to the moment before. On the turn of the seat that's showing, every play that was open is listed, with the chance that each player could answer it, unless the passes can't all be true.
+- **Turn up the tiles** at the last step of a hand that's over. Tap or type what East, North and West had left, and correct or clear it later. With all four known, that step shows the pips, the winners and their points.
+- **Change seat** to replay the hand as any player whose tiles are known saw it. A dispute offers its player's seat.
+- **Show who really held it** marks each hidden tile's real holder, beside the crosses.
 - **Share** gives a link with the whole hand inside. Otherwise hands stay in the browser.
 
 ## Keeping people's work
 
 - Each change is saved at once, in storage that outlasts a crash of the browser.
 - Apart from typing in its own field, a note is erased only when someone agrees to erase that note, or to delete its hand. So *Settled*, taking back a move and a correction each show the note and ask first, unless it's blank.
+- Turned-up tiles are saved with the hand, and travel in its link. Apart from correcting them in their own form, they go only when someone agrees to clear them, or to delete their hand. Taking back a move or a correction asks first if it would leave a player's not fitting, and clears only those.
 - The page asks before Escape closes a changed form, and before a reload loses that form or typed moves. A form or typed moves that were never saved don't outlast a crash.
 - A change is made only to the hand that was showing. If another tab has changed that hand, the page says so and catches up, and a correction from the form is saved as a separate hand. If two tabs save within a few milliseconds, one change can still be lost.
 - If a saved hand has an illegal move, its replay stops just before that move and says so, until the hand is corrected in the form.
@@ -56,14 +60,26 @@ These are only tested too:
 - That disputing or settling one play leaves the other disputes alone, and that a link opens its hand as it was sent, even beside a kept hand with the same moves.
 - That typed moves and links are read as they were meant, saving, asking before a form or typed moves are lost, and all that's drawn.
 
+## Turned-up tiles
+
+- A player's tiles are entered whole or not at all. They *fit* if the hand is over, they're as many as that player had left, and none was played, is South's or is given twice. A refusal says which. A link in which they don't fit is damaged.
+- South's tiles are always known, and so are those of whoever went out. Once all four are known, the other fifteen were asleep.
+- The side that went out wins. A blocked hand goes to the side of the single player with the fewest pips, whatever the partner holds, and to partners who tie for fewest. If opponents tie for fewest, nobody scores. The winners score both opponents' pips.
+- Tiles that prove a pass false are accepted, and the hand is scored as played. Each pass by a player whose tiles are known, and who could have played, is flagged with the playable tiles, from every seat.
+- A seat's chart, counts and odds are exactly those of a hand entered with that player as South. Nobody else's turned-up tiles change them, even at the last step, and nor does the switch.
+- The seat that's showing is at the bottom, and everyone keeps their name, letter and color. Changing seat keeps the step. Disputes and notes are shared by all seats, and the form always has South's tiles.
+- Each hand opens from South, with the switch off. A correction keeps the seat and the switch. If the seat's tiles are no longer known, the page goes back to South and stays there.
+- A hidden tile's real holder is whoever later played it or had it left. Any other is asleep once all four are known, and "not known" until then.
+- If a saved hand is damaged so that a player's tiles don't fit, the page says so, and neither uses nor shares them. They're kept until someone corrects or clears them.
+
 ## What the brief left open
 
-- Play goes to the right: South, East, North, West. Anyone may open, with any tile. A hand ends when someone goes out, or after four passes in a row. It isn't scored.
+- Play goes to the right: South, East, North, West. Anyone may open, with any tile. A hand ends when someone goes out, or after four passes in a row.
 - Counting is evidence too. If passes leave a player with eight tiles only eight candidates, nobody else has those. The same goes for two or three players together.
 - A play that contradicts a pass is accepted, since that does happen. From that play on, the pass is evidence for neither number, and that player's other passes are still believed. Rewound to before it, the chart still believes the pass, as the table did. The list of moves shows both flags at every step.
 - Passes can leave players too few tiles to fill their hands, with no play to show which was false. Those passes get a question mark, as does the move that brought it on. Each player or group that's short gets its own flag, and a group isn't doubted if part of it is short without the rest. While a shortfall lasts, the chart shows the passes, with no counting or odds, and calls no tile certain.
 - A pass that's in doubt still crosses its player off, since most such crosses are true. A cross is marked as in doubt exactly when its pass is in doubt at the step that's showing. The key, the picked tile's reason and the tile's label for screen readers all say so.
-- The view is always South's, even when someone else's play is in dispute.
+- In one column, as on a phone, the chart comes straight after the table, with its key after its tiles. Only the entry of the next move comes between them.
 - Any names that the form accepts fit a phone that's 360 px wide. A long one wraps, or is cut short on the table and the chart.
 - The odds treat every deal that fits the evidence as equally likely. They read nothing into which tile a player chose.
 
