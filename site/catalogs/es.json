@@ -140,6 +140,7 @@
   "site/src/words.Say.not_in_hand: It's South's turn, and South doesn't have that tile.": "Le toca a Sur, y Sur no tiene esa ficha.",
   "site/src/words.Say.in_hand: That's one of South's tiles, and it isn't South's turn.": "Esa ficha es de Sur, y no le toca a Sur.",
   "site/src/words.Say.does_not_fit: That tile fits neither open end.": "Esa ficha no va por ninguna punta.",
+  "site/src/words.Say.other_end: It would if move {number} had gone on the other end. That move fitted both ends, and is written {written} if it went on the {pips}.": "Iría si la jugada {number} se hubiera puesto por la otra. Esa jugada iba por las dos puntas, y se escribe {written} si se puso por el {pips}.",
   "site/src/words.Say.what_next: What did {name} do?": "¿Qué hizo {name}?",
   "site/src/words.Say.pass: Pass": "Se pasó",
   "site/src/words.Say.on_end: On {pips}": "Por el {pips}",

@@ -34,6 +34,9 @@ pub fn complaint(misread: Misread) -> Text {
   match misread {
     :unreadable(word) => say(:unreadable(word))
     :refused(number, word, refusal) => say(:refused(number, word, say(reason(refusal))))
+    :other_end(number, word, earlier, turned) => say(:refused(number, word, say(:does_not_fit)))
+      + " "
+      + say(:other_end(earlier, "{turned.inner}{turned.outer}", turned.inner))
   }
 }
 

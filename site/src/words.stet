@@ -141,6 +141,7 @@ pub table Say                               | text: Literal? {
   not_in_hand                               | `It's South's turn, and South doesn't have that tile.`
   in_hand                                   | `That's one of South's tiles, and it isn't South's turn.`
   does_not_fit                              | `That tile fits neither open end.`
+  other_end(number: Int, written: Text, pips: Int) | `It would if move {number} had gone on the other end. That move fitted both ends, and is written {written} if it went on the {pips}.`
 
   // Entering moves
   what_next(name: Text)                     | `What did {name} do?`

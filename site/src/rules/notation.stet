@@ -1,9 +1,13 @@
 // Moves as people type them, such as "9-9 9-5 pass 53".
 import ./laws { are_legal, is_after }
-import ./position { Laid, Move, Position, Refusal }
+import ./position { Ends, Laid, Move, Position, Refusal }
 import ./tile { Pips }
 
-pub type Misread = unreadable(word: Text) | refused(number: Int, word: Text, refusal: Refusal)
+pub type Misread =
+  | unreadable(word: Text)
+  | refused(number: Int, word: Text, refusal: Refusal)
+  // The tile fits neither end, but would if the move numbered `earlier` had been laid as `turned`.
+  | other_end(number: Int, word: Text, earlier: Int, turned: Laid)
 
 const words_for_pass: List<Text> = ["p", "pass", "paso", "pasa"]
 
@@ -52,14 +56,28 @@ pub fn read_moves(text: Str, from: Position) -> List<Move> fails Misread {
       laws.only_illegal_moves_are_refused(position, from.hand, from.to_move, moves, move)
     }
 
-    position.make(move) catch refusal {
-      fail Misread.refused(position.turns.size + 1, word, refusal)
-    }
-
+    position.make(move) catch refusal { fail explain(refusal, word, move, position) }
     moves.push(move)
   }
 
   moves
+}
+
+fn explain(refusal: Refusal, word: Str, move: Move, position: Position) -> Misread {
+  number = position.turns.size + 1
+
+  // A tile that fitted both ends leaves its outer number on both. Turned round, it would have left
+  // its inner one.
+  if refusal == :does_not_fit
+      and move is :play(refused)
+      and position.turns.find_last_where(turn => turn.act is :played(_)) is some(at)
+      and position.turns[at].act is :played(last)
+      and position.ends == Ends { left: last.outer, right: last.outer }
+      and refused.tile().has(last.inner) {
+    return :other_end(number, word, at + 1, Laid { inner: last.outer, outer: last.inner })
+  }
+
+  :refused(number, word, refusal)
 }
 
 pub spec fn are_read_from(typed: [Text], moves: [Move]) -> Bool {

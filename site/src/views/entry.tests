@@ -140,3 +140,20 @@ test "typed moves belong to their own hand, and go when it's deleted" {
   tab.reload()
   expect tab.browser_messages().is_empty()
 }
+
+test "a refusal says how to write the play before it on the other end" {
+  set_time_limit(120s)
+  hint = "Move 9 can't be “91”. That tile fits neither open end. It would if move 5 had gone on "
+    + "the other end. That move fitted both ends, and is written 39 if it went on the 3."
+  tab = open_nines("95 53 p p 93 p p p 91")
+  expect tab.is_visible(hint)
+  tab.type(css("#written-moves"), "95 53 p p 39 p p p 91")
+  tab.click("Save")
+  expect tab.is_visible("9 / 9")
+
+  // The play may have been saved already.
+  other = open_nines("95 53 p p 93 p")
+  other.type(field, "p p 91")
+  other.click("Add")
+  expect other.is_visible(hint)
+}
