@@ -25,6 +25,11 @@ main {
 @media (width < 70rem) {
   .page { max-width: 50rem; padding: 0 0.625rem 5rem }
   main { grid-template-columns: minmax(0, 1fr); gap: 0.75rem }
+
+  /* The chart comes up to the table, apart from the entry of the next move, which has to stay in sight of it. */
+  .replay { display: contents }
+  .replay > :global(:is(.board, .next-move)) { order: -2 }
+  .knowledge { order: -1 }
 }
 
 @media (width >= 70rem) and (height >= 44rem) {

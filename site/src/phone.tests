@@ -83,3 +83,21 @@ test "a long title or note stays inside the question about it" {
   expect tab.count(css("dialog")) == 1
   expect_fit(tab, ["html", "dialog"])
 }
+
+test "on a phone the chart's tiles are near the table, and the key comes after them" {
+  set_time_limit(120s)
+  tab = open_on_phone(samples.blocked, "Caridad", each(false, true))
+  for step in [0, 24, 48] {
+    go_to(tab, step)
+    (board, cells) = (tab.bounding_box(css(".board")), tab.bounding_boxes(css(".cell")))
+    expect 0.0 < cells[0].y - (board.y + board.height) < 260.0
+    expect tab.bounding_box(css(".key")).y >= cells[54].y + cells[54].height
+  }
+}
+
+test "on a phone the next move is entered just under the table" {
+  set_time_limit(120s)
+  tab = open_on_phone(nines_record("95 p"), "Caridad", false)
+  board = tab.bounding_box(css(".board"))
+  expect 0.0 < tab.bounding_box(css(".next-move")).y - (board.y + board.height) < 20.0
+}

@@ -16,7 +16,6 @@ pub view TileChart() {
     if @picked is some(tile) {
       <Inspector tile={tile} on.close={@picked = none}/>
     }
-    <ChartKey/>
     for tile in tiles key tile.name() {
       <Cell
         tile={tile}
@@ -24,6 +23,7 @@ pub view TileChart() {
         on.pick={@picked = if @picked == tile { none } else { tile }}
       />
     }
+    <ChartKey/>
   </div>
 }
 

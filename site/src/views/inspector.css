@@ -35,10 +35,10 @@ header h2 { flex: 1 }
 /* It fits in the empty corner above the staircase. */
 @media (width >= 42rem) {
   aside { grid-area: 1 / 6 / 6 / -1; margin-inline-start: 0.25rem }
-  .inspector + .key { display: none }
+  .inspector ~ .key { display: none }
 }
 
 @media (width < 42rem) {
-  .key { margin-bottom: 0.5rem }
+  .key { grid-row: auto; margin-top: 0.5rem }
   .inspector { position: fixed; inset: auto 0.5rem 4.25rem; z-index: 4; max-height: 70dvh; overflow-y: auto; box-shadow: 0 2px 1.25rem #0007 }
 }

@@ -10,7 +10,7 @@
   color: var(--muted-foreground);
 }
 
-/* In one column the chart is far below, so the controls stay within reach. */
+/* In one column the page is long, so the controls stay within reach. */
 @media screen and (width < 70rem) {
   .transport {
     position: fixed;
