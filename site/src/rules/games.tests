@@ -4,7 +4,8 @@ import ./draft { Draft }
 import ./notation
 import ./position { Laid, Move, Position }
 import ./record { Record }
-import ./seat { Seat }
+import ./samples
+import ./seat { Seat, others }
 import ./tile { Tile, full_set }
 
 pub fn tiles(text: Str) -> List<Tile> {
@@ -32,6 +33,20 @@ pub fn nines_record(moves: Str) -> Record {
   }
 }
 
+pub fn turned_up(record: Record, east: Str = "", north: Str = "", west: Str = "") -> Record {
+  var entered = copy record
+  for at, typed in [east, north, west] {
+    if not typed.is_empty() { entered.turn_up(others[at], tiles(typed)) }
+  }
+
+  entered
+}
+
+// "El tranque del sábado", with everyone's tiles.
+pub fn saturday() -> Record {
+  turned_up(samples.blocked, east: "00 22 33 60", north: "41 42", west: "53")
+}
+
 // A whole hand, with the deal that South never gets to see.
 pub data Game { owners: Map<Tile, Seat>, moves: List<Move>, positions: List<Position> }
 
@@ -43,6 +58,25 @@ pub fn Game.record(self) -> Record {
     opener: @positions[0].to_move,
     moves: @moves,
   }
+}
+
+// What a seat really held after `step` moves.
+pub fn Game.held_by(self, seat: Seat, step: Int) -> List<Tile> {
+  full_set().filter(tile => {
+    @owners.get(tile) == seat
+      and not @moves[..step].any(it => it is :play(laid) and laid.tile() == tile)
+  })
+}
+
+// The record, with the tiles that these seats really had left.
+pub fn Game.turned_up(self, seats: [Seat] = others) -> Record {
+  var record = @record()
+  for seat in seats {
+    left = @held_by(seat, @moves.size)
+    if seat != :south and not left.is_empty() { record.turn_up(seat, left) }
+  }
+
+  record
 }
 
 // Shuffles, deals and plays to the end. `lie_percent` of the turns are passes, true or not.

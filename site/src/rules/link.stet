@@ -4,20 +4,32 @@ import codec
 import json { Json }
 import ./draft { Draft }
 import ./record { Record }
+import ./showdown { TurnedUp }
 import ./tile { Tile }
 
-data Packed is Json { draft: Draft, disputes: Map<Tile, Text> }
+data Packed is Json { draft: Draft, disputes: Map<Tile, Text>, turned_up: TurnedUp = Map() }
 
 pub fn pack(record: Record) -> Text {
-  codec.base64_url(json.encode(Packed { draft: Draft.from(record), disputes: record.disputes }))
+  codec.base64_url(json.encode(Packed {
+    draft: Draft.from(record),
+    disputes: record.disputes,
+    turned_up: record.showdown().turned_up,
+  }))
 }
 
 pub fn unpack(text: Str) -> Record? {
   claim if result is some(record) { record.is_legal() }
+  claim if result is some(record) and record.last_position() returns end {
+    every seat, tiles in record.turned_up { showdown.fits(end, record.turned_up, seat, tiles) }
+  }
 
-  bytes = try codec.from_base64(text)
-  packed = try json.try_decode<Packed>(try bytes.utf8())
+  // An unknown name is refused, since it may be what damage has left of "turned_up".
+  packed = json.decode_strict<Packed>(try codec.from_base64(text)) catch _ { return none }
   var record = packed.draft.finish() catch _ { return none }
   record.adopt_disputes(packed.disputes)
+  for seat, tiles in packed.turned_up {
+    record.turn_up(seat, tiles) catch _ { return none }
+  }
+
   record
 }

@@ -4,6 +4,7 @@ import ./chart { Chart, Group }
 import ./laws { are_legal, can_follow, is_after, is_replay_of }
 import ./position { Dealt, Move, Position }
 import ./seat { Seat }
+import ./showdown { Misfit, Showdown, TurnedUp }
 import ./tile { Tile }
 
 pub data Record {
@@ -13,6 +14,7 @@ pub data Record {
   dealt: Dealt,
   opener: Seat,
   moves: List<Move> = [],
+  turned_up: TurnedUp = Map(),
   // A tile is laid only once, so it names its play even if earlier moves are corrected.
   disputes: Map<Tile, Text> = Map(),
 }
@@ -154,6 +156,31 @@ pub fn Record.notes_dropped_by(self, later: Record) -> List<Text> {
 
   dropped = @disputes.keys().filter(tile => not later.disputes.has(tile))
   dropped.map(tile => @disputes[tile]).filter(note => not note.is_blank())
+}
+
+pub fn Record.showdown(self) -> Showdown { Showdown(@last_position(), @turned_up) }
+
+// Enters what a player had left, in place of anything that was entered for them before.
+pub fn Record.turn_up(edit self, seat: Seat, tiles: [Tile]) fails Misfit {
+  claim identical(self, Record { ..old self, turned_up: @turned_up })
+  claim if (old self).last_position() returns end {
+    succeeds == showdown.fits(end, old @turned_up, seat, tiles)
+  }
+
+  // The player's tiles are entered whole or not at all, and nobody else's are touched.
+  claim if fails { identical(self, old self) } else { is_permutation(@turned_up[seat], tiles) }
+  claim every other: Seat {
+    other == seat or @turned_up.get(other) == (old @turned_up).get(other)
+  }
+
+  if showdown.misfit(@last_position(), @turned_up, seat, tiles) is some(misfit) { fail misfit }
+  @turned_up[seat] = tiles.sorted()
+}
+
+// The players whose saved tiles don't fit, which only a damaged record has.
+pub fn Record.misfits(self) -> List<Seat> {
+  fitting = @showdown().turned_up
+  Seat.all.filter(seat => @turned_up.has(seat) and not fitting.has(seat))
 }
 
 // Two hands that begin alike have the same chart until they part, however they go on.

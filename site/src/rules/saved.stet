@@ -61,11 +61,17 @@ fn read_each(sections: Sections) -> Notebook {
 }
 
 fn read_hand(text: Str) -> Record? {
-  // These two have defaults, so a hand in which either name was damaged would pass for one with no
-  // moves or notes, and the next save would erase them.
-  has_both = text.contains(`"moves":`) and text.contains(`"disputes":`)
-  json.decode_strict<Record>(text, ignores_unknown_names: has_both) catch _ { none }
+  // These three have defaults, so a hand in which one's name was damaged would pass for a hand with
+  // no moves, notes or turned-up tiles, and the next save would erase them.
+  has_all = text.contains(`"moves":`)
+    and text.contains(`"disputes":`)
+    and (text.contains(`"turned_up":`) or not text.contains(tiles_after_seat))
+  json.decode_strict<Record>(text, ignores_unknown_names: has_all) catch _ { none }
 }
+
+// Only a player's turned-up tiles are written like this. Older hands have neither them nor their
+// name.
+const tiles_after_seat = `",[{"high":`
 
 // A title or a note can't be taken for a hand's start, since its quotes are escaped.
 const hand_start = `{"title":`

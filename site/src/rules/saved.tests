@@ -1,5 +1,5 @@
 import json
-import ./games { nines_record }
+import ./games { nines_record, saturday }
 import ./notebook { Notebook }
 import ./record { Record }
 import ./tile { Tile }
@@ -135,4 +135,28 @@ test "a notebook from before there was any text to set aside still opens" {
   }
 
   expect found.hands.values() == [hand] and found.last_opened == "mine" and found.unread.is_empty()
+}
+
+test "a hand with one wrong letter in its turned-up tiles opens with all of them, or is kept" {
+  set_time_limit(120s)
+  text = json.encode(Notebook.of(Map.of(["a"], id => (id, saturday())), "a", []))
+  expect read(text).hands["a"] == saturday()
+
+  junk = each("7", "z", `"`, "}")
+  for at in text.cut_text(`"turned_up"`).0.size..text.cut_text(`"disputes"`).0.size {
+    found = read(text[..at] + junk + text[at + 1..])
+    expect not found.unread.is_empty()
+      or found.hands["a"].turned_up.values().map(it => it.size) == [4, 2, 1]
+  }
+}
+
+test "a hand with turned-up tiles is picked out of a notebook that's cut short" {
+  text = json.encode(Notebook.of(Map.of(["a"], id => (id, saturday())), "a", []))
+  expect read(text[..text.size - 1]).hands["a"] == saturday()
+}
+
+test "a hand from before tiles could be turned up opens, even with a field too many" {
+  text = json.encode(Notebook())
+  expect text.contains(`"turned_up":[],`)
+  expect read(text.replace(`"turned_up":[],`, each("", `"score":3,`))) == Notebook()
 }

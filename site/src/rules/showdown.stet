@@ -1,0 +1,102 @@
+// The tiles that were left when a hand ended, and what follows from those that are known.
+import ./position { Position }
+import ./seat { Seat }
+import ./tile { Tile }
+
+// What has been entered for East, North and West.
+pub type TurnedUp = Map<Seat, List<Tile>>
+
+// Why some tiles can't be what a player had left.
+pub type Misfit =
+  | not_over
+  | already_known
+  | played(Tile)
+  | souths(Tile)
+  | repeated(Tile)
+  | given_to(Tile, Seat)
+  | wrong_count(given: Int, left: Int)
+
+// The hand is over, these are as many tiles as the seat had left, and each is one that South never
+// saw and that's given only once.
+pub spec fn fits(end: Position, turned_up: TurnedUp, seat: Seat, tiles: [Tile]) -> Bool {
+  end.ending() is not none
+    and seat != :south
+    and 0 < tiles.size
+    and tiles.size == end.tiles_left(seat)
+    and every tile in tiles {
+      end.hidden.has(tile)
+        and tiles.count(it => it == tile) == 1
+        and every other, theirs in turned_up { other == seat or not theirs.has(tile) }
+    }
+}
+
+// Whatever has been entered for this same seat is ignored, since these tiles would replace it.
+pub fn misfit(end: Position, turned_up: TurnedUp, seat: Seat, tiles: [Tile]) -> Misfit? {
+  claim (result is none) == fits(end, turned_up, seat, tiles)
+
+  // The reason that's given is true.
+  claim match result {
+    none => true
+    some(:not_over) => end.ending() is none
+    some(:already_known) => seat == :south or end.tiles_left(seat) == 0
+    some(:played(tile)) => tiles.has(tile) and any turn in end.turns { turn.tile() == tile }
+    some(:souths(tile)) => tiles.has(tile) and end.hand.has(tile)
+    some(:repeated(tile)) => tiles.count(it => it == tile) > 1
+    some(:given_to(tile, other)) => tiles.has(tile)
+      and other != seat
+      and turned_up.get(other) is some(theirs)
+      and theirs.has(tile)
+    some(:wrong_count(given, left)) =>
+      given == tiles.size and left == end.tiles_left(seat) and given != left
+  }
+
+  if end.ending() is none { return :not_over }
+  left = end.tiles_left(seat)
+  if seat == :south or left == 0 { return :already_known }
+  for tile in tiles {
+    if end.hand.has(tile) { return :souths(tile) }
+    if not end.hidden.has(tile) { return :played(tile) }
+    if tiles.count(it => it == tile) > 1 { return :repeated(tile) }
+    for other, theirs in turned_up {
+      if other != seat and theirs.has(tile) { return :given_to(tile, other) }
+    }
+  }
+
+  if tiles.size == left { none } else { :wrong_count(tiles.size, left) }
+}
+
+// `end` is the last position of a hand, as South saw it.
+pub type Showdown { pub readonly end: Position, pub readonly turned_up: TurnedUp }
+  claim every seat, tiles in @turned_up { fits(@end, @turned_up, seat, tiles) }
+
+// Leaves out the tiles of any player whose tiles don't fit.
+pub fn Showdown.new(take end: Position, entered: TurnedUp) -> Showdown {
+  claim result.end == end
+  claim every seat: Seat {
+    result.turned_up.get(seat)
+      == if entered.get(seat) is some(tiles) and fits(end, entered, seat, tiles) {
+        some(tiles)
+      } else {
+        none
+      }
+  }
+
+  var turned_up = copy entered
+  turned_up.retain((seat, tiles) => misfit(end, entered, seat, tiles) is none)
+  Showdown { end, turned_up }
+}
+
+// What a player had left, if that's known.
+pub fn Showdown.left_with(self, seat: Seat) -> List<Tile>? {
+  claim (result is not none)
+    == (seat == :south or @end.tiles_left(seat) == 0 or @turned_up.has(seat))
+  claim if result is some(tiles) { tiles.size == @end.tiles_left(seat) }
+
+  if seat == :south { return @end.hand }
+  if @end.tiles_left(seat) == 0 { return [] }
+  @turned_up.get(seat)
+}
+
+pub fn Showdown.knows(self, seat: Seat) -> Bool { @left_with(seat) is not none }
+
+pub fn Showdown.missing(self) -> List<Seat> { Seat.all.filter(seat => not @knows(seat)) }

@@ -1,0 +1,41 @@
+import ./games { nines_record, tiles, turned_up }
+import ./record { Record }
+import ./samples
+
+fn refusal(record: Record, seat: Seat, typed: Str) -> Misfit? {
+  misfit(record.last_position(), record.turned_up, seat, tiles(typed))
+}
+
+test "tiles that can't be a player's are refused, with the reason" {
+  record = turned_up(samples.blocked, west: "53")
+  expect refusal(record, :east, "00 22 33") == :wrong_count(3, 4)
+  expect refusal(record, :east, "00 22 33 60 21") == :wrong_count(5, 4)
+  expect refusal(record, :east, "") == :wrong_count(0, 4)
+  expect refusal(record, :east, "00 22 33 99") == :played(Tile(9, 9))
+  expect refusal(record, :east, "00 44 33 60") == :souths(Tile(4, 4))
+  expect refusal(record, :east, "06 22 33 60") == :repeated(Tile(6, 0))
+  expect refusal(record, :north, "41 53") == :given_to(Tile(5, 3), :west)
+  expect refusal(record, :east, "00 22 33 60") is none and refusal(record, :west, "53") is none
+}
+
+test "nothing fits South, a player who went out, or a hand that isn't over" {
+  expect refusal(samples.blocked, :south, "30 44") == :already_known
+  expect refusal(samples.false_pass, :west, "") == :already_known
+  expect refusal(nines_record("95 p p p"), :east, "00 10 11 20 21 22 30 31 32 33") == :not_over
+}
+
+test "South's tiles are known from the start, and so are those of whoever went out" {
+  expect nines_record("").showdown().missing() == [:east, :north, :west]
+  expect samples.blocked.showdown().left_with(:south) == tiles("30 44")
+  expect samples.false_pass.showdown().missing() == [:east, :north]
+  expect turned_up(samples.blocked, west: "53").showdown().missing() == [:east, :north]
+}
+
+test "saved tiles that don't fit aren't known, and cost nobody else theirs" {
+  var record = turned_up(samples.blocked, east: "00 22 33 60", west: "53")
+  record.turned_up[:north] = tiles(each("41", "41 99", "41 41", "41 44"))
+  expect record.showdown().missing() == [:north] and record.misfits() == [:north]
+
+  record.turned_up[:north] = tiles("41 53")
+  expect record.showdown().missing() == [:north, :west]
+}
