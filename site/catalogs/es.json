@@ -163,6 +163,9 @@
   "site/src/words.Say.settle: Settled": "Resuelto",
   "site/src/words.Say.settle_question: Settle this dispute, and delete its note?": "¿Dar la discusión por resuelta y borrar su nota?",
   "site/src/words.Say.drop_notes_question: {count, plural, one {Delete this note along with its play?} other {Delete these notes along with their plays?}}": "{count, plural, one {¿Borrar esta nota junto con su jugada?} other {¿Borrar estas notas junto con sus jugadas?}}",
+  "site/src/words.Say.clear_question: Clear the tiles turned up for {names}?": "¿Quitar las fichas viradas de {names}?",
+  "site/src/words.Say.would_not_fit: After this change, they wouldn't fit the hand.": "Con este cambio, ya no cuadrarían con la data.",
+  "site/src/words.Say.clear: Clear": "Quitar",
   "site/src/words.Say.share: Share this hand": "Compartir esta data",
   "site/src/words.Say.share_link: Link": "Enlace",
   "site/src/words.Say.about_link: The whole hand is inside the link, with its names and notes. Nothing is uploaded.": "La data entera va dentro del enlace, con sus nombres y notas. No se sube nada.",

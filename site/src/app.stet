@@ -33,6 +33,16 @@ claim before Notebook.put(_, _, saved, made_from) {
   }
 }
 
+// The same goes for a player's turned-up tiles.
+claim before Notebook.put(_, _, saved, made_from) {
+  if made_from is some(before_change) {
+    every seat, tiles in before_change.turned_up {
+      saved.turned_up.get(seat) == tiles
+        or any review.may_clear(shown, _) returned true { shown.get(seat) == tiles }
+    }
+  }
+}
+
 // Nor does one delete a hand unasked, or discard text that couldn't be read.
 claim before Notebook.delete(_, _) { dialog.confirm returned true }
 claim before Notebook.discard(_, _) { dialog.confirm returned true }

@@ -1,4 +1,5 @@
 // The hand that's open, the moment that it has been rewound to, and what follows from those.
+import locale
 import storage
 import uuid
 import widgets/dialog
@@ -10,6 +11,7 @@ import ./rules/position { Move }
 import ./rules/record { Record }
 import ./rules/saved
 import ./rules/seat { Holder, Seat }
+import ./rules/showdown { TurnedUp }
 import ./rules/tile { Tile }
 import ./words { Say, say }
 
@@ -128,7 +130,9 @@ pub action take_back() {
   (open_id, shown) = (copy @id, copy @record)
   var shorter = copy shown
   shorter.take_back()
+  shorter.clear_misfits()
   if not await may_drop(shown.notes_dropped_by(shorter)) { return }
+  if not await may_clear(shown.tiles_dropped_by(shorter), :would_not_fit) { return }
   save_change(open_id, shown, shorter)
   go_to(@last_step)
 }
@@ -142,6 +146,21 @@ pub fn may_drop(notes: List<Text>, question: Say? = none) -> Bool {
     say(question else :drop_notes_question(notes.size)),
     detail: notes.join(" · "),
     accept: say(:delete),
+    decline: say(:cancel),
+    is_destructive: true,
+  )
+}
+
+pub fn may_clear(dropped: TurnedUp, reason: Say) -> Bool {
+  claim if result and not dropped.is_empty() { dialog.confirm returned true }
+
+  if dropped.is_empty() { return true }
+  seats = Seat.all.filter(seat => dropped.has(seat))
+  listed = seats.map(seat => "{name(seat)}: {dropped[seat].map(tile => tile.name()).join(" ")}")
+  await dialog.confirm(
+    say(:clear_question(locale.list(seats.map(seat => name(seat))))),
+    detail: "{say(reason)} {listed.join(" · ")}",
+    accept: say(:clear),
     decline: say(:cancel),
     is_destructive: true,
   )

@@ -1,6 +1,8 @@
 // Steps that several page tests take.
+import json
 import test_tabs { BrowserTab, css, open_tab }
 import ./rules/link
+import ./rules/notebook { Notebook }
 import ./rules/record { Record }
 import ./rules/tile { Tile }
 
@@ -46,4 +48,10 @@ pub fn listed_notes(tab: BrowserTab) -> List<(Text, Text)> {
     tab.click(button)
     (button, tab.value("What's the argument?"))
   })
+}
+
+// The hand that was last opened, as it's saved.
+pub fn saved_hand(tab: BrowserTab) -> Record {
+  book = json.decode<Notebook>(tab.stored(:unsent, "notebook") else panic("nothing was saved"))
+  book.hands[book.last_opened]
 }

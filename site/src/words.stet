@@ -169,6 +169,11 @@ pub table Say                               | text: Literal? {
   settle_question                           | `Settle this dispute, and delete its note?`
   drop_notes_question(count: Int)           | `{count, plural, one {Delete this note along with its play?} other {Delete these notes along with their plays?}}`
 
+  // Turning up the tiles
+  clear_question(names: Text)               | `Clear the tiles turned up for {names}?`
+  would_not_fit                             | `After this change, they wouldn't fit the hand.`
+  clear                                     | `Clear`
+
   // Sharing
   share                                     | `Share this hand`
   share_link                                | `Link`

@@ -183,6 +183,33 @@ pub fn Record.misfits(self) -> List<Seat> {
   Seat.all.filter(seat => @turned_up.has(seat) and not fitting.has(seat))
 }
 
+// After a change to the moves or the deal, clears just the players whose tiles no longer fit.
+pub fn Record.clear_misfits(edit self) {
+  claim identical(self, Record { ..old self, turned_up: @turned_up })
+  claim if (old self).last_position() returns end {
+    every seat, tiles in old @turned_up {
+      if showdown.fits(end, old @turned_up, seat, tiles) {
+        @turned_up.get(seat) == tiles
+      } else {
+        not @turned_up.has(seat)
+      }
+    }
+  }
+
+  @turned_up = @showdown().turned_up
+}
+
+// The turned-up tiles that a later version of this hand no longer has.
+pub fn Record.tiles_dropped_by(self, later: Record) -> TurnedUp {
+  claim every seat, tiles in @turned_up {
+    (later.turned_up.get(seat) == tiles) != (result.get(seat) == tiles)
+  }
+
+  var dropped = copy @turned_up
+  dropped.retain((seat, tiles) => later.turned_up.get(seat) != tiles)
+  dropped
+}
+
 // Two hands that begin alike have the same chart until they part, however they go on.
 pub proof fn no_hindsight(one: Record, other: Record, step: Int) {
   require one.dealt == other.dealt, one.opener == other.opener
