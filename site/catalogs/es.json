@@ -166,6 +166,28 @@
   "site/src/words.Say.clear_question: Clear the tiles turned up for {names}?": "¿Quitar las fichas viradas de {names}?",
   "site/src/words.Say.would_not_fit: After this change, they wouldn't fit the hand.": "Con este cambio, ya no cuadrarían con la data.",
   "site/src/words.Say.clear: Clear": "Quitar",
+  "site/src/words.Say.about_clearing: They can't be brought back.": "No se podrán recuperar.",
+  "site/src/words.Say.tiles_left: The tiles left": "Las fichas que quedaron",
+  "site/src/words.Say.player: Player": "Jugador",
+  "site/src/words.Say.tiles: Tiles": "Fichas",
+  "site/src/words.Say.missing_tiles: There's no result until the tiles of {names} are turned up.": "No hay resultado hasta que se viren las fichas de {names}.",
+  "site/src/words.Say.turn_up: Turn up": "Virar",
+  "site/src/words.Say.turn_up_for: Turn up {name}'s tiles": "Virar las fichas de {name}",
+  "site/src/words.Say.correct_for: Correct {name}'s tiles": "Corregir las fichas de {name}",
+  "site/src/words.Say.clear_for: Clear {name}'s tiles": "Quitar las fichas de {name}",
+  "site/src/words.Say.tiles_left_by: What {name} had left": "Lo que le quedó a {name}",
+  "site/src/words.Say.type_tiles: Type the tiles, as in 53 4-1": "Escribe las fichas, como 53 4-1",
+  "site/src/words.Say.tap_tiles: Or tap them: {count} of {wanted}": "O tócalas: {count} de {wanted}",
+  "site/src/words.Say.replaces: Saving replaces {tiles}.": "Al guardar se sustituye {tiles}.",
+  "site/src/words.Say.not_a_tile: “{word}” isn't a tile. Write one as 95 or 9-5.": "«{word}» no es una ficha. Escríbela como 95 o 9-5.",
+  "site/src/words.Say.not_over: The hand isn't over.": "La data no ha terminado.",
+  "site/src/words.Say.already_known: {name}'s tiles are already known.": "Ya se conocen las fichas de {name}.",
+  "site/src/words.Say.was_played: The {tile} was played.": "El {tile} ya se jugó.",
+  "site/src/words.Say.is_souths: The {tile} is {name}'s.": "El {tile} es de {name}.",
+  "site/src/words.Say.given_twice: The {tile} is given twice.": "El {tile} está repetido.",
+  "site/src/words.Say.given_to: The {tile} has already been given to {name}.": "El {tile} ya se le anotó a {name}.",
+  "site/src/words.Say.wrong_count: {name} had {left, plural, one {# tile} other {# tiles}} left, not {given}.": "A {name} le {left, plural, one {quedaba # ficha} other {quedaban # fichas}}, no {given}.",
+  "site/src/words.Say.saved_misfit: The tiles saved for {name}, {tiles}, don't fit this hand, so they aren't used.": "Las fichas guardadas de {name}, {tiles}, no cuadran con esta data, así que no se usan.",
   "site/src/words.Say.share: Share this hand": "Compartir esta data",
   "site/src/words.Say.share_link: Link": "Enlace",
   "site/src/words.Say.about_link: The whole hand is inside the link, with its names and notes. Nothing is uploaded.": "La data entera va dentro del enlace, con sus nombres y notas. No se sube nada.",

@@ -13,10 +13,12 @@ import ./views/chart { TileChart }
 import ./views/disputes { Dispute, DisputeList }
 import ./views/entry { MoveEntry }
 import ./views/ledger { Ledger }
+import ./views/result { Result }
 import ./views/sheet { Sheet }
 import ./views/story { Story }
 import ./views/toolbar { Toolbar }
 import ./views/transport { Transport }
+import ./views/turn_up { TurnUpDialog }
 import ./views/unread { UnreadNotice }
 import ./words { say }
 
@@ -33,12 +35,13 @@ claim before Notebook.put(_, _, saved, made_from) {
   }
 }
 
-// The same goes for a player's turned-up tiles.
+// The same goes for a player's turned-up tiles, unless their own form has put others in their place.
 claim before Notebook.put(_, _, saved, made_from) {
   if made_from is some(before_change) {
     every seat, tiles in before_change.turned_up {
       saved.turned_up.get(seat) == tiles
         or any review.may_clear(shown, _) returned true { shown.get(seat) == tiles }
+        or (saved.turned_up.has(seat) and review.turn_up(player: seat) called)
     }
   }
 }
@@ -65,11 +68,13 @@ view Page() {
         <section class="panel"><Transport/><Sheet/><DisputeList/></section>
         <MoveEntry/>
         <Story/>
+        <Result/>
         <Dispute/>
         <Choices/>
       </div>
       <Knowledge/>
     </main>
+    <TurnUpDialog/>
     <dialog.ConfirmDialog/>
     <toasts.ToastList/>
     <tooltips.Tooltips/>

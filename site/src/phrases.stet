@@ -4,7 +4,8 @@ import ./review
 import ./rules/chart { Group, Tally }
 import ./rules/notation { Misread }
 import ./rules/position { Refusal, Turn }
-import ./rules/seat { Holder }
+import ./rules/seat { Holder, Seat }
+import ./rules/showdown { Misfit }
 import ./words { Say, say }
 
 pub fn describe(turn: Turn) -> Text {
@@ -38,6 +39,19 @@ pub fn complaint(misread: Misread) -> Text {
       + " "
       + say(:other_end(earlier, "{turned.inner}{turned.outer}", turned.inner))
   }
+}
+
+pub fn objection(misfit: Misfit, player: Seat) -> Text {
+  name = review.name(player)
+  say(match misfit {
+    :not_over => :not_over
+    :already_known => :already_known(name)
+    :played(tile) => :was_played(tile.name())
+    :souths(tile) => :is_souths(tile.name(), review.name(:south))
+    :repeated(tile) => :given_twice(tile.name())
+    :given_to(tile, other) => :given_to(tile.name(), review.name(other))
+    :wrong_count(given, left) => :wrong_count(name, left, given)
+  })
 }
 
 table reason(refusal: Refusal) -> Say {

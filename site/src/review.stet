@@ -5,13 +5,14 @@ import uuid
 import widgets/dialog
 import widgets/toasts
 import ./rules/news { News }
+import ./rules/notation
 import ./rules/notebook { Notebook }
 import ./rules/odds { Odds }
 import ./rules/position { Move }
 import ./rules/record { Record }
 import ./rules/saved
 import ./rules/seat { Holder, Seat }
-import ./rules/showdown { TurnedUp }
+import ./rules/showdown { Misfit, TurnedUp }
 import ./rules/tile { Tile }
 import ./words { Say, say }
 
@@ -41,6 +42,7 @@ var wanted_step = @record.first_step()
 pub var is_playing = false
 
 pub live last_position = @record.last_position()
+pub live showdown = @record.showdown()
 pub live last_step = @last_position.turns.size
 
 // How many moves have been made at the moment that's showing.
@@ -151,12 +153,29 @@ pub fn may_drop(notes: List<Text>, question: Say? = none) -> Bool {
   )
 }
 
+// Returns false if the hand is no longer the one that was shown.
+pub fn turn_up(shown: Record, player: Seat, tiles: [Tile]) -> Bool fails Misfit {
+  var changed = copy shown
+  changed.turn_up(player, tiles)
+  save_change(copy @id, shown, changed)
+}
+
+pub action clear_tiles(player: Seat) {
+  skip if running
+
+  (open_id, shown) = (copy @id, copy @record)
+  var cleared = copy shown
+  cleared.turned_up.retain((other, _) => other != player)
+  if not await may_clear(shown.tiles_dropped_by(cleared), :about_clearing) { return }
+  save_change(open_id, shown, cleared)
+}
+
 pub fn may_clear(dropped: TurnedUp, reason: Say) -> Bool {
   claim if result and not dropped.is_empty() { dialog.confirm returned true }
 
   if dropped.is_empty() { return true }
   seats = Seat.all.filter(seat => dropped.has(seat))
-  listed = seats.map(seat => "{name(seat)}: {dropped[seat].map(tile => tile.name()).join(" ")}")
+  listed = seats.map(seat => "{name(seat)}: {notation.write_tiles(dropped[seat])}")
   await dialog.confirm(
     say(:clear_question(locale.list(seats.map(seat => name(seat))))),
     detail: "{say(reason)} {listed.join(" · ")}",

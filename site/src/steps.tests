@@ -4,6 +4,7 @@ import test_tabs { BrowserTab, css, open_tab }
 import ./rules/link
 import ./rules/notebook { Notebook }
 import ./rules/record { Record }
+import ./rules/seat { Seat }
 import ./rules/tile { Tile }
 
 pub fn pick(tab: BrowserTab, tile: Str) { tab.click(css(".picker button[aria-label='{tile}']")) }
@@ -54,4 +55,23 @@ pub fn listed_notes(tab: BrowserTab) -> List<(Text, Text)> {
 pub fn saved_hand(tab: BrowserTab) -> Record {
   book = json.decode<Notebook>(tab.stored(:unsent, "notebook") else panic("nothing was saved"))
   book.hands[book.last_opened]
+}
+
+// Types in a player's tiles, at the last step.
+pub fn turn_up(tab: BrowserTab, name: Str, tiles: Str) {
+  tab.click("Turn up {name}'s tiles")
+  tab.type(css("#written-tiles"), tiles)
+  tab.click("Save")
+}
+
+// Names the tiles that are drawn inside a part of the page, in order.
+pub fn tiles_in(tab: BrowserTab, part: Str) -> Text {
+  List.filled_by(tab.count(css("{part} > .domino")), at => {
+    tab.attribute(css("{part} > .domino:nth-of-type({at + 1})"), "aria-label") else panic("no name")
+  }).join(" ")
+}
+
+// What the last step shows that each player had left, from South to West.
+pub fn tiles_shown(tab: BrowserTab) -> List<Text> {
+  Seat.all.map(seat => tiles_in(tab, ".left[data-holder={seat.name}]"))
 }

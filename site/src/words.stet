@@ -173,6 +173,28 @@ pub table Say                               | text: Literal? {
   clear_question(names: Text)               | `Clear the tiles turned up for {names}?`
   would_not_fit                             | `After this change, they wouldn't fit the hand.`
   clear                                     | `Clear`
+  about_clearing                            | `They can't be brought back.`
+  tiles_left                                | `The tiles left`
+  player                                    | `Player`
+  tiles                                     | `Tiles`
+  missing_tiles(names: Text)                | `There's no result until the tiles of {names} are turned up.`
+  turn_up                                   | `Turn up`
+  turn_up_for(name: Text)                   | `Turn up {name}'s tiles`
+  correct_for(name: Text)                   | `Correct {name}'s tiles`
+  clear_for(name: Text)                     | `Clear {name}'s tiles`
+  tiles_left_by(name: Text)                 | `What {name} had left`
+  type_tiles                                | `Type the tiles, as in 53 4-1`
+  tap_tiles(count: Int, wanted: Int)        | `Or tap them: {count} of {wanted}`
+  replaces(tiles: Text)                     | `Saving replaces {tiles}.`
+  not_a_tile(word: Text)                    | `“{word}” isn't a tile. Write one as 95 or 9-5.`
+  not_over                                  | `The hand isn't over.`
+  already_known(name: Text)                 | `{name}'s tiles are already known.`
+  was_played(tile: Text)                    | `The {tile} was played.`
+  is_souths(tile: Text, name: Text)         | `The {tile} is {name}'s.`
+  given_twice(tile: Text)                   | `The {tile} is given twice.`
+  given_to(tile: Text, name: Text)          | `The {tile} has already been given to {name}.`
+  wrong_count(name: Text, left: Int, given: Int) | `{name} had {left, plural, one {# tile} other {# tiles}} left, not {given}.`
+  saved_misfit(name: Text, tiles: Text)     | `The tiles saved for {name}, {tiles}, don't fit this hand, so they aren't used.`
 
   // Sharing
   share                                     | `Share this hand`

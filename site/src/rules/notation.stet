@@ -1,7 +1,7 @@
-// Moves as people type them, such as "9-9 9-5 pass 53".
+// Moves and tiles as people type them, such as "9-9 9-5 pass 53".
 import ./laws { are_legal, is_after }
 import ./position { Ends, Laid, Move, Position, Refusal }
-import ./tile { Pips }
+import ./tile { Pips, Tile, full_set }
 
 pub type Misread =
   | unreadable(word: Text)
@@ -96,4 +96,29 @@ fn turned_to_fit(move: Move, position: Position) -> Move {
   }
 
   move
+}
+
+pub data NotATile { word: Text }
+
+pub fn read_tiles(text: Str) -> List<Tile> fails NotATile {
+  if words(text).first_where(word => read_laid(word) is none) is some(word) {
+    fail NotATile { word }
+  }
+
+  words(text).filter_map(word => read_laid(word)?.tile())
+}
+
+pub fn write_tiles(tiles: [Tile]) -> Text { tiles.map(tile => tile.name()).join(" ") }
+
+// Lists each tile that a text names once, whatever else is in it.
+pub fn tiles_among(text: Str) -> List<Tile> {
+  named = words(text).filter_map(word => read_laid(word)?.tile())
+  full_set().filter(tile => named.has(tile))
+}
+
+// Takes a tile out of a text, or else adds it.
+pub fn toggle_tile(text: Str, tile: Tile) -> Text {
+  var kept = words(text).filter(word => read_laid(word)?.tile() != tile)
+  if kept.size == words(text).size { kept.push(tile.name()) }
+  kept.join(" ")
 }

@@ -1,5 +1,4 @@
 import ./games { Game, after, nines, play_out }
-import ./tile { full_set }
 
 fn tidied(text: Str) -> Text { read_moves(text, after(nines, "")).map(write_move).join(" ") }
 

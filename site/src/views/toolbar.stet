@@ -87,7 +87,7 @@ pub view Toolbar() {
   }
 }
 
-view Tool(label: Str, on.use, children: view()) {
+pub view Tool(label: Str, on.use, children: view()) {
   <button class="ghost icon" aria-label={label} data-tip={label} on.click={on.use()}>
     children()
   </button>

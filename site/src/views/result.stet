@@ -1,0 +1,82 @@
+// What each player had left, which shows at a hand's last step.
+import fields
+import icons { Icon }
+import locale
+import extra/data_table { Column }
+import ../review
+import ../rules/notation
+import ../rules/seat { Seat }
+import ../words { say }
+import ./domino { Domino, SeatBadge }
+import ./toolbar { Tool }
+import ./turn_up
+
+data PlayerRow { player: Seat }
+pub PlayerRow is fields.Fields
+
+pub view Result() {
+  live missing = review.showdown.missing().map(player => review.name(player))
+  live rows = Seat.all.map(player => PlayerRow { player })
+  live columns: List<Column> = [
+    data_table.column("player", say(:player), sortable: false),
+    data_table.column("tiles", say(:tiles), sortable: false, has_data: false),
+  ]
+  live table = data_table.table(@rows, row => row.player.name, @columns)
+
+  if review.step < review.last_step { return }
+  for player in review.record.misfits() { <Misfit player={player}/> }
+  if review.last_position.ending() is none { return }
+  <section class="panel result" id="result" tabindex="-1">
+    <h2>{say(:tiles_left)}</h2>
+    <p role="status">
+      if not @missing.is_empty() { {say(:missing_tiles(locale.list(@missing)))} }
+    </p>
+    <data_table.Table table={@table} label={say(:tiles_left)} cards={false}>
+      view cell(row, field) {
+        if field == "player" {
+          <span class="who"><SeatBadge seat={row.player}/><b>{review.name(row.player)}</b></span>
+        } else {
+          <Tiles player={row.player}/>
+        }
+      }
+    </data_table.Table>
+  </section>
+}
+
+view Tiles(player: Seat) {
+  live name = review.name(player)
+
+  <div class="left" data-holder={player.name}>
+    if review.showdown.left_with(player) is some(tiles) {
+      if tiles.is_empty() { <span class="muted">{say(:no_tiles_left)}</span> }
+      for tile in tiles.sorted() key tile.name() { <Domino left={tile.high} right={tile.low}/> }
+    } else {
+      <button class="small" aria-label={say(:turn_up_for(@name))} on.click={turn_up.open_form(player)}>
+        {say(:turn_up)}
+      </button>
+    }
+    if review.showdown.turned_up.has(player) {
+      <span class="tools">
+        <Tool label={say(:correct_for(@name))} on.use={turn_up.open_form(player)}>
+          <Icon name={icons.pencil}/>
+        </Tool>
+        <Tool label={say(:clear_for(@name))} on.use={review.clear_tiles(player)}>
+          <Icon name={icons.eraser}/>
+        </Tool>
+      </span>
+    }
+  </div>
+}
+
+// Only damage to the browser's storage leaves a hand with tiles that don't fit.
+view Misfit(player: Seat) {
+  name = review.name(player)
+  tiles = review.record.turned_up.get(player) else return
+
+  <p class="danger misfit" role="alert">
+    "{say(:saved_misfit(name, notation.write_tiles(tiles)))} "
+    <button class="link" aria-label={say(:clear_for(name))} on.click={review.clear_tiles(player)}>
+      {say(:clear)}
+    </button>
+  </p>
+}

@@ -1,0 +1,70 @@
+// The form that takes the tiles that one player had left.
+import ../phrases
+import ../review
+import ../rules/notation
+import ../rules/record { Record }
+import ../rules/seat { Seat }
+import ../rules/showdown
+import ../words { say }
+import ./form { FormDialog, TilePicker }
+
+// `shown` is the hand as it was when the form was opened.
+data Turning { player: Seat, shown: Record }
+
+var turning: Turning? = none
+
+pub fn open_form(player: Seat) { @turning = Turning { player, shown: review.record } }
+
+// Another tab may delete the hand.
+task close_with_hand {
+  restart on review.id
+
+  @turning = none
+}
+
+pub view TurnUpDialog() {
+  if @turning is some(turning) { <Form player={turning.player} shown={turning.shown}/> }
+}
+
+view Form(player: Seat, shown: Record) {
+  live entered = notation.write_tiles(shown.turned_up.get(player) else [])
+  live wanted = shown.last_position().tiles_left(player)
+
+  // Tapping a tile types it, so the two ways of entering can't disagree.
+  var typed = notation.write_tiles(shown.turned_up.get(player) else [])
+  live picked = notation.tiles_among(@typed)
+
+  fn save() {
+    tiles = notation.read_tiles(@typed) catch _ { return }
+    was_saved = review.turn_up(shown, player, tiles) catch _ { return }
+
+    // If another tab has changed the hand, the form catches up and keeps what was typed.
+    if was_saved { @turning = none } else { open_form(player) }
+  }
+
+  <FormDialog
+    heading={say(:tiles_left_by(review.name(player)))}
+    is_changed={@typed != @entered}
+    problem={find_problem(shown, player, @typed)}
+    on.save={save()}
+    on.close={@turning = none}
+  >
+    <label>
+      {say(:type_tiles)}
+      <input id="written-tiles" autocomplete="off" spellcheck="false" value={edit @typed}/>
+      if not @entered.is_empty() { <small>{say(:replaces(@entered))}</small> }
+    </label>
+    <TilePicker
+      legend={say(:tap_tiles(@picked.size, @wanted))}
+      picked={@picked}
+      wanted={@wanted}
+      on.toggle={@typed = notation.toggle_tile(@typed, value)}
+    />
+  </FormDialog>
+}
+
+fn find_problem(shown: Record, player: Seat, typed: Str) -> Text? {
+  tiles = notation.read_tiles(typed) catch not_a_tile { return say(:not_a_tile(not_a_tile.word)) }
+  misfit = try showdown.misfit(shown.last_position(), shown.turned_up, player, tiles)
+  phrases.objection(misfit, player)
+}
