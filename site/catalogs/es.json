@@ -188,6 +188,9 @@
   "site/src/words.Say.given_to: The {tile} has already been given to {name}.": "El {tile} ya se le anotó a {name}.",
   "site/src/words.Say.wrong_count: {name} had {left, plural, one {# tile} other {# tiles}} left, not {given}.": "A {name} le {left, plural, one {quedaba # ficha} other {quedaban # fichas}}, no {given}.",
   "site/src/words.Say.saved_misfit: The tiles saved for {name}, {tiles}, don't fit this hand, so they aren't used.": "Las fichas guardadas de {name}, {tiles}, no cuadran con esta data, así que no se usan.",
+  "site/src/words.Say.pips: Pips": "Tantos",
+  "site/src/words.Say.winners: {names} win {points, plural, one {# point} other {# points}}.": "{names} ganan {points, plural, one {# punto} other {# puntos}}.",
+  "site/src/words.Say.nobody_scores: Opponents tie for the fewest pips, so nobody scores.": "Hay empate a menos tantos entre contrarios, así que nadie se anota.",
   "site/src/words.Say.share: Share this hand": "Compartir esta data",
   "site/src/words.Say.share_link: Link": "Enlace",
   "site/src/words.Say.about_link: The whole hand is inside the link, with its names and notes. Nothing is uploaded.": "La data entera va dentro del enlace, con sus nombres y notas. No se sube nada.",

@@ -29,6 +29,12 @@ pub fn open_record(record: Record, browser: Str = "club") -> BrowserTab {
   open_tab("/#{link.pack(record)}", browser: browser)
 }
 
+pub fn open_at_end(record: Record) -> BrowserTab {
+  tab = open_record(record)
+  tab.click("Last move")
+  tab
+}
+
 pub fn cell(tile: Tile) -> Text { ".cell[aria-label^='{tile.name()}:']" }
 
 // Picks a tile on the chart, unless it's picked already.

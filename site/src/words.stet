@@ -196,6 +196,11 @@ pub table Say                               | text: Literal? {
   wrong_count(name: Text, left: Int, given: Int) | `{name} had {left, plural, one {# tile} other {# tiles}} left, not {given}.`
   saved_misfit(name: Text, tiles: Text)     | `The tiles saved for {name}, {tiles}, don't fit this hand, so they aren't used.`
 
+  // The result
+  pips                                      | `Pips`
+  winners(names: Text, points: Int)         | `{names} win {points, plural, one {# point} other {# points}}.`
+  nobody_scores                             | `Opponents tie for the fewest pips, so nobody scores.`
+
   // Sharing
   share                                     | `Share this hand`
   share_link                                | `Link`

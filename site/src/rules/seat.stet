@@ -21,6 +21,8 @@ pub fn Seat.next(self) -> Seat {
   }
 }
 
+pub fn Seat.partner(self) -> Seat { @next().next() }
+
 expect Seat.all.map(seat => seat.next()) == [:east, :north, :west, :south]
 
 // Where a tile that South can't see may be. The fifteen that nobody drew are said to be asleep.

@@ -1,5 +1,6 @@
 // The tiles that were left when a hand ended, and what follows from those that are known.
 import ./position { Position }
+import ./score { Win, score }
 import ./seat { Seat }
 import ./tile { Tile }
 
@@ -100,3 +101,23 @@ pub fn Showdown.left_with(self, seat: Seat) -> List<Tile>? {
 pub fn Showdown.knows(self, seat: Seat) -> Bool { @left_with(seat) is not none }
 
 pub fn Showdown.missing(self) -> List<Seat> { Seat.all.filter(seat => not @knows(seat)) }
+
+// `pips` is in the order of the seats.
+pub data Outcome { pips: [Int; 4], win: Win? }
+
+pub fn Showdown.outcome(self) -> Outcome? {
+  // There's a result exactly when the hand is over and all four are known.
+  claim (result is not none) == (@end.ending() is not none and every seat: Seat { @knows(seat) })
+  claim if result is some(outcome) {
+    (@end.ending() is some(ending) and outcome.win == score(ending, outcome.pips))
+      and every seat: Seat {
+        @left_with(seat) is some(tiles)
+          and outcome.pips[Int(seat)] == tiles.sum(tile => Int(tile.high) + tile.low)
+      }
+  }
+
+  pips = [try @pips_of(:south), try @pips_of(:east), try @pips_of(:north), try @pips_of(:west)]
+  Outcome { pips, win: score(try @end.ending(), pips) }
+}
+
+fn Showdown.pips_of(self, seat: Seat) -> Int? { @left_with(seat)?.sum(tile => tile.points()) }

@@ -1,4 +1,4 @@
-import ./games { nines_record, tiles, turned_up }
+import ./games { nines_record, play_out, tiles, turned_up }
 import ./record { Record }
 import ./samples
 
@@ -38,4 +38,25 @@ test "saved tiles that don't fit aren't known, and cost nobody else theirs" {
 
   record.turned_up[:north] = tiles("41 53")
   expect record.showdown().missing() == [:north, :west]
+}
+
+test "a hand is scored as the table would score it, from the tiles that were really left" (
+  seed: u32,
+  lie_percent: u8,
+) {
+  game = play_out(seed, lie_percent: Int(lie_percent) % 30)
+  held = Seat.all.map(seat => game.held_by(seat, game.moves.size))
+  pips = held.map(left => left.sum(tile => tile.high + tile.low))
+  out = [0, 1, 2, 3].filter(at => held[at].is_empty())
+  best = if out.is_empty() { [0, 1, 2, 3].filter(at => pips[at] == pips.min()) } else { out }
+
+  outcome = game.turned_up().showdown().outcome() else panic("all four are known")
+  expect outcome.pips[..] == pips[..]
+  side = best[0] % 2
+  expect outcome.win.map(win => (Int(win.winner) % 2, win.points))
+    == if best.all(at => at % 2 == side) {
+      some((side, pips[1 - side] + pips[3 - side]))
+    } else {
+      none
+    }
 }

@@ -1,4 +1,4 @@
-// What each player had left, which shows at a hand's last step.
+// What each player had left and who won, which show at a hand's last step.
 import fields
 import icons { Icon }
 import locale
@@ -6,20 +6,23 @@ import extra/data_table { Column }
 import ../review
 import ../rules/notation
 import ../rules/seat { Seat }
+import ../rules/showdown { Outcome }
 import ../words { say }
 import ./domino { Domino, SeatBadge }
 import ./toolbar { Tool }
 import ./turn_up
 
-data PlayerRow { player: Seat }
+data PlayerRow { player: Seat, pips: Int? }
 pub PlayerRow is fields.Fields
 
 pub view Result() {
-  live missing = review.showdown.missing().map(player => review.name(player))
-  live rows = Seat.all.map(player => PlayerRow { player })
+  live outcome = review.showdown.outcome()
+  live rows =
+    Seat.all.map(player => PlayerRow { player, pips: @outcome.map(it => it.pips[Int(player)]) })
   live columns: List<Column> = [
     data_table.column("player", say(:player), sortable: false),
     data_table.column("tiles", say(:tiles), sortable: false, has_data: false),
+    data_table.column("pips", say(:pips), sortable: false, hidden: @outcome is none),
   ]
   live table = data_table.table(@rows, row => row.player.name, @columns)
 
@@ -28,20 +31,29 @@ pub view Result() {
   if review.last_position.ending() is none { return }
   <section class="panel result" id="result" tabindex="-1">
     <h2>{say(:tiles_left)}</h2>
-    <p role="status">
-      if not @missing.is_empty() { {say(:missing_tiles(locale.list(@missing)))} }
-    </p>
+    <p role="status" class.scored={@outcome is not none}>{verdict(@outcome)}</p>
     <data_table.Table table={@table} label={say(:tiles_left)} cards={false}>
       view cell(row, field) {
         if field == "player" {
           <span class="who"><SeatBadge seat={row.player}/><b>{review.name(row.player)}</b></span>
-        } else {
+        } else if field == "tiles" {
           <Tiles player={row.player}/>
+        } else {
+          <b class="pips">{@table.cell_text(row, field)}</b>
         }
       }
     </data_table.Table>
   </section>
 }
+
+fn verdict(known: Outcome?) -> Text {
+  outcome = known else return say(:missing_tiles(names(review.showdown.missing())))
+  win = outcome.win else return say(:nobody_scores)
+  winners = Seat.all.filter(player => player == win.winner or player == win.winner.partner())
+  say(:winners(names(winners), win.points))
+}
+
+fn names(players: [Seat]) -> Text { locale.list(players.map(player => review.name(player))) }
 
 view Tiles(player: Seat) {
   live name = review.name(player)
@@ -51,7 +63,11 @@ view Tiles(player: Seat) {
       if tiles.is_empty() { <span class="muted">{say(:no_tiles_left)}</span> }
       for tile in tiles.sorted() key tile.name() { <Domino left={tile.high} right={tile.low}/> }
     } else {
-      <button class="small" aria-label={say(:turn_up_for(@name))} on.click={turn_up.open_form(player)}>
+      <button
+        class="small"
+        aria-label={say(:turn_up_for(@name))}
+        on.click={turn_up.open_form(player)}
+      >
         {say(:turn_up)}
       </button>
     }

@@ -1,17 +1,11 @@
-import test_tabs { BrowserTab, css, open_tab }
+import test_tabs { css, open_tab }
 import ../rules/games { saturday, tiles, turned_up }
 import ../rules/samples
-import ../steps { open_record, pick, saved_hand, tiles_shown, turn_up }
+import ../steps { open_at_end, open_record, pick, saved_hand, tiles_shown, turn_up }
 
 with test_tabs
 
 const field = css("#written-tiles")
-
-fn open_at_end(record: Record) -> BrowserTab {
-  tab = open_record(record)
-  tab.click("Last move")
-  tab
-}
 
 test "tiles that can't be a player's are refused with the reason, and nothing is saved" {
   set_time_limit(120s)
