@@ -1,6 +1,7 @@
 // Which passes can be believed, and which have been caught out.
-import ./position { Ends, Position, Turn }
+import ./position { Ends, Turn }
 import ./seat { Seat }
+import ./showdown { Showdown }
 import ./tile { Tile }
 
 // `at` is the pass's place among the turns.
@@ -82,48 +83,65 @@ pub spec fn is_believed(turns: [Turn], pass: Pass) -> Bool {
     and every play in 0..turns.size { not is_contradiction(turns, pass.at, play) }
 }
 
-// South's tiles are in view, so a false pass of South's shows without waiting for a play. This
-// lists the tiles still in hand that South could have laid in place of the turn at `pass`.
-pub fn withheld(position: Position, pass: Int) -> List<Tile> {
-  turn = position.turns[pass]
-  if turn.seat == :south and turn.act is :passed(ends) {
-    return position.hand.filter(tile => ends.accept(tile))
+// A false pass by a player whose tiles are known shows without waiting for a play. This lists the
+// tiles that they could have laid in place of the turn at `pass`.
+pub fn withheld(known: Showdown, pass: Int) -> List<Tile> {
+  require 0 <= pass < known.end.turns.size
+
+  // They're the tiles with an open number that the player had left, or went on to play.
+  spec turns = known.end.turns
+  claim every tile: Tile {
+    result.has(tile)
+      == (turns[pass].act is :passed(ends)
+        and (tile.has(ends.left) or tile.has(ends.right))
+        and known.left_with(turns[pass].seat) is some(left)
+        and (left.has(tile) or any play in pass + 1..turns.size {
+          turns[play].seat == turns[pass].seat and turns[play].tile() == tile
+        }))
   }
 
-  []
+  turn = known.end.turns[pass]
+  :passed(ends) = turn.act else return []
+  held = known.held_by(turn.seat, pass) else return []
+  held.filter(tile => ends.accept(tile))
 }
 
-pub fn is_flagged(position: Position, at: Int) -> Bool {
-  require 0 <= at < position.turns.size
+pub fn is_flagged(known: Showdown, at: Int) -> Bool {
+  require 0 <= at < known.end.turns.size
 
-  not passes_contradicted_by(position.turns, at).is_empty()
-    or not plays_contradicting(position.turns, at).is_empty()
-    or not withheld(position, at).is_empty()
+  not passes_contradicted_by(known.end.turns, at).is_empty()
+    or not plays_contradicting(known.end.turns, at).is_empty()
+    or not withheld(known, at).is_empty()
 }
 
 // A play that contradicts an earlier pass is flagged along with that pass.
-pub proof fn both_are_flagged(position: Position, pass: Int, play: Int) {
-  require is_contradiction(position.turns, pass, play)
-  claim is_flagged(position, pass) and is_flagged(position, play)
+pub proof fn both_are_flagged(known: Showdown, pass: Int, play: Int) {
+  require is_contradiction(known.end.turns, pass, play)
+  claim is_flagged(known, pass) and is_flagged(known, play)
 }
 
-// South's pass is flagged while a tile that could have been played is still in hand. Once that tile
-// is played, it contradicts the pass.
-pub proof fn a_withheld_tile_is_flagged(position: Position, pass: Int, ends: Ends, tile: Tile) {
-  require position.turns.get(pass) == Turn { seat: :south, act: :passed(ends) }
-  require position.hand.has(tile), tile.has(ends.left) or tile.has(ends.right)
-  claim is_flagged(position, pass)
+// A pass is flagged if its player is known to have been left with a tile that could have been
+// played. A tile that was played later contradicts the pass.
+pub proof fn a_withheld_tile_is_flagged(known: Showdown, pass: Pass, tile: Tile) {
+  require known.end.turns.get(pass.at) == Turn { seat: pass.seat, act: :passed(pass.ends) }
+  require (pass.seat == :south and known.end.hand.has(tile))
+    or (known.turned_up.get(pass.seat) is some(left) and left.has(tile))
+  require tile.has(pass.ends.left) or tile.has(pass.ends.right)
+  claim is_flagged(known, pass.at)
 }
 
-// Nobody is accused without a tile to show for it, either on the table or in South's hand.
-pub proof fn nobody_is_wrongly_flagged(position: Position, at: Int) {
-  require 0 <= at < position.turns.size, is_flagged(position, at)
+// Nobody is accused without a tile to show for it, on the table or among those that they had left.
+pub proof fn nobody_is_wrongly_flagged(known: Showdown, at: Int) {
+  require 0 <= at < known.end.turns.size, is_flagged(known, at)
 
-  spec turns = position.turns
+  spec turns = known.end.turns
+  spec left = if turns[at].seat == :south {
+    known.end.hand
+  } else {
+    known.turned_up.get(turns[at].seat) else []
+  }
+
   claim (any other in 0..turns.size {
     is_contradiction(turns, at, other) or is_contradiction(turns, other, at)
-  })
-    or (turns[at].seat == :south
-      and turns[at].act is :passed(ends)
-      and any tile in position.hand { ends.accept(tile) })
+  }) or (turns[at].act is :passed(ends) and any tile in left { ends.accept(tile) })
 }

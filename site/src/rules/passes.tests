@@ -1,7 +1,10 @@
 import ./games { after, nines, play_out }
+import ./position { Position }
 
 fn flagged(position: Position) -> List<Int> {
-  List.filled_by(position.turns.size, at => at).filter(at => is_flagged(position, at))
+  List
+    .filled_by(position.turns.size, at => at)
+    .filter(at => is_flagged(Showdown(position, Map()), at))
 }
 
 test "a play is flagged with each pass that it contradicts" {
@@ -19,9 +22,24 @@ test "another seat's play, or an earlier one, contradicts nothing" {
 test "South's false pass is flagged at once" {
   position = after(nines, "95 53 p p 91 p p p p")
   expect flagged(position) == [8]
-  expect withheld(position, 8) == [Tile(9, 3)]
+  expect withheld(Showdown(position, Map()), 8) == [Tile(9, 3)]
 }
 
 test "nothing is flagged in an honest hand" (seed: u32) {
   for position in play_out(seed).positions { expect flagged(position).is_empty() }
+}
+
+test "a pass names what its player could have played, exactly when their tiles are known" (
+  seed: u32,
+  seats: List<Seat>,
+) {
+  game = play_out(seed, lie_percent: 15)
+  known = game.turned_up(seats).showdown()
+  for at, turn in known.end.turns {
+    :passed(ends) = turn.act else continue
+    is_known = turn.seat == :south or seats.has(turn.seat) or known.end.tiles_left(turn.seat) == 0
+    playable = game.held_by(turn.seat, at).filter(tile => ends.accept(tile))
+    expect withheld(known, at) == playable.filter(_ => is_known)
+    if is_known { expect is_flagged(known, at) == not playable.is_empty() }
+  }
 }

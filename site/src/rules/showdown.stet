@@ -2,7 +2,7 @@
 import ./position { Position }
 import ./score { Win, score }
 import ./seat { Seat }
-import ./tile { Tile }
+import ./tile { Tile, full_set }
 
 // What has been entered for East, North and West.
 pub type TurnedUp = Map<Seat, List<Tile>>
@@ -101,6 +101,25 @@ pub fn Showdown.left_with(self, seat: Seat) -> List<Tile>? {
 pub fn Showdown.knows(self, seat: Seat) -> Bool { @left_with(seat) is not none }
 
 pub fn Showdown.missing(self) -> List<Seat> { Seat.all.filter(seat => not @knows(seat)) }
+
+// What a player held after `step` moves, if that's known.
+pub fn Showdown.held_by(self, seat: Seat, step: Int) -> List<Tile>? {
+  require 0 <= step <= @end.turns.size
+  claim (result is not none) == @knows(seat)
+  claim if result is some(held) and @left_with(seat) is some(left) {
+    every tile: Tile {
+      held.has(tile) == (left.has(tile) or any at in step..@end.turns.size {
+        @end.turns[at].seat == seat and @end.turns[at].tile() == tile
+      })
+    }
+  }
+
+  left = try @left_with(seat)
+  to_come = @end.turns[step..]
+  full_set().filter(tile => {
+    left.has(tile) or to_come.any(turn => turn.seat == seat and turn.tile() == tile)
+  })
+}
 
 // `pips` is in the order of the seats.
 pub data Outcome { pips: [Int; 4], win: Win? }

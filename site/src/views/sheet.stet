@@ -37,7 +37,7 @@ pub view Sheet() {
 }
 
 view Entry(at: Int, turn: Turn, is_doubted: Bool) {
-  live is_flagged = passes.is_flagged(review.last_position, at)
+  live is_flagged = passes.is_flagged(review.showdown, at)
   live is_disputed = turn.tile() is some(tile) and review.record.disputes.has(tile)
   live label = say(:move_label(at + 1, phrases.describe(turn)))
     + (if @is_flagged { ", {say(:flagged)}" } else { "" })

@@ -71,11 +71,13 @@ view Flags(at: Int) {
     <Flag text={say(:contradicted(play + 1, phrases.describe(turns[play])))} others={[play]}/>
   }
 
-  playable = passes.withheld(review.position, at).map(tile => tile.name())
+  playable = passes.withheld(review.showdown, at).map(tile => tile.name())
 
   if not playable.is_empty() {
     <Flag
-      text={say(:withheld(review.name(:south), locale.list(playable, list_type: :disjunction)))}
+      text={say(
+        :withheld(review.name(turns[at].seat), locale.list(playable, list_type: :disjunction))
+      )}
     />
   }
   for index, tally in review.chart.shortfalls() key index {

@@ -1,5 +1,5 @@
 import test_tabs { css, open_tab }
-import ../rules/games { east_is_cornered, two_are_short }
+import ../rules/games { east_is_cornered, saturday, turned_up, two_are_short }
 import ../rules/samples
 import ../steps { open_nines, open_record }
 
@@ -126,4 +126,23 @@ test "going out rings the tiles that it crosses the player off" {
   tab.click("Next move")
   expect tab.count(css(".cell .crossed[data-holder=west]")) == 18
   expect tab.count(css(".cell.changed")) == 19
+}
+
+test "turned-up tiles flag the passes that they prove false, and the chart still believes those" {
+  expect open_record(saturday()).count(css(".entry.flagged")) == 0
+
+  tab = open_record(turned_up(saturday(), west: "98"))
+  expect tab.count(css(".entry.flagged")) == 2
+  for move in ["28: Omara passes on 0 and 8", "48: Omara passes on 7 and 9"] {
+    tab.click("Move {move}, flagged")
+    expect tab.texts(css(".flag")) == ["Omara could have played 9-8."]
+    expect tab.is_visible("9-8: Asleep")
+  }
+}
+
+test "the false pass of a player who went out names what could have been played" {
+  tab = open_record(samples.false_pass)
+  tab.type("Move", "8")
+  expect tab.count(css(".flag")) == 3
+  expect tab.texts(css(".flag"))[2] == "Lázaro could have played 8-7 or 8-8."
 }
