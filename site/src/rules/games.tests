@@ -79,6 +79,18 @@ pub fn Game.turned_up(self, seats: [Seat] = others) -> Record {
   record
 }
 
+// The hand as one of its players would enter it, from the tiles that they were really dealt.
+pub fn Game.entered_by(self, player: Seat) -> Record {
+  var (seat, opener) = (player, @positions[0].to_move)
+  while seat != :south { (seat, opener) = (seat.next(), opener.next()) }
+
+  Draft {
+    picked: @held_by(player, 0),
+    opener,
+    moves: @moves.map(notation.write_move).join(" "),
+  }.finish()
+}
+
 // Shuffles, deals and plays to the end. `lie_percent` of the turns are passes, true or not.
 pub fn play_out(seed: u32, lie_percent: Int = 0) -> Game {
   var rng = random.new(seed), shuffled = full_set()

@@ -210,6 +210,40 @@ pub fn Record.tiles_dropped_by(self, later: Record) -> TurnedUp {
   dropped
 }
 
+// The hand as it would be entered with this player as South, if their tiles are known. It has
+// nobody's turned-up tiles, so nothing that's worked out from it can lean on them.
+pub fn Record.seen_from(self, viewer: Seat) -> Record? {
+  claim (result is not none) == @showdown().knows(viewer)
+  claim if result is some(seen) {
+    seen.moves == @moves
+      and seen.opener == @opener.seen_from(viewer)
+      and @showdown().held_by(viewer, 0) == seen.dealt
+      and seen.turned_up.is_empty()
+  }
+
+  // Every move is legal from there too, so the replay never stops early.
+  claim if result is some(seen) and @is_legal() { seen.is_legal() }
+
+  dealt = try @showdown().held_by(viewer, 0)
+  var names = copy @names
+  for player in Seat.all { names[Int(player.seen_from(viewer))] = @names[Int(player)] }
+
+  Record { ..self, names, dealt, opener: @opener.seen_from(viewer), turned_up: Map() }
+}
+
+// Whatever is entered for the other players, a seat has the same chart at every step.
+pub proof fn only_own_tiles_count(one: Record, other: Record, viewer: Seat, step: Int) {
+  require one.dealt == other.dealt, one.opener == other.opener, one.moves == other.moves
+  require one.turned_up.get(viewer) == other.turned_up.get(viewer)
+  require 0 <= step <= one.moves.size
+  claim if one.seen_from(viewer) returns some(ours)
+      and other.seen_from(viewer) returns some(theirs) {
+    if ours.chart_at(step) returns our_chart and theirs.chart_at(step) returns their_chart {
+      our_chart == their_chart
+    }
+  }
+}
+
 // Two hands that begin alike have the same chart until they part, however they go on.
 pub proof fn no_hindsight(one: Record, other: Record, step: Int) {
   require one.dealt == other.dealt, one.opener == other.opener

@@ -1,4 +1,4 @@
-import ./games { east_is_cornered, nines_record, north_and_west_are_short }
+import ./games { east_is_cornered, nines_record, north_and_west_are_short, play_out }
 import ./position { Laid }
 import ./samples
 
@@ -61,3 +61,21 @@ test "a play that brings on a shortfall is doubted, though its passes already we
   expect record.chart_at(30).shortfalls().map(it => it.group) == [Group { west: true }]
   expect record.doubted_turns().has(29)
 }
+
+test "a known player's seat has the hand that they would enter, whoever else is known" (
+  seed: u32,
+  seats: List<Seat>,
+) {
+  game = play_out(seed, lie_percent: 10)
+  record = game.turned_up(seats)
+  for player in Seat.all {
+    has_gone_out = game.held_by(player, game.moves.size).is_empty()
+    if player == :south or seats.has(player) or has_gone_out {
+      expect record.seen_from(player) == game.entered_by(player)
+    } else {
+      expect record.seen_from(player) is none
+    }
+  }
+}
+
+expect samples.false_pass.seen_from(:west)?.names == ["Lázaro", "Yamilé", "Eliades", "Celia"]

@@ -3,8 +3,8 @@
 pub const tiles_each = 10
 pub const tiles_asleep = 15
 
-// The seats are in the order of play, which in Cuba goes to the right. The hand is always seen from
-// South, whose partner is North.
+// The seats are in the order of play, which in Cuba goes to the right. The rules always see a hand
+// from South, whose partner is North. To see it from another seat, the table is turned.
 pub type Seat = south | east | north | west
 
 // The three seats whose tiles South can't see.
@@ -22,6 +22,20 @@ pub fn Seat.next(self) -> Seat {
 }
 
 pub fn Seat.partner(self) -> Seat { @next().next() }
+
+// Where this player sits once the table has been turned to put `viewer` in the south.
+pub fn Seat.seen_from(self, viewer: Seat) -> Seat {
+  claim (Int(viewer) + Int(result)) % 4 == Int(self)
+
+  Seat.all[(Int(self) + 4 - Int(viewer)) % 4]
+}
+
+// Who is in this seat once the table has been turned that way.
+pub fn Seat.player_for(self, viewer: Seat) -> Seat {
+  claim result.seen_from(viewer) == self
+
+  Seat.all[(Int(self) + Int(viewer)) % 4]
+}
 
 expect Seat.all.map(seat => seat.next()) == [:east, :north, :west, :south]
 
