@@ -191,6 +191,12 @@
   "site/src/words.Say.pips: Pips": "Tantos",
   "site/src/words.Say.winners: {names} win {points, plural, one {# point} other {# points}}.": "{names} ganan {points, plural, one {# punto} other {# puntos}}.",
   "site/src/words.Say.nobody_scores: Opponents tie for the fewest pips, so nobody scores.": "Hay empate a menos tantos entre contrarios, así que nadie se anota.",
+  "site/src/words.Say.seen_from: Seen from:": "Vista de:",
+  "site/src/words.Say.take_seat: {name}'s seat": "Asiento de {name}",
+  "site/src/words.Say.see_it_from: See it from {name}'s seat": "Verla desde el asiento de {name}",
+  "site/src/words.Say.seat_needs_tiles: Seeing it from that seat needs {name}'s tiles, which are turned up once the hand is over.": "Para verla desde ese asiento hacen falta las fichas de {name}, que se viran al terminar la data.",
+  "site/src/words.Say.turn_up_tiles: Turn up the tiles": "Virar las fichas",
+  "site/src/words.Say.see_result: See the result": "Ver el resultado",
   "site/src/words.Say.share: Share this hand": "Compartir esta data",
   "site/src/words.Say.share_link: Link": "Enlace",
   "site/src/words.Say.about_link: The whole hand is inside the link, with its names and notes. Nothing is uploaded.": "La data entera va dentro del enlace, con sus nombres y notas. No se sube nada.",

@@ -28,7 +28,7 @@ main {
 
   /* The chart comes up to the table, apart from the entry of the next move, which has to stay in sight of it. */
   .replay { display: contents }
-  .replay > :global(:is(.board, .next-move)) { order: -2 }
+  .replay > :global(:is(.board, .viewers, .next-move)) { order: -2 }
   .knowledge { order: -1 }
 }
 

@@ -20,6 +20,7 @@ import ./views/toolbar { Toolbar }
 import ./views/transport { Transport }
 import ./views/turn_up { TurnUpDialog }
 import ./views/unread { UnreadNotice }
+import ./views/viewers { Viewers }
 import ./words { say }
 
 const config = site.Config { base: "./" }
@@ -65,6 +66,7 @@ view Page() {
     <main>
       <div class="replay">
         <Board/>
+        <Viewers/>
         <section class="panel"><Transport/><Sheet/><DisputeList/></section>
         <MoveEntry/>
         <Story/>

@@ -42,14 +42,14 @@ pub fn complaint(misread: Misread) -> Text {
 }
 
 pub fn objection(misfit: Misfit, player: Seat) -> Text {
-  name = review.name(player)
+  name = review.player_name(player)
   say(match misfit {
     :not_over => :not_over
     :already_known => :already_known(name)
     :played(tile) => :was_played(tile.name())
-    :souths(tile) => :is_souths(tile.name(), review.name(:south))
+    :souths(tile) => :is_souths(tile.name(), review.player_name(:south))
     :repeated(tile) => :given_twice(tile.name())
-    :given_to(tile, other) => :given_to(tile.name(), review.name(other))
+    :given_to(tile, other) => :given_to(tile.name(), review.player_name(other))
     :wrong_count(given, left) => :wrong_count(name, left, given)
   })
 }

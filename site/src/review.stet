@@ -1,4 +1,7 @@
-// The hand that's open, the moment that it has been rewound to, and what follows from those.
+// The hand that's open, the seat and the moment that it's seen from, and what follows from those.
+//
+// A `player` is named by the seat that they really had, as in `record` and `showdown`. A `seat` or a
+// holder is named as the viewer sees it, from South, as in `turned` and the positions and charts.
 import locale
 import storage
 import uuid
@@ -41,21 +44,54 @@ pub live record = @hands[@id]
 var wanted_step = @record.first_step()
 pub var is_playing = false
 
-pub live last_position = @record.last_position()
 pub live showdown = @record.showdown()
+
+var wanted_viewer = Seat.south
+
+pub live viewer = if @showdown.knows(@wanted_viewer) { @wanted_viewer } else { Seat.south }
+pub live turned = @record.seen_from(@viewer) else panic("the viewer's tiles are known")
+
+// Otherwise the seat would come back by itself when its tiles were entered again.
+task leave_unknown_seat {
+  run while @wanted_viewer != @viewer
+
+  @wanted_viewer = :south
+}
+
+// Another tab can change which hand is open here, by deleting one.
+task start_each_hand_afresh {
+  restart on @id
+
+  reset_view()
+}
+
+fn reset_view() { @wanted_viewer = :south }
+
+pub fn take_seat(player: Seat) { @wanted_viewer = player }
+
+pub live last_position = @turned.last_position()
 pub live last_step = @last_position.turns.size
 
 // How many moves have been made at the moment that's showing.
 pub live step = min(@wanted_step, @last_step)
-pub live chart = @record.chart_at(@step)
+pub live chart = @turned.chart_at(@step)
 pub live position = @chart.position
 pub live odds = Odds.from(@chart)
-pub live previous_chart = @record.chart_at(max(@step - 1, 0))
+pub live previous_chart = @turned.chart_at(max(@step - 1, 0))
 pub live news = News.between(@previous_chart, @chart)
 
-pub fn name(seat: Seat) -> Text {
-  given = @record.names[Int(seat)]
-  if given.is_blank() { say(:seat_name(seat)) } else { given }
+pub fn player_in(seat: Seat) -> Seat { seat.player_for(@viewer) }
+
+pub fn player_name(player: Seat) -> Text {
+  given = @record.names[Int(player)]
+  if given.is_blank() { say(:seat_name(player)) } else { given }
+}
+
+pub fn name(seat: Seat) -> Text { player_name(player_in(seat)) }
+
+// What the style sheet calls a holder, to give it its color.
+pub fn holder_key(holder: Holder) -> Text {
+  if holder.seat is some(seat) { player_in(seat).name } else { holder.name }
 }
 
 pub fn holder_name(holder: Holder) -> Text {
@@ -68,6 +104,11 @@ pub fn go_to(wanted: Int) {
 }
 
 pub fn open(chosen: Str) {
+  reset_view()
+  show(chosen)
+}
+
+fn show(chosen: Str) {
   @notebook.change(it => it.last_opened = chosen)
   @wanted_id = chosen
   go_to(@record.first_step())
@@ -82,7 +123,7 @@ pub fn add_hand(added: Record) {
 // If another tab has changed the hand since the form was opened, both versions are kept.
 pub fn correct(hand_id: Str, original: Record, correction: Record) {
   if @notebook.change(it => it.put(hand_id, correction, original)) {
-    open(hand_id)
+    show(hand_id)
   } else {
     add_hand(correction)
     toasts.show(say(:saved_apart), kind: :warning, duration: 0s)
@@ -174,10 +215,10 @@ pub fn may_clear(dropped: TurnedUp, reason: Say) -> Bool {
   claim if result and not dropped.is_empty() { dialog.confirm returned true }
 
   if dropped.is_empty() { return true }
-  seats = Seat.all.filter(seat => dropped.has(seat))
-  listed = seats.map(seat => "{name(seat)}: {notation.write_tiles(dropped[seat])}")
+  players = Seat.all.filter(player => dropped.has(player))
+  listed = players.map(it => "{player_name(it)}: {notation.write_tiles(dropped[it])}")
   await dialog.confirm(
-    say(:clear_question(locale.list(seats.map(seat => name(seat))))),
+    say(:clear_question(locale.list(players.map(it => player_name(it))))),
     detail: "{say(reason)} {listed.join(" · ")}",
     accept: say(:clear),
     decline: say(:cancel),

@@ -83,7 +83,7 @@ pub table Say                               | text: Literal? {
   counted_out(names: Text, held: Int)       | `It takes this tile to make up the {held} held by {names}`
   about_odds                                | `Odds treat every deal that fits the evidence as equally likely. They don't guess at anyone's style.`
 
-  // The odds by number, and South's choices
+  // The odds by number, and the viewer's choices
   by_tile                                   | `Tile by tile`
   by_number                                 | `Number by number`
   number                                    | `No.`
@@ -200,6 +200,14 @@ pub table Say                               | text: Literal? {
   pips                                      | `Pips`
   winners(names: Text, points: Int)         | `{names} win {points, plural, one {# point} other {# points}}.`
   nobody_scores                             | `Opponents tie for the fewest pips, so nobody scores.`
+
+  // Changing seat
+  seen_from                                 | `Seen from:`
+  take_seat(name: Text)                     | `{name}'s seat`
+  see_it_from(name: Text)                   | `See it from {name}'s seat`
+  seat_needs_tiles(name: Text)              | `Seeing it from that seat needs {name}'s tiles, which are turned up once the hand is over.`
+  turn_up_tiles                             | `Turn up the tiles`
+  see_result                                | `See the result`
 
   // Sharing
   share                                     | `Share this hand`

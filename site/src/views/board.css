@@ -22,10 +22,10 @@
 .ends { grid-area: 3 / 1 / 4 / 4; place-self: end; margin: 0; padding: 0.2rem; font-weight: 600 }
 
 .player { display: flex; align-items: center; justify-content: center; gap: 0.35rem }
-.player[data-holder="north"] { grid-area: 1 / 1 / 2 / 4 }
-.player[data-holder="west"] { grid-area: 2 / 1; flex-direction: column }
-.player[data-holder="east"] { grid-area: 2 / 3; flex-direction: column }
-.player[data-holder="south"] { grid-area: 3 / 1 / 4 / 4; flex-wrap: wrap; justify-content: start }
+.player[data-side="north"] { grid-area: 1 / 1 / 2 / 4 }
+.player[data-side="west"] { grid-area: 2 / 1; flex-direction: column }
+.player[data-side="east"] { grid-area: 2 / 3; flex-direction: column }
+.player[data-side="south"] { grid-area: 3 / 1 / 4 / 4; flex-wrap: wrap; justify-content: start }
 
 .nameplate {
   display: flex;
@@ -40,9 +40,9 @@
 .nameplate b { max-width: 100%; overflow: hidden; text-overflow: ellipsis; white-space: nowrap }
 
 /* A long name gives way to its player's passes, and to the open numbers in the corner. */
-.player[data-holder="south"] .nameplate { flex: 1 1 5em; max-width: fit-content }
-.player[data-holder="south"]::after { content: ""; width: 7em }
-.player[data-holder="north"] .lacks { flex: none }
+.player[data-side="south"] .nameplate { flex: 1 1 5em; max-width: fit-content }
+.player[data-side="south"]::after { content: ""; width: 7em }
+.player[data-side="north"] .lacks { flex: none }
 
 .to-move .nameplate { background: #0005; box-shadow: 0 0 0 2px var(--gold) }
 
@@ -60,8 +60,8 @@
 .backs { display: flex; gap: 2px }
 .backs i { width: 0.55rem; height: 1.2rem; border-radius: 2px; background: #e6d9bb; box-shadow: 0 1px 2px #0008 }
 
-:is([data-holder="west"], [data-holder="east"]) :is(.nameplate, .backs) { flex-direction: column }
-:is([data-holder="west"], [data-holder="east"]) .backs i { width: 1.2rem; height: 0.48rem }
+:is([data-side="west"], [data-side="east"]) :is(.nameplate, .backs) { flex-direction: column }
+:is([data-side="west"], [data-side="east"]) .backs i { width: 1.2rem; height: 0.48rem }
 
 .lacks {
   padding: 0.15rem 0.25rem;

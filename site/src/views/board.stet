@@ -1,4 +1,4 @@
-// The table as South sees it.
+// The table as the viewer sees it, from the bottom.
 import ../review
 import ../rules/line { half_width, lay_out }
 import ../rules/seat { Seat }
@@ -18,12 +18,13 @@ pub view Board() {
 }
 
 view Player(seat: Seat) {
+  live player = review.player_in(seat)
   live is_to_move = review.position.to_move == seat and review.position.ending() is none
   live lacking = review.chart.passed_numbers(seat)
   live count = review.position.tiles_left(seat)
 
-  <div class="player" data-holder={seat.name} class.to-move={@is_to_move}>
-    <span class="nameplate"><SeatBadge seat={seat}/><b>{review.name(seat)}</b></span>
+  <div class="player" data-side={seat.name} data-holder={@player.name} class.to-move={@is_to_move}>
+    <span class="nameplate"><SeatBadge player={@player}/><b>{review.name(seat)}</b></span>
     if seat == :south {
       <span class="hand">
         for tile in review.position.hand.sorted() key tile.name() {

@@ -1,4 +1,4 @@
-// Two tables of odds: who holds each number, and who could answer each of South's plays.
+// Two tables of odds: who holds each number, and who could answer each of the viewer's plays.
 import fields
 import extra/data_table { Column }
 import ../review
@@ -113,7 +113,7 @@ view Choice(laid: Laid) {
 
 view Figure(field: Str, text: Str) {
   if Seat.from_name(field) is some(seat) and text.to_int() is some(percent) {
-    <div data-holder={seat.name}><Meter percent={percent}/></div>
+    <div data-holder={review.player_in(seat).name}><Meter percent={percent}/></div>
   } else {
     <span class.pips={field == "pips"}>{text}</span>
   }

@@ -40,8 +40,8 @@ view Cell(tile: Tile, is_picked: Bool, on.pick) {
   }
 
   live known_holder: Text? = match @place {
-    :in_hand => "south"
-    :hidden if review.chart.certain_holder(tile) is some(holder) => holder.name
+    :in_hand => review.viewer.name
+    :hidden if review.chart.certain_holder(tile) is some(holder) => review.holder_key(holder)
     else => none
   }
 

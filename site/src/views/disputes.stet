@@ -29,9 +29,10 @@ pub view Dispute() {
   :played(laid) = turn.act else return
   note = review.record.disputes.get(laid.tile()) else return
 
-  <section class="panel dispute" key="{review.id} {review.step}">
+  <section class="panel dispute" key="{review.id} {review.step}" tabindex="-1">
     <h2>{say(:in_dispute(phrases.describe(turn)))}</h2>
     <p>{whose_view(turn)}</p>
+    if turn.seat != :south { <SeatOffer player={review.player_in(turn.seat)}/> }
     <Heard laid={laid}/>
     <div class="note">
       <input
@@ -56,6 +57,18 @@ fn whose_view(turn: Turn) -> Text {
       :other_dispute(viewer, review.name(turn.seat))
     }
   )
+}
+
+view SeatOffer(player: Seat) {
+  live name = review.player_name(player)
+
+  <p class="seat-offer">
+    if review.showdown.knows(player) {
+      <button class="link" on.click={review.take_seat(player)}>{say(:see_it_from(@name))}</button>
+    } else {
+      {say(:seat_needs_tiles(@name))}
+    }
+  </p>
 }
 
 // Everyone hears a pass, so this much was known to whoever made the play.

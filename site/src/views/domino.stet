@@ -1,4 +1,5 @@
 // Tiles, drawn in a space where half a tile is one unit square.
+import ../review
 import ../rules/seat { Holder, Seat }
 import ../rules/tile { Pips }
 import ../words { say }
@@ -45,11 +46,11 @@ view Half(pips: Pips, center: F64) {
 }
 
 fn letter(holder: Holder) -> Text {
-  if holder.seat is some(seat) { say(:seat_letter(seat)) } else { "z" }
+  if holder.seat is some(seat) { say(:seat_letter(review.player_in(seat))) } else { "z" }
 }
 
-pub view SeatBadge(seat: Seat) {
-  <span class="letter" data-holder={seat.name} aria-hidden="true">{say(:seat_letter(seat))}</span>
+pub view SeatBadge(player: Seat) {
+  <span class="letter" data-holder={player.name} aria-hidden="true">{say(:seat_letter(player))}</span>
 }
 
 pub view HolderBadge(holder: Holder, is_crossed: Bool = false, is_doubted: Bool = false) {
@@ -57,7 +58,7 @@ pub view HolderBadge(holder: Holder, is_crossed: Bool = false, is_doubted: Bool 
     class="letter"
     class.crossed={is_crossed}
     class.doubted={is_doubted}
-    data-holder={holder.name}
+    data-holder={review.holder_key(holder)}
     aria-hidden="true"
   >
     {letter(holder)}

@@ -33,7 +33,7 @@ pub view MoveEntry() {
 
 view Prompt() {
   <header>
-    <SeatBadge seat={review.position.to_move}/>
+    <SeatBadge player={review.player_in(review.position.to_move)}/>
     <h2>{say(:what_next(review.name(review.position.to_move)))}</h2>
     <button disabled={review.step == 0} on.click={review.add_moves([:pass])}>{say(:pass)}</button>
     <button

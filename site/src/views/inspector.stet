@@ -28,7 +28,7 @@ pub view Inspector(tile: Tile, on.close) {
 }
 
 view Case(tile: Tile, holder: Holder) {
-  <div class="case" data-holder={holder.name}>
+  <div class="case" data-holder={review.holder_key(holder)}>
     verdict = review.chart.verdict(tile, holder)
     is_doubted = review.chart.is_doubted(tile, holder)
     <HolderBadge holder={holder} is_crossed={verdict != :possible} is_doubted={is_doubted}/>

@@ -10,7 +10,7 @@ pub view Ledger() {
   live in_hand = review.position.hand.size
 
   <ul class="ledger" aria-label={say(:ledger)}>
-    <li><SeatBadge seat={:south}/><Count name={review.name(:south)} count={@in_hand}/></li>
+    <li><SeatBadge player={review.viewer}/><Count name={review.name(:south)} count={@in_hand}/></li>
     for holder in Holder.all {
       <li>
         <HolderBadge holder={holder}/>

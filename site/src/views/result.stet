@@ -35,7 +35,7 @@ pub view Result() {
     <data_table.Table table={@table} label={say(:tiles_left)} cards={false}>
       view cell(row, field) {
         if field == "player" {
-          <span class="who"><SeatBadge seat={row.player}/><b>{review.name(row.player)}</b></span>
+          <span class="who"><SeatBadge player={row.player}/><b>{review.player_name(row.player)}</b></span>
         } else if field == "tiles" {
           <Tiles player={row.player}/>
         } else {
@@ -53,10 +53,10 @@ fn verdict(known: Outcome?) -> Text {
   say(:winners(names(winners), win.points))
 }
 
-fn names(players: [Seat]) -> Text { locale.list(players.map(player => review.name(player))) }
+fn names(players: [Seat]) -> Text { locale.list(players.map(player => review.player_name(player))) }
 
 view Tiles(player: Seat) {
-  live name = review.name(player)
+  live name = review.player_name(player)
 
   <div class="left" data-holder={player.name}>
     if review.showdown.left_with(player) is some(tiles) {
@@ -86,7 +86,7 @@ view Tiles(player: Seat) {
 
 // Only damage to the browser's storage leaves a hand with tiles that don't fit.
 view Misfit(player: Seat) {
-  name = review.name(player)
+  name = review.player_name(player)
   tiles = review.record.turned_up.get(player) else return
 
   <p class="danger misfit" role="alert">

@@ -12,7 +12,7 @@ const round_pixels = 34
 const rounds_behind = 5
 
 pub view Sheet() {
-  live doubted = review.record.doubted_turns()
+  live doubted = review.turned.doubted_turns()
 
   // Where the sheet is too wide to fit, it scrolls to keep the current round in view.
   task follow_step {
@@ -25,7 +25,7 @@ pub view Sheet() {
   <div class="sheet">
     <div class="seats">
       for row in 0..4 {
-        <SeatBadge seat={Seat.all[(Int(review.record.opener) + row) % 4]}/>
+        <SeatBadge player={Seat.all[(Int(review.record.opener) + row) % 4]}/>
       }
     </div>
     <ol id="rounds" aria-label={say(:moves)}>
@@ -51,7 +51,7 @@ view Entry(at: Int, turn: Turn, is_doubted: Bool) {
     class.doubted={is_doubted and not @is_flagged}
     class.disputed={@is_disputed}
     class.to-come={at >= review.step}
-    data-holder={turn.seat.name}
+    data-holder={review.player_in(turn.seat).name}
     aria-label={@label}
     data-tip={@label}
     aria-current={if at + 1 == review.step { "step" }}

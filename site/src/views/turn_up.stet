@@ -43,7 +43,7 @@ view Form(player: Seat, shown: Record) {
   }
 
   <FormDialog
-    heading={say(:tiles_left_by(review.name(player)))}
+    heading={say(:tiles_left_by(review.player_name(player)))}
     is_changed={@typed != @entered}
     problem={find_problem(shown, player, @typed)}
     on.save={save()}
