@@ -36,7 +36,8 @@ claim before Notebook.put(_, _, saved, made_from) {
   }
 }
 
-// The same goes for a player's turned-up tiles, unless their own form has put others in their place.
+// The same goes for a player's turned-up tiles, unless their own form has put others in their
+// place.
 claim before Notebook.put(_, _, saved, made_from) {
   if made_from is some(before_change) {
     every seat, tiles in before_change.turned_up {

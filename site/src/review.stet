@@ -1,7 +1,7 @@
 // The hand that's open, the seat and the moment that it's seen from, and what follows from those.
 //
-// A `player` is named by the seat that they really had, as in `record` and `showdown`. A `seat` or a
-// holder is named as the viewer sees it, from South, as in `turned` and the positions and charts.
+// A `player` is named by the seat that they really had, as in `record` and `showdown`. A `seat` or
+// a holder is named as the viewer sees it, from South, as in `turned` and the positions and charts.
 import locale
 import storage
 import uuid

@@ -2,10 +2,11 @@
 import json
 import test_tabs { BrowserTab, css }
 import ./rules/chart { Chart }
-import ./rules/games { east_is_cornered, nines_record }
+import ./rules/games { east_is_cornered, nines_record, play_out }
 import ./rules/position { Position }
 import ./rules/samples
-import ./steps { cell, inspect, open_record }
+import ./rules/seat { others }
+import ./steps { cell, inspect, open_record, tiles_in }
 
 with test_tabs
 
@@ -149,6 +150,87 @@ fn expect_cases(tab: BrowserTab, chart: Chart, tile: Tile) {
       :no_tiles_left => reasons[at] == "Has no tiles left"
       :passed(pass) => reasons[at].starts_with("Move {pass.at + 1}: ")
       :counted_out(tally) => reasons[at].contains("make up the {tally.held} held")
+    }
+  }
+}
+
+// Only its label says that a move is in doubt, if turned-up tiles have flagged it too.
+const moves_in_doubt = ".entry[aria-label*='in doubt']"
+
+// These have the players' names, but not their letters.
+const parts_of_a_view: List<Text> = [
+  ".board :is(b, .lacks, .ends, .opening)",
+  ".board .to-move b",
+  ".ledger :is(.count, .total)",
+  ".story :is(h2, p, b)",
+  ".choices :is(h2, th, td)",
+  ".inspector :is(b, .reason)",
+  ".numbers :is(th, td)",
+  moves_in_doubt,
+]
+
+// Every tile's label on the chart, with the letters under it left out.
+fn chart_labels(tab: BrowserTab, player: Seat) -> Text {
+  letters = others.map(seat => "SENW"[(Int(player) + Int(seat)) % 4..][..1]).join("")
+  line = tab.screen().lines().first_where(it => it.starts_with("[0-0: ")) else panic("no chart")
+  line.replace(": {letters}z", "")
+}
+
+test "each seat shows what the page would with that player entered as South" {
+  set_time_limit(240s)
+
+  // In this hand, passes are in doubt from every seat but South's.
+  game = play_out(22, lie_percent: 15)
+  player = each(Seat.east, :north, :west)
+  names: [Text; 4] = ["Ana", "Beny", "Celia", "Dago"]
+  real = [0, 1, 2, 3].map(at => (Int(player) + at) % 4)
+  entered = Record {
+    ..game.entered_by(player),
+    names: [names[real[0]], names[real[1]], names[real[2]], names[real[3]]],
+  }
+
+  seated = open_record(Record { ..game.turned_up(), names })
+  south = open_record(entered, browser: "other")
+  seated.click("{names[Int(player)]}'s seat")
+  expect seated.count(css(moves_in_doubt)) > 0 and game.record().doubted_turns().is_empty()
+
+  // Between them, the three seats try every step, and each tries its last.
+  for at in 0..=game.moves.size {
+    if at % 3 != Int(player) % 3 and at != game.moves.size { continue }
+    for tab in [seated, south] {
+      tab.type("Move", "{at}")
+      inspect(tab, entered.position_at(at).hidden[at % 15])
+    }
+
+    expect chart_labels(seated, player) == chart_labels(south, :south)
+    expect tiles_in(seated, ".board .hand") == tiles_in(south, ".board .hand")
+    expect_same_view(seated, south, real)
+  }
+
+  for tab in [seated, south] { tab.click("Number by number") }
+  for at in [0, 20, game.moves.size] {
+    for tab in [seated, south] { tab.type("Move", "{at}") }
+    expect_same_view(seated, south, real)
+  }
+}
+
+// Whoever is in the seat `at` for `south` has the color of the seat `real[at]` for `seated`.
+fn expect_same_view(seated: BrowserTab, south: BrowserTab, real: [Int]) {
+  for part in parts_of_a_view {
+    expect (part, seated.texts(css(part))) == (part, south.texts(css(part)))
+  }
+
+  for at, seat in Seat.all {
+    (ours, theirs) = ("[data-holder={Seat.all[real[at]].name}]", "[data-holder={seat.name}]")
+    for part in [
+      ".cell*",
+      ".cell .crossed*",
+      ".case*",
+      ":is(.choices, .numbers) *",
+      ".player* .backs i",
+    ] {
+      expect seated.count(css(part.replace("*", ours)))
+        == south.count(css(part.replace("*", theirs)))
     }
   }
 }

@@ -72,9 +72,12 @@ pub fn turn_up(tab: BrowserTab, name: Str, tiles: Str) {
 
 // Names the tiles that are drawn inside a part of the page, in order.
 pub fn tiles_in(tab: BrowserTab, part: Str) -> Text {
-  List.filled_by(tab.count(css("{part} > .domino")), at => {
-    tab.attribute(css("{part} > .domino:nth-of-type({at + 1})"), "aria-label") else panic("no name")
-  }).join(" ")
+  List
+    .filled_by(tab.count(css("{part} > .domino")), at => {
+      tab.attribute(css("{part} > .domino:nth-of-type({at + 1})"), "aria-label")
+        else panic("no name")
+    })
+    .join(" ")
 }
 
 // What the last step shows that each player had left, from South to West.

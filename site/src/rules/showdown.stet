@@ -108,9 +108,10 @@ pub fn Showdown.held_by(self, seat: Seat, step: Int) -> List<Tile>? {
   claim (result is not none) == @knows(seat)
   claim if result is some(held) and @left_with(seat) is some(left) {
     every tile: Tile {
-      held.has(tile) == (left.has(tile) or any at in step..@end.turns.size {
-        @end.turns[at].seat == seat and @end.turns[at].tile() == tile
-      })
+      held.has(tile)
+        == (left.has(tile) or any at in step..@end.turns.size {
+          @end.turns[at].seat == seat and @end.turns[at].tile() == tile
+        })
     }
   }
 

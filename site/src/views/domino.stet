@@ -50,7 +50,9 @@ fn letter(holder: Holder) -> Text {
 }
 
 pub view SeatBadge(player: Seat) {
-  <span class="letter" data-holder={player.name} aria-hidden="true">{say(:seat_letter(player))}</span>
+  <span class="letter" data-holder={player.name} aria-hidden="true">
+    {say(:seat_letter(player))}
+  </span>
 }
 
 pub view HolderBadge(holder: Holder, is_crossed: Bool = false, is_doubted: Bool = false) {

@@ -35,7 +35,9 @@ pub view Result() {
     <data_table.Table table={@table} label={say(:tiles_left)} cards={false}>
       view cell(row, field) {
         if field == "player" {
-          <span class="who"><SeatBadge player={row.player}/><b>{review.player_name(row.player)}</b></span>
+          <span class="who">
+            <SeatBadge player={row.player}/><b>{review.player_name(row.player)}</b>
+          </span>
         } else if field == "tiles" {
           <Tiles player={row.player}/>
         } else {
@@ -53,7 +55,9 @@ fn verdict(known: Outcome?) -> Text {
   say(:winners(names(winners), win.points))
 }
 
-fn names(players: [Seat]) -> Text { locale.list(players.map(player => review.player_name(player))) }
+fn names(players: [Seat]) -> Text {
+  locale.list(players.map(player => review.player_name(player)))
+}
 
 view Tiles(player: Seat) {
   live name = review.player_name(player)
