@@ -197,6 +197,13 @@
   "site/src/words.Say.seat_needs_tiles: Seeing it from that seat needs {name}'s tiles, which are turned up once the hand is over.": "Para verla desde ese asiento hacen falta las fichas de {name}, que se viran al terminar la data.",
   "site/src/words.Say.turn_up_tiles: Turn up the tiles": "Virar las fichas",
   "site/src/words.Say.see_result: See the result": "Ver el resultado",
+  "site/src/words.Say.show_real: Show who really held it": "Mostrar quién la tenía de verdad",
+  "site/src/words.Say.really_held: Really {name}'s.": "En realidad, de {name}.",
+  "site/src/words.Say.really_asleep: Really asleep.": "En realidad, dormida.",
+  "site/src/words.Say.really_unknown: Its real holder is not known.": "No se sabe quién la tenía.",
+  "site/src/words.Say.tag_asleep: asleep": "dormida",
+  "site/src/words.Say.tag_unknown: not known": "no se sabe",
+  "site/src/words.Say.key_real: Who really held it. That's hindsight, and changes no cross or odds.": "Quién la tenía de verdad. Se supo después, y no cambia tachones ni probabilidades.",
   "site/src/words.Say.share: Share this hand": "Compartir esta data",
   "site/src/words.Say.share_link: Link": "Enlace",
   "site/src/words.Say.about_link: The whole hand is inside the link, with its names and notes. Nothing is uploaded.": "La data entera va dentro del enlace, con sus nombres y notas. No se sube nada.",

@@ -5,7 +5,7 @@ import ./rules/chart { Group, Tally }
 import ./rules/notation { Misread }
 import ./rules/position { Refusal, Turn }
 import ./rules/seat { Holder, Seat }
-import ./rules/showdown { Misfit }
+import ./rules/showdown { Misfit, RealHolder }
 import ./words { Say, say }
 
 pub fn describe(turn: Turn) -> Text {
@@ -39,6 +39,14 @@ pub fn complaint(misread: Misread) -> Text {
       + " "
       + say(:other_end(earlier, "{turned.inner}{turned.outer}", turned.inner))
   }
+}
+
+pub fn reveal_holder(real: RealHolder) -> Text {
+  say(match real {
+    :player(player) => :really_held(review.player_name(player))
+    :asleep => :really_asleep
+    :not_known => :really_unknown
+  })
 }
 
 pub fn objection(misfit: Misfit, player: Seat) -> Text {

@@ -15,7 +15,7 @@ import ./rules/position { Move }
 import ./rules/record { Record }
 import ./rules/saved
 import ./rules/seat { Holder, Seat }
-import ./rules/showdown { Misfit, TurnedUp }
+import ./rules/showdown { Misfit, RealHolder, TurnedUp }
 import ./rules/tile { Tile }
 import ./words { Say, say }
 
@@ -47,6 +47,7 @@ pub var is_playing = false
 pub live showdown = @record.showdown()
 
 var wanted_viewer = Seat.south
+pub var shows_real_holders = false
 
 pub live viewer = if @showdown.knows(@wanted_viewer) { @wanted_viewer } else { Seat.south }
 pub live turned = @record.seen_from(@viewer) else panic("the viewer's tiles are known")
@@ -65,9 +66,14 @@ task start_each_hand_afresh {
   reset_view()
 }
 
-fn reset_view() { @wanted_viewer = :south }
+fn reset_view() {
+  @wanted_viewer = :south
+  @shows_real_holders = false
+}
 
 pub fn take_seat(player: Seat) { @wanted_viewer = player }
+
+pub fn show_real_holders(is_on: Bool) { @shows_real_holders = is_on }
 
 pub live last_position = @turned.last_position()
 pub live last_step = @last_position.turns.size
@@ -96,6 +102,20 @@ pub fn holder_key(holder: Holder) -> Text {
 
 pub fn holder_name(holder: Holder) -> Text {
   if holder.seat is some(seat) { name(seat) } else { say(:asleep) }
+}
+
+// Only a tile that's hidden at this step is marked, and only while the switch is on.
+pub fn real_holder(tile: Tile) -> RealHolder? {
+  if @shows_real_holders and @position.hidden.has(tile) {
+    @showdown.real_holder(tile)
+  } else {
+    none
+  }
+}
+
+pub fn is_real_holder(tile: Tile, holder: Holder) -> Bool {
+  real_holder(tile)
+    == if holder.seat is some(seat) { RealHolder.player(player_in(seat)) } else { :asleep }
 }
 
 pub fn go_to(wanted: Int) {

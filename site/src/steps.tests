@@ -84,3 +84,10 @@ pub fn tiles_in(tab: BrowserTab, part: Str) -> Text {
 pub fn tiles_shown(tab: BrowserTab) -> List<Text> {
   Seat.all.map(seat => tiles_in(tab, ".left[data-holder={seat.name}]"))
 }
+
+pub fn shared_address(tab: BrowserTab) -> Text {
+  tab.click("Share this hand")
+  packed = tab.value(css("dialog input")).cut('#').1 else panic("the link has no hand")
+  tab.click(css("dialog button", text: "Close"))
+  "/#{packed}"
+}

@@ -209,6 +209,15 @@ pub table Say                               | text: Literal? {
   turn_up_tiles                             | `Turn up the tiles`
   see_result                                | `See the result`
 
+  // Who really held it
+  show_real                                 | `Show who really held it`
+  really_held(name: Text)                   | `Really {name}'s.`
+  really_asleep                             | `Really asleep.`
+  really_unknown                            | `Its real holder is not known.`
+  tag_asleep                                | `asleep`
+  tag_unknown                               | `not known`
+  key_real                                  | `Who really held it. That's hindsight, and changes no cross or odds.`
+
   // Sharing
   share                                     | `Share this hand`
   share_link                                | `Link`

@@ -122,6 +122,30 @@ pub fn Showdown.held_by(self, seat: Seat, step: Int) -> List<Tile>? {
   })
 }
 
+pub type RealHolder = player(Seat) | asleep | not_known
+
+// Who was dealt a tile, which no chart may lean on.
+pub fn Showdown.real_holder(self, tile: Tile) -> RealHolder {
+  // It's whoever played it or had it left. No tile has two such players.
+  claim every seat: Seat {
+    (result == :player(seat))
+      == ((any turn in @end.turns { turn.seat == seat and turn.tile() == tile })
+        or (@left_with(seat) is some(left) and left.has(tile)))
+  }
+
+  // Any other is asleep once all four are known, and not before.
+  claim if result is not :player(_) {
+    (result == :asleep) == every seat: Seat { @knows(seat) }
+  }
+
+  if @end.place_of(tile) is :played(at) { return :player(@end.turns[at].seat) }
+  for seat in Seat.all {
+    if @left_with(seat) is some(left) and left.has(tile) { return :player(seat) }
+  }
+
+  if @missing().is_empty() { :asleep } else { :not_known }
+}
+
 // `pips` is in the order of the seats.
 pub data Outcome { pips: [Int; 4], win: Win? }
 

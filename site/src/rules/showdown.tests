@@ -1,6 +1,7 @@
 import ./games { nines_record, play_out, tiles, turned_up }
 import ./record { Record }
 import ./samples
+import ./seat { others }
 
 fn refusal(record: Record, seat: Seat, typed: Str) -> Misfit? {
   misfit(record.last_position(), record.turned_up, seat, tiles(typed))
@@ -59,4 +60,19 @@ test "a hand is scored as the table would score it, from the tiles that were rea
     } else {
       none
     }
+}
+
+test "a tile's real holder is the one who was dealt it, if that can be known" (
+  seed: u32,
+  seats: List<Seat>,
+) {
+  game = play_out(seed, lie_percent: 10)
+  known = game.turned_up(each(seats, others)).showdown()
+  for tile in full_set() {
+    expect known.real_holder(tile) == match game.owners.get(tile) {
+      some(owner) if known.knows(owner) or not known.end.hidden.has(tile) => :player(owner)
+      none if known.missing().is_empty() => :asleep
+      else => RealHolder.not_known
+    }
+  }
 }

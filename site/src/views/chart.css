@@ -1,3 +1,5 @@
+.reveal { margin-bottom: 0.4rem; font-size: 0.82rem }
+
 .chart {
   container-type: inline-size;
   display: grid;
@@ -20,6 +22,7 @@
 .cell[data-holder] { background: color-mix(in srgb, var(--holder) 24%, transparent) }
 .changed { box-shadow: inset 0 0 0 2px var(--gold) }
 .cell[aria-pressed="true"] { box-shadow: inset 0 0 0 2px var(--foreground) }
+.cell > :global(.real-tag) { margin: 0.15rem -0.15rem 0 }
 .marks { display: flex; align-items: center; justify-content: space-around; height: var(--letter-size) }
 
 small {

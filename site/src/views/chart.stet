@@ -4,7 +4,7 @@ import ../review
 import ../rules/seat { Holder }
 import ../rules/tile { Tile, full_set }
 import ../words { say }
-import ./domino { Domino, HolderBadge }
+import ./domino { Domino, HolderBadge, RealTag }
 import ./inspector { ChartKey, Inspector }
 
 const tiles = full_set()
@@ -12,6 +12,15 @@ const tiles = full_set()
 pub view TileChart() {
   var picked: Tile? = none
 
+  <label class="reveal">
+    <input
+      type="checkbox"
+      role="switch"
+      checked={review.shows_real_holders}
+      on.change={review.show_real_holders(checked)}
+    />
+    {say(:show_real)}
+  </label>
   <div class="chart" on.keydown.escape={@picked = none}>
     if @picked is some(tile) {
       <Inspector tile={tile} on.close={@picked = none}/>
@@ -31,12 +40,19 @@ view Cell(tile: Tile, is_picked: Bool, on.pick) {
   live place = review.position.place_of(tile)
   live holders = review.chart.holders(tile)
   live doubted = Holder.all.filter(holder => review.chart.is_doubted(tile, holder))
-  live label = match @place {
+  live real = review.real_holder(tile)
+  live deduced = match @place {
     :played(at) => say(:cell_played(tile.name(), review.name(review.position.turns[at].seat)))
     :in_hand => "{tile.name()}: {review.name(:south)}"
     :hidden if @doubted.is_empty() => "{tile.name()}: {phrases.any_of(@holders)}"
     :hidden => "{tile.name()}: {phrases.any_of(@holders)}. "
       + say(:crosses_in_doubt(@doubted.size, phrases.all_of(@doubted)))
+  }
+
+  live label = if @real is some(real) {
+    "{@deduced}{if @deduced.ends_with(".") { "" } else { "." }} {phrases.reveal_holder(real)}"
+  } else {
+    @deduced
   }
 
   live known_holder: Text? = match @place {
@@ -66,9 +82,11 @@ view Cell(tile: Tile, is_picked: Bool, on.pick) {
             holder={holder}
             is_crossed={not @holders.has(holder)}
             is_doubted={@doubted.has(holder)}
+            is_real={review.is_real_holder(tile, holder)}
           />
         }
       }
     </span>
+    if @real is some(real) { <RealTag real={real}/> }
   </button>
 }

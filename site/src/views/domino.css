@@ -36,3 +36,33 @@
   font: 700 0.85em / 1.1 var(--font-sans);
   text-align: center;
 }
+
+/* The real holder has a tag with an eye, and a pointer under its letter, so its cross stays in view. */
+.real-tag {
+  display: flex;
+  flex: none;
+  align-items: center;
+  justify-content: center;
+  gap: 0.1rem;
+  min-width: 0;
+  padding-inline: 0.1rem;
+  border: 1px solid var(--foreground);
+  border-radius: 0.25rem;
+  background: var(--foreground);
+  color: var(--paper);
+  font: 600 0.6rem / 1.35 var(--font-sans);
+}
+
+.real-tag span { overflow: hidden; text-overflow: ellipsis; white-space: nowrap }
+.real-tag :global(svg) { flex: none; width: 1em; height: 1em }
+.unknown { border-style: dotted; background: none; color: var(--foreground); font-weight: 400 }
+.letter.real { position: relative }
+
+.real::before {
+  content: "";
+  position: absolute;
+  inset: 100% 10% auto;
+  height: 0.35rem;
+  background: var(--foreground);
+  clip-path: polygon(50% 0, 100% 100%, 0 100%);
+}

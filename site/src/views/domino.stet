@@ -1,6 +1,8 @@
 // Tiles, drawn in a space where half a tile is one unit square.
+import icons { Icon }
 import ../review
 import ../rules/seat { Holder, Seat }
+import ../rules/showdown { RealHolder }
 import ../rules/tile { Pips }
 import ../words { say }
 
@@ -55,14 +57,34 @@ pub view SeatBadge(player: Seat) {
   </span>
 }
 
-pub view HolderBadge(holder: Holder, is_crossed: Bool = false, is_doubted: Bool = false) {
+pub view HolderBadge(
+  holder: Holder,
+  is_crossed: Bool = false,
+  is_doubted: Bool = false,
+  is_real: Bool = false,
+) {
   <span
     class="letter"
     class.crossed={is_crossed}
     class.doubted={is_doubted}
+    class.real={is_real}
     data-holder={review.holder_key(holder)}
     aria-hidden="true"
   >
     {letter(holder)}
+  </span>
+}
+
+// Names a tile's real holder, in a shape that no deduction has.
+pub view RealTag(real: RealHolder) {
+  <span class="real-tag" class.unknown={real == :not_known} aria-hidden="true">
+    if real != :not_known { <Icon name={icons.eye}/> }
+    <span>
+      match real {
+        :player(player) => "{review.player_name(player)}"
+        :asleep => "{say(:tag_asleep)}"
+        :not_known => "{say(:tag_unknown)}"
+      }
+    </span>
   </span>
 }

@@ -10,11 +10,14 @@ aside {
   line-height: 1.3;
 }
 
-header, .key p { display: flex; align-items: center; gap: 0.5rem }
+header, .key p, .truth { display: flex; align-items: center; gap: 0.5rem }
 header h2 { flex: 1 }
 .ring { flex: none; width: 1.15rem; height: 1.15rem; border: 2px solid var(--gold); border-radius: 28% }
 
+.truth :global(svg) { flex: none; width: 1.15rem; height: 1.15rem; padding: 0.15rem; border-radius: 0.25rem; background: var(--foreground); color: var(--paper) }
+
 .case { display: grid; grid-template-columns: auto 4.25rem minmax(0, 1fr); align-items: center; gap: 0.4rem }
+.held { border-radius: 0.25rem; outline: 2px solid var(--foreground); outline-offset: 1px }
 .case b { overflow: hidden; text-overflow: ellipsis; white-space: nowrap }
 .reason { font-size: 0.8rem }
 .reason .link { font-size: inherit; white-space: normal; text-align: start }

@@ -21,6 +21,9 @@ pub view Inspector(tile: Tile, on.close) {
       :played(at) => <p>{say(:played_at(review.name(review.position.turns[at].seat), at + 1))}</p>
       :hidden => {
         for holder in Holder.all { <Case tile={tile} holder={holder}/> }
+        if review.real_holder(tile) is some(real) {
+          <p class="truth"><Icon name={icons.eye}/><b>{phrases.reveal_holder(real)}</b></p>
+        }
         if review.odds is not none { <p class="fine-print">{say(:about_odds)}</p> }
       }
     }
@@ -28,7 +31,7 @@ pub view Inspector(tile: Tile, on.close) {
 }
 
 view Case(tile: Tile, holder: Holder) {
-  <div class="case" data-holder={review.holder_key(holder)}>
+  <div class="case" class.held={review.is_real_holder(tile, holder)} data-holder={review.holder_key(holder)}>
     verdict = review.chart.verdict(tile, holder)
     is_doubted = review.chart.is_doubted(tile, holder)
     <HolderBadge holder={holder} is_crossed={verdict != :possible} is_doubted={is_doubted}/>
@@ -68,6 +71,9 @@ pub view ChartKey() {
       <p><HolderBadge holder={holder} is_crossed={true} is_doubted={true}/>{say(:key_doubted)}</p>
     }
     <p><HolderBadge holder={:asleep}/>{say(:key_asleep)}</p>
+    if review.shows_real_holders {
+      <p class="truth"><Icon name={icons.eye}/>{say(:key_real)}</p>
+    }
     <p><span class="ring"></span>{say(:key_changed)}</p>
     <p class="fine-print">{say(:pick_a_tile)}</p>
   </aside>

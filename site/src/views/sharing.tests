@@ -2,7 +2,7 @@ import test_tabs { BrowserTab, TabStorageArea, css, open_tab }
 import ../rules/games { nines_record }
 import ../rules/record { Record }
 import ../rules/tile { Tile }
-import ../steps { dispute_move, listed_notes, open_nines, open_record }
+import ../steps { dispute_move, listed_notes, open_nines, open_record, shared_address }
 
 with test_tabs
 
@@ -40,13 +40,6 @@ test "a link that's saved over a damaged notebook doesn't hide the damage" {
   tab = open_tab("/#{link.pack(nines_record("95"))}")
   expect tab.texts(css(".entry")) == ["9-5"]
   expect tab.is_visible("The hands that were saved in this browser couldn't be read.")
-}
-
-fn shared_address(tab: BrowserTab) -> Text {
-  tab.click("Share this hand")
-  packed = tab.value(css("dialog input")).cut('#').1 else panic("the link has no hand")
-  tab.click("Close")
-  "/#{packed}"
 }
 
 fn hand_count(tab: BrowserTab) -> Int {
