@@ -1,6 +1,6 @@
 // Whatever the players are called, the page has to fit a phone.
 import test_tabs { BrowserTab, css }
-import ./rules/games { nines_record, north_is_doubted }
+import ./rules/games { nines_record, north_is_doubted, saturday, turned_up }
 import ./rules/record { Record }
 import ./rules/samples
 import ./rules/tile { Tile }
@@ -86,7 +86,7 @@ test "a long title or note stays inside the question about it" {
 
 test "on a phone the chart's tiles are near the table, and the key comes after them" {
   set_time_limit(120s)
-  tab = open_on_phone(samples.blocked, "Caridad", each(false, true))
+  tab = open_on_phone(each(samples.blocked, saturday()), "Caridad", each(false, true))
   for step in [0, 24, 48] {
     go_to(tab, step)
     (board, cells) = (tab.bounding_box(css(".board")), tab.bounding_boxes(css(".cell")))
@@ -100,4 +100,45 @@ test "on a phone the next move is entered just under the table" {
   tab = open_on_phone(nines_record("95 p"), "Caridad", false)
   board = tab.bounding_box(css(".board"))
   expect 0.0 < tab.bounding_box(css(".next-move")).y - (board.y + board.height) < 20.0
+}
+
+test "from another seat, with the real holders marked, the widest name stays inside its box" {
+  set_time_limit(240s)
+
+  // The second hand leaves three players ten tiles each, and East is still to be turned up.
+  record = each(
+    turned_up(saturday(), west: "98"),
+    turned_up(nines_record("95 p p p p"), west: "00 10 11 20 21 22 30 31 32 33"),
+  )
+  (name, is_spanish) = each(("W".repeat(20), false), (widest_name, true))
+  tab = open_on_phone(record, name, is_spanish)
+  for button in [".viewers [data-holder=west].small", ".reveal input"] { tab.click(css(button)) }
+  for step in [0, record.first_step(), record.moves.size] {
+    go_to(tab, step)
+    expect_fit(tab, boxes + [".viewers", ".cell"])
+    inspect(tab, Tile(4, 1))
+    expect_fit(tab, ["html", ".inspector"])
+    tab.click(css(".inspector header button"))
+  }
+
+  (board, west) =
+    (tab.bounding_box(css(".board")), tab.bounding_box(css(".player[data-holder=west]")))
+  expect west.y > board.y + board.height / 2.0
+
+  tab.click(css(".left[data-holder=west] button:last-child"))
+  expect_fit(tab, ["html", "dialog"])
+  tab.press("escape")
+  tab.click(css(".left[data-holder=west] button:first-child"))
+  tab.type(css("#written-tiles"), "41")
+  tab.press_in(css("#written-tiles"), "enter")
+  expect tab.count(css("dialog [role=alert]")) == 1
+  expect_fit(tab, ["html", "dialog"])
+}
+
+test "on a phone the tags for asleep and not known aren't cut short" {
+  set_time_limit(120s)
+  tab = open_on_phone(each(samples.blocked, saturday()), "Ana", each(false, true))
+  tab.click(css(".reveal input"))
+  expect_fit(tab, [".real-tag span"])
+  expect tab.count(css(".real-tag span")) == 31
 }
