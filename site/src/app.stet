@@ -7,6 +7,7 @@ import widgets/toasts
 import widgets/tooltips
 import ./review
 import ./rules/notebook { Notebook }
+import ./rules/record { Record }
 import ./views/board { Board }
 import ./views/chances { Choices, Numbers }
 import ./views/chart { TileChart }
@@ -43,7 +44,8 @@ claim before Notebook.put(_, _, saved, made_from) {
     every seat, tiles in before_change.turned_up {
       saved.turned_up.get(seat) == tiles
         or any review.may_clear(shown, _) returned true { shown.get(seat) == tiles }
-        or (saved.turned_up.has(seat) and review.turn_up(player: seat) called)
+        or (saved.turned_up.has(seat)
+          and any Record.turn_up(_, player, _) returned _ { player == seat })
     }
   }
 }

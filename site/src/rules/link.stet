@@ -27,9 +27,6 @@ pub fn unpack(text: Str) -> Record? {
   packed = json.decode_strict<Packed>(try codec.from_base64(text)) catch _ { return none }
   var record = packed.draft.finish() catch _ { return none }
   record.adopt_disputes(packed.disputes)
-  for seat, tiles in packed.turned_up {
-    record.turn_up(seat, tiles) catch _ { return none }
-  }
-
-  record
+  record.turned_up = packed.turned_up
+  if record.misfits().is_empty() { record } else { none }
 }

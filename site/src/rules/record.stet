@@ -168,7 +168,12 @@ pub fn Record.turn_up(edit self, seat: Seat, tiles: [Tile]) fails Misfit {
   }
 
   // The player's tiles are entered whole or not at all, and nobody else's are touched.
-  claim if fails { identical(self, old self) } else { is_permutation(@turned_up[seat], tiles) }
+  claim if fails {
+    identical(self, old self)
+  } else {
+    @turned_up.get(seat) is some(entered) and is_permutation(entered, tiles)
+  }
+
   claim every other: Seat {
     other == seat or @turned_up.get(other) == (old @turned_up).get(other)
   }
@@ -179,6 +184,12 @@ pub fn Record.turn_up(edit self, seat: Seat, tiles: [Tile]) fails Misfit {
 
 // The players whose saved tiles don't fit, which only a damaged record has.
 pub fn Record.misfits(self) -> List<Seat> {
+  claim if @last_position() returns end {
+    every seat, tiles in @turned_up {
+      result.has(seat) == not showdown.fits(end, @turned_up, seat, tiles)
+    }
+  }
+
   fitting = @showdown().turned_up
   Seat.all.filter(seat => @turned_up.has(seat) and not fitting.has(seat))
 }
@@ -224,7 +235,20 @@ pub fn Record.seen_from(self, viewer: Seat) -> Record? {
   // Every move is legal from there too, so the replay never stops early.
   claim if result is some(seen) and @is_legal() { seen.is_legal() }
 
-  dealt = try @showdown().held_by(viewer, 0)
+  known = @showdown()
+  dealt = try known.held_by(viewer, 0)
+  proof if @is_legal() {
+    showdown.each_play_is_from_its_own_deal(known, viewer, dealt)
+    laws.turning_keeps_moves_legal(
+      @dealt,
+      @opener,
+      @moves,
+      viewer,
+      dealt,
+      @opener.seen_from(viewer),
+    )
+  }
+
   var names = copy @names
   for player in Seat.all { names[Int(player.seen_from(viewer))] = @names[Int(player)] }
 
@@ -236,10 +260,19 @@ pub proof fn only_own_tiles_count(one: Record, other: Record, viewer: Seat, step
   require one.dealt == other.dealt, one.opener == other.opener, one.moves == other.moves
   require one.turned_up.get(viewer) == other.turned_up.get(viewer)
   require 0 <= step <= one.moves.size
-  claim if one.seen_from(viewer) returns some(ours)
-      and other.seen_from(viewer) returns some(theirs) {
-    if ours.chart_at(step) returns our_chart and theirs.chart_at(step) returns their_chart {
-      our_chart == their_chart
+  claim if one.showdown() returns _ and other.showdown() returns _ {
+    if one.seen_from(viewer) returns some(ours) and other.seen_from(viewer) returns some(theirs) {
+      if ours.chart_at(step) returns our_chart and theirs.chart_at(step) returns their_chart {
+        our_chart == their_chart
+      }
+    }
+  }
+
+  if one.showdown() returns ours and other.showdown() returns theirs {
+    prove identical(ours.end, theirs.end)
+    if ours.left_with(viewer) is some(our_left) and theirs.left_with(viewer) is some(their_left) {
+      prove identical(our_left, their_left)
+      prove identical(ours.held_by(viewer, 0), theirs.held_by(viewer, 0))
     }
   }
 }

@@ -1,8 +1,8 @@
 // The tiles that were left when a hand ended, and what follows from those that are known.
-import ./position { Position }
+import ./position { Position, Turn }
 import ./score { Win, score }
 import ./seat { Seat }
-import ./tile { Tile, full_set }
+import ./tile { Tile }
 
 // What has been entered for East, North and West.
 pub type TurnedUp = Map<Seat, List<Tile>>
@@ -54,13 +54,18 @@ pub fn misfit(end: Position, turned_up: TurnedUp, seat: Seat, tiles: [Tile]) -> 
   if end.ending() is none { return :not_over }
   left = end.tiles_left(seat)
   if seat == :south or left == 0 { return :already_known }
-  for tile in tiles {
+  for at, tile in tiles {
+    invariant every done in tiles[..at] {
+      end.hidden.has(done)
+        and tiles.count(it => it == done) == 1
+        and every other, theirs in turned_up { other == seat or not theirs.has(done) }
+    }
+
     if end.hand.has(tile) { return :souths(tile) }
     if not end.hidden.has(tile) { return :played(tile) }
     if tiles.count(it => it == tile) > 1 { return :repeated(tile) }
-    for other, theirs in turned_up {
-      if other != seat and theirs.has(tile) { return :given_to(tile, other) }
-    }
+    other = Seat.all.first_where(it => it != seat and turned_up.get(it)?.has(tile) == true)
+    if other is some(owner) { return :given_to(tile, owner) }
   }
 
   if tiles.size == left { none } else { :wrong_count(tiles.size, left) }
@@ -115,11 +120,65 @@ pub fn Showdown.held_by(self, seat: Seat, step: Int) -> List<Tile>? {
     }
   }
 
+  // Everyone was dealt ten different tiles.
+  claim if step == 0 and result is some(dealt) {
+    dealt.size == 10 and every tile: Tile { dealt.count(it => it == tile) <= 1 }
+  }
+
   left = try @left_with(seat)
-  to_come = @end.turns[step..]
-  full_set().filter(tile => {
-    left.has(tile) or to_come.any(turn => turn.seat == seat and turn.tile() == tile)
-  })
+  prove every tile: Tile {
+    left.count(it => it == tile) + @end.turns.count(turn => turn.tile() == tile) <= 1
+  } by {
+    cases left.has(tile)
+  }
+
+  (left + laid_by(seat, @end.turns[step..])).sorted()
+}
+
+fn laid_by(seat: Seat, turns: [Turn]) -> List<Tile> {
+  claim result.size == turns.count(turn => turn.is_play_by(seat))
+  claim every tile: Tile {
+    result.count(it => it == tile) <= turns.count(turn => turn.tile() == tile)
+      and result.has(tile) == any turn in turns { turn.seat == seat and turn.tile() == tile }
+  }
+
+  var laid = List<Tile>()
+  for turn in turns {
+    if turn.seat == seat and turn.tile() is some(tile) { laid.push(tile) }
+  }
+
+  laid
+}
+
+// A tile that's known to have been left was never played, and only one player had it.
+pub proof fn no_tile_is_in_two_places(known: Showdown, seat: Seat, tile: Tile) {
+  require known.left_with(seat) is some(left) and left.has(tile)
+  claim every turn in known.end.turns { turn.tile() != tile }
+  claim every other: Seat {
+    if other != seat and known.left_with(other) is some(theirs) { not theirs.has(tile) }
+  }
+}
+
+// Of the tiles that were played, a player is said to have been dealt just those that they laid.
+pub proof fn each_play_is_from_its_own_deal(known: Showdown, seat: Seat, dealt: [Tile]) {
+  require known.held_by(seat, 0) is some(held) and held[..] == dealt
+  claim every turn in known.end.turns {
+    if turn.tile() is some(tile) { dealt.has(tile) == (turn.seat == seat) }
+  }
+
+  spec turns = known.end.turns
+  prove every tile: Tile { turns.count(turn => turn.tile() == tile) <= 1 }
+  prove every one in 0..turns.size {
+    every other in 0..turns.size {
+      one == other or turns[one].tile() is none or turns[one].tile() != turns[other].tile()
+    }
+  }
+
+  prove every tile in known.left_with(seat) else [] {
+    every turn in turns { turn.tile() != tile }
+  } by {
+    no_tile_is_in_two_places(known, seat, tile)
+  }
 }
 
 pub type RealHolder = player(Seat) | asleep | not_known
@@ -139,8 +198,9 @@ pub fn Showdown.real_holder(self, tile: Tile) -> RealHolder {
   }
 
   if @end.place_of(tile) is :played(at) { return :player(@end.turns[at].seat) }
-  for seat in Seat.all {
-    if @left_with(seat) is some(left) and left.has(tile) { return :player(seat) }
+  if Seat.all.first_where(seat => @left_with(seat)?.has(tile) == true) is some(seat) {
+    proof no_tile_is_in_two_places(self, seat, tile)
+    return :player(seat)
   }
 
   if @missing().is_empty() { :asleep } else { :not_known }

@@ -2,6 +2,7 @@ import ./games { nines_record, play_out, tiles, turned_up }
 import ./record { Record }
 import ./samples
 import ./seat { others }
+import ./tile { full_set }
 
 fn refusal(record: Record, seat: Seat, typed: Str) -> Misfit? {
   misfit(record.last_position(), record.turned_up, seat, tiles(typed))

@@ -31,7 +31,11 @@ pub view Inspector(tile: Tile, on.close) {
 }
 
 view Case(tile: Tile, holder: Holder) {
-  <div class="case" class.held={review.is_real_holder(tile, holder)} data-holder={review.holder_key(holder)}>
+  <div
+    class="case"
+    class.held={review.is_real_holder(tile, holder)}
+    data-holder={review.holder_key(holder)}
+  >
     verdict = review.chart.verdict(tile, holder)
     is_doubted = review.chart.is_doubted(tile, holder)
     <HolderBadge holder={holder} is_crossed={verdict != :possible} is_doubted={is_doubted}/>
