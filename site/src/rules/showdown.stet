@@ -167,7 +167,6 @@ pub proof fn each_play_is_from_its_own_deal(known: Showdown, seat: Seat, dealt: 
   }
 
   spec turns = known.end.turns
-  prove every tile: Tile { turns.count(turn => turn.tile() == tile) <= 1 }
   prove every one in 0..turns.size {
     every other in 0..turns.size {
       one == other or turns[one].tile() is none or turns[one].tile() != turns[other].tile()
