@@ -75,7 +75,7 @@ test "damage adds up, outlasts every hand, and is discarded only as far as it wa
   tab = open_nines("95")
   damage(tab, double_one, eleven_one)
   tab.click("Pass")
-  damage(tab, `"pass"],"disputes":[]`, `"paso"],"disputes":[]`)
+  damage(tab, `"pass"],"turned_up":[],"disputes":[]`, `"paso"],"turned_up":[],"disputes":[]`)
   for button in ["Delete this hand", "Delete"] { tab.click(button) }
   expect tab.is_visible("2 hands that were saved in this browser couldn't be read.")
   expect download(tab).contains(eleven_one) and download(tab).contains("paso")
