@@ -26,9 +26,9 @@ main {
   .page { max-width: 50rem; padding: 0 0.625rem 5rem }
   main { grid-template-columns: minmax(0, 1fr); gap: 0.75rem }
 
-  /* The chart comes up to the table, apart from the entry of the next move, which has to stay in sight of it. */
+  /* The chart comes up to the table, behind only what has to stay in sight of it. */
   .replay { display: contents }
-  .replay > :global(:is(.board, .viewers, .next-move)) { order: -2 }
+  .replay > :global(:is(.board, .viewers, .next-move, [role="alert"])) { order: -2 }
   .knowledge { order: -1 }
 }
 

@@ -142,3 +142,11 @@ test "on a phone the tags for asleep and not known aren't cut short" {
   expect_fit(tab, [".real-tag span"])
   expect tab.count(css(".real-tag span")) == 31
 }
+
+test "on a phone the notice of a damaged hand stays above the chart" {
+  set_time_limit(120s)
+  tab = open_on_phone(nines_record("95 53 31"), "Caridad", false)
+  saved = tab.stored(:unsent, "notebook") else panic("nothing was saved")
+  tab.store(:unsent, "notebook", saved.replace(`"inner":5,"outer":3`, `"inner":4,"outer":3`))
+  expect tab.bounding_box(css(".replay > .danger")).y < tab.bounding_box(css(".knowledge")).y
+}

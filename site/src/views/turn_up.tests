@@ -154,3 +154,17 @@ test "saved tiles that don't fit are pointed out, and kept until they're correct
 
   expect tab.count(css(".misfit")) == 0 and saved_hand(tab).turned_up[:north] == tiles("41 42")
 }
+
+test "a saved hand's tiles outlast damage to a move, and fit again once that's corrected" {
+  set_time_limit(120s)
+  tab = open_record(Record { ..saturday(), disputes: Map() })
+  saved = tab.stored(:unsent, "notebook") else panic("nothing was saved")
+  tab.store(:unsent, "notebook", saved.replace(`"inner":5,"outer":9`, `"inner":4,"outer":9`))
+  tab.click("Last move")
+  expect tab.count(css(".misfit")) == 3 and tab.count(css(".result")) == 0
+
+  tab.click("Edit this hand")
+  tab.type(css("#written-moves"), tab.value(css("#written-moves")).replace("4-9", "5-9"))
+  tab.click("Save")
+  expect saved_hand(tab) == Record { ..saturday(), disputes: Map() }
+}
