@@ -96,7 +96,14 @@ pub fn Showdown.new(take end: Position, entered: TurnedUp) -> Showdown {
 pub fn Showdown.left_with(self, seat: Seat) -> List<Tile>? {
   claim (result is not none)
     == (seat == :south or @end.tiles_left(seat) == 0 or @turned_up.has(seat))
-  claim if result is some(tiles) { tiles.size == @end.tiles_left(seat) }
+  claim if result is some(tiles) {
+    tiles.size == @end.tiles_left(seat)
+      and if seat == :south {
+        tiles == @end.hand
+      } else {
+        tiles.is_empty() or @turned_up.get(seat) == tiles
+      }
+  }
 
   if seat == :south { return @end.hand }
   if @end.tiles_left(seat) == 0 { return [] }
@@ -156,6 +163,15 @@ pub proof fn no_tile_is_in_two_places(known: Showdown, seat: Seat, tile: Tile) {
   claim every turn in known.end.turns { turn.tile() != tile }
   claim every other: Seat {
     if other != seat and known.left_with(other) is some(theirs) { not theirs.has(tile) }
+  }
+
+  // A turned-up tile is one that South never saw, and it's given only once.
+  prove every other: Seat {
+    if known.turned_up.get(other) is some(theirs) and theirs.has(tile) {
+      other == seat and known.end.hidden.has(tile) and not known.end.hand.has(tile)
+    }
+  } by {
+    cases seat == :south
   }
 }
 
