@@ -32,10 +32,12 @@ The page opens on one of two made-up hands, just before a disputed play.
 
 | Rule | What's proved | What's only tested |
 |-|-|-|
-| All fifty-five tiles are accounted for at every step. | Each tile is in exactly one place: played, in South's hand, or hidden. The hidden ones are just enough for the other three hands and the fifteen asleep. | The counts on the page, which are read back at every step of three hands. |
+| All fifty-five tiles are accounted for at every step. | From every seat, each tile is in exactly one place: played, in that seat's hand, or hidden. The hidden ones are just enough for the other three hands and the fifteen asleep. | The counts on the page, which are read back at every step of three hands from South. From the other seats they're compared with South's page, as below. |
 | A holder is ruled out only by evidence… | If the hidden tiles could lie some way, given the size of each hand and the passes not yet contradicted, then the chart crosses off no part of it. Such a pass does cross its player off both open numbers, and those are exactly the numbers listed as passed on. A pass that's given as the reason for a cross is such a pass, by that player, on a number of that tile. A tile that's called certain has that holder in every deal that fits. While passes are in doubt, none of them makes a tile certain. | That the chart crosses off, and calls certain, *all* that it could. It's compared with a search for a whole deal. |
 | …available at that point. | The chart at a step of a legal hand is made from the moves up to there, all of them and in order. It's the same whatever moves come after. | That the page draws that chart. At every step of three hands, the crosses, the rings, the table and one picked tile are read back, and compared with a page whose later moves have been taken back. *Number by number* is compared in that way for one hand. |
-| A play that contradicts an earlier pass is flagged along with that pass. | Both are flagged, for every such pair. So is a pass by South with a playable tile in hand, and no other move gets that flag. | That the page shows the flags, and that each leads to the other. |
+| A play that contradicts an earlier pass is flagged along with that pass. | Both are flagged, for every such pair. So is a pass by a player who's known to have been left with a playable tile, and no other move gets that flag. The tiles that it names are exactly the playable ones that the player had left or went on to play. | That the page shows the flags, and that each leads to the other. |
+| A seat's chart, counts and odds are what that player would get as South. | A seat has a hand to replay exactly when its tiles are known. That hand has the same moves, all still legal, with the opener turned to match. It's dealt the ten tiles that the player laid or had left, and has nobody's turned-up tiles. Its chart at each step is the same whatever is entered for the others, so long as its own tiles still fit. | That the page draws that hand, with the right names, letters and colors. For one hand with passes in doubt, East's, North's and West's pages are each compared, at every third step and the last, with a page where that player was entered as South. |
+| Turned-up tiles are lost only when someone agrees. | Wherever the page saves a hand, each player's tiles are kept, or a question about clearing them was answered yes, or new ones were entered for that same player. The rule that picks which to clear picks exactly those that no longer fit. | That taking back and correcting use that rule, that the question shows the tiles, and that only the player's own form enters new ones. So is keeping them when saved text is damaged. |
 
 These are proved too:
 
@@ -48,6 +50,9 @@ These are proved too:
 - **No written note is removed from a hand, no hand is deleted, and no unreadable text is discarded, until a question has been answered yes.** That's proved wherever the page saves a hand, deletes one or discards text. That the question shows the note, and that only typing changes a note's words, are only tested.
 - **The passes in doubt at a step** are exactly the uncontradicted ones of each smallest group of players that's short of tiles. However the hidden tiles lie, someone in that group passed falsely.
 - **The chart counts a cross as in doubt exactly when one of those passes gives it.** If no other pass that's still believed was false, every wrong cross is among them. That the page draws and names just those is only tested, at every step of three hands.
+- **A player's tiles are accepted exactly when they fit,** whole or not at all, and nobody else's are touched. The reason for a refusal is true. A link opens only if all its tiles fit, and saved tiles are known only if they do. No tile that was left was also played, or left with someone else. Reading the typed tiles, and that a sound link opens, are only tested.
+- **There's a result exactly when the hand is over and all four are known,** and its pips, winners and points follow the rules below.
+- **A tile's real holder** is exactly whoever played it or is known to have had it left. Any other is called asleep exactly when all four are known. That this makes fifteen, and that the switch changes no cross or odds, are only tested.
 - Rounding shows 0% or 100% only when none or all of the counted deals agree.
 
 The claims are in site/src/rules/, and cover the calls that return. Those about asking first are in app.stet and review.stet, and rest on Stet's experimental model of a page. None covers what a view draws. Where a link or a saved hand is read, it's checked at run time that South has ten different tiles, and that each number is from 0 to 9.
@@ -57,6 +62,8 @@ These are only tested too:
 - That a group is found to be short whenever no deal fits its passes. That's compared with a search for a whole deal.
 - Gathering each step's doubts into the question marks on the list of moves, with the move that brought them on. That's compared with the same search.
 - The count of deals behind the odds, which is compared with a slow count.
+- That the other end is suggested exactly when it would let a refused tile be played. That's compared with a replay that has the play turned round.
+- That each hand opens from South with the switch off, and that the page leaves a seat whose tiles are no longer known.
 - That disputing or settling one play leaves the other disputes alone, and that a link opens its hand as it was sent, even beside a kept hand with the same moves.
 - That typed moves and links are read as they were meant, saving, asking before a form or typed moves are lost, and all that's drawn.
 
@@ -79,7 +86,7 @@ These are only tested too:
 - A play that contradicts a pass is accepted, since that does happen. From that play on, the pass is evidence for neither number, and that player's other passes are still believed. Rewound to before it, the chart still believes the pass, as the table did. The list of moves shows both flags at every step.
 - Passes can leave players too few tiles to fill their hands, with no play to show which was false. Those passes get a question mark, as does the move that brought it on. Each player or group that's short gets its own flag, and a group isn't doubted if part of it is short without the rest. While a shortfall lasts, the chart shows the passes, with no counting or odds, and calls no tile certain.
 - A pass that's in doubt still crosses its player off, since most such crosses are true. A cross is marked as in doubt exactly when its pass is in doubt at the step that's showing. The key, the picked tile's reason and the tile's label for screen readers all say so.
-- In one column, as on a phone, the chart comes straight after the table, with its key after its tiles. Only the entry of the next move comes between them.
+- In one column, as on a phone, the chart comes straight after the table, with its key after its tiles. Only the choice of seat, the entry of the next move and a notice of damage come between them.
 - Any names that the form accepts fit a phone that's 360 px wide. A long one wraps, or is cut short on the table and the chart.
 - The odds treat every deal that fits the evidence as equally likely. They read nothing into which tile a player chose.
 
@@ -90,11 +97,12 @@ These are only tested too:
     stet prove
     stet release        # writes site/dist, which any static host can serve from any folder
 
-In site/src/, rules/ has the game and the deductions, with no vars or views. review.stet has the state, and views/ draws it. words.stet has the English, and site/catalogs/es.json the Spanish, which no native speaker has checked.
+In site/src/, rules/ has the game and the deductions, with no vars or views. They always see a hand from South, so another seat is shown by turning the table. review.stet has the state, and views/ draws it. words.stet has the English, and site/catalogs/es.json the Spanish, which no native speaker has checked.
 
 The page uses Stet's look, data tables, dialogs, menus, tabs, toasts, tooltips, shortcuts and icons. It leaves out these:
 
 - extra/data_table for the chart and the list of moves, which are grids of buttons in fixed places, with no rows to sort.
+- Tabs for the seats, since a seat changes the whole page and not one panel.
 - The combobox's MultiSelect, since players find a tile by its face and not by typing.
 - A toast for the notice of unreadable hands, which has two buttons and stays until its text is discarded. It's the look's alert.
 - extra/undo, since taking back a move is a change to the saved hand, which has to work after a reload too.
