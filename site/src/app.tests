@@ -1,4 +1,6 @@
 import test_tabs { css, open_tab, wait }
+import ./rules/games { saturday }
+import ./steps { open_at_end }
 
 with test_tabs
 
@@ -95,4 +97,11 @@ test "the page can be read in Spanish, and back in English" {
 
   tab.click("English")
   expect tab.is_visible("New hand")
+}
+
+test "nothing that's done at random breaks a hand whose tiles are turned up" {
+  set_time_limit(120s)
+  tab = open_at_end(saturday())
+  tab.click(each("Chucho's seat", "Correct Omara's tiles"))
+  tab.run_random_steps(60)
 }
