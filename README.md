@@ -11,7 +11,8 @@ The page opens on one of two made-up hands, just before a disputed play.
 - **Enter a hand.** Press *New hand* and pick one player's ten tiles. That player sits South. Then tap in the moves, or type them, as in `99 95 p 53`. A tile that fits both ends is laid on the number that's typed first. If a later tile would fit only with that play on the other end, its refusal says so, and how to write the play. The pencil corrects any of it later.
 - **Rewind** with the slider, the arrow keys or the list of moves.
 - **Read the chart.** Under each hidden tile are its four possible holders, crossed off as they're ruled out. A cross with a dashed frame and a question mark rests on a pass that's in doubt. Pick a tile for its odds and the reason for each cross. *Number by number* gives each player's chance of holding each number.
-- **Dispute a play** to mark it, note the argument and go back to the moment before. On the turn of the seat that's showing, every play that was open is listed, with the chance that each player could answer it, unless the passes can't all be true.
+- **Count the pips.** By each name on the table are the pips in that player's hand at that step, as far as the seat that's showing can tell.
+- **Dispute a play** to mark it, note the argument and go back to the moment before. On the turn of the seat that's showing, every play that was open is listed, with the pips that it would leave in the hand and the chance that each player could answer it, unless the passes can't all be true.
 - **Turn up the tiles** at the last step of a hand that's over. Tap or type what East, North and West had left, and correct or clear it later. With all four known, that step shows the pips, the winners and their points.
 - **Change seat** to replay the hand as any player whose tiles are known saw it. A dispute offers its player's seat.
 - **Show who really held it** marks each hidden tile's real holder, beside the crosses.
@@ -67,9 +68,18 @@ These are only tested too:
 - That disputing or settling one play leaves the other disputes alone, and that a link opens its hand as it was sent, even beside a kept hand with the same moves.
 - That typed moves and links are read as they were meant, saving, asking before a form or typed moves are lost, and all that's drawn.
 
+## Pips
+
+- A player's pips are one number if every deal that fits the evidence gives the same. Otherwise they're the fewest, the most and the average over those deals, as in "17–59, about 38 pips". The average is rounded to the nearest pip, and a half goes up.
+- A range is as narrow as it can be: some deal that fits gives its fewest, and some gives its most.
+- The pips of the player at the bottom are always the sum of the tiles shown there, and whoever has gone out holds 0.
+- Like the chart, the pips use only what the showing seat knew at that step. Later moves, other players' turned-up tiles and the switch don't change them, even at the last step. A known player's real pips show from that player's own seat.
+- While the passes can't all be true, no deal fits, so the pips of each hidden hand are "not known".
+
 ## Turned-up tiles
 
 - A player's tiles are entered whole or not at all. They *fit* if the hand is over, they're as many as that player had left, and none was played, is South's or is given twice. A refusal says which. A link in which they don't fit is damaged.
+- In a player's form, the tiles that were played, are South's or were given to another player are set apart, and can't be tapped in. One that has been typed can still be tapped out, and is refused on saving.
 - South's tiles are always known, and so are those of whoever went out. Once all four are known, the other fifteen were asleep.
 - The side that went out wins. A blocked hand goes to the side of the single player with the fewest pips, whatever the partner holds, and to partners who tie for fewest. If opponents tie for fewest, nobody scores. The winners score both opponents' pips.
 - Tiles that prove a pass false are accepted, and the hand is scored as played. Each pass by a player whose tiles are known, and who could have played, is flagged with the playable tiles, from every seat.
