@@ -189,6 +189,18 @@ pub fn Chart.certain_holder(self, tile: Tile) -> Holder? {
   if @shortfall() is none and @holders(tile) is [only] { only } else { none }
 }
 
+// Whether a holder could have all of these hidden tiles at once. Each may be possible by itself,
+// and yet together they may take more of some other group's candidates than it can spare.
+pub fn Chart.could_hold(self, holder: Holder, tiles: [Tile]) -> Bool {
+  tiles.size <= share(@position, holder)
+    and not tiles.any(tile => @passes.any(pass => denies(pass, tile, holder)))
+    and @tallies.all(
+      tally => tally.group.has(holder)
+        or tiles.count(tile => is_candidate(@passes, tile, tally.group))
+          <= tally.candidates - tally.held
+    )
+}
+
 // The numbers that a seat has passed on, in the passes that are still believed.
 pub fn Chart.passed_numbers(self, seat: Seat) -> List<Pips> {
   claim every pips: Pips {

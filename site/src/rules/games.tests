@@ -151,3 +151,12 @@ pub fn north_and_west_are_short() -> Record {
     moves: "60 p 64 p  p 47 78 03  33 p 36 62  85 p p p  56 24 p 49  67 p p p  77 p p 99  73 31",
   }.finish()
 }
+
+// The first 43 moves of "El tranque del sábado", with Omara as South.
+pub fn omaras_choice() -> Record {
+  Draft {
+    picked: tiles("10 20 51 53 54 61 71 73 87 95"),
+    opener: :east,
+    moves: samples.blocked.moves[..43].map(notation.write_move).join(" "),
+  }.finish()
+}

@@ -51,6 +51,32 @@ pub fn Odds.holds(self, holder: Holder, tile: Tile) -> Chance {
   Chance { deals: @deals - awake, out_of: @deals }
 }
 
+// The pips that one of the other seats holds, on average over all the deals.
+pub fn Odds.average_pips(self, seat: Seat) -> Int {
+  // Tiles that are open to the same hands are as likely as each other, so one stands for them all.
+  var kinds = Map<Group, List<Tile>>()
+  for tile, group in @open_to { kinds.get_or_insert(group, []).push(tile) }
+
+  var total: i128 = 0
+  for _, alike in kinds {
+    holding = @lacks(seat, tile => tile == alike[0]).opposite()
+    total += holding.deals * alike.sum(tile => tile.points())
+  }
+
+  rounded(total, @deals)
+}
+
+fn rounded(total: i128, count: i128) -> Int {
+  require total >= 0, count > 0
+
+  // It's the nearest whole number, and a half goes up.
+  claim -count < 2 * (result * count - total) <= count
+
+  Int((total * 2 + count) / (count * 2))
+}
+
+expect [rounded(9, 4), rounded(10, 4), rounded(14, 4), rounded(11, 4)] == [2, 3, 4, 3]
+
 fn without(group: Group, seat: Seat) -> Group {
   Group {
     east: group.east and seat != :east,
