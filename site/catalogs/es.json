@@ -49,6 +49,12 @@
   "site/src/words.Say.opens: {name} opens": "Sale {name}",
   "site/src/words.Say.lacks: Passed on {numbers}": "Pasó a {numbers}",
   "site/src/words.Say.tile_count: {count, plural, one {# tile} other {# tiles}}": "{count, plural, one {# ficha} other {# fichas}}",
+  "site/src/words.Say.pip_count: {pips, plural, one {# pip} other {# pips}}": "{pips, plural, one {# tanto} other {# tantos}}",
+  "site/src/words.Say.pip_range: {fewest}–{most}, about {average, plural, one {# pip} other {# pips}}": "{fewest}–{most}, {average, plural, one {cerca de # tanto} other {unos # tantos}}",
+  "site/src/words.Say.pips_not_known: Pips not known": "Tantos: no se sabe",
+  "site/src/words.Say.holds_pips: {name} holds {pips, plural, one {# pip} other {# pips}}": "{name} tiene {pips, plural, one {# tanto} other {# tantos}}",
+  "site/src/words.Say.holds_range: {name} holds from {fewest} to {most} pips, about {average}": "{name} tiene de {fewest} a {most} tantos, con un promedio de {average}",
+  "site/src/words.Say.holds_not_known: {name}'s pips aren't known, since the passes can't all be true": "No se saben los tantos de {name}, porque los pases no pueden ser todos ciertos",
   "site/src/words.Say.moves: Plays and passes": "Jugadas y pases",
   "site/src/words.Say.pass_short: pass": "pasa",
   "site/src/words.Say.move_label: Move {number}: {what}": "Jugada {number}: {what}",

@@ -1,6 +1,6 @@
 // Whatever the players are called, the page has to fit a phone.
 import test_tabs { BrowserTab, css }
-import ./rules/games { nines_record, north_is_doubted, saturday, turned_up }
+import ./rules/games { nines_record, north_is_doubted, saturday, turned_up, two_are_short }
 import ./rules/record { Record }
 import ./rules/samples
 import ./rules/tile { Tile }
@@ -61,7 +61,8 @@ test "whatever the page says about a player, the widest name stays inside its bo
     expect_fit(tab, boxes)
     if step > 0 {
       ends = tab.bounding_box(css(".ends"))
-      souths = tab.bounding_boxes(css(".player[data-holder=south] :is(.nameplate, .lacks)"))
+      souths =
+        tab.bounding_boxes(css(".player[data-holder=south] :is(.nameplate, .pip-count, .lacks)"))
       expect not souths.any(box => box.overlaps(ends))
     }
 
@@ -71,6 +72,27 @@ test "whatever the page says about a player, the widest name stays inside its bo
     tab.click(css("[role=tab]:last-child"))
     expect_fit(tab, boxes)
     tab.click(css("[role=tab]:first-child"))
+  }
+}
+
+test "the pips stay on the table, and cover neither the line of play nor anything else" {
+  set_time_limit(240s)
+
+  // These steps have the widest ranges, the longest line, and full hands with many passes.
+  (record, steps) = each((samples.blocked, [0, 48]), (nines_record(two_are_short), [12, 24]))
+  (name, is_spanish) = each(("Caridad", false), (widest_name, true))
+  tab = open_on_phone(record, name, is_spanish)
+  for step in steps {
+    go_to(tab, step)
+    expect_fit(tab, ["html", ".board", ".pip-count"])
+    board = tab.bounding_box(css(".board"))
+    parts = tab.bounding_boxes(
+      css(".board :is(.nameplate, .pip-count, .backs, .hand, .lacks, .line, .ends)")
+    )
+    for at, part in parts {
+      expect board.y < part.y and part.y + part.height < board.y + board.height
+      expect (step, parts[..at].filter(other => other.overlaps(part))) == (step, [])
+    }
   }
 }
 

@@ -159,7 +159,7 @@ const moves_in_doubt = ".entry[aria-label*='in doubt']"
 
 // These have the players' names, but not their letters.
 const parts_of_a_view: List<Text> = [
-  ".board :is(b, .lacks, .ends, .opening)",
+  ".board :is(b, .pip-count, .lacks, .ends, .opening)",
   ".board .to-move b",
   ".ledger :is(.count, .total)",
   ".story :is(h2, p, b)",

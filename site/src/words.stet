@@ -35,6 +35,14 @@ pub table Say                               | text: Literal? {
   lacks(numbers: Text)                      | `Passed on {numbers}`
   tile_count(count: Int)                    | `{count, plural, one {# tile} other {# tiles}}`
 
+  // The pips in each hand, as they're shown and as they're read aloud
+  pip_count(pips: Int)                      | `{pips, plural, one {# pip} other {# pips}}`
+  pip_range(fewest: Int, most: Int, average: Int) | `{fewest}–{most}, about {average, plural, one {# pip} other {# pips}}`
+  pips_not_known                            | `Pips not known`
+  holds_pips(name: Text, pips: Int)         | `{name} holds {pips, plural, one {# pip} other {# pips}}`
+  holds_range(name: Text, fewest: Int, most: Int, average: Int) | `{name} holds from {fewest} to {most} pips, about {average}`
+  holds_not_known(name: Text)               | `{name}'s pips aren't known, since the passes can't all be true`
+
   // The list of moves
   moves                                     | `Plays and passes`
   pass_short                                | `pass`

@@ -1,8 +1,9 @@
 // The table as the viewer sees it, from the bottom.
 import ../review
+import ../rules/holding { holding }
 import ../rules/line { half_width, lay_out }
 import ../rules/seat { Seat }
-import ../words { say }
+import ../words { Say, say }
 import ./domino { Domino, Face, SeatBadge }
 
 pub view Board() {
@@ -25,6 +26,7 @@ view Player(seat: Seat) {
 
   <div class="player" data-side={seat.name} data-holder={@player.name} class.to-move={@is_to_move}>
     <span class="nameplate"><SeatBadge player={@player}/><b>{review.name(seat)}</b></span>
+    <PipCount seat={seat}/>
     if seat == :south {
       <span class="hand">
         for tile in review.position.hand.sorted() key tile.name() {
@@ -40,6 +42,20 @@ view Player(seat: Seat) {
       <span class="lacks">{say(:lacks(@lacking.map(pips => "{pips}").join(" ")))}</span>
     }
   </div>
+}
+
+view PipCount(seat: Seat) {
+  live held = holding(review.chart, seat)
+
+  name = review.name(seat)
+  (shown, spoken) = match @held {
+    :exactly(pips) => (Say.pip_count(pips), Say.holds_pips(name, pips))
+    :between(fewest, most, average) =>
+      (Say.pip_range(fewest, most, average), Say.holds_range(name, fewest, most, average))
+    :not_known => (Say.pips_not_known, Say.holds_not_known(name))
+  }
+
+  <span class="pip-count" role="img" aria-label={say(spoken)}>{say(shown)}</span>
 }
 
 view Line() {
