@@ -104,6 +104,7 @@
   "site/src/words.Say.choices: What {name} could play next": "Lo que {name} podía jugar ahora",
   "site/src/words.Say.choice: Play": "Jugada",
   "site/src/words.Say.leaves: Leaves": "Deja",
+  "site/src/words.Say.pips_left: Pips left": "Tantos que quedan",
   "site/src/words.Say.chosen: chosen": "elegida",
   "site/src/words.Say.about_choices: The bars give each player's chance of holding a number that the play leaves open.": "Las barras dan la probabilidad de que cada jugador lleve alguno de los números que quedan en las puntas.",
   "site/src/words.Say.hands: Choose a hand": "Elige una data",

@@ -101,6 +101,7 @@ pub table Say                               | text: Literal? {
   choices(name: Text)                       | `What {name} could play next`
   choice                                    | `Play`
   leaves                                    | `Leaves`
+  pips_left | `Pips left`
   chosen                                    | `chosen`
   about_choices                             | `The bars give each player's chance of holding a number that the play leaves open.`
 

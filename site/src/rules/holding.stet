@@ -1,6 +1,7 @@
 // The pips in each hand, as far as South can tell at one moment.
 import ./chart { Chart }
 import ./odds { Odds }
+import ./position { Laid, Position }
 import ./seat { Holder, Seat }
 import ./tile { Tile }
 
@@ -25,6 +26,11 @@ pub fn holding(chart: Chart, seat: Seat) -> Holding {
 
   odds = Odds.from(chart) else panic("some deal fits unless a group is short")
   :between(fewest, most, odds.average_pips(seat))
+}
+
+// The pips that one of South's plays would leave in South's hand.
+pub fn pips_left_by(position: Position, laid: Laid) -> Int {
+  pips_in(position.hand.filter(tile => tile != laid.tile()))
 }
 
 type Extreme = lightest | heaviest

@@ -2,6 +2,7 @@
 import fields
 import extra/data_table { Column }
 import ../review
+import ../rules/holding { pips_left_by }
 import ../rules/odds { Odds }
 import ../rules/position { Laid, ends_after }
 import ../rules/seat { Seat, others }
@@ -23,7 +24,16 @@ data NumberRow {
 
 pub NumberRow is fields.Fields
 
-data ChoiceRow { play: Text, laid: Laid, leaves: Text, east: Int, north: Int, west: Int }
+data ChoiceRow {
+  play: Text,
+  laid: Laid,
+  leaves: Text,
+  pips_left: Int,
+  east: Int,
+  north: Int,
+  west: Int,
+}
+
 pub ChoiceRow is fields.Fields
 
 live seat_columns = others.map(seat => data_table.column(seat.name, review.name(seat)))
@@ -71,6 +81,7 @@ fn choice_row(odds: Odds, laid: Laid) -> ChoiceRow {
     play: laid.name(),
     laid,
     leaves: "{open[0]} · {open[1]}",
+    pips_left: pips_left_by(review.position, laid),
     east: percent_holding(odds, :east, open),
     north: percent_holding(odds, :north, open),
     west: percent_holding(odds, :west, open),
@@ -83,6 +94,7 @@ pub view Choices() {
   live play_columns: List<Column> = [
     data_table.column("play", say(:choice), sortable: false),
     data_table.column("leaves", say(:leaves), sortable: false),
+    data_table.column("pips_left", say(:pips_left), sortable: false),
   ]
   live table = data_table.table(@rows, row => row.play, @play_columns + @seat_columns)
 

@@ -1,5 +1,6 @@
-import test_tabs { css, open_tab }
-import ../steps { open_nines }
+import test_tabs { BrowserTab, css, open_tab }
+import ../rules/games { omaras_choice }
+import ../steps { open_nines, open_record }
 
 with test_tabs
 
@@ -33,4 +34,20 @@ test "each player has their own chance of answering a choice" {
   // have one. East has nine of the 33 that West doesn't, and misses all eight 5.3% of the time.
   tab = open_nines("95 55 53 p")
   expect tab.texts(css(".choices tr:has([aria-label='9-3']) .meter")) == ["95%", "95%", "0%"]
+}
+
+fn pips_left(tab: BrowserTab, plays: [Text]) -> List<Text> {
+  plays.flat_map(play => tab.texts(css(".choices tr:has([aria-label='{play}']) td:nth-child(3)")))
+}
+
+test "each choice has the pips that it would leave in the hand" {
+  tab = open_tab("/")
+  expect tab.texts(css(".choices th"))[2] == "Pips left"
+  expect pips_left(tab, ["0-3", "0-4", "2-3", "2-8"]) == ["27", "26", "25", "20"]
+  expect pips_left(open_record(omaras_choice()), ["5-3", "5-9"]) == ["14", "8"]
+}
+
+test "a tile that fits both ends leaves the same pips on either" {
+  // South had 135, and has laid the 9-5. The 9-3 fits both the nine and the three.
+  expect pips_left(open_nines("95 55 53 p"), ["9-3", "3-9"]) == ["109", "109"]
 }

@@ -49,9 +49,9 @@ test "a dispute offers its player's seat, where the table, odds and choices are 
   expect tab.texts(css(".case b")) == ["Caridad", "Chucho", "Ibrahim", "Asleep"]
   expect tab.texts(css(".reason")) == ["7%", "75%", "7%", "12%"]
   expect tab.is_visible("What Omara could play next")
-  expect tab.texts(css(".choices th"))[2..] == ["Caridad", "Chucho", "Ibrahim"]
+  expect tab.texts(css(".choices th"))[2..] == ["Pips left", "Caridad", "Chucho", "Ibrahim"]
   expect tab.texts(css(".choices td:not(:first-child)"))
-    == ["3 · 7", "37%", "100%", "33%", "7 · 9", "72%", "0%", "51%"]
+    == ["3 · 7", "14", "37%", "100%", "33%", "7 · 9", "8", "72%", "0%", "51%"]
   expect tab.attribute(css(".choice:has(.badge) svg"), "aria-label") == "5-9"
 
   for button in ["Before 25: Caridad plays 2-8", "See it from Caridad's seat"] { tab.click(button) }
