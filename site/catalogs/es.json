@@ -185,6 +185,7 @@
   "site/src/words.Say.tiles_left_by: What {name} had left": "Lo que le quedó a {name}",
   "site/src/words.Say.type_tiles: Type the tiles, as in 53 4-1": "Escribe las fichas, como 53 4-1",
   "site/src/words.Say.tap_tiles: Or tap them: {count} of {wanted}": "O tócalas: {count} de {wanted}",
+  "site/src/words.Say.about_set_apart: The dark tiles were played, or are another player's.": "Las fichas oscuras ya se jugaron, o son de otro jugador.",
   "site/src/words.Say.replaces: Saving replaces {tiles}.": "Al guardar se sustituye {tiles}.",
   "site/src/words.Say.not_a_tile: “{word}” isn't a tile. Write one as 95 or 9-5.": "«{word}» no es una ficha. Escríbela como 95 o 9-5.",
   "site/src/words.Say.not_over: The hand isn't over.": "La data no ha terminado.",

@@ -101,7 +101,7 @@ pub table Say                               | text: Literal? {
   choices(name: Text)                       | `What {name} could play next`
   choice                                    | `Play`
   leaves                                    | `Leaves`
-  pips_left | `Pips left`
+  pips_left                                 | `Pips left`
   chosen                                    | `chosen`
   about_choices                             | `The bars give each player's chance of holding a number that the play leaves open.`
 
@@ -194,6 +194,7 @@ pub table Say                               | text: Literal? {
   tiles_left_by(name: Text)                 | `What {name} had left`
   type_tiles                                | `Type the tiles, as in 53 4-1`
   tap_tiles(count: Int, wanted: Int)        | `Or tap them: {count} of {wanted}`
+  about_set_apart                           | `The dark tiles were played, or are another player's.`
   replaces(tiles: Text)                     | `Saving replaces {tiles}.`
   not_a_tile(word: Text)                    | `“{word}” isn't a tile. Write one as 95 or 9-5.`
   not_over                                  | `The hand isn't over.`

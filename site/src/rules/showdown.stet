@@ -2,7 +2,7 @@
 import ./position { Position, Turn }
 import ./score { Win, score }
 import ./seat { Seat }
-import ./tile { Tile }
+import ./tile { Tile, full_set }
 
 // What has been entered for East, North and West.
 pub type TurnedUp = Map<Seat, List<Tile>>
@@ -69,6 +69,13 @@ pub fn misfit(end: Position, turned_up: TurnedUp, seat: Seat, tiles: [Tile]) -> 
   }
 
   if tiles.size == left { none } else { :wrong_count(tiles.size, left) }
+}
+
+// The tiles that can't be among those that a seat had left, whichever others it's given.
+pub fn spoken_for(end: Position, turned_up: TurnedUp, seat: Seat) -> List<Tile> {
+  full_set().filter(tile => {
+    not end.hidden.has(tile) or turned_up.any((other, theirs) => other != seat and theirs.has(tile))
+  })
 }
 
 // `end` is the last position of a hand, as South saw it.

@@ -17,6 +17,11 @@ footer p { flex: 1 1 14rem; align-self: center; margin: 0; font-weight: 600 }
 .picker [aria-pressed="true"] { background: var(--gold) }
 .picker :disabled { opacity: 0.35 }
 
+/* These stay apart from the rest, which only fade, once enough tiles have been picked. */
+.picker .set-apart { opacity: 1 }
+.set-apart :global(.ivory) { fill: #0b302c; stroke: #4d7d76 }
+.set-apart :global(:is(.pip, .bar)) { fill: #4d7d76; stroke: #4d7d76; stroke-width: 0.02 }
+
 @media (width >= 42rem) {
   .picker { grid-template-columns: repeat(10, minmax(0, 1fr)) }
   .picker button { grid-area: var(--row) / var(--column) }

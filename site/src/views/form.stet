@@ -58,10 +58,18 @@ fn may_discard() -> Bool {
   )
 }
 
-// The whole set, to pick `wanted` tiles from.
-pub view TilePicker(legend: Str, picked: [Tile], wanted: Int, on.toggle: Tile) {
+// The whole set, to pick `wanted` tiles from. One that's set apart can't be tapped in, but if it
+// has been picked some other way, it can be tapped out.
+pub view TilePicker(
+  legend: Str,
+  picked: [Tile],
+  wanted: Int,
+  set_apart: [Tile] = [],
+  on.toggle: Tile,
+) {
   <fieldset>
     <legend>{legend}</legend>
+    if not set_apart.is_empty() { <small>{say(:about_set_apart)}</small> }
     <div class="picker">
       <div class="rack" aria-hidden="true">
         for tile in picked.sorted() key tile.name() {
@@ -71,12 +79,14 @@ pub view TilePicker(legend: Str, picked: [Tile], wanted: Int, on.toggle: Tile) {
       </div>
       for tile in tiles key tile.name() {
         is_picked = picked.has(tile)
+        is_set_apart = set_apart.has(tile)
         <button
           type="button"
           class="plain"
+          class.set-apart={is_set_apart}
           aria-label={tile.name()}
           aria-pressed={is_picked}
-          disabled={not is_picked and picked.size >= wanted}
+          disabled={not is_picked and (is_set_apart or picked.size >= wanted)}
           style.--row={tile.high + 1}
           style.--column={tile.low + 1}
           on.click={on.toggle(tile)}

@@ -29,6 +29,7 @@ pub view TurnUpDialog() {
 view Form(player: Seat, shown: Record) {
   live entered = notation.write_tiles(shown.turned_up.get(player) else [])
   live wanted = shown.last_position().tiles_left(player)
+  live spoken_for = showdown.spoken_for(shown.last_position(), shown.turned_up, player)
 
   // Tapping a tile types it, so the two ways of entering can't disagree.
   var typed = notation.write_tiles(shown.turned_up.get(player) else [])
@@ -58,6 +59,7 @@ view Form(player: Seat, shown: Record) {
       legend={say(:tap_tiles(@picked.size, @wanted))}
       picked={@picked}
       wanted={@wanted}
+      set_apart={@spoken_for}
       on.toggle={@typed = notation.toggle_tile(@typed, value)}
     />
   </FormDialog>

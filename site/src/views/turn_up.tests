@@ -1,4 +1,4 @@
-import test_tabs { css, open_tab }
+import test_tabs { BrowserTab, css, open_tab }
 import ../rules/games { saturday, tiles, turned_up }
 import ../rules/samples
 import ../steps { open_at_end, open_record, pick, saved_hand, tiles_shown, turn_up }
@@ -50,6 +50,55 @@ test "tiles can be typed, tapped or both, and are there after a reload" {
   tab.click("Last move")
   expect tiles_shown(tab) == ["3-0 4-4", "0-0 2-2 3-3 6-0", "4-1 4-2", "5-3"]
   expect saved_hand(tab) == saturday()
+}
+
+fn can_tap(tab: BrowserTab, tile: Str) -> Bool {
+  not tab.is_disabled(css(".picker button[aria-label='{tile}']"))
+}
+
+test "tiles that were played, are South's or are another player's are set apart, from any seat" {
+  set_time_limit(120s)
+  tab = open_at_end(samples.blocked)
+  turn_up(tab, "Omara", "53")
+  for button in [each("Caridad's seat", "Omara's seat"), "Turn up Chucho's tiles"] {
+    tab.click(button)
+  }
+
+  expect tab.count(css(".picker button:not(:disabled)")) == 21
+  expect tab.count(css(".set-apart")) == 34 and tab.count(css(".set-apart:disabled")) == 34
+  expect tab.is_visible("The dark tiles were played, or are another player's.")
+
+  for (tile, refusal) in [
+    ("9-9", "The 9-9 was played."),
+    ("4-4", "The 4-4 is Caridad's."),
+    ("5-3", "The 5-3 has already been given to Omara."),
+  ] {
+    expect not can_tap(tab, tile)
+    tab.type(field, tile)
+    tab.click("Save")
+    expect tab.texts(css("dialog [role=alert]")) == [refusal]
+
+    // Once it's typed, it can be tapped out, but not in again.
+    pick(tab, tile)
+    expect tab.value(field) == "" and not can_tap(tab, tile)
+  }
+}
+
+test "a player's own tiles can be tapped out and in again" {
+  tab = open_at_end(turned_up(samples.blocked, west: "53"))
+  tab.click("Correct Omara's tiles")
+  expect tab.count(css(".set-apart")) == 33
+  pick(tab, "5-3")
+  expect tab.value(field) == "" and tab.count(css(".picker button:not(:disabled)")) == 22
+  pick(tab, "5-3")
+  expect tab.value(field) == "5-3"
+}
+
+test "no tile is set apart in the form for a whole hand" {
+  tab = open_tab("/")
+  tab.click("New hand")
+  expect tab.count(css(".picker button:not(:disabled)")) == 55
+  expect tab.count(css(".set-apart")) == 0 and not tab.has_text(css("dialog"), "The dark tiles")
 }
 
 test "a player's tiles can be corrected, and are cleared only once that's agreed to" {
@@ -115,6 +164,7 @@ test "two tabs can't give one tile to two players" {
   turn_up(other, "Omara", "53")
   for _ in 0..2 { tab.click("Save") }
   expect tab.is_visible("The 5-3 has already been given to Omara.")
+  expect tab.count(css(".set-apart[aria-label='5-3']")) == 1
   expect saved_hand(tab) == turned_up(samples.blocked, west: "53")
 }
 
