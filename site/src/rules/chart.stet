@@ -28,6 +28,14 @@ pub fn Group.has(self, holder: Holder) -> Bool {
   }
 }
 
+pub spec fn Group.plus(self, holder: Holder) -> Group {
+  Group {
+    east: @east or holder == :east,
+    north: @north or holder == :north,
+    west: @west or holder == :west,
+  }
+}
+
 pub fn Group.made(self, pass: Pass) -> Bool {
   claim result == match pass.seat {
     :south => false
@@ -77,11 +85,11 @@ pub fn share(position: Position, holder: Holder) -> Int {
   if holder.seat is some(seat) { position.tiles_left(seat) } else { tiles_asleep }
 }
 
-fn denies(pass: Pass, tile: Tile, holder: Holder) -> Bool {
+pub fn denies(pass: Pass, tile: Tile, holder: Holder) -> Bool {
   holder.seat == pass.seat and pass.ends.accept(tile)
 }
 
-fn is_candidate(passes: [Pass], tile: Tile, group: Group) -> Bool {
+pub fn is_candidate(passes: [Pass], tile: Tile, group: Group) -> Bool {
   Holder.all.any(holder => group.has(holder) and not passes.any(pass => denies(pass, tile, holder)))
 }
 
@@ -192,6 +200,8 @@ pub fn Chart.certain_holder(self, tile: Tile) -> Holder? {
 // Whether a holder could have all of these hidden tiles at once. Each may be possible by itself,
 // and yet together they may take more of some other group's candidates than it can spare.
 pub fn Chart.could_hold(self, holder: Holder, tiles: [Tile]) -> Bool {
+  claim result == @has_room(holder, tiles)
+
   tiles.size <= share(@position, holder)
     and not tiles.any(tile => @passes.any(pass => denies(pass, tile, holder)))
     and @tallies.all(
@@ -199,6 +209,24 @@ pub fn Chart.could_hold(self, holder: Holder, tiles: [Tile]) -> Bool {
         or tiles.count(tile => is_candidate(@passes, tile, tally.group))
           <= tally.candidates - tally.held
     )
+}
+
+pub spec fn Chart.has_room(self, holder: Holder, tiles: [Tile]) -> Bool {
+  tiles.size <= share(@position, holder)
+    and (every tile in tiles { @is_open(tile, holder) })
+    and every group: Group {
+      group.has(holder) or tiles.count(tile => is_candidate(@passes, tile, group)) <= @spare(group)
+    }
+}
+
+pub spec fn Chart.is_open(self, tile: Tile, holder: Holder) -> Bool {
+  not @passes.any(pass => denies(pass, tile, holder))
+}
+
+// How many of its candidates a group can do without.
+pub spec fn Chart.spare(self, group: Group) -> Int {
+  tally = tally_of(@position, @passes, group)
+  tally.candidates - tally.held
 }
 
 // The numbers that a seat has passed on, in the passes that are still believed.
@@ -215,7 +243,7 @@ pub fn Chart.passed_numbers(self, seat: Seat) -> List<Pips> {
 }
 
 // One way that the hidden tiles might lie. A tile that isn't listed is asleep.
-pub type Deal = Map<Tile, Holder>
+pub type Deal = SpecMap<Tile, Holder>
 
 pub spec fn holder_in(deal: Deal, tile: Tile) -> Holder { deal.get(tile) else :asleep }
 
@@ -349,7 +377,7 @@ proof fn group_holds_only_candidates(chart: Chart, deal: Deal, tile: Tile, group
   count_candidates(chart.position.hidden, chart.passes, deal, tile, group)
 }
 
-spec fn held_in(tiles: [Tile], deal: Deal, group: Group, holder: Holder) -> Int {
+pub spec fn held_in(tiles: [Tile], deal: Deal, group: Group, holder: Holder) -> Int {
   if group.has(holder) { tiles.count(tile => holder_in(deal, tile) == holder) } else { 0 }
 }
 

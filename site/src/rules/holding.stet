@@ -1,5 +1,7 @@
 // The pips in each hand, as far as South can tell at one moment.
-import ./chart { Chart }
+import ./chart { Chart, Deal, fits, only_evidence_rules_out }
+import ./deals { hand_in }
+import ./extremes { pick_hand }
 import ./odds { Odds }
 import ./position { Laid, Position }
 import ./seat { Holder, Seat }
@@ -11,14 +13,54 @@ pub type Holding =
   // The passes can't all be true, so there's no deal to count from.
   | not_known
 
-pub fn pips_in(tiles: [Tile]) -> Int { tiles.sum(tile => tile.points()) }
+fn pips_in(tiles: [Tile]) -> Int { tiles.sum(tile => tile.points()) }
+
+spec fn sum_of_halves(tiles: [Tile]) -> Int { tiles.sum(tile => Int(tile.high) + tile.low) }
+
+spec fn pips_dealt(deal: Deal, position: Position, holder: Holder) -> Int {
+  sum_of_halves(hand_in(deal, position.hidden, holder))
+}
+
+// The holder could have the fewest and could have the most, and no deal that fits goes beyond them.
+spec fn is_range(position: Position, holder: Holder, fewest: Int, most: Int) -> Bool {
+  (any deal: Deal {
+    fits(deal, position) and pips_dealt(deal, position, holder) == fewest
+  })
+    and (any deal: Deal {
+      fits(deal, position) and pips_dealt(deal, position, holder) == most
+    })
+    and every deal: Deal {
+      if fits(deal, position) { fewest <= pips_dealt(deal, position, holder) <= most }
+    }
+}
 
 pub fn holding(chart: Chart, seat: Seat) -> Holding {
+  spec position = chart.position
+  claim if seat == :south { result == :exactly(sum_of_halves(position.hand)) }
+  claim if position.tiles_left(seat) == 0 { result == :exactly(0) }
+
+  // A hidden hand's range is as narrow as it can be, and is one number whenever it can be.
+  claim every holder: Holder {
+    if holder.seat == seat and position.tiles_left(seat) > 0 {
+      match result {
+        :exactly(pips) => is_range(position, holder, pips, pips)
+        :between(fewest, most, _) => fewest < most and is_range(position, holder, fewest, most)
+        :not_known => every deal: Deal { not fits(deal, position) }
+      }
+    }
+  }
+
   holder =
     Holder.all.first_where(it => it.seat == seat) else return :exactly(pips_in(chart.position.hand))
 
   if chart.position.tiles_left(seat) == 0 { return :exactly(0) }
-  if chart.shortfall() is not none { return :not_known }
+  if chart.shortfall() is not none {
+    prove every deal: Deal { not fits(deal, position) } by {
+      if fits(deal, position) { only_evidence_rules_out(chart, deal, position.hidden[0]) }
+    }
+
+    return :not_known
+  }
 
   fewest = pips_in(pick_hand(chart, holder, :lightest))
   most = pips_in(pick_hand(chart, holder, :heaviest))
@@ -30,23 +72,9 @@ pub fn holding(chart: Chart, seat: Seat) -> Holding {
 
 // The pips that one of South's plays would leave in South's hand.
 pub fn pips_left_by(position: Position, laid: Laid) -> Int {
-  pips_in(position.hand.filter(tile => tile != laid.tile()))
-}
-
-type Extreme = lightest | heaviest
-
-fn Extreme.rank(self, tile: Tile) -> Int {
-  if self == :lightest { tile.points() } else { -tile.points() }
-}
-
-// Goes through the hidden tiles from one extreme, and takes each that could be held along with
-// those before it. No hand that the holder could have is nearer to that extreme.
-fn pick_hand(chart: Chart, holder: Holder, extreme: Extreme) -> List<Tile> {
-  var hand = List<Tile>()
-  for tile in chart.position.hidden.sorted_by(tile => extreme.rank(tile)) {
-    hand.push(tile)
-    if not chart.could_hold(holder, hand) { _ = hand.pop() }
+  claim if position.hand.has(laid.tile()) {
+    result == sum_of_halves(position.hand) - laid.inner - laid.outer
   }
 
-  hand
+  pips_in(position.hand.filter(tile => tile != laid.tile()))
 }
