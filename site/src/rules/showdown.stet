@@ -73,9 +73,33 @@ pub fn misfit(end: Position, turned_up: TurnedUp, seat: Seat, tiles: [Tile]) -> 
 
 // The tiles that can't be among those that a seat had left, whichever others it's given.
 pub fn spoken_for(end: Position, turned_up: TurnedUp, seat: Seat) -> List<Tile> {
+  claim every tile: Tile {
+    result.has(tile)
+      == ((any turn in end.turns { turn.tile() == tile })
+        or end.hand.has(tile)
+        or any other, theirs in turned_up { other != seat and theirs.has(tile) })
+  }
+
+  prove every turn in end.turns {
+    if turn.tile() is some(tile) { not end.hidden.has(tile) }
+  } by {
+    if turn.tile() is some(tile) { prove end.turns.count(it => it.tile() == tile) > 0 }
+  }
+
   full_set().filter(tile => {
     not end.hidden.has(tile) or turned_up.any((other, theirs) => other != seat and theirs.has(tile))
   })
+}
+
+// Setting tiles apart never stands in the way of tiles that would be accepted.
+pub proof fn tiles_that_fit_are_free(
+  end: Position,
+  turned_up: TurnedUp,
+  seat: Seat,
+  tiles: [Tile],
+) {
+  require fits(end, turned_up, seat, tiles)
+  claim every tile in tiles { not spoken_for(end, turned_up, seat).has(tile) }
 }
 
 // `end` is the last position of a hand, as South saw it.
