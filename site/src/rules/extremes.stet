@@ -238,6 +238,5 @@ proof fn no_deal_goes_further(
 
   deals.room_is_needed(chart, holder, deal)
   prove is_permutation(hand_in(deal, order, holder), hand_in(deal, chart.position.hidden, holder))
-  the_hand_is_filled(chart, holder, order)
   the_hand_stays_ahead(chart, holder, extreme, order, deal)
 }
