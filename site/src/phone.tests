@@ -1,6 +1,8 @@
 // Whatever the players are called, the page has to fit a phone.
 import test_tabs { BrowserTab, css }
-import ./rules/games { nines_record, north_is_doubted, saturday, turned_up, two_are_short }
+import ./rules/games {
+  nines_record, north_is_doubted, others_are_heavy, saturday, turned_up, two_are_short,
+}
 import ./rules/record { Record }
 import ./rules/samples
 import ./rules/tile { Tile }
@@ -78,8 +80,13 @@ test "whatever the page says about a player, the widest name stays inside its bo
 test "the pips stay on the table, and cover neither the line of play nor anything else" {
   set_time_limit(240s)
 
-  // These steps have the widest ranges, the longest line, and full hands with many passes.
-  (record, steps) = each((samples.blocked, [0, 48]), (nines_record(two_are_short), [12, 24]))
+  // These steps have the deal, the longest line, full hands with many passes, and the widest
+  // figures.
+  (record, steps) = each(
+    (samples.blocked, [0, 48]),
+    (nines_record(two_are_short), [12, 24]),
+    (others_are_heavy(), [4, 6]),
+  )
   (name, is_spanish) = each(("Caridad", false), (widest_name, true))
   tab = open_on_phone(record, name, is_spanish)
   for step in steps {

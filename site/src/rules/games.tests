@@ -160,3 +160,9 @@ pub fn omaras_choice() -> Record {
     moves: samples.blocked.moves[..43].map(notation.write_move).join(" "),
   }.finish()
 }
+
+// South has the ten lowest tiles, and the others pass on low numbers, which leaves them heavy
+// hands.
+pub fn others_are_heavy() -> Record {
+  Draft { picked: tiles("00 10 11 20 21 22 30 31 32 33"), moves: "01 p p p  12 p" }.finish()
+}
