@@ -38,6 +38,8 @@ The page opens on one of two made-up hands, just before a disputed play.
 | …available at that point. | The chart at a step of a legal hand is made from the moves up to there, all of them and in order. It's the same whatever moves come after. | That the page draws that chart. At every step of three hands, the crosses, the rings, the table and one picked tile are read back, and compared with a page whose later moves have been taken back. *Number by number* is compared in that way for one hand. |
 | A play that contradicts an earlier pass is flagged along with that pass. | Both are flagged, for every such pair. So is a pass by a player who's known to have been left with a playable tile, and no other move gets that flag. The tiles that it names are exactly the playable ones that the player had left or went on to play. | That the page shows the flags, and that each leads to the other. |
 | A seat's chart, counts and odds are what that player would get as South. | A seat has a hand to replay exactly when its tiles are known. That hand has the same moves, all still legal, with the opener turned to match. It's dealt the ten tiles that the player laid or had left, and has nobody's turned-up tiles. Its chart at each step is the same whatever is entered for the others, so long as its own tiles still fit. | That the page draws that hand, with the right names, letters and colors. For one hand with passes in doubt, East's, North's and West's pages are each compared, at every third step and the last, with a page where that player was entered as South. |
+| A range of pips is as narrow as it can be. | Some deal that fits gives the player the fewest, some gives the most, and none goes beyond them. It's one number exactly when those agree, and "not known" exactly when the player has tiles and no deal fits. Whoever has gone out holds 0. | The average, which is compared with dealing the tiles in every way. Only its rounding is proved. That the page shows these figures is read back in the ticket's cases, and is part of the comparisons above, with later moves taken back and with each seat entered as South. |
+| The pips at the bottom are the sum of the tiles shown there. | They're the sum of the tiles in the showing seat's hand. Playing one leaves that sum, less the tile's two numbers. | That the page draws those tiles and those sums. The table is read back from all four seats, at every fourth step of one hand. |
 | Turned-up tiles are lost only when someone agrees. | Wherever the page saves a hand, each player's tiles are kept, or a question about clearing them was answered yes, or new ones were entered for that same player. The rule that picks which to clear picks exactly those that no longer fit. | That taking back and correcting use that rule, that the question shows the tiles, and that only the player's own form enters new ones. So is keeping them when saved text is damaged. |
 
 These are proved too:
@@ -49,19 +51,19 @@ These are proved too:
 - **The notebook replaces a hand exactly when it still has the one that the change was made from.** Neither that nor deleting a hand touches any other, and taking back a move removes only that move and its dispute. That the page passes the right hand is only tested.
 - **Once the saved hands have been told apart, each one opens or has its text kept,** whatever state the others are in. Saving or deleting a hand leaves that text alone, and discarding removes just the text that it's given. Telling the hands apart, reading one, and the file are only tested. The tests damage each letter of three hands in turn.
 - **No written note is removed from a hand, no hand is deleted, and no unreadable text is discarded, until a question has been answered yes.** That's proved wherever the page saves a hand, deletes one or discards text. That the question shows the note, and that only typing changes a note's words, are only tested.
-- **The passes in doubt at a step** are exactly the uncontradicted ones of each smallest group of players that's short of tiles. However the hidden tiles lie, someone in that group passed falsely.
+- **The passes in doubt at a step** are exactly the uncontradicted ones of each smallest group of players that's short of tiles. However the hidden tiles lie, someone in that group passed falsely. If no group is short, some deal fits.
 - **The chart counts a cross as in doubt exactly when one of those passes gives it.** If no other pass that's still believed was false, every wrong cross is among them. That the page draws and names just those is only tested, at every step of three hands.
 - **A player's tiles are accepted exactly when they fit,** whole or not at all, and nobody else's are touched. The reason for a refusal is true. A link opens only if all its tiles fit, and saved tiles are known only if they do. No tile that was left was also played, or left with someone else. Reading the typed tiles, and that a sound link opens, are only tested.
+- **The tiles that are set apart** in a player's form are exactly those that were played, are South's or were given to another player. None is among tiles that would be accepted. That the form darkens them, and doesn't let them be tapped in, is only tested.
 - **There's a result exactly when the hand is over and all four are known,** and its pips, winners and points follow the rules below.
 - **A tile's real holder** is exactly whoever played it or is known to have had it left. Any other is called asleep exactly when all four are known. That this makes fifteen, and that the switch changes no cross or odds, are only tested.
 - Rounding shows 0% or 100% only when none or all of the counted deals agree.
 
-The claims are in site/src/rules/, and cover the calls that return. Those about asking first are in app.stet and review.stet, and rest on Stet's experimental model of a page. None covers what a view draws. Where a link or a saved hand is read, it's checked at run time that South has ten different tiles, and that each number is from 0 to 9.
+The claims are in site/src/rules/, and cover the calls that return. Those about asking first are in app.stet and review.stet, and rest on Stet's experimental model of a page. None covers what a view draws. Where a link or a saved hand is read, it's checked at run time that South has ten different tiles, and that each number is from 0 to 9. Before an average is given, it's checked that the count of deals isn't zero.
 
 These are only tested too:
 
-- That a group is found to be short whenever no deal fits its passes. That's compared with a search for a whole deal.
-- Gathering each step's doubts into the question marks on the list of moves, with the move that brought them on. That's compared with the same search.
+- Gathering each step's doubts into the question marks on the list of moves, with the move that brought them on. That's compared with a search for a whole deal.
 - The count of deals behind the odds, which is compared with a slow count.
 - That the other end is suggested exactly when it would let a refused tile be played. That's compared with a replay that has the play turned round.
 - That each hand opens from South with the switch off, and that the page leaves a seat whose tiles are no longer known.
@@ -97,7 +99,7 @@ These are only tested too:
 - Passes can leave players too few tiles to fill their hands, with no play to show which was false. Those passes get a question mark, as does the move that brought it on. Each player or group that's short gets its own flag, and a group isn't doubted if part of it is short without the rest. While a shortfall lasts, the chart shows the passes, with no counting or odds, and calls no tile certain.
 - A pass that's in doubt still crosses its player off, since most such crosses are true. A cross is marked as in doubt exactly when its pass is in doubt at the step that's showing. The key, the picked tile's reason and the tile's label for screen readers all say so.
 - In one column, as on a phone, the chart comes straight after the table, with its key after its tiles. Only the choice of seat, the entry of the next move and a notice of damage come between them.
-- Any names that the form accepts fit a phone that's 360 px wide. A long one wraps, or is cut short on the table and the chart.
+- Any names that the form accepts fit a phone that's 360 px wide. A long one wraps, or is cut short on the table and the chart. The pips cover neither the line of play nor anything else on the table.
 - The odds treat every deal that fits the evidence as equally likely. They read nothing into which tile a player chose.
 
 ## Working on it
@@ -107,7 +109,7 @@ These are only tested too:
     stet prove
     stet release        # writes site/dist, which any static host can serve from any folder
 
-In site/src/, rules/ has the game and the deductions, with no vars or views. They always see a hand from South, so another seat is shown by turning the table. review.stet has the state, and views/ draws it. words.stet has the English, and site/catalogs/es.json the Spanish, which no native speaker has checked.
+In site/src/, rules/ has the game and the deductions, with no vars or views. They always see a hand from South, so another seat is shown by turning the table. holding.stet has the pips, and extremes.stet and deals.stet have the search for a range's two ends and its proof. review.stet has the state, and views/ draws it. words.stet has the English, and site/catalogs/es.json the Spanish, which no native speaker has checked.
 
 The page uses Stet's look, data tables, dialogs, menus, tabs, toasts, tooltips, shortcuts and icons. It leaves out these:
 
