@@ -31,44 +31,55 @@ The page opens on one of two made-up hands, just before a disputed play.
 
 ## The rules that it keeps
 
+A *deal that fits* is a way that the hidden tiles could lie. Each hand has the right number of tiles, and nobody holds a number that they passed on, unless a play has already contradicted that pass.
+
+These limits apply to every rule below:
+
+- **The deductions believe the passes.** If a pass was false and no play has shown it yet, the real deal may not fit. Then a cross, a "certain" tile or a hidden hand's pips can be wrong, even when the pips are one number.
+- **Nothing that the page draws is proved.** The proofs are about what it works out. Tests read the page back, to check that it shows those answers.
+- **Reading and storing text are only tested.** That covers typed moves and tiles, links, saving, and what happens in a crash. Only tests show that a correct form or link is accepted.
+- **The proofs don't rule out a panic or a hang.** Those about asking first also rest on Stet's experimental model of a page.
+
+### The chart and the pips
+
 | Rule | What's proved | What's only tested |
 |-|-|-|
-| All fifty-five tiles are accounted for at every step. | From every seat, each tile is in exactly one place: played, in that seat's hand, or hidden. The hidden ones are just enough for the other three hands and the fifteen asleep. | The counts on the page, which are read back at every step of three hands from South. From the other seats they're compared with South's page, as below. |
-| A holder is ruled out only by evidence… | If the hidden tiles could lie some way, given the size of each hand and the passes not yet contradicted, then the chart crosses off no part of it. Such a pass does cross its player off both open numbers, and those are exactly the numbers listed as passed on. A pass that's given as the reason for a cross is such a pass, by that player, on a number of that tile. A tile that's called certain has that holder in every deal that fits. While passes are in doubt, none of them makes a tile certain. | That the chart crosses off, and calls certain, *all* that it could. It's compared with a search for a whole deal. |
-| …available at that point. | The chart at a step of a legal hand is made from the moves up to there, all of them and in order. It's the same whatever moves come after. | That the page draws that chart. At every step of three hands, the crosses, the rings, the table and one picked tile are read back, and compared with a page whose later moves have been taken back. *Number by number* is compared in that way for one hand. |
-| A play that contradicts an earlier pass is flagged along with that pass. | Both are flagged, for every such pair. So is a pass by a player who's known to have been left with a playable tile, and no other move gets that flag. The tiles that it names are exactly the playable ones that the player had left or went on to play. | That the page shows the flags, and that each leads to the other. |
-| A seat's chart, counts and odds are what that player would get as South. | A seat has a hand to replay exactly when its tiles are known. That hand has the same moves, all still legal, with the opener turned to match. It's dealt the ten tiles that the player laid or had left, and has nobody's turned-up tiles. Its chart at each step is the same whatever is entered for the others, so long as its own tiles still fit. | That the page draws that hand, with the right names, letters and colors. For one hand with passes in doubt, East's, North's and West's pages are each compared, at every third step and the last, with a page where that player was entered as South. |
-| A range of pips is as narrow as it can be. | Some deal that fits gives the player the fewest, some gives the most, and none goes beyond them. It's one number exactly when those agree, and "not known" exactly when the player has tiles and no deal fits. Whoever has gone out holds 0. | The average, which is compared with dealing the tiles in every way. Only its rounding is proved. That the page shows these figures is read back in the ticket's cases, and is part of the comparisons above, with later moves taken back and with each seat entered as South. |
-| The pips at the bottom are the sum of the tiles shown there. | They're the sum of the tiles in the showing seat's hand. Playing one leaves that sum, less the tile's two numbers. | That the page draws those tiles and those sums. The table is read back from all four seats, at every fourth step of one hand. |
-| Turned-up tiles are lost only when someone agrees. | Wherever the page saves a hand, each player's tiles are kept, or a question about clearing them was answered yes, or new ones were entered for that same player. The rule that picks which to clear picks exactly those that no longer fit. | That taking back and correcting use that rule, that the question shows the tiles, and that only the player's own form enters new ones. So is keeping them when saved text is damaged. |
+| All fifty-five tiles are accounted for at every step. | From every seat, each tile is in exactly one place: played, in that seat's hand, or hidden. The hidden ones are just enough for the other three hands and the fifteen asleep. | |
+| A holder is ruled out only by evidence. | If a deal that fits gives someone a tile, they aren't crossed off it. A pass crosses its player off both open numbers until a play contradicts it, and just those numbers are listed as passed on. The reason given for a cross is true. A tile that's called certain has that holder in every deal that fits. | That the chart crosses off, and calls certain, *all* that it could. |
+| The chart uses only what was known at that step. | It's made from all the moves up to there, in order. It's the same whatever moves come after. | |
+| A play that contradicts an earlier pass is flagged along with that pass. | Both are flagged, every time. If a player's tiles are known, so is each pass where they could have played, with exactly the tiles that they could have played. No other move gets that flag. | |
+| Passes that can't all be true are put in doubt. | They're the passes of each smallest group of players that's left too few tiles to fill its hands. Someone in that group did pass falsely, and if there's no such group, some deal fits. A cross is in doubt exactly when its pass is, and no tile is made certain by such a pass. If the only false passes still believed are those in doubt, every wrong cross is in doubt. | Which moves get a question mark in the list of moves. |
+| Another seat shows what that player would get as South. | A seat can be replayed exactly when its tiles are known. It has the same moves, all still legal, and the ten tiles that its player laid or had left. Other players' turned-up tiles don't change its chart, so long as its own still fit. | That everyone keeps their name, letter and color. That each hand opens from South with the switch off, and that the page leaves a seat whose tiles are no longer known. |
+| A range of pips is as narrow as it can be. | Some deal that fits gives a hidden hand the fewest, some gives it the most, and none goes beyond them. It's one number exactly when those agree, and "not known" exactly when no deal fits. Whoever has gone out holds 0, even then. | The average. Only its rounding is proved. |
+| The pips at the bottom are the sum of the tiles shown there. | They're the sum of the tiles in the showing seat's hand. Playing one leaves that sum, less the tile's two numbers. | Which plays are listed as possible. |
+| The odds treat every deal that fits as equally likely. | Rounding gives 0% or 100% only when none or all of the counted deals agree. | Counting the deals, and so the odds themselves. |
 
-These are proved too:
+### Moves and the result
 
-- **Each pass has the right seat and numbers.** The opener moves first, and the turn goes to the right. A play changes only the end that it's laid on, and a pass changes neither. A pass is recorded with the numbers that the plays before it left open.
-- **A move is refused exactly when it breaks the rules of play** in rules/laws.stet, and a hand ends exactly when someone has gone out or four have passed in a row.
-- **A hand from the form or a link has only legal moves,** and adding a move or taking one back keeps it so. That the page changes its moves in no other way isn't proved. A saved hand is found to be damaged exactly when it has an illegal move. Its replay stops just before the first, and no move is added to it.
-- **Each typed word that's accepted gives one move, in order,** with the tile or pass that it was read as. Splitting and reading the words, and which end the tile goes on, are only tested.
-- **The notebook replaces a hand exactly when it still has the one that the change was made from.** Neither that nor deleting a hand touches any other, and taking back a move removes only that move and its dispute. That the page passes the right hand is only tested.
-- **Once the saved hands have been told apart, each one opens or has its text kept,** whatever state the others are in. Saving or deleting a hand leaves that text alone, and discarding removes just the text that it's given. Telling the hands apart, reading one, and the file are only tested. The tests damage each letter of three hands in turn.
-- **No written note is removed from a hand, no hand is deleted, and no unreadable text is discarded, until a question has been answered yes.** That's proved wherever the page saves a hand, deletes one or discards text. That the question shows the note, and that only typing changes a note's words, are only tested.
-- **The passes in doubt at a step** are exactly the uncontradicted ones of each smallest group of players that's short of tiles. However the hidden tiles lie, someone in that group passed falsely. If no group is short, some deal fits.
-- **The chart counts a cross as in doubt exactly when one of those passes gives it.** If no other pass that's still believed was false, every wrong cross is among them. That the page draws and names just those is only tested, at every step of three hands.
-- **A player's tiles are accepted exactly when they fit,** whole or not at all, and nobody else's are touched. The reason for a refusal is true. A link opens only if all its tiles fit, and saved tiles are known only if they do. No tile that was left was also played, or left with someone else. Reading the typed tiles, and that a sound link opens, are only tested.
-- **The tiles that are set apart** in a player's form are exactly those that were played, are South's or were given to another player. None is among tiles that would be accepted. That the form darkens them, and doesn't let them be tapped in, is only tested.
-- **There's a result exactly when the hand is over and all four are known,** and its pips, winners and points follow the rules below.
-- **A tile's real holder** is exactly whoever played it or is known to have had it left. Any other is called asleep exactly when all four are known. That this makes fifteen, and that the switch changes no cross or odds, are only tested.
-- Rounding shows 0% or 100% only when none or all of the counted deals agree.
+| Rule | What's proved | What's only tested |
+|-|-|-|
+| Each pass has the right player and numbers. | The opener moves first, and the turn goes to the right. A play changes only the end that it's laid on. A pass is recorded with the numbers that were open. | |
+| Only an impossible move is refused. | A move is refused exactly when the hand is over, it's an opening pass, or its tile is already down, doesn't match the line, or can't be that player's given South's hand. The hand is over exactly when someone has gone out or four have passed in a row. | The reason that's given, and the hint about the other end. |
+| A hand has only legal moves. | That's so of a hand from the form or a link, and after adding a move or taking one back. Each typed word gives one move, in order. A saved hand is called damaged exactly when it has an illegal move. Its replay then stops just before that move, and no move can be added. | Which end a typed tile goes on. No proof says that the page changes moves in no other way. |
+| A player's turned-up tiles are accepted exactly when they fit. | They're entered whole or not at all, and nobody else's are touched. The reason for a refusal is true. Tiles from a link or a saved hand count as known only if they fit. No tile that was left was also played, or left with someone else. | |
+| Tiles that can't be a player's are set apart in their form. | They're exactly those that were played, are South's or were given to another player. None of them would be accepted. | That they can't be tapped in. |
+| A finished hand is scored by the rules under "Turned-up tiles". | There's a result exactly when the hand is over and all four players' tiles are known. Its pips are the sums of those tiles. Given how the hand ended, its winners and points are right. | Telling how it ended: who went out, or that it was blocked. |
+| A tile's real holder is whoever played it or had it left. | That's so for every tile. Any other tile is called asleep exactly when all four players' tiles are known. | That this makes fifteen, and that the switch changes no cross or odds. |
 
-The claims are in site/src/rules/, and cover the calls that return. Those about asking first are in app.stet and review.stet, and rest on Stet's experimental model of a page. None covers what a view draws. Where a link or a saved hand is read, it's checked at run time that South has ten different tiles, and that each number is from 0 to 9. Before an average is given, it's checked that the count of deals isn't zero.
+### Saved work
 
-These are only tested too:
+| Rule | What's proved | What's only tested |
+|-|-|-|
+| A change to one hand costs nothing else. | A change is saved only if the saved hand is still the one that it was made from. Deleting makes no such check. Neither touches another hand. Taking back a move removes only that move and its dispute. Clearing tiles has its own rule, below. | That the change goes to the hand that was showing, and that disputing or settling one play leaves the other disputes alone. |
+| Notes and hands are lost only when someone agrees. | No written note is removed, no hand is deleted and no unreadable text is discarded until a question has been answered yes. | That the question is about the right thing, and that only typing changes a note's words. Asking before an unsaved form or typed moves are lost. |
+| Turned-up tiles are lost only when someone agrees. | When a hand is saved, each player's tiles are kept, unless a question was answered yes or new ones were entered for that player. The rule that picks which to clear picks exactly those that no longer fit. | That taking back and correcting use that rule, that the question shows the tiles, and that only the player's own form enters new ones. |
+| Damage to one saved hand never costs another. | Once the saved text has been split into hands, each one opens or has its text kept. That text stays until it's discarded, and discarding removes only what was offered. | Splitting the text, reading each hand with all its moves, notes and tiles, and the file that's offered. |
 
-- Gathering each step's doubts into the question marks on the list of moves, with the move that brought them on. That's compared with a search for a whole deal.
-- The count of deals behind the odds, which is compared with a slow count.
-- That the other end is suggested exactly when it would let a refused tile be played. That's compared with a replay that has the play turned round.
-- That each hand opens from South with the switch off, and that the page leaves a seat whose tiles are no longer known.
-- That disputing or settling one play leaves the other disputes alone, and that a link opens its hand as it was sent, even beside a kept hand with the same moves.
-- That typed moves and links are read as they were meant, saving, asking before a form or typed moves are lost, and all that's drawn.
+The tests compare the chart, the question marks, the odds and the average with slow searches through the deals. They compare a rewound page with one whose later moves were taken back, and each seat's page with one where that player was entered as South. They also damage each letter of three saved hands in turn.
+
+Three things are checked as the page runs: that South has ten different tiles in a link or a saved hand, that each number there is from 0 to 9, and that some deal was counted before an average is given.
+
+The claims are in site/src/rules/, apart from those about asking first, which are in app.stet and review.stet.
 
 ## Pips
 
