@@ -37,7 +37,7 @@ These limits apply to every rule below:
 
 - **The deductions believe the passes.** If a pass was false and no play has shown it yet, the real deal may not fit. Then a cross, a "certain" tile or a hidden hand's pips can be wrong, even when the pips are one number.
 - **Nothing that the page draws is proved.** The proofs are about what it works out. Tests read the page back, to check that it shows those answers.
-- **Reading and storing text are only tested.** That covers typed moves and tiles, links, saving, and what happens in a crash. Only tests show that a correct form or link is accepted.
+- **Reading and storing text are only tested.** That covers typed moves and tiles, links, saving, and what happens in a crash. Only tests show that a correct form is accepted, and that a link opens its hand as it was sent, even beside a kept hand with the same moves.
 - **The proofs don't rule out a panic or a hang.** Those about asking first also rest on Stet's experimental model of a page.
 
 ### The chart and the pips
@@ -48,7 +48,7 @@ These limits apply to every rule below:
 | A holder is ruled out only by evidence. | If a deal that fits gives someone a tile, they aren't crossed off it. A pass crosses its player off both open numbers until a play contradicts it, and just those numbers are listed as passed on. The reason given for a cross is true. A tile that's called certain has that holder in every deal that fits. | That the chart crosses off, and calls certain, *all* that it could. |
 | The chart uses only what was known at that step. | It's made from all the moves up to there, in order. It's the same whatever moves come after. | |
 | A play that contradicts an earlier pass is flagged along with that pass. | Both are flagged, every time. If a player's tiles are known, so is each pass where they could have played, with exactly the tiles that they could have played. No other move gets that flag. | |
-| Passes that can't all be true are put in doubt. | They're the passes of each smallest group of players that's left too few tiles to fill its hands. Someone in that group did pass falsely, and if there's no such group, some deal fits. A cross is in doubt exactly when its pass is, and no tile is made certain by such a pass. If the only false passes still believed are those in doubt, every wrong cross is in doubt. | Which moves get a question mark in the list of moves. |
+| Passes that can't all be true are put in doubt. | They're the uncontradicted passes of each smallest group of players that's left too few tiles to fill its hands. Someone in that group did pass falsely, and if there's no such group, some deal fits. A cross is in doubt exactly when its pass is, and no tile is made certain by such a pass. If the only false passes still believed are those in doubt, every wrong cross is in doubt. | Which moves get a question mark in the list of moves. |
 | Another seat shows what that player would get as South. | A seat can be replayed exactly when its tiles are known. It has the same moves, all still legal, and the ten tiles that its player laid or had left. Other players' turned-up tiles don't change its chart, so long as its own still fit. | That everyone keeps their name, letter and color. That each hand opens from South with the switch off, and that the page leaves a seat whose tiles are no longer known. |
 | A range of pips is as narrow as it can be. | Some deal that fits gives a hidden hand the fewest, some gives it the most, and none goes beyond them. It's one number exactly when those agree, and "not known" exactly when no deal fits. Whoever has gone out holds 0, even then. | The average. Only its rounding is proved. |
 | The pips at the bottom are the sum of the tiles shown there. | They're the sum of the tiles in the showing seat's hand. Playing one leaves that sum, less the tile's two numbers. | Which plays are listed as possible. |
@@ -64,7 +64,7 @@ These limits apply to every rule below:
 | A player's turned-up tiles are accepted exactly when they fit. | They're entered whole or not at all, and nobody else's are touched. The reason for a refusal is true. Tiles from a link or a saved hand count as known only if they fit. No tile that was left was also played, or left with someone else. | |
 | Tiles that can't be a player's are set apart in their form. | They're exactly those that were played, are South's or were given to another player. None of them would be accepted. | That they can't be tapped in. |
 | A finished hand is scored by the rules under "Turned-up tiles". | There's a result exactly when the hand is over and all four players' tiles are known. Its pips are the sums of those tiles. Given how the hand ended, its winners and points are right. | Telling how it ended: who went out, or that it was blocked. |
-| A tile's real holder is whoever played it or had it left. | That's so for every tile. Any other tile is called asleep exactly when all four players' tiles are known. | That this makes fifteen, and that the switch changes no cross or odds. |
+| A tile's real holder is named when it's known. | It's exactly whoever played it, or is known to have had it left. Any other tile is called asleep exactly when all four players' tiles are known. | That this makes fifteen, and that the switch changes no cross or odds. |
 
 ### Saved work
 
