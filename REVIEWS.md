@@ -36,3 +36,39 @@ None of these is counted as a bug. I saw each one.
 ### What's called proved
 
 README.md said that a result's winners and points are proved. But no claim says who went out. In a scratch copy, I made `Position.ending` name the next seat, which gives the hand to the wrong side, and all 140 claims were still proved. The committed code is right, and tests check it. README.md now says that this part is only tested.
+
+## 2027-01-08, at 4b32366
+
+A second review of the same code, which looked where the first didn't. I tried the released page in Chromium, from a folder on a static server. The first review's two bugs haven't been fixed, and aren't repeated here.
+
+- I replayed 51 random hands, honest and with false passes, at all 2,020 of their steps, each from one of the four seats. A separate model checked *Number by number*, one picked tile's odds at each step, the real holders, the rings, what each move is said to reveal, and the passes that a dispute cites. The line of play was checked for matching halves and overlaps. All agreed.
+- Hands, notes and links from three earlier builds still open. A saved text that's cut short keeps its whole hands, and gets its notice. With 1,500 hands saved, a letter of a note takes about 0.2 seconds.
+- No saved hand was lost in a crash that was followed by several tabs at once, a slow start or a second crash, or that came after the clock had been changed.
+- I also tried the keyboard in menus and forms, Escape many times over, composed accents, odd names and typed moves, links between the two languages, the Replay button, full and blocked storage, touch screens, printing, and dark and high-contrast colors.
+
+### Bugs
+
+Both are in how the chart is drawn. I found no wrong deduction or figure.
+
+**1. A printed chart has no crosses, and looks like the opposite of what's known.**
+
+- Input: Open the page, which shows "El tranque del sábado" at move 24. Print it to PDF with "Background graphics" off, as it is by default.
+- Right answer: The same holders are crossed off as on the screen, since SPEC.md says that the chart crosses them off at every step. Under the 0-0, E stands and N, W and z are crossed off, because that tile is certainly Chucho's.
+- What happened: No letter under any tile has a cross. The holders that are still possible are pale gray, and those that are ruled out are darker. So under the 0-0, Chucho's E looks faded out, and N, W and z stand. The key's two samples differ only in that same shade and weight. With background graphics on, the chart is right.
+
+**2. In high-contrast mode, the chart has no crosses.**
+
+- Input: Open the same page with forced colors on, as under a Windows contrast theme. I used Chromium's emulation of `forced-colors: active`, both light and dark.
+- Right answer: As in bug 1.
+- What happened: Every hidden tile shows "E N W z" in one color, with nothing crossed off. The only difference is that a possible holder is bold, in letters about 10 px high. The rings for what the latest move changed are gone too, as are the tiles' backs on the table. In the list of moves, the current one can't be read, since it's white on pale or black on dark.
+
+### For the owner to decide
+
+None of these is counted as a bug. I saw each one.
+
+- **Should two links that are opened together both be kept?** Open two Share links in two tabs at once, as "Open all" on a folder of bookmarks would. One hand is dropped with no notice. Its tab shows "El tranque del sábado", and the link is gone from its address. That happened in all 12 tries with the tabs started 0 or 20 ms apart, in 4 of 6 at 50 ms, and in none of 6 at 100 ms. With three at once, two were dropped. README.md names this gap for saves "within a few milliseconds", but here one action is enough to hit it.
+- **Should the page ask before a reload loses a hand that it couldn't save?** Fill the browser's storage, and enter a new hand. A notice says that it couldn't be saved, but the hand opens and takes moves like any other. A reload then loses it unasked, though a half-filled form does get a question. With storage blocked, pressing "Español" does the same.
+- **Should a dispute follow its tile to another player?** South has 3-0 3-2 4-0 4-4 5-5 6-6 8-2 9-4 9-7 9-9 and opens, the moves are `99 91 11 17 94 77`, and East's 7-7 has a dispute and a note. Correct the moves to `99 91 11 17 94 45 77`. The dispute and its note are now against North's play, and nothing says so.
+- **Is the slider wide enough at 360 px?** On a touch screen of that width it's 34 px long, handle included. Dragging it a pixel at a time reached 20 of the first sample's 49 steps. The buttons reach them all, and so does the slider at 390 px.
+- **Should a picked tile's odds come into view?** On a phone that's held sideways, at 740 by 360, pick the 9-8. The tile gets a frame, but its odds open above the top of the screen, and no scrolling shows both. On an upright phone they stay in view.
+- **Should Share warn about a damaged hand?** If a saved hand has an illegal move, Share gives a link as usual. Whoever follows it is told that the link is "damaged or cut short", and gets none of the hand.
