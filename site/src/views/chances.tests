@@ -1,5 +1,6 @@
 import test_tabs { BrowserTab, css, open_tab }
-import ../rules/games { omaras_choice }
+import ../rules/draft { Draft }
+import ../rules/games { nines, omaras_choice, tiles, turned_up }
 import ../steps { open_nines, open_record }
 
 with test_tabs
@@ -50,4 +51,21 @@ test "each choice has the pips that it would leave in the hand" {
 test "a tile that fits both ends leaves the same pips on either" {
   // South had 135, and has laid the 9-5. The 9-3 fits both the nine and the three.
   expect pips_left(open_nines("95 55 53 p"), ["9-3", "3-9"]) == ["109", "109"]
+}
+
+test "the opening play is marked as chosen, whichever way round it was typed" {
+  (moves, chosen) = each(("49 91 p p", "9-4"), ("94 91 p p", "9-4"), ("03 31", "3-0"))
+  tab = open_record(Draft { picked: tiles("30 32 40 44 55 66 82 94 97 99"), moves }.finish())
+  tab.type("Move", "0")
+  expect tab.texts(css(".choice .badge")) == ["chosen"]
+  expect tab.attribute(css(".choice:has(.badge) svg"), "aria-label") == chosen
+}
+
+test "so is another player's opening play, from their seat" {
+  record =
+    Draft { picked: tiles(nines), opener: :east, moves: "{each("25", "52")} p p p p" }.finish()
+  tab = open_record(turned_up(record, east: "00 10 11 20 21 22 30 31 32"))
+  tab.click("East's seat")
+  expect tab.texts(css(".choice .badge")) == ["chosen"]
+  expect tab.attribute(css(".choice:has(.badge) svg"), "aria-label") == "5-2"
 }
