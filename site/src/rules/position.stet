@@ -178,6 +178,19 @@ pub fn Position.plays(self) -> List<Laid> {
   plays.filter(laid => @refusal(:play(laid)) is none)
 }
 
+pub fn Position.is_same_play(self, one: Laid, other: Laid) -> Bool {
+  // Two legal plays are the same exactly when they lay the same tile and leave the same numbers
+  // open.
+  claim if @refusal(:play(one)) is none and @refusal(:play(other)) is none {
+    left_open = ends_after(@ends, other)
+    result
+      == (one.tile() == other.tile()
+        and shows(ends_after(@ends, one), left_open.left, left_open.right))
+  }
+
+  one == other
+}
+
 pub fn Position.make(edit self, move: Move) fails Refusal {
   claim fails == (old @refusal(move) is not none)
   claim if fails { identical(self, old self) }

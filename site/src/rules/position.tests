@@ -1,3 +1,5 @@
+import ./games { play_out }
+
 // South holds every nine.
 fn nines(opener: Seat) -> Position { Position(full_set()[45..], opener) }
 
@@ -56,4 +58,14 @@ test "the hand ends when a seat lays its tenth tile" {
 
   expect position.ending() == :went_out(:east)
   expect position.refusal(:pass) == :hand_is_over
+}
+
+test "each play that's made is the same as exactly one of those that were listed" (seed: u32) {
+  game = play_out(seed)
+  for at, move in game.moves {
+    :play(made) = move else continue
+    before = game.positions[at]
+    expect before.plays().filter(laid => before.is_same_play(made, laid)).map(laid => laid.tile())
+      == [made.tile()]
+  }
 }

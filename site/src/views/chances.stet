@@ -117,7 +117,8 @@ pub view Choices() {
 view Choice(laid: Laid) {
   <span class="choice">
     <Domino left={laid.inner} right={laid.outer}/>
-    if review.record.moves.get(review.step) == :play(laid) {
+    if review.record.moves.get(review.step) is some(:play(made))
+        and review.position.is_same_play(made, laid) {
       <span class="badge">{say(:chosen)}</span>
     }
   </span>
