@@ -59,6 +59,7 @@ These limits apply to every rule below:
 | Rule | What's proved | What's only tested |
 |-|-|-|
 | Each pass has the right player and numbers. | The opener moves first, and the turn goes to the right. A play changes only the end that it's laid on. A pass is recorded with the numbers that were open. | |
+| The play that was made is marked "chosen", and no other. | Two legal plays count as the same exactly when they lay the same tile and leave the same numbers open. So an opening tile is one play, whichever way it was typed. | That the play is listed, once. |
 | Only an impossible move is refused. | A move is refused exactly when the hand is over, it's an opening pass, or its tile is already down, doesn't match the line, or can't be that player's given South's hand. The hand is over exactly when someone has gone out or four have passed in a row. | The reason that's given, and the hint about the other end. |
 | A hand has only legal moves. | That's so of a hand from the form or a link, and after adding a move or taking one back. Each typed word gives one move, in order. A saved hand is called damaged exactly when it has an illegal move. Its replay then stops just before that move, and no move can be added. | Which end a typed tile goes on. No proof says that the page changes moves in no other way. |
 | A player's turned-up tiles are accepted exactly when they fit. | They're entered whole or not at all, and nobody else's are touched. The reason for a refusal is true. Tiles from a link or a saved hand count as known only if they fit. No tile that was left was also played, or left with someone else. | |

@@ -188,7 +188,7 @@ pub fn Position.is_same_play(self, one: Laid, other: Laid) -> Bool {
         and shows(ends_after(@ends, one), left_open.left, left_open.right))
   }
 
-  one == other
+  if @ends is none { one.tile() == other.tile() } else { one == other }
 }
 
 pub fn Position.make(edit self, move: Move) fails Refusal {
