@@ -1,6 +1,6 @@
-import test_tabs { css, open_tab, wait }
+import test_tabs { BrowserTab, css, open_tab, wait }
 import ./rules/games { saturday }
-import ./steps { open_at_end }
+import ./steps { choose_hand, open_at_end }
 
 with test_tabs
 
@@ -97,6 +97,46 @@ test "the page can be read in Spanish, and back in English" {
 
   tab.click("English")
   expect tab.is_visible("New hand")
+}
+
+// The hand, the step and the player at the bottom.
+fn whereabouts(tab: BrowserTab) -> List<Text> {
+  ["#hands", ".counter", ".player[data-side=south] b"].flat_map(part => tab.texts(css(part)))
+}
+
+const by_tile = "[role=tab]:first-child"
+const by_number = "[role=tab]:last-child"
+
+test "changing language keeps the hand, the step, the seat, the switch and the chart" {
+  set_time_limit(120s)
+  tab = open_tab("/")
+  choose_hand(tab, "El pase de Lázaro")
+  tab.type("Move", "8")
+  for button in ["Lázaro's seat", "Show who really held it"] { tab.click(button) }
+  for language in ["Español", "English"] {
+    tab.click(css(by_number))
+    tab.click(language)
+    expect whereabouts(tab) == ["El pase de Lázaro", "8 / 44", "Lázaro"]
+    expect tab.count(css(".numbers")) == 1
+    tab.click(css(by_tile))
+    expect tab.is_checked(css(".reveal input"))
+  }
+
+  choose_hand(tab, "El tranque del sábado")
+  expect whereabouts(tab) == ["El tranque del sábado", "24 / 48", "Caridad"]
+  expect not tab.is_checked(css(".reveal input"))
+}
+
+test "changing language keeps this tab's hand, and a reload opens the last one that was picked" {
+  tab = open_tab("/")
+  choose_hand(tab, "El pase de Lázaro")
+  tab.type("Move", "8")
+  choose_hand(open_tab("/"), "El tranque del sábado")
+  tab.click("Español")
+  expect whereabouts(tab) == ["El pase de Lázaro", "8 / 44", "Yamilé"]
+
+  tab.reload()
+  expect whereabouts(tab) == ["El tranque del sábado", "24 / 48", "Caridad"]
 }
 
 test "nothing that's done at random breaks a hand whose tiles are turned up" {

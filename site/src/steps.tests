@@ -91,3 +91,8 @@ pub fn shared_address(tab: BrowserTab) -> Text {
   tab.click(css("dialog button", text: "Close"))
   "/#{packed}"
 }
+
+pub fn choose_hand(tab: BrowserTab, title: Str) {
+  tab.click(css("#hands"))
+  tab.click(css("[role=menuitemradio]", text: title))
+}
