@@ -139,6 +139,42 @@ test "changing language keeps this tab's hand, and a reload opens the last one t
   expect whereabouts(tab) == ["El tranque del sábado", "24 / 48", "Caridad"]
 }
 
+type Ordinal = Int where 0 <= it < 60
+type Look = hand(Ordinal) | step(Ordinal) | seat(Ordinal) | switch | chart | other_tab(Ordinal)
+type Looks = List<Look> where it.size <= 8
+
+// Presses one of the buttons that match, counting round if there are too few.
+fn press_one(tab: BrowserTab, buttons: Str, ordinal: Int) {
+  at = ordinal % tab.count(css(buttons))
+  tab.click(css(":nth-child({at + 1} of {buttons})"))
+}
+
+fn Look.make(self, tab: BrowserTab, other: BrowserTab) {
+  match self {
+    :hand(ordinal) | :other_tab(ordinal) => {
+      chooser = if self is :hand(_) { tab } else { other }
+      chooser.click(css("#hands"))
+      press_one(chooser, "[role=menuitemradio]", ordinal)
+    }
+    :step(ordinal) => tab.type("Move", "{ordinal % 45}")
+    :seat(ordinal) => press_one(tab, ".offered button", ordinal)
+    :switch => for part in [by_tile, ".reveal input"] { tab.click(css(part)) }
+    :chart => tab.click(css("[role=tab][aria-selected=false]"))
+  }
+}
+
+test "wherever someone is, the other language and back leaves the page as it was" (looks: Looks) {
+  set_time_limit(120s)
+  (tab, other) = (open_at_end(saturday()), open_tab("/", browser: "club"))
+  for look in looks { look.make(tab, other) }
+
+  (place, shown) = (whereabouts(tab), tab.screen().lines()[1..].join("\n"))
+  tab.click("Español")
+  expect whereabouts(tab) == place
+  tab.click("English")
+  expect tab.screen().lines()[1..].join("\n") == shown
+}
+
 test "nothing that's done at random breaks a hand whose tiles are turned up" {
   set_time_limit(120s)
   tab = open_at_end(saturday())
