@@ -16,6 +16,7 @@ The page opens on one of two made-up hands, just before a disputed play.
 - **Turn up the tiles** at the last step of a hand that's over. Tap or type what East, North and West had left, and correct or clear it later. With all four known, that step shows the pips, the winners and their points.
 - **Change seat** to replay the hand as any player whose tiles are known saw it. A dispute offers its player's seat.
 - **Show who really held it** marks each hidden tile's real holder, beside the crosses.
+- **Change language** with *Español* or *English*. That keeps this tab's hand, step, seat and switch, and which chart is showing.
 - **Share** gives a link with the whole hand inside. Otherwise hands stay in the browser.
 
 ## Keeping people's work
@@ -99,7 +100,7 @@ The claims are in site/src/rules/, apart from those about asking first, which ar
 - Tiles that prove a pass false are accepted, and the hand is scored as played. Each pass by a player whose tiles are known, and who could have played, is flagged with the playable tiles, from every seat.
 - A seat's chart, counts and odds are exactly those of a hand entered with that player as South. Nobody else's turned-up tiles change them, even at the last step, and nor does the switch.
 - The seat that's showing is at the bottom, and everyone keeps their name, letter and color. Changing seat keeps the step. Disputes and notes are shared by all seats, and the form always has South's tiles.
-- Each hand opens from South, with the switch off. A correction keeps the seat and the switch. If the seat's tiles are no longer known, the page goes back to South and stays there.
+- Each hand opens from South, with the switch off. A correction keeps the seat and the switch, as does changing language. If the seat's tiles are no longer known, the page goes back to South and stays there.
 - A hidden tile's real holder is whoever later played it or had it left. Any other is asleep once all four are known, and "not known" until then.
 - If a saved hand is damaged so that a player's tiles don't fit, the page says so, and neither uses nor shares them. They're kept until someone corrects or clears them.
 

@@ -6,6 +6,7 @@ import widgets/tabs
 import widgets/toasts
 import widgets/tooltips
 import ./review
+import ./rules/bookmark { Lens }
 import ./rules/notebook { Notebook }
 import ./rules/record { Record }
 import ./views/board { Board }
@@ -88,25 +89,23 @@ view Page() {
 
 // Each language has its own document. A static host goes by its name, and Stet's by the query.
 view OtherLanguage() {
+  place = bookmark.pack(review.place)
+
   if locale.language() == "es" {
-    <a href="index.html?lang=en" lang="en" rel="external">"English"</a>
+    <a href="./index.html?lang=en#{place}" lang="en" rel="external">"English"</a>
   } else {
-    <a href="index.es.html?lang=es" lang="es" rel="external">"Español"</a>
+    <a href="./index.es.html?lang=es#{place}" lang="es" rel="external">"Español"</a>
   }
 }
 
-type Lens = tiles | numbers
-
 view Knowledge() {
-  var lens = Lens.tiles
-
   <section class="panel knowledge">
     <tabs.Tabs
       id="lens"
       aria-label={say(:chart)}
       items={Lens.all}
-      selected={@lens}
-      on.select={@lens = value}
+      selected={review.lens}
+      on.select={review.pick_lens(value)}
     >
       view label(tab) {
         {say(if tab == :tiles { :by_tile } else { :by_number })}
@@ -114,7 +113,7 @@ view Knowledge() {
     </tabs.Tabs>
     <Ledger/>
     <tabs.Panel id="lens" class="lens">
-      if @lens == :tiles { <TileChart/> } else { <Numbers/> }
+      if review.lens == :tiles { <TileChart/> } else { <Numbers/> }
     </tabs.Panel>
   </section>
 }

@@ -1,6 +1,7 @@
 import test_tabs { BrowserTab, css, open_tab, wait }
 import ./rules/games { saturday }
-import ./steps { choose_hand, open_at_end }
+import ./rules/record { Record }
+import ./steps { choose_hand, open_at_end, open_record, shared_address }
 
 with test_tabs
 
@@ -139,38 +140,36 @@ test "changing language keeps this tab's hand, and a reload opens the last one t
   expect whereabouts(tab) == ["El tranque del sábado", "24 / 48", "Caridad"]
 }
 
-type Ordinal = Int where 0 <= it < 60
-type Look = hand(Ordinal) | step(Ordinal) | seat(Ordinal) | switch | chart | other_tab(Ordinal)
-type Looks = List<Look> where it.size <= 8
-
-// Presses one of the buttons that match, counting round if there are too few.
-fn press_one(tab: BrowserTab, buttons: Str, ordinal: Int) {
-  at = ordinal % tab.count(css(buttons))
-  tab.click(css(":nth-child({at + 1} of {buttons})"))
+test "a link that's shared after changing language opens its hand afresh" {
+  tab = open_at_end(saturday())
+  for button in ["Chucho's seat", "Español", "English"] { tab.click(button) }
+  tab.visit(shared_address(tab))
+  expect whereabouts(tab) == ["El tranque del sábado", "24 / 48", "Caridad"]
 }
 
-fn Look.make(self, tab: BrowserTab, other: BrowserTab) {
-  match self {
-    :hand(ordinal) | :other_tab(ordinal) => {
-      chooser = if self is :hand(_) { tab } else { other }
-      chooser.click(css("#hands"))
-      press_one(chooser, "[role=menuitemradio]", ordinal)
-    }
-    :step(ordinal) => tab.type("Move", "{ordinal % 45}")
-    :seat(ordinal) => press_one(tab, ".offered button", ordinal)
-    :switch => for part in [by_tile, ".reveal input"] { tab.click(css(part)) }
-    :chart => tab.click(css("[role=tab][aria-selected=false]"))
-  }
+test "a place in a hand that has since been deleted is ignored" {
+  tab = open_at_end(saturday())
+  tab.click("Chucho's seat")
+  address = tab.attribute("Español", "href") else panic("the link has no address")
+  for button in ["Delete this hand", "Delete"] { tab.click(button) }
+  tab.visit("/{address}")
+  expect whereabouts(tab) == ["El tranque del sábado", "24 / 48", "Caridad"]
+  expect tab.count(css(".toast")) == 0
 }
 
-test "wherever someone is, the other language and back leaves the page as it was" (looks: Looks) {
+test "wherever someone is, the other language and back leaves the page as it was" {
   set_time_limit(120s)
-  (tab, other) = (open_at_end(saturday()), open_tab("/", browser: "club"))
-  for look in looks { look.make(tab, other) }
+  (step, player) = each((0, "Caridad"), (13, "Chucho"), (37, "Ibrahim"), (48, "Omara"))
+  tab = open_record(Record { ..saturday(), title: "Domingo" })
+  tab.type("Move", "{step}")
+  tab.click("{player}'s seat")
+  if each(false, true) { tab.click("Show who really held it") }
+  tab.click(css(each(by_tile, by_number)))
+  choose_hand(open_tab("/", browser: "club"), "El pase de Lázaro")
 
-  (place, shown) = (whereabouts(tab), tab.screen().lines()[1..].join("\n"))
+  shown = tab.screen().lines()[1..].join("\n")
   tab.click("Español")
-  expect whereabouts(tab) == place
+  expect whereabouts(tab) == ["Domingo", "{step} / 48", player]
   tab.click("English")
   expect tab.screen().lines()[1..].join("\n") == shown
 }

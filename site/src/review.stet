@@ -7,6 +7,7 @@ import storage
 import uuid
 import widgets/dialog
 import widgets/toasts
+import ./rules/bookmark { Bookmark, Lens }
 import ./rules/news { News }
 import ./rules/notation
 import ./rules/notebook { Notebook }
@@ -48,6 +49,10 @@ pub live showdown = @record.showdown()
 
 var wanted_viewer = Seat.south
 pub var shows_real_holders = false
+pub var lens = Lens.tiles
+
+// The hand that the seat and the switch were set for.
+var viewed_id = @id
 
 pub live viewer = if @showdown.knows(@wanted_viewer) { @wanted_viewer } else { Seat.south }
 pub live turned = @record.seen_from(@viewer) else panic("the viewer's tiles are known")
@@ -61,12 +66,13 @@ task leave_unknown_seat {
 
 // Another tab can change which hand is open here, by deleting one.
 task start_each_hand_afresh {
-  restart on @id
+  run while @viewed_id != @id
 
   reset_view()
 }
 
 fn reset_view() {
+  @viewed_id = @id
   @wanted_viewer = :south
   @shows_real_holders = false
 }
@@ -74,6 +80,8 @@ fn reset_view() {
 pub fn take_seat(player: Seat) { @wanted_viewer = player }
 
 pub fn show_real_holders(is_on: Bool) { @shows_real_holders = is_on }
+
+pub fn pick_lens(picked: Lens) { @lens = picked }
 
 pub live last_position = @turned.last_position()
 pub live last_step = @last_position.turns.size
@@ -123,9 +131,22 @@ pub fn go_to(wanted: Int) {
   @wanted_step = wanted.clamp(0, @last_step)
 }
 
+pub live place = Bookmark { hand_id: @id, step: @step, viewer: @viewer, shows_real_holders: @shows_real_holders, lens: @lens }
+
+// Unlike opening a hand, this saves nothing, so it doesn't change which hand a reload opens.
+pub fn resume(marked: Bookmark) {
+  if not @hands.has(marked.hand_id) { return }
+  @wanted_id = marked.hand_id
+  @viewed_id = marked.hand_id
+  @wanted_viewer = marked.viewer
+  @shows_real_holders = marked.shows_real_holders
+  @lens = marked.lens
+  go_to(marked.step)
+}
+
 pub fn open(chosen: Str) {
-  reset_view()
   show(chosen)
+  reset_view()
 }
 
 fn show(chosen: Str) {

@@ -4,6 +4,7 @@ import router
 import widgets/dialog
 import widgets/toasts
 import ../review
+import ../rules/bookmark
 import ../rules/link
 import ../words { say }
 
@@ -14,11 +15,13 @@ task open_link {
   if packed.is_empty() { return }
   if link.unpack(packed) is some(record) {
     review.receive(record)
+  } else if bookmark.unpack(packed) is some(place) {
+    review.resume(place)
   } else {
     toasts.show(say(:bad_link), kind: :error, duration: 0s)
   }
 
-  // Otherwise a reload would bring back the hand as it was sent, over any later changes.
+  // Otherwise a reload would bring back the hand or the place as it was, over any later changes.
   router.replace("#")
 }
 
