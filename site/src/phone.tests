@@ -1,5 +1,5 @@
 // Whatever the players are called, the page has to fit a phone.
-import test_tabs { BrowserTab, css }
+import test_tabs { BrowserTab, css, open_blank_tab }
 import ./rules/games {
   nines_record, north_is_doubted, others_are_heavy, saturday, turned_up, two_are_short,
 }
@@ -178,4 +178,37 @@ test "on a phone the notice of a damaged hand stays above the chart" {
   saved = tab.stored(:unsent, "notebook") else panic("nothing was saved")
   tab.store(:unsent, "notebook", saved.replace(`"inner":5,"outer":3`, `"inner":4,"outer":3`))
   expect tab.bounding_box(css(".replay > .danger")).y < tab.bounding_box(css(".knowledge")).y
+}
+
+fn open_on_touch_screen(width: Int, is_spanish: Bool) -> BrowserTab {
+  tab = open_blank_tab()
+  tab.add_touch_screen()
+  tab.visit("/")
+  if is_spanish { tab.click("Español") }
+  tab.resize(width, 800)
+  tab
+}
+
+const slider = ".transport input"
+
+test "on a touch phone, dragging the slider reaches every step" {
+  set_time_limit(240s)
+  tab = open_on_touch_screen(360, each(false, true))
+  box = tab.bounding_box(css(slider))
+  var reached = Set<Text>()
+  tab.point_at(css(slider), 1.0, box.height / 2.0)
+  tab.pointer_down()
+  for x in 1..box.width.to_int_clamped(0, 360) {
+    tab.point_at(css(slider), F64(x), box.height / 2.0)
+    reached.add(tab.value(css(slider)))
+  }
+
+  expect reached.size == 49
+}
+
+test "on a touch phone, the menu's button shows which hand is open" {
+  set_time_limit(120s)
+  tab = open_on_touch_screen(360, each(false, true))
+  expect tab.texts(css("#hands .title")) == ["El tranque del sábado"]
+  expect not tab.overflows_horizontally(css("#hands .title"))
 }
