@@ -3,6 +3,7 @@ import test_tabs { BrowserTab, css, open_blank_tab }
 import ./rules/games {
   nines_record, north_is_doubted, others_are_heavy, saturday, turned_up, two_are_short,
 }
+import ./rules/link
 import ./rules/record { Record }
 import ./rules/samples
 import ./rules/tile { Tile }
@@ -211,4 +212,44 @@ test "on a touch phone, the menu's button shows which hand is open" {
   tab = open_on_touch_screen(360, each(false, true))
   expect tab.texts(css("#hands .title")) == ["El tranque del sábado"]
   expect not tab.overflows_horizontally(css("#hands .title"))
+}
+
+// The longest hand has 37 plays, with three passes between each two.
+const most_steps = 146.0
+const handle_width = 24.0
+const finger_width = 44.0
+const dozen_letters = 100.0
+
+test "on a touch screen of any width, no control is squeezed or covered" {
+  set_time_limit(240s)
+  tab = open_on_touch_screen(360, each(false, true))
+  tab.visit(
+    "{tab.address().cut('#').0}#{link.pack(Record { ..samples.blocked, title: "W".repeat(80) })}"
+  )
+  inspect(tab, Tile(0, 0))
+  for width in 320..=800 by 16 {
+    tab.resize(width, 800)
+    expect (width, tab.bounding_box(css(slider)).width >= most_steps + handle_width)
+      == (width, true)
+    expect (width, tab.bounding_box(css("#hands .title")).width >= dozen_letters) == (width, true)
+    buttons = tab.bounding_boxes(css(":is(.toolbar, .transport) > button"))
+    expect buttons.size == 10 and buttons.all(box => min(box.width, box.height) >= finger_width)
+
+    expect_fit(tab, ["html", ".toolbar", ".transport"])
+    for bar in [".toolbar > button", ".transport > *"] {
+      parts = tab.bounding_boxes(css(bar))
+      for at, part in parts {
+        expect (width, parts[..at].filter(other => other.overlaps(part))) == (width, [])
+      }
+    }
+
+    // The bar at the bottom covers neither a picked tile's odds nor the end of the page.
+    (transport, page, main) = (
+      tab.bounding_box(css(".transport")),
+      tab.bounding_box(css(".page")),
+      tab.bounding_box(css("main")),
+    )
+    expect page.y + page.height - (main.y + main.height) > transport.height
+    expect width >= 672 or not tab.bounding_box(css(".inspector")).overlaps(transport)
+  }
 }
