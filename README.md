@@ -112,6 +112,7 @@ The claims are in site/src/rules/, apart from those about asking first, which ar
 - Passes can leave players too few tiles to fill their hands, with no play to show which was false. Those passes get a question mark, as does the move that brought it on. Each player or group that's short gets its own flag, and a group isn't doubted if part of it is short without the rest. While a shortfall lasts, the chart shows the passes, with no counting or odds, and calls no tile certain.
 - A pass that's in doubt still crosses its player off, since most such crosses are true. A cross is marked as in doubt exactly when its pass is in doubt at the step that's showing. The key, the picked tile's reason and the tile's label for screen readers all say so.
 - In one column, as on a phone, the chart comes straight after the table, with its key after its tiles. Only the choice of seat, the entry of the next move and a notice of damage come between them.
+- On a narrow phone, the hand's title and the slider each have a row to themselves, so that the title can be read and dragging reaches every step.
 - Any names that the form accepts fit a phone that's 360 px wide. A long one wraps, or is cut short on the table and the chart. The pips cover neither the line of play nor anything else on the table.
 - The odds treat every deal that fits the evidence as equally likely. They read nothing into which tile a player chose.
 

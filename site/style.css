@@ -12,6 +12,10 @@
   --gold: #e9b234;
   --flag: #c01832;
   --on-holder: #fff;
+
+  /* In one column, the slider and its buttons are a bar along the bottom, of one row or two. */
+  --above-transport: 4.25rem;
+  @media (width < 32rem) { --above-transport: 6.25rem }
 }
 
 html, body { background: var(--wall) }

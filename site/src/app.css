@@ -23,7 +23,7 @@ main {
 .replay { display: grid; grid-template-columns: minmax(0, 1fr); gap: 0.75rem }
 
 @media (width < 70rem) {
-  .page { max-width: 50rem; padding: 0 0.625rem 5rem }
+  .page { max-width: 50rem; padding: 0 0.625rem calc(var(--above-transport) + 0.75rem) }
   main { grid-template-columns: minmax(0, 1fr); gap: 0.75rem }
 
   /* The chart comes up to the table, behind only what has to stay in sight of it. */

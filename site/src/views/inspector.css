@@ -43,5 +43,5 @@ header h2 { flex: 1 }
 
 @media (width < 42rem) {
   .key { grid-row: auto; margin-top: 0.5rem }
-  .inspector { position: fixed; inset: auto 0.5rem 4.25rem; z-index: 4; max-height: 70dvh; overflow-y: auto; box-shadow: 0 2px 1.25rem #0007 }
+  .inspector { position: fixed; inset: auto 0.5rem var(--above-transport); z-index: 4; max-height: 70dvh; overflow-y: auto; box-shadow: 0 2px 1.25rem #0007 }
 }

@@ -21,3 +21,9 @@
     background: var(--paper);
   }
 }
+
+/* Beside the buttons, a phone's slider would be too short to reach every step. */
+@media screen and (width < 32rem) {
+  .transport { flex-wrap: wrap; justify-content: space-between }
+  .transport input { order: -1; flex-basis: 100%; margin: 0 0 0.375rem }
+}
