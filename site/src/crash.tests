@@ -87,3 +87,14 @@ test "nor is storage that has been cleared" {
   expect tab.stored(:unsent, "notebook") is none
   expect tab.texts(css("#hands")) == ["El tranque del sábado"]
 }
+
+test "the hand, the step and the switch stay as they were each time that the notebook is put back" {
+  tab = open_record(hand("Dos"))
+  latest = saved_text(tab)
+  tab.visit("/#{link.pack(hand("Tres"))}")
+  for button in ["Previous move", "Show who really held it"] { tab.click(button) }
+  for _ in 0..2 {
+    tab.store(:unsent, "notebook", latest)
+    expect outcome(tab).0 == ["Tres", "0 / 1"] and tab.is_checked("Show who really held it")
+  }
+}

@@ -33,9 +33,25 @@ live notebook = storage.slot(
   area: :unsent,
 )
 
+// After a crash, the page opens on an out-of-date notebook, and the latest is put back over it a
+// moment later. Nothing tells the page whether that's still to come, so each notebook is compared
+// with the one before. One that has been damaged or cleared from outside is left as it is.
+var last_seen = @notebook.value
+
+task keep_new_hands {
+  restart on @notebook.value
+
+  earlier = replace(edit @last_seen, @notebook.value)
+  if @notebook.value.has_missed(earlier)
+      and saved.is_intact(Storage.get(:unsent, "notebook") else "") {
+    @notebook.change(it => it.catch_up(earlier))
+  }
+}
+
 pub live unread = @notebook.value.unread
 
-// Each tab has its own open hand, which another tab may shorten or delete.
+// Each tab has its own open hand, which another tab may shorten or delete. A link's hand is named
+// here by its receipt, since it may have another id after a crash.
 var wanted_id = @notebook.value.last_opened
 
 pub live hands = @notebook.value.hands
@@ -131,7 +147,13 @@ pub fn go_to(wanted: Int) {
   @wanted_step = wanted.clamp(0, @last_step)
 }
 
-pub live place = Bookmark { hand_id: @id, step: @step, viewer: @viewer, shows_real_holders: @shows_real_holders, lens: @lens }
+pub live place = Bookmark {
+  hand_id: @id,
+  step: @step,
+  viewer: @viewer,
+  shows_real_holders: @shows_real_holders,
+  lens: @lens,
+}
 
 // Unlike opening a hand, this saves nothing, so it doesn't change which hand a reload opens.
 pub fn resume(marked: Bookmark) {
@@ -150,13 +172,15 @@ pub fn open(chosen: Str) {
 }
 
 fn show(chosen: Str) {
-  @notebook.change(it => it.last_opened = chosen)
+  @notebook.change(it => it.last_opened = it.surviving(chosen))
   @wanted_id = chosen
   go_to(@record.first_step())
 }
 
+fn make_id() -> Text { "{uuid.v4(Random.bytes(16))}" }
+
 pub fn add_hand(added: Record) {
-  new_id = "{uuid.v4(Random.bytes(16))}"
+  new_id = make_id()
   if not @notebook.change(it => it.put(new_id, added, none)) { panic("a new id is in use") }
   open(new_id)
 }
@@ -171,12 +195,10 @@ pub fn correct(hand_id: Str, original: Record, correction: Record) {
   }
 }
 
-// A hand that's already in the notebook isn't added again.
 pub fn receive(sent: Record) {
-  match @hands.keys().first_where(it => @hands[it] == sent) {
-    some(kept) => open(kept)
-    none => add_hand(sent)
-  }
+  receipt = make_id()
+  @notebook.change(it => it.receive(receipt, sent))
+  open(receipt)
 }
 
 pub fn delete(doomed: Str) {

@@ -8,10 +8,16 @@ data Sections is Json {
   hands: Map<Text, RawJson>,
   last_opened: json.Tree = :null,
   unread: List<Unread> = [],
+  receipts: Map<Text, Text> = Map(),
 }
 
 pub fn read(text: Str, spare: Map<Text, Record> = Map()) -> Notebook {
   json.decode_saved<Notebook>(text) catch _ { salvage(text, spare) }
+}
+
+pub fn is_intact(text: Str) -> Bool {
+  _ = json.decode_saved<Notebook>(text) catch _ { return false }
+  true
 }
 
 // If the hands can't be told apart, the whole text is set aside. The notebook then has the `spare`
@@ -57,7 +63,7 @@ fn read_each(sections: Sections) -> Notebook {
     }
   }
 
-  Notebook.of(hands, sections.last_opened.as_text() else "", unread)
+  Notebook.of(hands, sections.last_opened.as_text() else "", unread, sections.receipts)
 }
 
 fn read_hand(text: Str) -> Record? {

@@ -160,3 +160,11 @@ test "a hand from before tiles could be turned up opens, even with a field too m
   expect text.contains(`"turned_up":[],`)
   expect read(text.replace(`"turned_up":[],`, each("", `"score":3,`))) == Notebook()
 }
+
+test "a notebook from before there were receipts opens with all its hands" {
+  book = own_hands()
+  (older, receipts) = json.encode(book).cut_text(`,"receipts":`)
+  expect receipts is not none
+  opened = read(older + "}")
+  expect opened.hands == book.hands and opened.unread.is_empty()
+}
