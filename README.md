@@ -79,7 +79,7 @@ These limits apply to every rule below:
 | Recovering from a crash costs no hand. | When the notebook that comes back is caught up with the one that the page had, none of its own hands is lost or changed. Each hand that the page had taken in meanwhile, and that it hasn't seen, is kept. No other is added, and none is added if it's there already. | That the browser brings the notebook back, that the page then catches it up, and that the same hand stays open. |
 | Damage to one saved hand never costs another. | Once the saved text has been split into hands, each one opens or has its text kept. That text stays until it's discarded, and discarding removes only what was offered. | Splitting the text, reading each hand with all its moves, notes and tiles, and the file that's offered. |
 
-The tests compare the chart, the question marks, the odds and the average with slow searches through the deals. They compare a rewound page with one whose later moves were taken back, and each seat's page with one where that player was entered as South. They also damage each letter of three saved hands in turn.
+The tests compare the chart, the question marks, the odds and the average with slow searches through the deals. They compare a rewound page with one whose later moves were taken back, and each seat's page with one where that player was entered as South. They also damage each letter of three saved hands in turn. Two scripts in test/ drive Chromium themselves. One kills it and then follows a link. The other reads the marks and the text from pictures in shades of gray, with forced colors, and with print styles and no backgrounds.
 
 Three things are checked as the page runs: that South has ten different tiles in a link or a saved hand, that each number there is from 0 to 9, and that some deal was counted before an average is given.
 
@@ -113,6 +113,7 @@ The claims are in site/src/rules/, apart from those about asking first, which ar
 - A play that contradicts a pass is accepted, since that does happen. From that play on, the pass is evidence for neither number, and that player's other passes are still believed. Rewound to before it, the chart still believes the pass, as the table did. The list of moves shows both flags at every step.
 - Passes can leave players too few tiles to fill their hands, with no play to show which was false. Those passes get a question mark, as does the move that brought it on. Each player or group that's short gets its own flag, and a group isn't doubted if part of it is short without the rest. While a shortfall lasts, the chart shows the passes, with no counting or odds, and calls no tile certain.
 - A pass that's in doubt still crosses its player off, since most such crosses are true. A cross is marked as in doubt exactly when its pass is in doubt at the step that's showing. The key, the picked tile's reason and the tile's label for screen readers all say so.
+- On paper, even without background graphics, and with forced colors, the chart has the screen's crosses, and no mark depends on its color. A possible holder is a solid block, one that's ruled out has a stroke through it, and the picked tile has a double frame. The table is drawn without its cloth.
 - In one column, as on a phone, the chart comes straight after the table, with its key after its tiles. Only the choice of seat, the entry of the next move and a notice of damage come between them.
 - On a narrow phone, the hand's title and the slider each have a row to themselves, so that the title can be read and dragging reaches every step.
 - Any names that the form accepts fit a phone that's 360 px wide. A long one wraps, or is cut short on the table and the chart. The pips cover neither the line of play nor anything else on the table.
@@ -122,6 +123,7 @@ The claims are in site/src/rules/, apart from those about asking first, which ar
 
     stet run --watch    # serves the page
     stet test           # needs Node 22.15 or later, and Chromium
+    stet test --scripts # also runs test/, which needs Python 3
     stet prove
     stet release        # writes site/dist, which any static host can serve from any folder
 

@@ -33,6 +33,25 @@ html, body { background: var(--wall) }
   [data-holder] { --holder: var(--pale) }
 }
 
+/* A printer leaves out backgrounds, and forced colors replace them and remove shadows. So each mark
+   that's drawn with those says that it keeps them, and takes its colors from these. */
+@media print {
+  :root { --gold: var(--foreground); --cloth: var(--paper) }
+  .primary { print-color-adjust: exact }
+}
+
+@media (forced-colors: active) {
+  :root, [data-holder] {
+    --foreground: CanvasText;
+    --muted-foreground: CanvasText;
+    --holder: CanvasText;
+    --gold: CanvasText;
+    --flag: CanvasText;
+    --paper: Canvas;
+    --on-holder: Canvas;
+  }
+}
+
 .panel {
   display: grid;
   grid-template-columns: minmax(0, 1fr);
@@ -52,7 +71,7 @@ table { overflow-wrap: normal }
 .panel :is(table, thead, tr, th, td) { background: none }
 .fine-print { font-size: 0.8rem; color: var(--muted-foreground) }
 
-@media (prefers-reduced-motion: reduce) {
+@media print, (prefers-reduced-motion: reduce) {
   * { animation: none !important; transition: none !important }
 }
 

@@ -12,7 +12,9 @@
 }
 
 /* The cloth is dark by day too, so the seats wear their pale colors on it. */
-.board :global([data-holder]) { --holder: var(--pale); --on-holder: #171a19 }
+@media screen and (forced-colors: none) {
+  .board :global([data-holder]) { --holder: var(--pale); --on-holder: #171a19 }
+}
 
 .line, .opening { grid-area: 2 / 2 }
 .line { width: 100%; height: 100%; overflow: visible; filter: drop-shadow(0 2px 1.5px #0008) }
@@ -93,4 +95,14 @@
 @media (width < 42rem) {
   .board { grid-template: 3rem 12.5rem auto / 3.6rem minmax(0, 1fr) 3.6rem; gap: 0.125rem; padding: 0.3rem; font-size: 0.68rem }
   .nameplate { padding-inline: 0.15rem }
+}
+
+/* Without its cloth, the table is drawn in outline. */
+@media print, (forced-colors: active) {
+  .board { box-shadow: none; color: var(--foreground) }
+  .line { filter: none }
+  .backs i { border: 1px solid; box-shadow: none }
+  .pip-count { border-color: currentColor }
+  .lacks, .to-move .nameplate { background: none }
+  .to-move .nameplate { outline: 2px solid }
 }

@@ -42,3 +42,16 @@ small {
   .chart { grid-template-columns: repeat(10, minmax(0, 1fr)) }
   .cell { --letter-size: 2.05cqw; grid-area: var(--row) / var(--column) }
 }
+
+/* Stet's look would frame every cell, which would hide the rings. */
+@media (forced-colors: active) {
+  .cell { forced-color-adjust: none; border: 0; color: CanvasText; outline-color: Highlight }
+  .cell, .cell[data-holder] { background: none }
+}
+
+@media print, (forced-colors: active) {
+  .played :global(svg) { opacity: 0.45 }
+
+  /* The rings are in the text's color here, so the picked tile's frame is a double one. */
+  .cell[aria-pressed="true"]:not(:focus-visible) { box-shadow: none; outline: 4px double var(--foreground); outline-offset: -2px }
+}

@@ -16,14 +16,13 @@
   transition: background-color 0.35s, color 0.35s;
 }
 
-.letter.crossed {
-  background: linear-gradient(to top left, transparent 46%, var(--flag) 48% 52%, transparent 54%);
-  color: var(--muted-foreground);
-  font-weight: 400;
-}
+.letter.crossed { position: relative; isolation: isolate; background: none; color: var(--muted-foreground); font-weight: 400 }
+
+/* A gradient would be simpler, but it prints as a pale blur. */
+.stroke { position: absolute; z-index: -1; width: 118%; height: 9%; min-height: 1px; rotate: -45deg; background: var(--flag) }
 
 /* Like its pass on the list of moves, a cross that's in doubt has a dashed frame and a question mark. */
-.letter.doubted { position: relative; outline: 1px dashed var(--flag); outline-offset: -1px }
+.letter.doubted { outline: 1px dashed var(--flag); outline-offset: -1px }
 
 .doubted::after {
   content: "?";
@@ -65,4 +64,19 @@
   height: 0.35rem;
   background: var(--foreground);
   clip-path: polygon(50% 0, 100% 100%, 0 100%);
+}
+
+@media print, (forced-colors: active) {
+  .letter, .real-tag { print-color-adjust: exact; forced-color-adjust: none }
+  .doubted::after { box-shadow: 0 0 0 1px var(--paper) }
+}
+
+@media print {
+  .stroke { height: 12% }
+}
+
+/* In a dark theme, a ring or a letter would run into an ivory tile. */
+@media (forced-colors: active) {
+  :global(:is(.cell, .line)) :is(.ivory, .bar) { fill: Canvas; stroke: CanvasText }
+  :global(:is(.cell, .line)) .pip { fill: CanvasText }
 }

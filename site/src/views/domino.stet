@@ -72,6 +72,7 @@ pub view HolderBadge(
     aria-hidden="true"
   >
     {letter(holder)}
+    if is_crossed { <span class="stroke"></span> }
   </span>
 }
 

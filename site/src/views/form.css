@@ -39,3 +39,12 @@ footer p { flex: 1 1 14rem; align-self: center; margin: 0; font-weight: 600 }
 
   .rack i { aspect-ratio: 2; border-radius: 0.3rem; background: #0003 }
 }
+
+@media print {
+  .picker [aria-pressed="true"] { print-color-adjust: exact }
+}
+
+@media (forced-colors: active) {
+  .picker button { border: 0 }
+  .picker [aria-pressed="true"] { background: Highlight }
+}

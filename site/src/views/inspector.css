@@ -45,3 +45,8 @@ header h2 { flex: 1 }
   .key { grid-row: auto; margin-top: 0.5rem }
   .inspector { position: fixed; inset: auto 0.5rem var(--above-transport); z-index: 4; max-height: 70dvh; overflow-y: auto; box-shadow: 0 2px 1.25rem #0007 }
 }
+
+@media print, (forced-colors: active) {
+  .meter, .truth :global(svg) { print-color-adjust: exact; forced-color-adjust: none }
+  .meter:not(.certain) { color: var(--foreground) }
+}

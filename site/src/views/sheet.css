@@ -48,3 +48,12 @@ li { display: grid; margin: 0 }
 
 .entry.doubted { border-style: dashed }
 .doubted::after { content: "?" }
+
+@media print, (forced-colors: active) {
+  .entry { print-color-adjust: exact; forced-color-adjust: none }
+  .entry:not(.pass, .to-come) { color: var(--foreground) }
+}
+
+@media (forced-colors: active) {
+  .entry { outline-color: Highlight }
+}
