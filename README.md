@@ -31,6 +31,13 @@ The page opens on one of two made-up hands, just before a disputed play.
 - Damage to one saved hand never costs another. A notice says how many hands couldn't be read, and offers their saved text as a file. It's back at each visit, whatever is saved meanwhile, until someone discards that text and confirms it.
 - If the hands can't be told apart, the notice offers the whole text and the samples show, along with any hand that's still in one piece. In a browser that has hands from before the storage outlasted a crash, those show in place of the samples.
 
+These limits can still cost someone work:
+
+- Of two links that are opened at the same moment, one may have to be followed again.
+- A hand that couldn't be saved, as when the browser's storage is full or blocked, is lost on leaving the page. That includes a reload, and changing language.
+- Deleting a hand also deletes what another tab has just added to it.
+- Following a link closes the form for turning up tiles, and what was typed there is lost.
+
 ## The rules that it keeps
 
 A *deal that fits* is a way that the hidden tiles could lie. Each hand has the right number of tiles, and nobody holds a number that they passed on, unless a play has already contradicted that pass.
@@ -39,7 +46,7 @@ These limits apply to every rule below:
 
 - **The deductions believe the passes.** If a pass was false and no play has shown it yet, the real deal may not fit. Then a cross, a "certain" tile or a hidden hand's pips can be wrong, even when the pips are one number.
 - **Nothing that the page draws is proved.** The proofs are about what it works out. Tests read the page back, to check that it shows those answers.
-- **Reading and storing text are only tested.** That covers typed moves and tiles, links, saving, and what happens in a crash. Only tests show that a correct form is accepted, and that a link opens its hand as it was sent, even beside a kept hand with the same moves.
+- **Reading and storing text are only tested.** That covers typed moves and tiles, links, the place that's kept on changing language, saving, and what the browser does in a crash. Only tests show that a correct form is accepted, and that a link opens its hand as it was sent, even beside a kept hand with the same moves.
 - **The proofs don't rule out a panic or a hang.** Those about asking first also rest on Stet's experimental model of a page.
 
 ### The chart and the pips
