@@ -48,6 +48,5 @@ test "the result is still there after a take-back is canceled and the page is re
   expect result(tab) == ("Chucho and Omara win 22 points.", "11 16 11 8")
 
   tab.click("Español")
-  tab.click("Última jugada")
   expect result(tab) == ("Chucho y Omara ganan 22 puntos.", "11 16 11 8")
 }
