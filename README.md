@@ -83,7 +83,7 @@ These limits apply to every rule below:
 | A change to one hand costs nothing else. | A change is saved only if the saved hand is still the one that it was made from. Deleting makes no such check. Neither touches another hand. Taking back a move removes only that move and its dispute. Clearing tiles has its own rule, below. | That the change goes to the hand that was showing, and that disputing or settling one play leaves the other disputes alone. |
 | Notes and hands are lost only when someone agrees. | No written note is removed, no hand is deleted and no unreadable text is discarded until a question has been answered yes. | That the question is about the right thing, and that only typing changes a note's words. Asking before an unsaved form or typed moves are lost. |
 | Turned-up tiles are lost only when someone agrees. | When a hand is saved, each player's tiles are kept, unless a question was answered yes or new ones were entered for that player. The rule that picks which to clear picks exactly those that no longer fit. | That taking back and correcting use that rule, that the question shows the tiles, and that only the player's own form enters new ones. |
-| Recovering from a crash costs no hand. | When the notebook that comes back is caught up with the one that the page had, none of its own hands is lost or changed. Each hand that the page had taken in meanwhile, and that it hasn't seen, is kept. No other is added, and none is added if it's there already. | That the browser brings the notebook back, that the page then catches it up, and that the same hand stays open. |
+| Recovering from a crash costs no hand. | The rule that joins the hands that come back with those opened meanwhile loses or changes none of the first, and keeps each of the second that they never included. It adds no other, and none that's there already. | That the browser brings the hands back, that the page then uses that rule, and that the same hand stays open. That a hand which another tab deletes stays deleted. |
 | Damage to one saved hand never costs another. | Once the saved text has been split into hands, each one opens or has its text kept. That text stays until it's discarded, and discarding removes only what was offered. | Splitting the text, reading each hand with all its moves, notes and tiles, and the file that's offered. |
 
 The tests compare the chart, the question marks, the odds and the average with slow searches through the deals. They compare a rewound page with one whose later moves were taken back, and each seat's page with one where that player was entered as South. They also damage each letter of three saved hands in turn. Two scripts in test/ drive Chromium themselves. One kills it and then follows a link. The other reads the marks and the text from pictures in shades of gray, with forced colors, and with print styles and no backgrounds.

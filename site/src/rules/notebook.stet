@@ -63,6 +63,7 @@ pub fn Notebook.put(edit self, id: Str, take record: Record, made_from: read Rec
   claim result == ((old @hands).get(id) == made_from)
   claim if result { @hands.get(id) == record } else { identical(self, old self) }
   claim every other, hand in old @hands { other == id or @hands.get(other) == hand }
+  claim if result and made_from is none { @receipts.get(id) == id }
 
   if @hands.get(id) != made_from { return false }
   if made_from is none { @receipts[id] = id }
