@@ -37,6 +37,8 @@ These limits can still cost someone work:
 - A hand that couldn't be saved, as when the browser's storage is full or blocked, is lost on leaving the page. That includes a reload, and changing language.
 - Deleting a hand also deletes what another tab has just added to it.
 - Following a link closes the form for turning up tiles, and what was typed there is lost.
+- A move or note that's added to a saved hand just before recovery from a crash can be lost.
+- On paper, a very long list of moves is cut off.
 
 ## The rules that it keeps
 
