@@ -1,7 +1,7 @@
 import test_tabs { BrowserTab, css, open_tab, wait }
 import ./rules/games { saturday }
 import ./rules/record { Record }
-import ./steps { choose_hand, open_at_end, open_record, shared_address }
+import ./steps { choose_hand, delete_hand, open_at_end, open_record, shared_address }
 
 with test_tabs
 
@@ -151,7 +151,7 @@ test "a place in a hand that has since been deleted is ignored" {
   tab = open_at_end(saturday())
   tab.click("Chucho's seat")
   address = tab.attribute("Español", "href") else panic("the link has no address")
-  for button in ["Delete this hand", "Delete"] { tab.click(button) }
+  delete_hand(tab)
   tab.visit("/{address}")
   expect whereabouts(tab) == ["El tranque del sábado", "24 / 48", "Caridad"]
   expect tab.count(css(".toast")) == 0

@@ -6,7 +6,7 @@ import ./rules/games { nines_record }
 import ./rules/link
 import ./rules/notebook { Notebook }
 import ./rules/record { Record }
-import ./steps { open_record, pick }
+import ./steps { delete_hand, open_record, pick_nines, saved_text }
 
 with test_tabs
 
@@ -18,18 +18,13 @@ fn Deed.make(self, tab: BrowserTab) {
   match self {
     :link(title) => tab.visit("/#{link.pack(hand(title))}")
     :enter => {
-      tab.click("New hand")
-      for low in 0..=9 { pick(tab, "9-{low}") }
+      pick_nines(tab)
       tab.click("Save")
     }
     :pass => tab.click("Pass")
-    :delete => for button in ["Delete this hand", "Delete"] { tab.click(button) }
+    :delete => delete_hand(tab)
     :reload => tab.reload()
   }
-}
-
-fn saved_text(tab: BrowserTab) -> Text {
-  tab.stored(:unsent, "notebook") else panic("nothing was saved")
 }
 
 // The hand that's showing, and all that are saved.

@@ -7,7 +7,7 @@ import ./rules/link
 import ./rules/record { Record }
 import ./rules/samples
 import ./rules/tile { Tile }
-import ./steps { inspect, open_record }
+import ./steps { damage, inspect, open_record }
 
 with test_tabs
 
@@ -176,8 +176,7 @@ test "on a phone the tags for asleep and not known aren't cut short" {
 test "on a phone the notice of a damaged hand stays above the chart" {
   set_time_limit(120s)
   tab = open_on_phone(nines_record("95 53 31"), "Caridad", false)
-  saved = tab.stored(:unsent, "notebook") else panic("nothing was saved")
-  tab.store(:unsent, "notebook", saved.replace(`"inner":5,"outer":3`, `"inner":4,"outer":3`))
+  damage(tab, `"inner":5,"outer":3`, `"inner":4,"outer":3`)
   expect tab.bounding_box(css(".replay > .danger")).y < tab.bounding_box(css(".knowledge")).y
 }
 

@@ -6,7 +6,7 @@ import ./rules/games { east_is_cornered, nines_record, play_out }
 import ./rules/position { Position }
 import ./rules/samples
 import ./rules/seat { others }
-import ./steps { cell, inspect, open_record, tiles_in }
+import ./steps { expect_just, inspect, open_record, saved_text, tiles_in }
 
 with test_tabs
 
@@ -99,10 +99,8 @@ fn expect_crosses(tab: BrowserTab, chart: Chart) {
   hidden = chart.position.hidden
   expect tab.count(css(".cell .letter")) == 4 * hidden.size
   for holder in Holder.all {
-    cross = ".crossed[data-holder={holder.name}]"
-    cells = hidden.filter(tile => not chart.holders(tile).has(holder)).map(cell)
-    expect tab.count(css(".cell {cross}")) == cells.size
-    expect cells.is_empty() or tab.count(css(":is({cells.join(", ")}) {cross}")) == cells.size
+    crossed = hidden.filter(tile => not chart.holders(tile).has(holder))
+    expect_just(tab, crossed, " .crossed[data-holder={holder.name}]")
   }
 }
 
@@ -111,9 +109,7 @@ fn expect_rings(tab: BrowserTab, before: Chart, now: Chart) {
   var ringed = now.position.hidden.filter(tile => before.holders(tile) != now.holders(tile))
   if now.position.turns.last()?.tile() is some(laid) { ringed.push(laid) }
 
-  cells = ringed.map(cell)
-  expect tab.count(css(".cell.changed")) == cells.size
-  expect cells.is_empty() or tab.count(css(":is({cells.join(", ")}).changed")) == cells.size
+  expect_just(tab, ringed, ".changed")
 }
 
 fn expect_table(tab: BrowserTab, seen: Position) {
@@ -256,10 +252,6 @@ fn Change.make(self, tab: BrowserTab) {
       tab.click("Save")
     }
   }
-}
-
-fn saved_text(tab: BrowserTab) -> Text {
-  tab.stored(:unsent, "notebook") else panic("nothing was saved")
 }
 
 test "a tab that has missed a change, as a frozen one does, can't undo it or build on it blindly" {

@@ -9,12 +9,15 @@ import ./rules/tile { Tile }
 
 pub fn pick(tab: BrowserTab, tile: Str) { tab.click(css(".picker button[aria-label='{tile}']")) }
 
-// Opens the page, and fills in the form for a new hand in which South has every nine.
-pub fn draft_nines() -> BrowserTab {
-  tab = open_tab("/")
+// Opens the form for a new hand, and gives South every nine.
+pub fn pick_nines(tab: BrowserTab) {
   tab.click("New hand")
   for low in 0..=9 { pick(tab, "9-{low}") }
+}
 
+pub fn draft_nines() -> BrowserTab {
+  tab = open_tab("/")
+  pick_nines(tab)
   tab
 }
 
@@ -37,6 +40,13 @@ pub fn open_at_end(record: Record) -> BrowserTab {
 
 pub fn cell(tile: Tile) -> Text { ".cell[aria-label^='{tile.name()}:']" }
 
+// Just these tiles' cells match, once `part` is added to their selector.
+pub fn expect_just(tab: BrowserTab, wanted: [Tile], part: Str) {
+  cells = wanted.map(cell).join(", ")
+  expect tab.count(css(".cell{part}")) == wanted.size
+  expect wanted.is_empty() or tab.count(css(":is({cells}){part}")) == wanted.size
+}
+
 // Picks a tile on the chart, unless it's picked already.
 pub fn inspect(tab: BrowserTab, tile: Tile) {
   if tab.attribute(css(cell(tile)), "aria-pressed") != "true" { tab.click(css(cell(tile))) }
@@ -57,9 +67,25 @@ pub fn listed_notes(tab: BrowserTab) -> List<(Text, Text)> {
   })
 }
 
+pub fn saved_text(tab: BrowserTab) -> Text {
+  tab.stored(:unsent, "notebook") else panic("nothing was saved")
+}
+
+// Changes part of the saved text, which the page hears as it would another tab's change.
+pub fn damage(tab: BrowserTab, sound: Str, damaged: Str) {
+  saved = saved_text(tab)
+  expect saved.contains(sound)
+  tab.store(:unsent, "notebook", saved.replace(sound, damaged))
+}
+
+pub fn damage_and_reload(tab: BrowserTab, sound: Str, damaged: Str) {
+  damage(tab, sound, damaged)
+  tab.reload()
+}
+
 // The hand that was last opened, as it's saved.
 pub fn saved_hand(tab: BrowserTab) -> Record {
-  book = json.decode<Notebook>(tab.stored(:unsent, "notebook") else panic("nothing was saved"))
+  book = json.decode<Notebook>(saved_text(tab))
   book.hands[book.last_opened]
 }
 
@@ -95,4 +121,16 @@ pub fn shared_address(tab: BrowserTab) -> Text {
 pub fn choose_hand(tab: BrowserTab, title: Str) {
   tab.click(css("#hands"))
   tab.click(css("[role=menuitemradio]", text: title))
+}
+
+// The hands in the menu.
+pub fn titles(tab: BrowserTab) -> List<Text> {
+  tab.click(css("#hands"))
+  listed = tab.texts(css("[role=menuitemradio]"))
+  tab.press("escape")
+  listed
+}
+
+pub fn delete_hand(tab: BrowserTab) {
+  for button in ["Delete this hand", "Delete"] { tab.click(button) }
 }

@@ -5,7 +5,9 @@ import ../rules/games {
 }
 import ../rules/position { Position }
 import ../rules/seat { Seat, others }
-import ../steps { cell, inspect, open_at_end, open_record, shared_address, tiles_shown }
+import ../steps {
+  cell, choose_hand, expect_just, inspect, open_at_end, open_record, shared_address, tiles_shown,
+}
 
 with test_tabs
 
@@ -56,12 +58,6 @@ test "once a play has shown which passes were false, no cross is in doubt" {
 fn doubted_tiles(chart: Chart, seat: Seat) -> List<Tile> {
   passes = chart.doubted_passes().filter(pass => pass.seat == seat)
   chart.position.hidden.filter(tile => passes.any(pass => pass.ends.accept(tile)))
-}
-
-fn expect_just(tab: BrowserTab, wanted: [Tile], part: Str) {
-  cells = wanted.map(cell).join(", ")
-  expect tab.count(css(".cell{part}")) == wanted.size
-  expect wanted.is_empty() or tab.count(css(":is({cells}){part}")) == wanted.size
 }
 
 test "at every step, a cross is marked exactly when its pass is in doubt at that step" {
@@ -175,6 +171,7 @@ test "in a hand that isn't over, the switch marks what was played later, beside 
 
 test "each hand opens with the switch off" {
   tab = open_record(saturday())
-  for button in [the_switch, css("#hands"), "El pase de Lázaro"] { tab.click(button) }
+  tab.click(the_switch)
+  choose_hand(tab, "El pase de Lázaro")
   expect not tab.is_checked(the_switch) and tab.count(css(".real-tag")) == 0
 }

@@ -1,5 +1,5 @@
 import test_tabs { css, open_tab }
-import ../steps { draft_nines, open_nines, pick }
+import ../steps { draft_nines, open_nines, pick, titles }
 
 with test_tabs
 
@@ -55,16 +55,14 @@ test "a move in the middle can be corrected, and canceling changes nothing" {
   }
 
   expect tab.texts(css(".entry")) == ["9-5", "5-5", "5-3", "3-1"]
-  tab.click(css("#hands"))
-  expect tab.count(css("[role=menuitemradio]")) == 3
+  expect titles(tab).size == 3
 }
 
 test "two tabs that each have a new hand open keep both" {
   (tab, other) = (draft_nines(), draft_nines())
   tab.click("Save")
   other.click("Save")
-  tab.click(css("#hands"))
-  expect tab.count(css("[role=menuitemradio]")) == 4
+  expect titles(tab).size == 4
 }
 
 test "a hand can still be entered when the browser can't save it" {

@@ -1,5 +1,5 @@
 import test_tabs { css, open_tab }
-import ../steps { open_nines }
+import ../steps { choose_hand, damage_and_reload, delete_hand, open_nines, saved_text }
 
 with test_tabs
 
@@ -67,9 +67,7 @@ test "two tabs can take turns entering one hand" {
 
 test "a saved hand with an illegal move says so, and can be mended with nothing lost" {
   tab = open_nines("95 53 31")
-  saved = tab.stored(:unsent, "notebook") else panic("nothing was saved")
-  tab.store(:unsent, "notebook", saved.replace(`"inner":5,"outer":3`, `"inner":4,"outer":3`))
-  tab.reload()
+  damage_and_reload(tab, `"inner":5,"outer":3`, `"inner":4,"outer":3`)
   notice = "The replay stops early, because move 2 of this saved hand is damaged. "
     + "Edit the hand to correct it."
   expect tab.is_visible(notice) and tab.count(css(".next-move")) == 0
@@ -84,7 +82,7 @@ test "a saved hand with an illegal move says so, and can be mended with nothing 
 
 test "a tab that was out of date catches up, and keeps the moves that it couldn't add" {
   tab = open_nines("95 53")
-  newest = tab.stored(:unsent, "notebook")
+  newest = saved_text(tab)
   tab.click("Take back the last move")
   tab.store(:unsent, "notebook", newest, is_heard: false)
   tab.type(field, "p")
@@ -110,10 +108,7 @@ test "whatever takes the field off the page, its moves are kept until they're ad
   tab.type(field, "53 p 31")
   match Interruption.all[each(0..Interruption.all.size)] {
     :replay => tab.click("Replay")
-    :other_hand => for title in ["El pase de Lázaro", "Untitled hand"] {
-      tab.click(css("#hands"))
-      tab.click(title)
-    }
+    :other_hand => for title in ["El pase de Lázaro", "Untitled hand"] { choose_hand(tab, title) }
     :correction => for moves in ["95 p p p p", "95"] {
       tab.click("Edit this hand")
       tab.type(css("#written-moves"), moves)
@@ -132,9 +127,8 @@ test "whatever takes the field off the page, its moves are kept until they're ad
 test "typed moves belong to their own hand, and go when it's deleted" {
   tab = open_nines("95")
   tab.type(field, "53")
-  for button in ["Delete this hand", "Delete", "Last move", "Take back the last move"] {
-    tab.click(button)
-  }
+  delete_hand(tab)
+  for button in ["Last move", "Take back the last move"] { tab.click(button) }
 
   expect tab.value(field) == ""
   tab.reload()

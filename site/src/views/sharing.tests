@@ -1,8 +1,8 @@
-import test_tabs { BrowserTab, TabStorageArea, css, open_tab }
+import test_tabs { TabStorageArea, css, open_tab }
 import ../rules/games { nines_record }
 import ../rules/record { Record }
 import ../rules/tile { Tile }
-import ../steps { dispute_move, listed_notes, open_nines, open_record, shared_address }
+import ../steps { dispute_move, listed_notes, open_nines, open_record, shared_address, titles }
 
 with test_tabs
 
@@ -25,8 +25,7 @@ test "a link carries a hand to another browser, which keeps one copy of it" {
   friend.reload()
   expect friend.is_visible("4 / 4")
 
-  friend.click(css("#hands"))
-  expect friend.count(css("[role=menuitemradio]")) == 3
+  expect titles(friend).size == 3
 }
 
 test "a damaged link says so, and leaves the page working" {
@@ -42,13 +41,6 @@ test "a link that's saved over a damaged notebook doesn't hide the damage" {
   expect tab.is_visible("The hands that were saved in this browser couldn't be read.")
 }
 
-fn hand_count(tab: BrowserTab) -> Int {
-  tab.click(css("#hands"))
-  count = tab.count(css("[role=menuitemradio]"))
-  tab.press("escape")
-  count
-}
-
 test "a hand that's shared again with another note arrives with both" {
   set_time_limit(120s)
   tab = open_nines("95 p 53 31")
@@ -61,7 +53,7 @@ test "a hand that's shared again with another note arrives with both" {
   expect listed_notes(friend).map(it => it.1) == ["first"]
   for _ in 0..2 {
     friend.visit(later)
-    expect listed_notes(friend).map(it => it.1) == ["first", "second"] and hand_count(friend) == 4
+    expect listed_notes(friend).map(it => it.1) == ["first", "second"] and titles(friend).size == 4
   }
 }
 
@@ -78,6 +70,6 @@ test "a link opens the hand as it was sent, whichever part differs from one that
   tab = open_record(kept)
   for record in [sent, kept] {
     tab.visit("/#{link.pack(record)}")
-    expect link.unpack(shared_address(tab)[2..]) == record and hand_count(tab) == 4
+    expect link.unpack(shared_address(tab)[2..]) == record and titles(tab).size == 4
   }
 }

@@ -1,7 +1,7 @@
 import test_tabs { css, open_tab }
 import ../rules/games { east_is_cornered, saturday, turned_up, two_are_short }
 import ../rules/samples
-import ../steps { open_nines, open_record }
+import ../steps { choose_hand, open_nines, open_record }
 
 with test_tabs
 
@@ -19,8 +19,7 @@ test "picking a move on the sheet tells what it revealed" {
 
 test "a play that contradicts a pass is flagged with it, and each leads to the other" {
   tab = open_tab("/")
-  tab.click(css("#hands"))
-  tab.click("El pase de Lázaro")
+  choose_hand(tab, "El pase de Lázaro")
   expect tab.texts(css(".entry.flagged")) == ["pass", "8-8", "7-8"]
 
   tab.click("Move 28: Lázaro plays 8-8, flagged")

@@ -2,14 +2,15 @@ import test_tabs { TabStorageArea, css, open_blank_tab, open_tab }
 import ../rules/games { saturday, turned_up }
 import ../rules/samples
 import ../rules/tile { Tile }
-import ../steps { open_nines, open_record, pick, saved_hand }
+import ../steps {
+  choose_hand, delete_hand, open_nines, open_record, pick, saved_hand, saved_text, titles,
+}
 
 with test_tabs
 
 test "the hand that was open is still open after a reload" {
   tab = open_tab("/")
-  tab.click(css("#hands"))
-  tab.click("El pase de Lázaro")
+  choose_hand(tab, "El pase de Lázaro")
   tab.reload()
   expect tab.texts(css("#hands")) == ["El pase de Lázaro"]
 }
@@ -21,12 +22,10 @@ test "deleting asks first, and another tab on that hand moves on" {
   expect tab.texts(css("#hands")) == ["El tranque del sábado"]
 
   other.click("Last move")
-  tab.click("Delete this hand")
-  tab.click("Delete")
+  delete_hand(tab)
   expect other.texts(css("#hands")) == ["El pase de Lázaro"] and other.is_visible("44 / 44")
 
-  tab.click("Delete this hand")
-  tab.click("Delete")
+  delete_hand(tab)
   expect tab.texts(css("#hands")) == ["El tranque del sábado"]
 }
 
@@ -52,16 +51,15 @@ test "a hand outlasts a power cut" {
 
 test "the hands that an earlier version saved in :local are carried over" {
   tab = open_blank_tab(browser: "upgraded")
-  tab.store(:local, "notebook", open_nines("95 p").stored(:unsent, "notebook"))
+  tab.store(:local, "notebook", saved_text(open_nines("95 p")))
   tab.visit("/")
   tab.click("Play 5-3")
   tab.reload()
   expect tab.texts(css(".entry")) == ["9-5", "pass", "5-3"]
 
-  for button in ["Delete this hand", "Delete"] { tab.click(button) }
+  delete_hand(tab)
   tab.reload()
-  tab.click(css("#hands"))
-  expect tab.count(css("[role=menuitemradio]")) == 2
+  expect titles(tab).size == 2
 }
 
 test "a correction that all the turned-up tiles still fit asks nothing, and clears nothing" {

@@ -1,7 +1,9 @@
 import test_tabs { BrowserTab, css, open_tab }
 import ../rules/games { saturday, tiles, turned_up }
 import ../rules/samples
-import ../steps { open_at_end, open_record, pick, saved_hand, tiles_shown, turn_up }
+import ../steps {
+  damage, delete_hand, open_at_end, open_record, pick, saved_hand, tiles_shown, turn_up,
+}
 
 with test_tabs
 
@@ -182,15 +184,14 @@ test "tiles that another tab corrects while the question is open aren't the ones
 test "the form closes if another tab deletes its hand" {
   (tab, other) = (open_at_end(samples.blocked), open_tab("/", browser: "club"))
   tab.click("Turn up Omara's tiles")
-  for button in ["Delete this hand", "Delete"] { other.click(button) }
+  delete_hand(other)
   expect tab.count(css("dialog")) == 0
 }
 
 test "saved tiles that don't fit are pointed out, and kept until they're corrected or cleared" {
   set_time_limit(120s)
   tab = open_record(saturday())
-  saved = tab.stored(:unsent, "notebook") else panic("nothing was saved")
-  tab.store(:unsent, "notebook", saved.replace(`{"high":5,"low":3}`, `{"high":5,"low":5}`))
+  damage(tab, `{"high":5,"low":3}`, `{"high":5,"low":5}`)
   tab.type("What's the argument?", "Otra nota")
   tab.click("Last move")
   expect tab.has_text(css(".misfit"), "The tiles saved for Omara, 5-5, don't fit this hand")
@@ -208,8 +209,7 @@ test "saved tiles that don't fit are pointed out, and kept until they're correct
 test "a saved hand's tiles outlast damage to a move, and fit again once that's corrected" {
   set_time_limit(120s)
   tab = open_record(Record { ..saturday(), disputes: Map() })
-  saved = tab.stored(:unsent, "notebook") else panic("nothing was saved")
-  tab.store(:unsent, "notebook", saved.replace(`"inner":5,"outer":9`, `"inner":4,"outer":9`))
+  damage(tab, `"inner":5,"outer":9`, `"inner":4,"outer":9`)
   tab.click("Last move")
   expect tab.count(css(".misfit")) == 3 and tab.count(css(".result")) == 0
 

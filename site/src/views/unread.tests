@@ -1,25 +1,11 @@
 import test_tabs { BrowserTab, css, open_blank_tab, open_tab }
-import ../steps { open_nines, pick }
+import ../steps { damage_and_reload, delete_hand, open_nines, pick_nines, saved_text, titles }
 
 with test_tabs
-
-fn damage(tab: BrowserTab, sound: Str, damaged: Str) {
-  saved = tab.stored(:unsent, "notebook") else panic("nothing was saved")
-  expect saved.contains(sound)
-  tab.store(:unsent, "notebook", saved.replace(sound, damaged))
-  tab.reload()
-}
 
 fn download(tab: BrowserTab) -> Text {
   tab.click("Download the saved text")
   (tab.downloads().last() else panic("no file was given")).text()
-}
-
-fn titles(tab: BrowserTab) -> List<Text> {
-  tab.click(css("#hands"))
-  listed = tab.texts(css("[role=menuitemradio]"))
-  tab.press("escape")
-  listed
 }
 
 // Only "El pase de Lázaro" is dealt the 1-1.
@@ -33,7 +19,7 @@ test "a hand that can't be read costs no other, and its text is kept until it's 
   tab = open_nines("95 p 53")
   tab.click("Dispute this play")
   tab.type("What's the argument?", "Why not 5-5?")
-  damage(tab, double_one, eleven_one)
+  damage_and_reload(tab, double_one, eleven_one)
   expect titles(tab) == ["El tranque del sábado", "Untitled hand"]
   expect tab.is_visible(one_is_unread)
   tab.click("Before 3: North plays 5-3")
@@ -63,8 +49,7 @@ test "a notebook that's nonsense is offered whole, even after a new hand is save
   expect titles(tab) == ["El tranque del sábado", "El pase de Lázaro"]
   expect tab.is_visible(all_are_unread) and download(tab) == "nonsense"
 
-  tab.click("New hand")
-  for low in 0..=9 { pick(tab, "9-{low}") }
+  pick_nines(tab)
   tab.click("Save")
   tab.reload()
   expect titles(tab).size == 3 and tab.is_visible(all_are_unread) and download(tab) == "nonsense"
@@ -73,22 +58,26 @@ test "a notebook that's nonsense is offered whole, even after a new hand is save
 test "damage adds up, outlasts every hand, and is discarded only as far as it was offered" {
   set_time_limit(120s)
   tab = open_nines("95")
-  damage(tab, double_one, eleven_one)
+  damage_and_reload(tab, double_one, eleven_one)
   tab.click("Pass")
-  damage(tab, `"pass"],"turned_up":[],"disputes":[]`, `"paso"],"turned_up":[],"disputes":[]`)
-  for button in ["Delete this hand", "Delete"] { tab.click(button) }
+  damage_and_reload(
+    tab,
+    `"pass"],"turned_up":[],"disputes":[]`,
+    `"paso"],"turned_up":[],"disputes":[]`,
+  )
+  delete_hand(tab)
   expect tab.is_visible("2 hands that were saved in this browser couldn't be read.")
   expect download(tab).contains(eleven_one) and download(tab).contains("paso")
 
   tab.click("Discard that text")
-  damage(open_tab("/"), `"Caridad",`, `"Caridad","Fifth",`)
+  damage_and_reload(open_tab("/"), `"Caridad",`, `"Caridad","Fifth",`)
   tab.click("Discard")
   expect tab.is_visible(one_is_unread) and download(tab).contains("Fifth")
 }
 
 test "damage to what an earlier version saved in :local is treated in the same way" {
   set_time_limit(120s)
-  earlier = open_nines("95").stored(:unsent, "notebook") else panic("nothing was saved")
+  earlier = saved_text(open_nines("95"))
   tab = open_blank_tab(browser: "upgraded")
   tab.store(:local, "notebook", earlier.replace(double_one, eleven_one))
   tab.visit("/")
@@ -108,7 +97,7 @@ test "damage to what an earlier version saved in :local is treated in the same w
 
 test "the notice and its file are in Spanish too" {
   tab = open_nines("95")
-  damage(tab, double_one, eleven_one)
+  damage_and_reload(tab, double_one, eleven_one)
   tab.click("Español")
   expect tab.is_visible("No se pudo leer una data guardada en este navegador.")
   tab.click("Descargar el texto guardado")

@@ -5,7 +5,8 @@ import ../rules/record { Record }
 import ../rules/samples
 import ../rules/tile { Tile }
 import ../steps {
-  dispute_move, inspect, open_at_end, open_record, pick, tiles_in, tiles_shown, turn_up,
+  choose_hand, delete_hand, dispute_move, inspect, open_at_end, open_record, pick, tiles_in,
+  tiles_shown, turn_up,
 }
 
 with test_tabs
@@ -141,20 +142,14 @@ test "however a hand is opened, it's from South" {
   tab.click("Omara's seat")
   match Opening.all[each(0..Opening.all.size)] {
     :reload => tab.reload()
-    :menu => for button in [css("#hands"), "El pase de Lázaro"] { tab.click(button) }
+    :menu => choose_hand(tab, "El pase de Lázaro")
     :link => tab.visit("/#{link.pack(Record { ..saturday(), title: "Domingo" })}")
     :deletion => {
       // That leaves first a hand in which West's tiles are known too.
       other = open_tab("/", browser: "club")
       for title in ["El tranque del sábado", "Domingo"] {
-        for button in [
-          css("#hands"),
-          css("[role=menuitemradio]", text: title),
-          "Delete this hand",
-          "Delete",
-        ] {
-          other.click(button)
-        }
+        choose_hand(other, title)
+        delete_hand(other)
       }
     }
   }
