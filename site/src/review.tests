@@ -1,12 +1,11 @@
 // The page has to show the moment that it's rewound to, and no claim says what a view draws.
-import json
 import test_tabs { BrowserTab, css }
 import ./rules/chart { Chart }
 import ./rules/games { east_is_cornered, nines_record, play_out }
 import ./rules/position { Position }
 import ./rules/samples
 import ./rules/seat { others }
-import ./steps { expect_just, inspect, open_record, saved_text, tiles_in }
+import ./steps { expect_just, inspect, open_record, tiles_in }
 
 with test_tabs
 
@@ -229,47 +228,4 @@ fn expect_same_view(seated: BrowserTab, south: BrowserTab, real: [Int]) {
         == south.count(css(part.replace("*", theirs)))
     }
   }
-}
-
-type Change = pass | tap | typed | take_back | dispute | note | settle | correct
-
-fn Change.make(self, tab: BrowserTab) {
-  tab.type("Move", if self is :note | :settle { "0" } else { "2" })
-  match self {
-    :pass => tab.click("Pass")
-    :tap => tab.click("Play 3-1")
-    :typed => {
-      tab.type(css(".next-move input"), "31 p")
-      tab.click("Add")
-    }
-    :take_back => tab.click("Take back the last move")
-    :dispute => tab.click("Dispute this play")
-    :note => tab.paste("What's the argument?", "Why?")
-    :settle => tab.click("Settled")
-    :correct => {
-      tab.click("Edit this hand")
-      tab.type(css("#written-moves"), "95 52")
-      tab.click("Save")
-    }
-  }
-}
-
-test "a tab that has missed a change, as a frozen one does, can't undo it or build on it blindly" {
-  set_time_limit(240s)
-  (missed, late) = (each(Change.pass, :note), Change.all[each(0..Change.all.size)])
-  tab = open_record(Record {
-    ..nines_record("95 53"),
-    disputes: Map.of([Tile(9, 5)], it => (it, "")),
-  })
-
-  seen = saved_text(tab)
-  missed.make(tab)
-  newest = saved_text(tab)
-  tab.store(:unsent, "notebook", seen)
-  tab.store(:unsent, "notebook", newest, is_heard: false)
-
-  late.make(tab)
-  kept = json.decode<Notebook>(saved_text(tab)).hands
-  for key, hand in json.decode<Notebook>(newest).hands { expect kept.get(key) == hand }
-  expect tab.has_text(css(".toast"), "Another tab has changed this hand")
 }

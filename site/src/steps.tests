@@ -134,3 +134,8 @@ pub fn titles(tab: BrowserTab) -> List<Text> {
 pub fn delete_hand(tab: BrowserTab) {
   for button in ["Delete this hand", "Delete"] { tab.click(button) }
 }
+
+// The hand, the step and the player at the bottom.
+pub fn whereabouts(tab: BrowserTab) -> List<Text> {
+  ["#hands", ".counter", ".player[data-side=south] b"].flat_map(part => tab.texts(css(part)))
+}

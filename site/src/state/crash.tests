@@ -2,11 +2,11 @@
 // moment later. These tests do the putting back themselves, and test/crash.py has a real crash.
 import json
 import test_tabs { BrowserTab, css, open_tab }
-import ./rules/games { nines_record }
-import ./rules/link
-import ./rules/notebook { Notebook }
-import ./rules/record { Record }
-import ./steps { delete_hand, open_record, pick_nines, saved_text }
+import ../rules/games { nines_record }
+import ../rules/link
+import ../rules/notebook { Notebook }
+import ../rules/record { Record }
+import ../steps { delete_hand, open_record, pick_nines, saved_text }
 
 with test_tabs
 

@@ -1,19 +1,14 @@
-import test_tabs { TabStorageArea, css, open_blank_tab, open_tab }
-import ../rules/games { saturday, turned_up }
+// What a change to a hand asks, and what it saves.
+import json
+import test_tabs { BrowserTab, css, open_tab }
+import ../rules/games { nines_record, saturday, turned_up }
+import ../rules/notebook { Notebook }
+import ../rules/record { Record }
 import ../rules/samples
 import ../rules/tile { Tile }
-import ../steps {
-  choose_hand, delete_hand, open_nines, open_record, pick, saved_hand, saved_text, titles,
-}
+import ../steps { delete_hand, open_record, pick, saved_hand, saved_text }
 
 with test_tabs
-
-test "the hand that was open is still open after a reload" {
-  tab = open_tab("/")
-  choose_hand(tab, "El pase de Lázaro")
-  tab.reload()
-  expect tab.texts(css("#hands")) == ["El pase de Lázaro"]
-}
 
 test "deleting asks first, and another tab on that hand moves on" {
   (tab, other) = (open_tab("/"), open_tab("/"))
@@ -27,39 +22,6 @@ test "deleting asks first, and another tab on that hand moves on" {
 
   delete_hand(tab)
   expect tab.texts(css("#hands")) == ["El tranque del sábado"]
-}
-
-test "a damaged notebook gives way to the samples, and the page says so" {
-  notice = "The hands that were saved in this browser couldn't be read."
-  tab = open_tab("/")
-  expect not tab.is_visible(notice)
-
-  area = each(TabStorageArea.unsent, :local)
-  tab.store(area, "notebook", each("nonsense", `{"hands":{},"last_opened":""}`))
-  tab.reload()
-  expect tab.texts(css("#hands")) == ["El tranque del sábado"] and tab.is_visible(notice)
-}
-
-test "a hand outlasts a power cut" {
-  // A test can't kill the browser, so this undoes what a killed one may lose: the writes to :local.
-  tab = open_nines("95 p 53")
-  for key in tab.stored_keys(:local) { tab.store(:local, key, none, is_heard: false) }
-
-  tab.reload()
-  expect tab.texts(css(".entry")) == ["9-5", "pass", "5-3"]
-}
-
-test "the hands that an earlier version saved in :local are carried over" {
-  tab = open_blank_tab(browser: "upgraded")
-  tab.store(:local, "notebook", saved_text(open_nines("95 p")))
-  tab.visit("/")
-  tab.click("Play 5-3")
-  tab.reload()
-  expect tab.texts(css(".entry")) == ["9-5", "pass", "5-3"]
-
-  delete_hand(tab)
-  tab.reload()
-  expect titles(tab).size == 2
 }
 
 test "a correction that all the turned-up tiles still fit asks nothing, and clears nothing" {
@@ -116,4 +78,47 @@ test "a move that would take a note and tiles with it stays, unless both are agr
     } else {
       Record { ..samples.false_pass, moves: record.moves[..43] }
     }
+}
+
+type Change = pass | tap | typed | take_back | dispute | note | settle | correct
+
+fn Change.make(self, tab: BrowserTab) {
+  tab.type("Move", if self is :note | :settle { "0" } else { "2" })
+  match self {
+    :pass => tab.click("Pass")
+    :tap => tab.click("Play 3-1")
+    :typed => {
+      tab.type(css(".next-move input"), "31 p")
+      tab.click("Add")
+    }
+    :take_back => tab.click("Take back the last move")
+    :dispute => tab.click("Dispute this play")
+    :note => tab.paste("What's the argument?", "Why?")
+    :settle => tab.click("Settled")
+    :correct => {
+      tab.click("Edit this hand")
+      tab.type(css("#written-moves"), "95 52")
+      tab.click("Save")
+    }
+  }
+}
+
+test "a tab that has missed a change, as a frozen one does, can't undo it or build on it blindly" {
+  set_time_limit(240s)
+  (missed, late) = (each(Change.pass, :note), Change.all[each(0..Change.all.size)])
+  tab = open_record(Record {
+    ..nines_record("95 53"),
+    disputes: Map.of([Tile(9, 5)], it => (it, "")),
+  })
+
+  seen = saved_text(tab)
+  missed.make(tab)
+  newest = saved_text(tab)
+  tab.store(:unsent, "notebook", seen)
+  tab.store(:unsent, "notebook", newest, is_heard: false)
+
+  late.make(tab)
+  kept = json.decode<Notebook>(saved_text(tab)).hands
+  for key, hand in json.decode<Notebook>(newest).hands { expect kept.get(key) == hand }
+  expect tab.has_text(css(".toast"), "Another tab has changed this hand")
 }
