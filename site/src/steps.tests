@@ -96,6 +96,15 @@ pub fn turn_up(tab: BrowserTab, name: Str, tiles: Str) {
   tab.click("Save")
 }
 
+// Opens "El tranque del sábado" at its last step, and turns up Omara's tile, so that her seat is
+// offered.
+pub fn open_with_omaras_tile() -> BrowserTab {
+  tab = open_tab("/")
+  tab.click("Last move")
+  turn_up(tab, "Omara", "53")
+  tab
+}
+
 // Names the tiles that are drawn inside a part of the page, in order.
 pub fn tiles_in(tab: BrowserTab, part: Str) -> Text {
   List

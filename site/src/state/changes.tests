@@ -6,7 +6,7 @@ import ../rules/notebook { Notebook }
 import ../rules/record { Record }
 import ../rules/samples
 import ../rules/tile { Tile }
-import ../steps { delete_hand, open_record, pick, saved_hand, saved_text }
+import ../steps { delete_hand, open_record, open_with_omaras_tile, pick, saved_hand, saved_text }
 
 with test_tabs
 
@@ -78,6 +78,24 @@ test "a move that would take a note and tiles with it stays, unless both are agr
     } else {
       Record { ..samples.false_pass, moves: record.moves[..43] }
     }
+}
+
+test "a correction asks about its notes and then its tiles, and is saved only after both" {
+  set_time_limit(120s)
+  tab = open_with_omaras_tile()
+  tab.click("Edit this hand")
+  tab.type(css("#written-moves"), tab.value(css("#written-moves")).split(',').list()[..6].join(","))
+  tab.click("Save")
+  expect tab.is_visible("Delete this note along with its play?")
+  tab.click("Delete")
+  expect tab.is_visible("Clear the tiles turned up for Omara?")
+  tab.click(css(".confirm button", text: "Cancel"))
+  expect tab.count(css("#written-moves")) == 1
+  expect saved_hand(tab) == turned_up(samples.blocked, west: "53")
+
+  for button in ["Save", "Delete", "Clear"] { tab.click(button) }
+  expect tab.is_visible("24 / 24") and tab.is_visible("What did Caridad do?")
+  expect tab.count(css("dialog, .dispute, .disputes")) == 0
 }
 
 type Change = pass | tap | typed | take_back | dispute | note | settle | correct

@@ -1,5 +1,5 @@
 import test_tabs { BrowserTab, css, open_tab }
-import ../steps { dispute_move, listed_notes, open_nines }
+import ../steps { dispute_move, listed_notes, open_nines, open_with_omaras_tile }
 
 with test_tabs
 
@@ -46,6 +46,25 @@ test "a dispute recalls only the passes that came before its play" {
   tab.click("Previous move")
   tab.click("Dispute this play")
   expect tab.texts(css(".heard")) == ["It leaves 9 open, after a pass on that number by East."]
+}
+
+test "from another seat, a dispute names the players who really passed" {
+  tab = open_with_omaras_tile()
+  tab.click("Omara's seat")
+  dispute_move(tab, 44, "")
+  expect tab.texts(css(".heard")) == [
+    "It leaves 7 open, after a pass on that number by Omara, Caridad, Chucho, and Ibrahim.",
+    "It leaves 9 open, after a pass on that number by Chucho.",
+  ]
+}
+
+test "from another seat, a dispute says whose view the chart is, and who made the play" {
+  tab = open_with_omaras_tile()
+  for button in ["Omara's seat", "Before 25: Caridad plays 2-8"] { tab.click(button) }
+  expect tab.is_visible(
+    "That's the next move. The chart is still Omara's view: Caridad saw different tiles, but heard "
+      + "the same passes."
+  )
 }
 
 // North's 5-3 is the last move, and has a note.

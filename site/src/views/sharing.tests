@@ -2,7 +2,10 @@ import test_tabs { TabStorageArea, css, open_tab }
 import ../rules/games { nines_record }
 import ../rules/record { Record }
 import ../rules/tile { Tile }
-import ../steps { dispute_move, listed_notes, open_nines, open_record, shared_address, titles }
+import ../steps {
+  choose_hand, delete_hand, dispute_move, listed_notes, open_nines, open_record, shared_address,
+  titles, whereabouts,
+}
 
 with test_tabs
 
@@ -72,4 +75,20 @@ test "a link opens the hand as it was sent, whichever part differs from one that
     tab.visit("/#{link.pack(record)}")
     expect link.unpack(shared_address(tab)[2..]) == record and titles(tab).size == 4
   }
+}
+
+test "a link to a hand that's kept opens that one, and brings it back once it's deleted" {
+  set_time_limit(120s)
+  tab = open_tab("/")
+  choose_hand(tab, "El pase de Lázaro")
+  address = shared_address(tab)
+  choose_hand(tab, "El tranque del sábado")
+  tab.visit(address)
+  expect tab.texts(css("#hands")) == ["El pase de Lázaro"] and titles(tab).size == 2
+
+  delete_hand(tab)
+  tab.visit(address)
+  expect whereabouts(tab) == ["El pase de Lázaro", "0 / 44", "Yamilé"] and titles(tab).size == 2
+  tab.reload()
+  expect whereabouts(tab) == ["El pase de Lázaro", "0 / 44", "Yamilé"] and titles(tab).size == 2
 }
