@@ -7,6 +7,7 @@ import storage
 import uuid
 import widgets/dialog
 import widgets/toasts
+import ./rules/amendment { Amendment }
 import ./rules/bookmark { Bookmark, Lens }
 import ./rules/news { News }
 import ./rules/notation
@@ -18,7 +19,7 @@ import ./rules/saved
 import ./rules/seat { Holder, Seat }
 import ./rules/showdown { Misfit, RealHolder, TurnedUp }
 import ./rules/tile { Tile }
-import ./words { Say, say }
+import ./words { say }
 
 const time_per_move = 1.6s
 
@@ -186,7 +187,7 @@ pub fn add_hand(added: Record) {
 }
 
 // If another tab has changed the hand since the form was opened, both versions are kept.
-pub fn correct(hand_id: Str, original: Record, correction: Record) {
+fn save_correction(hand_id: Str, original: Record, correction: Record) {
   if @notebook.change(it => it.put(hand_id, correction, original)) {
     show(hand_id)
   } else {
@@ -230,33 +231,6 @@ pub fn add_moves(moves: [Move]) -> ignorable Bool {
   were_added
 }
 
-pub action take_back() {
-  skip if running
-
-  (open_id, shown) = (copy @id, copy @record)
-  var shorter = copy shown
-  shorter.take_back()
-  shorter.clear_misfits()
-  if not await may_drop(shown.notes_dropped_by(shorter)) { return }
-  if not await may_clear(shown.tiles_dropped_by(shorter), :would_not_fit) { return }
-  save_change(open_id, shown, shorter)
-  go_to(@last_step)
-}
-
-// A note goes with its play or its dispute, and can't be brought back.
-pub fn may_drop(notes: List<Text>, question: Say? = none) -> Bool {
-  claim if result and not notes.is_empty() { dialog.confirm returned true }
-
-  if notes.is_empty() { return true }
-  await dialog.confirm(
-    say(question else :drop_notes_question(notes.size)),
-    detail: notes.join(" · "),
-    accept: say(:delete),
-    decline: say(:cancel),
-    is_destructive: true,
-  )
-}
-
 // Returns false if the hand is no longer the one that was shown.
 pub fn turn_up(shown: Record, player: Seat, tiles: [Tile]) -> Bool fails Misfit {
   var changed = copy shown
@@ -264,41 +238,74 @@ pub fn turn_up(shown: Record, player: Seat, tiles: [Tile]) -> Bool fails Misfit 
   save_change(copy @id, shown, changed)
 }
 
+pub fn note_dispute(tile: Tile, note: Str) { change_record(it => it.disputes[tile] = note) }
+
+pub action take_back() {
+  skip if running
+
+  if await amend(copy @id, copy @record, :take_back) { go_to(@last_step) }
+}
+
 pub action clear_tiles(player: Seat) {
   skip if running
 
-  (open_id, shown) = (copy @id, copy @record)
-  var cleared = copy shown
-  cleared.turned_up.retain((other, _) => other != player)
-  if not await may_clear(shown.tiles_dropped_by(cleared), :about_clearing) { return }
-  save_change(open_id, shown, cleared)
+  await amend(copy @id, copy @record, :clear_tiles(player))
 }
 
-pub fn may_clear(dropped: TurnedUp, reason: Say) -> Bool {
-  claim if result and not dropped.is_empty() { dialog.confirm returned true }
+pub action settle_dispute(tile: Tile) {
+  skip if running
 
-  if dropped.is_empty() { return true }
-  players = Seat.all.filter(player => dropped.has(player))
-  listed = players.map(it => "{player_name(it)}: {notation.write_tiles(dropped[it])}")
+  await amend(copy @id, copy @record, :settle(tile))
+}
+
+// Returns false if someone says no to what the correction would cost.
+pub fn correct(hand_id: Str, original: Record, entered: Record) -> Bool {
+  await amend(hand_id, original, :correct(entered))
+}
+
+// Asks about whatever the amendment would cost the hand that was shown, and then saves it. Returns
+// false if someone says no.
+fn amend(hand_id: Str, shown: Record, amendment: Amendment) -> ignorable Bool {
+  amended = amendment.applied_to(shown)
+  if not await may_drop(shown.notes_dropped_by(amended), amendment) { return false }
+  if not await may_clear(shown.tiles_dropped_by(amended), amendment) { return false }
+  if amendment is :correct(_) {
+    save_correction(hand_id, shown, amended)
+  } else {
+    save_change(hand_id, shown, amended)
+  }
+
+  true
+}
+
+// A note goes with its play or its dispute, and can't be brought back.
+fn may_drop(notes: List<Text>, cause: Amendment) -> Bool {
+  claim if result and not notes.is_empty() { dialog.confirm returned true }
+
+  if notes.is_empty() { return true }
   await dialog.confirm(
-    say(:clear_question(locale.list(players.map(it => player_name(it))))),
-    detail: "{say(reason)} {listed.join(" · ")}",
-    accept: say(:clear),
+    say(if cause is :settle(_) { :settle_question } else { :drop_notes_question(notes.size) }),
+    detail: notes.join(" · "),
+    accept: say(:delete),
     decline: say(:cancel),
     is_destructive: true,
   )
 }
 
-pub fn note_dispute(tile: Tile, note: Str) { change_record(it => it.disputes[tile] = note) }
+fn may_clear(dropped: TurnedUp, cause: Amendment) -> Bool {
+  claim if result and not dropped.is_empty() { dialog.confirm returned true }
 
-pub action settle_dispute(tile: Tile) {
-  skip if running
-
-  (open_id, shown) = (copy @id, copy @record)
-  var settled = copy shown
-  settled.disputes.retain((other, _) => other != tile)
-  if not await may_drop(shown.notes_dropped_by(settled), question: :settle_question) { return }
-  save_change(open_id, shown, settled)
+  if dropped.is_empty() { return true }
+  players = Seat.all.filter(player => dropped.has(player))
+  listed = players.map(it => "{player_name(it)}: {notation.write_tiles(dropped[it])}")
+  reason = say(if cause is :clear_tiles(_) { :about_clearing } else { :would_not_fit })
+  await dialog.confirm(
+    say(:clear_question(locale.list(players.map(it => player_name(it))))),
+    detail: "{reason} {listed.join(" · ")}",
+    accept: say(:clear),
+    decline: say(:cancel),
+    is_destructive: true,
+  )
 }
 
 fn change_record(make_change: fn(edit Record)) -> ignorable Bool {

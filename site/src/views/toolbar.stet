@@ -22,17 +22,7 @@ action save(edited: Editing, record: Record) {
 
   match edited {
     :new_hand => review.add_hand(record)
-    :correction(id, original) => {
-      var correction = Record { ..record, turned_up: original.turned_up }
-      correction.adopt_disputes(original.disputes)
-      correction.clear_misfits()
-      if not await review.may_drop(original.notes_dropped_by(correction)) { return }
-      if not await review.may_clear(original.tiles_dropped_by(correction), :would_not_fit) {
-        return
-      }
-
-      review.correct(id, original, correction)
-    }
+    :correction(id, original) => if not await review.correct(id, original, record) { return }
   }
 
   @editing = none
