@@ -3,61 +3,28 @@
 // A `player` is named by the seat that they really had, as in `record` and `showdown`. A `seat` or
 // a holder is named as the viewer sees it, from South, as in `turned` and the positions and charts.
 import locale
-import storage
-import uuid
 import widgets/dialog
 import widgets/toasts
 import ./rules/amendment { Amendment }
 import ./rules/bookmark { Bookmark, Lens }
 import ./rules/news { News }
 import ./rules/notation
-import ./rules/notebook { Notebook }
 import ./rules/odds { Odds }
 import ./rules/position { Move }
 import ./rules/record { Record }
-import ./rules/saved
 import ./rules/seat { Holder, Seat }
 import ./rules/showdown { Misfit, RealHolder, TurnedUp }
 import ./rules/tile { Tile }
+import ./state/shelf { Receipt }
 import ./words { say }
 
 const time_per_move = 1.6s
 
-// Only :unsent outlasts a browser that's killed. Earlier versions saved in :local, so the notebook
-// starts from whatever is there.
-live earlier_notebook = storage.slot("notebook", Notebook(), from_text: text => saved.read(text))
+// Each tab has its own open hand, which another tab may shorten or delete.
+var receipt = shelf.last_opened()
 
-live notebook = storage.slot(
-  "notebook",
-  @earlier_notebook.value,
-  from_text: text => saved.read(text, spare: @earlier_notebook.value.hands),
-  area: :unsent,
-)
-
-// After a crash, the page opens on an out-of-date notebook, and the latest is put back over it a
-// moment later. Nothing tells the page whether that's still to come, so each notebook is compared
-// with the one before. One that has been damaged or cleared from outside is left as it is.
-var last_seen = @notebook.value
-
-task keep_new_hands {
-  restart on @notebook.value
-
-  earlier = replace(edit @last_seen, @notebook.value)
-  if @notebook.value.has_missed(earlier)
-      and saved.is_intact(Storage.get(:unsent, "notebook") else "") {
-    @notebook.change(it => it.catch_up(earlier))
-  }
-}
-
-pub live unread = @notebook.value.unread
-
-// Each tab has its own open hand, which another tab may shorten or delete. A link's hand is named
-// here by its receipt, since it may have another id after a crash.
-var wanted_id = @notebook.value.last_opened
-
-pub live hands = @notebook.value.hands
-pub live id = @notebook.value.surviving(@wanted_id)
-pub live record = @hands[@id]
+pub live id = shelf.id_for(@receipt)
+pub live record = shelf.hands[@id]
 
 var wanted_step = @record.first_step()
 pub var is_playing = false
@@ -158,8 +125,8 @@ pub live place = Bookmark {
 
 // Unlike opening a hand, this saves nothing, so it doesn't change which hand a reload opens.
 pub fn resume(marked: Bookmark) {
-  if not @hands.has(marked.hand_id) { return }
-  @wanted_id = marked.hand_id
+  if not shelf.hands.has(marked.hand_id) { return }
+  @receipt = shelf.receipt_for(marked.hand_id)
   @viewed_id = marked.hand_id
   @wanted_viewer = marked.viewer
   @shows_real_holders = marked.shows_real_holders
@@ -167,50 +134,40 @@ pub fn resume(marked: Bookmark) {
   go_to(marked.step)
 }
 
-pub fn open(chosen: Str) {
+pub fn open(chosen: Receipt) {
   show(chosen)
   reset_view()
 }
 
-fn show(chosen: Str) {
-  @notebook.change(it => it.last_opened = it.surviving(chosen))
-  @wanted_id = chosen
+fn show(chosen: Receipt) {
+  shelf.mark_opened(chosen)
+  @receipt = chosen
   go_to(@record.first_step())
 }
 
-fn make_id() -> Text { "{uuid.v4(Random.bytes(16))}" }
-
-pub fn add_hand(added: Record) {
-  new_id = make_id()
-  if not @notebook.change(it => it.put(new_id, added, none)) { panic("a new id is in use") }
-  open(new_id)
-}
+pub fn add_hand(added: Record) { open(shelf.add(added)) }
 
 // If another tab has changed the hand since the form was opened, both versions are kept.
 fn save_correction(hand_id: Str, original: Record, correction: Record) {
-  if @notebook.change(it => it.put(hand_id, correction, original)) {
-    show(hand_id)
+  if shelf.update(hand_id, original, correction) {
+    show(shelf.receipt_for(hand_id))
   } else {
     add_hand(correction)
     toasts.show(say(:saved_apart), kind: :warning, duration: 0s)
   }
 }
 
-pub fn receive(sent: Record) {
-  receipt = make_id()
-  @notebook.change(it => it.receive(receipt, sent))
-  open(receipt)
-}
+pub fn receive(sent: Record) { open(shelf.receive(sent)) }
 
 pub fn delete(doomed: Str) {
-  @notebook.change(it => it.delete(doomed))
-  open(@hands.keys()[0])
+  shelf.delete(doomed)
+  open(shelf.receipt_for(shelf.hands.keys()[0]))
 }
 
 pub action discard_unread() {
   skip if running
 
-  offered = copy @unread
+  offered = copy shelf.unread
   if await dialog.confirm(
     say(:discard_unread_question),
     detail: say(:about_discarding),
@@ -218,7 +175,7 @@ pub action discard_unread() {
     decline: say(:cancel),
     is_destructive: true,
   ) {
-    @notebook.change(it => it.discard(offered))
+    shelf.discard(offered)
   }
 }
 
@@ -317,7 +274,7 @@ fn change_record(make_change: fn(edit Record)) -> ignorable Bool {
 // A change is meant for the hand that was showing, so it isn't made if another tab has saved a
 // different one since.
 fn save_change(hand_id: Str, shown: Record, changed: Record) -> ignorable Bool {
-  was_made = @notebook.change(it => it.put(hand_id, changed, shown))
+  was_made = shelf.update(hand_id, shown, changed)
   if not was_made { toasts.show(say(:out_of_date), kind: :warning) }
   was_made
 }

@@ -6,6 +6,7 @@ import ../review
 import ../rules/notation
 import ../rules/position { Laid }
 import ../rules/tile { numbers }
+import ../state/shelf
 import ../words { say }
 import ./domino { Domino, SeatBadge }
 
@@ -88,7 +89,7 @@ view Plays(plays: [Laid]) {
 var typed_by_hand = Map<Text, Text>()
 
 task ask_before_leaving {
-  run while @typed_by_hand.any((id, typed) => review.hands.has(id) and not typed.is_blank())
+  run while @typed_by_hand.any((id, typed) => shelf.hands.has(id) and not typed.is_blank())
 
   await router.ask_before_leaving(say(:discard_question))
 }

@@ -5,6 +5,7 @@ import widgets/menus
 import ../review
 import ../rules/draft { Draft }
 import ../rules/record { Record }
+import ../state/shelf
 import ../words { say }
 import ./editor { Editor }
 import ./sharing { ShareDialog }
@@ -55,8 +56,8 @@ pub view Toolbar() {
       view label() {
         <span class="title">{title_of(review.record)}</span><Icon name={icons.chevron_down}/>
       }
-      for id, record in review.hands {
-        <menus.RadioItem checked={id == review.id} on.click={review.open(id)}>
+      for id, record in shelf.hands {
+        <menus.RadioItem checked={id == review.id} on.click={review.open(shelf.receipt_for(id))}>
           {title_of(record)}
         </menus.RadioItem>
       }

@@ -1,16 +1,17 @@
 // Says that some of what was saved couldn't be read, and offers its text until it's discarded.
 import browser
 import ../review
+import ../state/shelf
 import ../words { say }
 
 pub view UnreadNotice() {
-  live hand_count = review.unread.count(it => it is :hand(_))
+  live hand_count = shelf.unread.count(it => it is :hand(_))
 
-  if review.unread.is_empty() { return }
+  if shelf.unread.is_empty() { return }
   <section class="alert danger unread">
     <div role="alert">
       if @hand_count > 0 { <p><b>{say(:unreadable_hands(@hand_count))}</b></p> }
-      if @hand_count < review.unread.size {
+      if @hand_count < shelf.unread.size {
         <p><b>{say(:unreadable_notebook)}</b></p>
         <p>{say(:hands_in_one_piece)}</p>
       }
@@ -23,5 +24,5 @@ pub view UnreadNotice() {
 }
 
 fn give_file() {
-  Files.download(File([review.unread.map(it => it.text()).join("\n")], say(:unread_file)))
+  Files.download(File([shelf.unread.map(it => it.text()).join("\n")], say(:unread_file)))
 }
