@@ -9,6 +9,7 @@ import ./review
 import ./rules/bookmark { Lens }
 import ./rules/notebook { Notebook }
 import ./rules/record { Record }
+import ./state/place
 import ./views/board { Board }
 import ./views/chances { Choices, Numbers }
 import ./views/chart { TileChart }
@@ -89,12 +90,12 @@ view Page() {
 
 // Each language has its own document. A static host goes by its name, and Stet's by the query.
 view OtherLanguage() {
-  place = bookmark.pack(review.place)
+  packed = bookmark.pack(place.showing)
 
   if locale.language() == "es" {
-    <a href="./index.html?lang=en#{place}" lang="en" rel="external">"English"</a>
+    <a href="./index.html?lang=en#{packed}" lang="en" rel="external">"English"</a>
   } else {
-    <a href="./index.es.html?lang=es#{place}" lang="es" rel="external">"Español"</a>
+    <a href="./index.es.html?lang=es#{packed}" lang="es" rel="external">"Español"</a>
   }
 }
 
@@ -104,8 +105,8 @@ view Knowledge() {
       id="lens"
       aria-label={say(:chart)}
       items={Lens.all}
-      selected={review.lens}
-      on.select={review.pick_lens(value)}
+      selected={place.lens}
+      on.select={place.pick_lens(value)}
     >
       view label(tab) {
         {say(if tab == :tiles { :by_tile } else { :by_number })}
@@ -113,7 +114,7 @@ view Knowledge() {
     </tabs.Tabs>
     <Ledger/>
     <tabs.Panel id="lens" class="lens">
-      if review.lens == :tiles { <TileChart/> } else { <Numbers/> }
+      if place.lens == :tiles { <TileChart/> } else { <Numbers/> }
     </tabs.Panel>
   </section>
 }

@@ -6,7 +6,6 @@ import locale
 import widgets/dialog
 import widgets/toasts
 import ./rules/amendment { Amendment }
-import ./rules/bookmark { Bookmark, Lens }
 import ./rules/news { News }
 import ./rules/notation
 import ./rules/odds { Odds }
@@ -15,73 +14,25 @@ import ./rules/record { Record }
 import ./rules/seat { Holder, Seat }
 import ./rules/showdown { Misfit, RealHolder, TurnedUp }
 import ./rules/tile { Tile }
-import ./state/shelf { Receipt }
+import ./state/open_hand
+import ./state/place
+import ./state/shelf
 import ./words { say }
 
-const time_per_move = 1.6s
-
-// Each tab has its own open hand, which another tab may shorten or delete.
-var receipt = shelf.last_opened()
-
-pub live id = shelf.id_for(@receipt)
-pub live record = shelf.hands[@id]
-
-var wanted_step = @record.first_step()
-pub var is_playing = false
-
-pub live showdown = @record.showdown()
-
-var wanted_viewer = Seat.south
-pub var shows_real_holders = false
-pub var lens = Lens.tiles
-
-// The hand that the seat and the switch were set for.
-var viewed_id = @id
-
-pub live viewer = if @showdown.knows(@wanted_viewer) { @wanted_viewer } else { Seat.south }
-pub live turned = @record.seen_from(@viewer) else panic("the viewer's tiles are known")
-
-// Otherwise the seat would come back by itself when its tiles were entered again.
-task leave_unknown_seat {
-  run while @wanted_viewer != @viewer
-
-  @wanted_viewer = :south
-}
-
-// Another tab can change which hand is open here, by deleting one.
-task start_each_hand_afresh {
-  run while @viewed_id != @id
-
-  reset_view()
-}
-
-fn reset_view() {
-  @viewed_id = @id
-  @wanted_viewer = :south
-  @shows_real_holders = false
-}
-
-pub fn take_seat(player: Seat) { @wanted_viewer = player }
-
-pub fn show_real_holders(is_on: Bool) { @shows_real_holders = is_on }
-
-pub fn pick_lens(picked: Lens) { @lens = picked }
+pub live turned =
+  open_hand.record.seen_from(place.viewer) else panic("the viewer's tiles are known")
 
 pub live last_position = @turned.last_position()
-pub live last_step = @last_position.turns.size
-
-// How many moves have been made at the moment that's showing.
-pub live step = min(@wanted_step, @last_step)
-pub live chart = @turned.chart_at(@step)
+pub live chart = @turned.chart_at(place.step)
 pub live position = @chart.position
 pub live odds = Odds.from(@chart)
-pub live previous_chart = @turned.chart_at(max(@step - 1, 0))
+pub live previous_chart = @turned.chart_at(max(place.step - 1, 0))
 pub live news = News.between(@previous_chart, @chart)
 
-pub fn player_in(seat: Seat) -> Seat { seat.player_for(@viewer) }
+pub fn player_in(seat: Seat) -> Seat { seat.player_for(place.viewer) }
 
 pub fn player_name(player: Seat) -> Text {
-  given = @record.names[Int(player)]
+  given = open_hand.record.names[Int(player)]
   if given.is_blank() { say(:seat_name(player)) } else { given }
 }
 
@@ -98,8 +49,8 @@ pub fn holder_name(holder: Holder) -> Text {
 
 // Only a tile that's hidden at this step is marked, and only while the switch is on.
 pub fn real_holder(tile: Tile) -> RealHolder? {
-  if @shows_real_holders and @position.hidden.has(tile) {
-    @showdown.real_holder(tile)
+  if place.shows_real_holders and @position.hidden.has(tile) {
+    open_hand.showdown.real_holder(tile)
   } else {
     none
   }
@@ -110,58 +61,23 @@ pub fn is_real_holder(tile: Tile, holder: Holder) -> Bool {
     == if holder.seat is some(seat) { RealHolder.player(player_in(seat)) } else { :asleep }
 }
 
-pub fn go_to(wanted: Int) {
-  @is_playing = false
-  @wanted_step = wanted.clamp(0, @last_step)
-}
-
-pub live place = Bookmark {
-  hand_id: @id,
-  step: @step,
-  viewer: @viewer,
-  shows_real_holders: @shows_real_holders,
-  lens: @lens,
-}
-
-// Unlike opening a hand, this saves nothing, so it doesn't change which hand a reload opens.
-pub fn resume(marked: Bookmark) {
-  if not shelf.hands.has(marked.hand_id) { return }
-  @receipt = shelf.receipt_for(marked.hand_id)
-  @viewed_id = marked.hand_id
-  @wanted_viewer = marked.viewer
-  @shows_real_holders = marked.shows_real_holders
-  @lens = marked.lens
-  go_to(marked.step)
-}
-
-pub fn open(chosen: Receipt) {
-  show(chosen)
-  reset_view()
-}
-
-fn show(chosen: Receipt) {
-  shelf.mark_opened(chosen)
-  @receipt = chosen
-  go_to(@record.first_step())
-}
-
-pub fn add_hand(added: Record) { open(shelf.add(added)) }
+pub fn add_hand(added: Record) { place.open(shelf.add(added)) }
 
 // If another tab has changed the hand since the form was opened, both versions are kept.
 fn save_correction(hand_id: Str, original: Record, correction: Record) {
   if shelf.update(hand_id, original, correction) {
-    show(shelf.receipt_for(hand_id))
+    place.reopen(shelf.receipt_for(hand_id))
   } else {
     add_hand(correction)
     toasts.show(say(:saved_apart), kind: :warning, duration: 0s)
   }
 }
 
-pub fn receive(sent: Record) { open(shelf.receive(sent)) }
+pub fn receive(sent: Record) { place.open(shelf.receive(sent)) }
 
 pub fn delete(doomed: Str) {
   shelf.delete(doomed)
-  open(shelf.receipt_for(shelf.hands.keys()[0]))
+  place.open(shelf.receipt_for(shelf.hands.keys()[0]))
 }
 
 pub action discard_unread() {
@@ -184,7 +100,7 @@ pub fn add_moves(moves: [Move]) -> ignorable Bool {
     for move in moves { it.add(move) }
   })
 
-  go_to(@last_step)
+  place.go_to(place.last_step)
   were_added
 }
 
@@ -192,7 +108,7 @@ pub fn add_moves(moves: [Move]) -> ignorable Bool {
 pub fn turn_up(shown: Record, player: Seat, tiles: [Tile]) -> Bool fails Misfit {
   var changed = copy shown
   changed.turn_up(player, tiles)
-  save_change(copy @id, shown, changed)
+  save_change(copy open_hand.id, shown, changed)
 }
 
 pub fn note_dispute(tile: Tile, note: Str) { change_record(it => it.disputes[tile] = note) }
@@ -200,19 +116,21 @@ pub fn note_dispute(tile: Tile, note: Str) { change_record(it => it.disputes[til
 pub action take_back() {
   skip if running
 
-  if await amend(copy @id, copy @record, :take_back) { go_to(@last_step) }
+  if await amend(copy open_hand.id, copy open_hand.record, :take_back) {
+    place.go_to(place.last_step)
+  }
 }
 
 pub action clear_tiles(player: Seat) {
   skip if running
 
-  await amend(copy @id, copy @record, :clear_tiles(player))
+  await amend(copy open_hand.id, copy open_hand.record, :clear_tiles(player))
 }
 
 pub action settle_dispute(tile: Tile) {
   skip if running
 
-  await amend(copy @id, copy @record, :settle(tile))
+  await amend(copy open_hand.id, copy open_hand.record, :settle(tile))
 }
 
 // Returns false if someone says no to what the correction would cost.
@@ -266,9 +184,9 @@ fn may_clear(dropped: TurnedUp, cause: Amendment) -> Bool {
 }
 
 fn change_record(make_change: fn(edit Record)) -> ignorable Bool {
-  var changed = copy @record
+  var changed = copy open_hand.record
   make_change(edit changed)
-  save_change(copy @id, copy @record, changed)
+  save_change(copy open_hand.id, copy open_hand.record, changed)
 }
 
 // A change is meant for the hand that was showing, so it isn't made if another tab has saved a
@@ -277,20 +195,4 @@ fn save_change(hand_id: Str, shown: Record, changed: Record) -> ignorable Bool {
   was_made = shelf.update(hand_id, shown, changed)
   if not was_made { toasts.show(say(:out_of_date), kind: :warning) }
   was_made
-}
-
-pub fn toggle_playing() {
-  if not @is_playing and @step == @last_step { @wanted_step = 0 }
-  @is_playing = not @is_playing
-}
-
-task play_through {
-  run while @is_playing
-
-  while @step < @last_step {
-    await sleep(time_per_move)
-    @wanted_step = @step + 1
-  }
-
-  @is_playing = false
 }

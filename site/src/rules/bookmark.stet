@@ -1,5 +1,5 @@
-// Someone's place in a hand that this browser keeps. Each language is its own document, so this
-// travels at the end of the link to the other one.
+// Someone's place in a hand that this browser keeps. Each language is its own document, so this is
+// also packed into the end of the link to the other one.
 import codec
 import json { Json }
 import ./seat { Seat }
@@ -9,6 +9,11 @@ pub type Lens = tiles | numbers
 
 pub data Bookmark { hand_id: Text, step: Int, viewer: Seat, shows_real_holders: Bool, lens: Lens }
 pub Bookmark is Json
+
+// Each hand opens from South, with the switch off.
+pub fn Bookmark.opening(hand_id: Str, step: Int, lens: Lens) -> Bookmark {
+  Bookmark { hand_id, step, viewer: :south, shows_real_holders: false, lens }
+}
 
 pub fn pack(place: Bookmark) -> Text { codec.base64_url(json.encode(place)) }
 

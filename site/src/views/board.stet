@@ -3,6 +3,7 @@ import ../review
 import ../rules/holding { holding }
 import ../rules/line { half_width, lay_out }
 import ../rules/seat { Seat }
+import ../state/place
 import ../words { Say, say }
 import ./domino { Domino, Face, SeatBadge }
 
@@ -74,7 +75,7 @@ view Line() {
     for placed in @line {
       <g class="laid" transform="translate({placed.x} {placed.y}) rotate({placed.degrees})">
         <Face left={placed.laid.inner} right={placed.laid.outer}/>
-        if placed.at == review.step - 1 {
+        if placed.at == place.step - 1 {
           <rect class="latest" x="-1" y="-0.5" width="2" height="1" rx="0.16"/>
         }
       </g>

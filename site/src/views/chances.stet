@@ -7,6 +7,8 @@ import ../rules/odds { Odds }
 import ../rules/position { Laid, ends_after }
 import ../rules/seat { Seat, others }
 import ../rules/tile { Pips, numbers }
+import ../state/open_hand
+import ../state/place
 import ../words { say }
 import ./domino { Domino }
 import ./inspector { Meter }
@@ -117,7 +119,7 @@ pub view Choices() {
 view Choice(laid: Laid) {
   <span class="choice">
     <Domino left={laid.inner} right={laid.outer}/>
-    if review.record.moves.get(review.step) is some(:play(made))
+    if open_hand.record.moves.get(place.step) is some(:play(made))
         and review.position.is_same_play(made, laid) {
       <span class="badge">{say(:chosen)}</span>
     }

@@ -3,6 +3,7 @@ import ../phrases
 import ../review
 import ../rules/seat { Holder }
 import ../rules/tile { Tile, full_set }
+import ../state/place
 import ../words { say }
 import ./domino { Domino, HolderBadge, RealTag }
 import ./inspector { ChartKey, Inspector }
@@ -16,8 +17,8 @@ pub view TileChart() {
     <input
       type="checkbox"
       role="switch"
-      checked={review.shows_real_holders}
-      on.change={review.show_real_holders(checked)}
+      checked={place.shows_real_holders}
+      on.change={place.show_real_holders(checked)}
     />
     {say(:show_real)}
   </label>
@@ -37,11 +38,11 @@ pub view TileChart() {
 }
 
 view Cell(tile: Tile, is_picked: Bool, on.pick) {
-  live place = review.position.place_of(tile)
+  live location = review.position.place_of(tile)
   live holders = review.chart.holders(tile)
   live doubted = Holder.all.filter(holder => review.chart.is_doubted(tile, holder))
   live real = review.real_holder(tile)
-  live deduced = match @place {
+  live deduced = match @location {
     :played(at) => say(:cell_played(tile.name(), review.name(review.position.turns[at].seat)))
     :in_hand => "{tile.name()}: {review.name(:south)}"
     :hidden if @doubted.is_empty() => "{tile.name()}: {phrases.any_of(@holders)}"
@@ -55,16 +56,16 @@ view Cell(tile: Tile, is_picked: Bool, on.pick) {
     @deduced
   }
 
-  live known_holder: Text? = match @place {
-    :in_hand => review.viewer.name
+  live known_holder: Text? = match @location {
+    :in_hand => place.viewer.name
     :hidden if review.chart.certain_holder(tile) is some(holder) => review.holder_key(holder)
     else => none
   }
 
   <button
     class="plain cell"
-    class.played={@place is :played(_)}
-    class.changed={review.news.changed.has(tile) or @place == :played(review.step - 1)}
+    class.played={@location is :played(_)}
+    class.changed={review.news.changed.has(tile) or @location == :played(place.step - 1)}
     data-holder={@known_holder}
     aria-label={@label}
     aria-pressed={is_picked}
@@ -74,7 +75,7 @@ view Cell(tile: Tile, is_picked: Bool, on.pick) {
   >
     <Domino left={tile.high} right={tile.low}/>
     <span class="marks">
-      match @place {
+      match @location {
         :played(at) => <small>{review.name(review.position.turns[at].seat)}</small>
         :in_hand => <small>{review.name(:south)}</small>
         :hidden => for holder in Holder.all {

@@ -6,16 +6,18 @@ import ../review
 import ../rules/position { Laid, Turn, ends_after }
 import ../rules/seat { Seat }
 import ../rules/tile { numbers }
+import ../state/open_hand
+import ../state/place
 import ../words { say }
 
 pub view DisputeList() {
-  live steps = review.record.disputed_steps()
+  live steps = open_hand.record.disputed_steps()
 
   if @steps.is_empty() { return }
   <div class="disputes">
     <b>{say(:disputes)}</b>
     for step in @steps {
-      <button class="small" aria-pressed={step == review.step} on.click={review.go_to(step)}>
+      <button class="small" aria-pressed={step == place.step} on.click={place.go_to(step)}>
         <Icon name={icons.rewind}/>
         {say(:before_move(step + 1, phrases.describe(review.last_position.turns[step])))}
       </button>
@@ -25,11 +27,11 @@ pub view DisputeList() {
 
 // Shows only while the next move is in dispute.
 pub view Dispute() {
-  turn = review.last_position.turns.get(review.step) else return
+  turn = review.last_position.turns.get(place.step) else return
   :played(laid) = turn.act else return
-  note = review.record.disputes.get(laid.tile()) else return
+  note = open_hand.record.disputes.get(laid.tile()) else return
 
-  <section class="panel dispute" key="{review.id} {review.step}" tabindex="-1">
+  <section class="panel dispute" key="{open_hand.id} {place.step}" tabindex="-1">
     <h2>{say(:in_dispute(phrases.describe(turn)))}</h2>
     <p>{whose_view(turn)}</p>
     if turn.seat != :south { <SeatOffer player={review.player_in(turn.seat)}/> }
@@ -63,8 +65,8 @@ view SeatOffer(player: Seat) {
   live name = review.player_name(player)
 
   <p class="seat-offer">
-    if review.showdown.knows(player) {
-      <button class="link" on.click={review.take_seat(player)}>{say(:see_it_from(@name))}</button>
+    if open_hand.showdown.knows(player) {
+      <button class="link" on.click={place.take_seat(player)}>{say(:see_it_from(@name))}</button>
     } else {
       {say(:seat_needs_tiles(@name))}
     }

@@ -6,6 +6,8 @@ import ../review
 import ../rules/notation
 import ../rules/position { Laid }
 import ../rules/tile { numbers }
+import ../state/open_hand
+import ../state/place
 import ../state/shelf
 import ../words { say }
 import ./domino { Domino, SeatBadge }
@@ -13,11 +15,11 @@ import ./domino { Domino, SeatBadge }
 pub view MoveEntry() {
   is_finished = review.last_position.ending() is not none
 
-  if review.record.is_damaged() {
-    <p class="danger" role="alert">{say(:damaged_hand(review.last_step + 1))}</p>
-  } else if review.step < review.last_step {
+  if open_hand.record.is_damaged() {
+    <p class="danger" role="alert">{say(:damaged_hand(place.last_step + 1))}</p>
+  } else if place.step < place.last_step {
     if not is_finished {
-      <button on.click={review.go_to(review.last_step)}>{say(:go_on)}</button>
+      <button on.click={place.go_to(place.last_step)}>{say(:go_on)}</button>
     }
   } else if is_finished {
     <button class="ghost" on.click={review.take_back()}>
@@ -27,7 +29,7 @@ pub view MoveEntry() {
     <section class="panel next-move" tabindex="-1">
       <Prompt/>
       <Trays/>
-      <TypedMoves key={review.id}/>
+      <TypedMoves key={open_hand.id}/>
     </section>
   }
 }
@@ -36,12 +38,12 @@ view Prompt() {
   <header>
     <SeatBadge player={review.player_in(review.position.to_move)}/>
     <h2>{say(:what_next(review.name(review.position.to_move)))}</h2>
-    <button disabled={review.step == 0} on.click={review.add_moves([:pass])}>{say(:pass)}</button>
+    <button disabled={place.step == 0} on.click={review.add_moves([:pass])}>{say(:pass)}</button>
     <button
       class="ghost icon"
       aria-label={say(:take_back)}
       data-tip={say(:take_back)}
-      disabled={review.step == 0}
+      disabled={place.step == 0}
       on.click={review.take_back()}
     >
       <Icon name={icons.undo_2}/>
@@ -95,18 +97,18 @@ task ask_before_leaving {
 }
 
 view TypedMoves() {
-  live typed: Text = @typed_by_hand.get(review.id) else ""
+  live typed: Text = @typed_by_hand.get(open_hand.id) else ""
 
   // A complaint is about one step, and is hidden once the hand has moved on.
   var complaint: (Int, Text)? = none
 
   fn add() {
     moves = notation.read_moves(@typed, review.position) catch misread {
-      @complaint = (review.step, phrases.complaint(misread))
+      @complaint = (place.step, phrases.complaint(misread))
       return
     }
 
-    if review.add_moves(moves) { @typed_by_hand[review.id] = "" }
+    if review.add_moves(moves) { @typed_by_hand[open_hand.id] = "" }
     @complaint = none
   }
 
@@ -116,11 +118,11 @@ view TypedMoves() {
       placeholder={say(:type_moves)}
       autocomplete="off"
       value={@typed}
-      on.input={@typed_by_hand[review.id] = value}
+      on.input={@typed_by_hand[open_hand.id] = value}
     />
     <button disabled={@typed.is_blank()}>{say(:add)}</button>
   </form>
-  if @complaint is some((step, text)) and step == review.step {
+  if @complaint is some((step, text)) and step == place.step {
     <p class="danger" role="alert">{text}</p>
   }
 }

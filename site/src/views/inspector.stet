@@ -4,6 +4,7 @@ import ../phrases
 import ../review
 import ../rules/seat { Holder }
 import ../rules/tile { Tile }
+import ../state/place
 import ../words { say }
 import ./domino { Domino, HolderBadge }
 
@@ -48,7 +49,7 @@ view Case(tile: Tile, holder: Holder) {
           {say(:possible)}
         }
         :no_tiles_left => "{say(:no_tiles_left)}"
-        :passed(pass) => <button class="link" on.click={review.go_to(pass.at + 1)}>
+        :passed(pass) => <button class="link" on.click={place.go_to(pass.at + 1)}>
           {say(:move_label(pass.at + 1, phrases.describe(review.position.turns[pass.at])))}
           if is_doubted { ", " <strong>{say(:doubted)}</strong> }
         </button>
@@ -75,7 +76,7 @@ pub view ChartKey() {
       <p><HolderBadge holder={holder} is_crossed={true} is_doubted={true}/>{say(:key_doubted)}</p>
     }
     <p><HolderBadge holder={:asleep}/>{say(:key_asleep)}</p>
-    if review.shows_real_holders {
+    if place.shows_real_holders {
       <p class="truth"><Icon name={icons.eye}/>{say(:key_real)}</p>
     }
     <p><span class="ring"></span>{say(:key_changed)}</p>

@@ -2,6 +2,7 @@
 import ../review
 import ../rules/chart { share }
 import ../rules/seat { Holder }
+import ../state/place
 import ../words { say }
 import ./domino { HolderBadge, SeatBadge }
 
@@ -10,7 +11,7 @@ pub view Ledger() {
   live in_hand = review.position.hand.size
 
   <ul class="ledger" aria-label={say(:ledger)}>
-    <li><SeatBadge player={review.viewer}/><Count name={review.name(:south)} count={@in_hand}/></li>
+    <li><SeatBadge player={place.viewer}/><Count name={review.name(:south)} count={@in_hand}/></li>
     for holder in Holder.all {
       <li>
         <HolderBadge holder={holder}/>

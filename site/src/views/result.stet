@@ -7,6 +7,8 @@ import ../review
 import ../rules/notation
 import ../rules/seat { Seat }
 import ../rules/showdown { Outcome }
+import ../state/open_hand
+import ../state/place
 import ../words { say }
 import ./domino { Domino, SeatBadge }
 import ./toolbar { Tool }
@@ -16,7 +18,7 @@ data PlayerRow { player: Seat, pips: Int? }
 pub PlayerRow is fields.Fields
 
 pub view Result() {
-  live outcome = review.showdown.outcome()
+  live outcome = open_hand.showdown.outcome()
   live rows =
     Seat.all.map(player => PlayerRow { player, pips: @outcome.map(it => it.pips[Int(player)]) })
   live columns: List<Column> = [
@@ -26,8 +28,8 @@ pub view Result() {
   ]
   live table = data_table.table(@rows, row => row.player.name, @columns)
 
-  if review.step < review.last_step { return }
-  for player in review.record.misfits() { <Misfit player={player}/> }
+  if place.step < place.last_step { return }
+  for player in open_hand.record.misfits() { <Misfit player={player}/> }
   if review.last_position.ending() is none { return }
   <section class="panel result" id="result" tabindex="-1">
     <h2>{say(:tiles_left)}</h2>
@@ -49,7 +51,7 @@ pub view Result() {
 }
 
 fn verdict(known: Outcome?) -> Text {
-  outcome = known else return say(:missing_tiles(names(review.showdown.missing())))
+  outcome = known else return say(:missing_tiles(names(open_hand.showdown.missing())))
   win = outcome.win else return say(:nobody_scores)
   winners = Seat.all.filter(player => player == win.winner or player == win.winner.partner())
   say(:winners(names(winners), win.points))
@@ -63,7 +65,7 @@ view Tiles(player: Seat) {
   live name = review.player_name(player)
 
   <div class="left" data-holder={player.name}>
-    if review.showdown.left_with(player) is some(tiles) {
+    if open_hand.showdown.left_with(player) is some(tiles) {
       if tiles.is_empty() { <span class="muted">{say(:no_tiles_left)}</span> }
       for tile in tiles.sorted() key tile.name() { <Domino left={tile.high} right={tile.low}/> }
     } else {
@@ -75,7 +77,7 @@ view Tiles(player: Seat) {
         {say(:turn_up)}
       </button>
     }
-    if review.showdown.turned_up.has(player) {
+    if open_hand.showdown.turned_up.has(player) {
       <span class="tools">
         <Tool label={say(:correct_for(@name))} on.use={turn_up.open_form(player)}>
           <Icon name={icons.pencil}/>
@@ -91,7 +93,7 @@ view Tiles(player: Seat) {
 // Only damage to the browser's storage leaves a hand with tiles that don't fit.
 view Misfit(player: Seat) {
   name = review.player_name(player)
-  tiles = review.record.turned_up.get(player) else return
+  tiles = open_hand.record.turned_up.get(player) else return
 
   <p class="danger misfit" role="alert">
     "{say(:saved_misfit(name, notation.write_tiles(tiles)))} "

@@ -6,6 +6,8 @@ import widgets/toasts
 import ../review
 import ../rules/bookmark
 import ../rules/link
+import ../state/open_hand
+import ../state/place
 import ../words { say }
 
 task open_link {
@@ -15,8 +17,8 @@ task open_link {
   if packed.is_empty() { return }
   if link.unpack(packed) is some(record) {
     review.receive(record)
-  } else if bookmark.unpack(packed) is some(place) {
-    review.resume(place)
+  } else if bookmark.unpack(packed) is some(marked) {
+    place.resume(marked)
   } else {
     toasts.show(say(:bad_link), kind: :error, duration: 0s)
   }
@@ -37,7 +39,7 @@ action copy_to_clipboard(address: Text) {
 
 pub view ShareDialog(on.close) {
   var page_address: Text = window.location.href.cut('#').0
-  live address = "{@page_address}#{link.pack(review.record)}"
+  live address = "{@page_address}#{link.pack(open_hand.record)}"
 
   <dialog.Dialog aria-label={say(:share)} on.close={on.close()}>
     <h2>{say(:share)}</h2>

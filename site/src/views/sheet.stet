@@ -5,6 +5,8 @@ import ../review
 import ../rules/passes
 import ../rules/position { Turn }
 import ../rules/seat { Seat }
+import ../state/open_hand
+import ../state/place
 import ../words { say }
 import ./domino { SeatBadge }
 
@@ -16,16 +18,16 @@ pub view Sheet() {
 
   // Where the sheet is too wide to fit, it scrolls to keep the current round in view.
   task follow_step {
-    restart on review.step
+    restart on place.step
 
     await next_draw()
-    Window.scroll("rounds", (review.step / 4 - rounds_behind) * round_pixels, 0)
+    Window.scroll("rounds", (place.step / 4 - rounds_behind) * round_pixels, 0)
   }
 
   <div class="sheet">
     <div class="seats">
       for row in 0..4 {
-        <SeatBadge player={Seat.all[(Int(review.record.opener) + row) % 4]}/>
+        <SeatBadge player={Seat.all[(Int(open_hand.record.opener) + row) % 4]}/>
       }
     </div>
     <ol id="rounds" aria-label={say(:moves)}>
@@ -37,8 +39,8 @@ pub view Sheet() {
 }
 
 view Entry(at: Int, turn: Turn, is_doubted: Bool) {
-  live is_flagged = passes.is_flagged(review.showdown, at)
-  live is_disputed = turn.tile() is some(tile) and review.record.disputes.has(tile)
+  live is_flagged = passes.is_flagged(open_hand.showdown, at)
+  live is_disputed = turn.tile() is some(tile) and open_hand.record.disputes.has(tile)
   live label = say(:move_label(at + 1, phrases.describe(turn)))
     + (if @is_flagged { ", {say(:flagged)}" } else { "" })
     + (if is_doubted { ", {say(:doubted)}" } else { "" })
@@ -50,12 +52,12 @@ view Entry(at: Int, turn: Turn, is_doubted: Bool) {
     class.flagged={@is_flagged}
     class.doubted={is_doubted and not @is_flagged}
     class.disputed={@is_disputed}
-    class.to-come={at >= review.step}
+    class.to-come={at >= place.step}
     data-holder={review.player_in(turn.seat).name}
     aria-label={@label}
     data-tip={@label}
-    aria-current={if at + 1 == review.step { "step" }}
-    on.click={review.go_to(at + 1)}
+    aria-current={if at + 1 == place.step { "step" }}
+    on.click={place.go_to(at + 1)}
   >
     match turn.act {
       :played(laid) => "{laid.name()}"

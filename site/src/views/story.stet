@@ -7,6 +7,8 @@ import ../rules/news { News }
 import ../rules/passes
 import ../rules/position { Turn }
 import ../rules/tile { Tile }
+import ../state/open_hand
+import ../state/place
 import ../words { say }
 import ./domino { Domino, HolderBadge }
 
@@ -14,14 +16,14 @@ pub view Story() {
   <section class="panel story" aria-live="polite">
     if review.position.turns.last() is some(turn) {
       <header>
-        <h2>{say(:move_label(review.step, phrases.describe(turn)))}</h2>
-        if turn.tile() is some(tile) and not review.record.disputes.has(tile) {
+        <h2>{say(:move_label(place.step, phrases.describe(turn)))}</h2>
+        if turn.tile() is some(tile) and not open_hand.record.disputes.has(tile) {
           <button class="ghost small" on.click={dispute(tile)}>
             <Icon name={icons.message_circle_question}/>{say(:dispute)}
           </button>
         }
       </header>
-      <Flags at={review.step - 1}/>
+      <Flags at={place.step - 1}/>
       <p>{lesson(turn)}</p>
       <Deductions news={review.news}/>
     } else {
@@ -38,7 +40,7 @@ pub view Story() {
 
 fn dispute(tile: Tile) {
   review.note_dispute(tile, "")
-  review.go_to(review.step - 1)
+  place.go_to(place.step - 1)
 }
 
 fn lesson(turn: Turn) -> Text {
@@ -71,7 +73,7 @@ view Flags(at: Int) {
     <Flag text={say(:contradicted(play + 1, phrases.describe(turns[play])))} others={[play]}/>
   }
 
-  playable = passes.withheld(review.showdown, at).map(tile => tile.name())
+  playable = passes.withheld(open_hand.showdown, at).map(tile => tile.name())
 
   if not playable.is_empty() {
     <Flag
@@ -96,7 +98,7 @@ view Flag(text: Str, others: [Int] = []) {
       <span>{text}</span>
       for at in others {
         " "
-        <button class="link" on.click={review.go_to(at + 1)}>{say(:go_to_move(at + 1))}</button>
+        <button class="link" on.click={place.go_to(at + 1)}>{say(:go_to_move(at + 1))}</button>
       }
     </div>
   </div>

@@ -5,6 +5,8 @@ import widgets/menus
 import ../review
 import ../rules/draft { Draft }
 import ../rules/record { Record }
+import ../state/open_hand
+import ../state/place
 import ../state/shelf
 import ../words { say }
 import ./editor { Editor }
@@ -16,7 +18,7 @@ var editing: Editing? = none
 
 fn add_hand() { @editing = :new_hand }
 
-fn edit_hand() { @editing = :correction(review.id, review.record) }
+fn edit_hand() { @editing = :correction(open_hand.id, open_hand.record) }
 
 action save(edited: Editing, record: Record) {
   skip if running
@@ -36,8 +38,8 @@ fn title_of(record: Record) -> Text {
 action ask_to_delete() {
   skip if running
 
-  id = copy review.id
-  question = say(:delete_question(title_of(review.record)))
+  id = copy open_hand.id
+  question = say(:delete_question(title_of(open_hand.record)))
   if await dialog.confirm(
     question,
     accept: say(:delete),
@@ -54,10 +56,10 @@ pub view Toolbar() {
   <div class="toolbar">
     <menus.Menu id="hands" class="hands" popup_label={say(:hands)}>
       view label() {
-        <span class="title">{title_of(review.record)}</span><Icon name={icons.chevron_down}/>
+        <span class="title">{title_of(open_hand.record)}</span><Icon name={icons.chevron_down}/>
       }
       for id, record in shelf.hands {
-        <menus.RadioItem checked={id == review.id} on.click={review.open(shelf.receipt_for(id))}>
+        <menus.RadioItem checked={id == open_hand.id} on.click={place.open(shelf.receipt_for(id))}>
           {title_of(record)}
         </menus.RadioItem>
       }

@@ -1,7 +1,7 @@
 // The buttons, slider and keys that move through a hand.
 import icons { Icon }
 import widgets/shortcuts { Command }
-import ../review
+import ../state/place
 import ../words { say }
 
 pub type Jump = start | back | forward | end
@@ -16,27 +16,27 @@ pub live commands = [
 fn target(jump: Jump) -> Int {
   match jump {
     :start => 0
-    :back => max(review.step - 1, 0)
-    :forward => min(review.step + 1, review.last_step)
-    :end => review.last_step
+    :back => max(place.step - 1, 0)
+    :forward => min(place.step + 1, place.last_step)
+    :end => place.last_step
   }
 }
 
-pub fn run(jump: Jump) { review.go_to(target(jump)) }
+pub fn run(jump: Jump) { place.go_to(target(jump)) }
 
 pub view Transport() {
   <div class="transport">
     <JumpButton jump={:start} hint="Shift+←"><Icon name={icons.chevron_first}/></JumpButton>
     <JumpButton jump={:back} hint="←"><Icon name={icons.chevron_left}/></JumpButton>
-    label = say(if review.is_playing { :pause } else { :autoplay })
+    label = say(if place.is_playing { :pause } else { :autoplay })
     <button
       class="primary icon"
       aria-label={label}
       data-tip={label}
-      disabled={review.last_step == 0}
-      on.click={review.toggle_playing()}
+      disabled={place.last_step == 0}
+      on.click={place.toggle_playing()}
     >
-      <Icon name={if review.is_playing { icons.pause } else { icons.play }}/>
+      <Icon name={if place.is_playing { icons.pause } else { icons.play }}/>
     </button>
     <JumpButton jump={:forward} hint="→"><Icon name={icons.chevron_right}/></JumpButton>
     <JumpButton jump={:end} hint="Shift+→"><Icon name={icons.chevron_last}/></JumpButton>
@@ -44,11 +44,11 @@ pub view Transport() {
       type="range"
       aria-label={say(:move_slider)}
       min="0"
-      max={review.last_step}
-      value={review.step}
-      on.input={review.go_to(value)}
+      max={place.last_step}
+      value={place.step}
+      on.input={place.go_to(value)}
     />
-    <span class="counter">"{review.step} / {review.last_step}"</span>
+    <span class="counter">"{place.step} / {place.last_step}"</span>
   </div>
 }
 
@@ -60,7 +60,7 @@ view JumpButton(jump: Jump, hint: Str, children: view()) {
     aria-label={label}
     data-tip={label}
     data-tip-keys={hint}
-    disabled={target(jump) == review.step}
+    disabled={target(jump) == place.step}
     on.click={run(jump)}
   >
     children()

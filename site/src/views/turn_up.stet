@@ -5,6 +5,7 @@ import ../rules/notation
 import ../rules/record { Record }
 import ../rules/seat { Seat }
 import ../rules/showdown
+import ../state/open_hand
 import ../words { say }
 import ./form { FormDialog, TilePicker }
 
@@ -13,11 +14,11 @@ data Turning { player: Seat, shown: Record }
 
 var turning: Turning? = none
 
-pub fn open_form(player: Seat) { @turning = Turning { player, shown: review.record } }
+pub fn open_form(player: Seat) { @turning = Turning { player, shown: open_hand.record } }
 
 // Another tab may delete the hand.
 task close_with_hand {
-  restart on review.id
+  restart on open_hand.id
 
   @turning = none
 }
