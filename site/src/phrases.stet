@@ -1,15 +1,15 @@
 // Puts the rules' values into words, with the players' names.
 import locale
-import ./review
 import ./rules/chart { Group, Tally }
 import ./rules/notation { Misread }
 import ./rules/position { Refusal, Turn }
-import ./rules/seat { Holder, Seat }
+import ./rules/seat { Holder, Player }
 import ./rules/showdown { Misfit, RealHolder }
+import ./state/players
 import ./words { Say, say }
 
 pub fn describe(turn: Turn) -> Text {
-  name = review.name(turn.seat)
+  name = players.name_shown_at(turn.seat)
   say(match turn.act {
     :played(laid) => :plays(name, laid.name())
     :passed(ends) if ends.left == ends.right => :passes_one(name, ends.left)
@@ -18,11 +18,11 @@ pub fn describe(turn: Turn) -> Text {
 }
 
 pub fn any_of(holders: [Holder]) -> Text {
-  locale.list(holders.map(holder => review.holder_name(holder)), list_type: :disjunction)
+  locale.list(holders.map(holder => players.holder_name(holder)), list_type: :disjunction)
 }
 
 pub fn all_of(holders: [Holder]) -> Text {
-  locale.list(holders.map(holder => review.holder_name(holder)))
+  locale.list(holders.map(holder => players.holder_name(holder)))
 }
 
 pub fn members(group: Group) -> Text { all_of(Holder.all.filter(holder => group.has(holder))) }
@@ -35,29 +35,29 @@ pub fn complaint(misread: Misread) -> Text {
   match misread {
     :unreadable(word) => say(:unreadable(word))
     :refused(number, word, refusal) => say(:refused(number, word, say(reason(refusal))))
-    :other_end(number, word, earlier, turned) => say(:refused(number, word, say(:does_not_fit)))
+    :other_end(number, word, earlier, flipped) => say(:refused(number, word, say(:does_not_fit)))
       + " "
-      + say(:other_end(earlier, "{turned.inner}{turned.outer}", turned.inner))
+      + say(:other_end(earlier, "{flipped.inner}{flipped.outer}", flipped.inner))
   }
 }
 
 pub fn reveal_holder(real: RealHolder) -> Text {
   say(match real {
-    :player(player) => :really_held(review.player_name(player))
+    :player(seat) => :really_held(players.name(Player.really_at(seat)))
     :asleep => :really_asleep
     :not_known => :really_unknown
   })
 }
 
-pub fn objection(misfit: Misfit, player: Seat) -> Text {
-  name = review.player_name(player)
+pub fn objection(misfit: Misfit, player: Player) -> Text {
+  name = players.name(player)
   say(match misfit {
     :not_over => :not_over
     :already_known => :already_known(name)
     :played(tile) => :was_played(tile.name())
-    :souths(tile) => :is_souths(tile.name(), review.player_name(:south))
+    :souths(tile) => :is_souths(tile.name(), players.name(Player.really_at(:south)))
     :repeated(tile) => :given_twice(tile.name())
-    :given_to(tile, other) => :given_to(tile.name(), review.player_name(other))
+    :given_to(tile, other) => :given_to(tile.name(), players.name(Player.really_at(other)))
     :wrong_count(given, left) => :wrong_count(name, left, given)
   })
 }

@@ -1,7 +1,8 @@
 // The hand that's open, the seat and the moment that it's seen from, and what follows from those.
 //
 // A `player` is named by the seat that they really had, as in `record` and `showdown`. A `seat` or
-// a holder is named as the viewer sees it, from South, as in `turned` and the positions and charts.
+// a holder is named as the viewer sees it, from South, as in `rotated` and the positions and
+// charts.
 import locale
 import widgets/dialog
 import widgets/toasts
@@ -11,41 +12,24 @@ import ./rules/notation
 import ./rules/odds { Odds }
 import ./rules/position { Move }
 import ./rules/record { Record }
-import ./rules/seat { Holder, Seat }
+import ./rules/seat { Holder, Player, all_players }
 import ./rules/showdown { Misfit, RealHolder, TurnedUp }
 import ./rules/tile { Tile }
 import ./state/open_hand
 import ./state/place
+import ./state/players
 import ./state/shelf
 import ./words { say }
 
-pub live turned =
-  open_hand.record.seen_from(place.viewer) else panic("the viewer's tiles are known")
+pub live rotated =
+  open_hand.record.seen_from(place.viewer.real_seat) else panic("the viewer's tiles are known")
 
-pub live last_position = @turned.last_position()
-pub live chart = @turned.chart_at(place.step)
+pub live last_position = @rotated.last_position()
+pub live chart = @rotated.chart_at(place.step)
 pub live position = @chart.position
 pub live odds = Odds.from(@chart)
-pub live previous_chart = @turned.chart_at(max(place.step - 1, 0))
+pub live previous_chart = @rotated.chart_at(max(place.step - 1, 0))
 pub live news = News.between(@previous_chart, @chart)
-
-pub fn player_in(seat: Seat) -> Seat { seat.player_for(place.viewer) }
-
-pub fn player_name(player: Seat) -> Text {
-  given = open_hand.record.names[Int(player)]
-  if given.is_blank() { say(:seat_name(player)) } else { given }
-}
-
-pub fn name(seat: Seat) -> Text { player_name(player_in(seat)) }
-
-// What the style sheet calls a holder, to give it its color.
-pub fn holder_key(holder: Holder) -> Text {
-  if holder.seat is some(seat) { player_in(seat).name } else { holder.name }
-}
-
-pub fn holder_name(holder: Holder) -> Text {
-  if holder.seat is some(seat) { name(seat) } else { say(:asleep) }
-}
 
 // Only a tile that's hidden at this step is marked, and only while the switch is on.
 pub fn real_holder(tile: Tile) -> RealHolder? {
@@ -58,7 +42,11 @@ pub fn real_holder(tile: Tile) -> RealHolder? {
 
 pub fn is_real_holder(tile: Tile, holder: Holder) -> Bool {
   real_holder(tile)
-    == if holder.seat is some(seat) { RealHolder.player(player_in(seat)) } else { :asleep }
+    == if holder.seat is some(seat) {
+      RealHolder.player(players.shown_at(seat).real_seat)
+    } else {
+      :asleep
+    }
 }
 
 pub fn add_hand(added: Record) { place.open(shelf.add(added)) }
@@ -105,9 +93,9 @@ pub fn add_moves(moves: [Move]) -> ignorable Bool {
 }
 
 // Returns false if the hand is no longer the one that was shown.
-pub fn turn_up(shown: Record, player: Seat, tiles: [Tile]) -> Bool fails Misfit {
+pub fn turn_up(shown: Record, player: Player, tiles: [Tile]) -> Bool fails Misfit {
   var changed = copy shown
-  changed.turn_up(player, tiles)
+  changed.turn_up(player.real_seat, tiles)
   save_change(copy open_hand.id, shown, changed)
 }
 
@@ -121,10 +109,10 @@ pub action take_back() {
   }
 }
 
-pub action clear_tiles(player: Seat) {
+pub action clear_tiles(player: Player) {
   skip if running
 
-  await amend(copy open_hand.id, copy open_hand.record, :clear_tiles(player))
+  await amend(copy open_hand.id, copy open_hand.record, :clear_tiles(player.real_seat))
 }
 
 pub action settle_dispute(tile: Tile) {
@@ -171,11 +159,11 @@ fn may_clear(dropped: TurnedUp, cause: Amendment) -> Bool {
   claim if result and not dropped.is_empty() { dialog.confirm returned true }
 
   if dropped.is_empty() { return true }
-  players = Seat.all.filter(player => dropped.has(player))
-  listed = players.map(it => "{player_name(it)}: {notation.write_tiles(dropped[it])}")
+  owners = all_players.filter(player => dropped.has(player.real_seat))
+  listed = owners.map(it => "{players.name(it)}: {notation.write_tiles(dropped[it.real_seat])}")
   reason = say(if cause is :clear_tiles(_) { :about_clearing } else { :would_not_fit })
   await dialog.confirm(
-    say(:clear_question(locale.list(players.map(it => player_name(it))))),
+    say(:clear_question(locale.list(owners.map(it => players.name(it))))),
     detail: "{reason} {listed.join(" · ")}",
     accept: say(:clear),
     decline: say(:cancel),

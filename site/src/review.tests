@@ -4,7 +4,7 @@ import ./rules/chart { Chart }
 import ./rules/games { east_is_cornered, nines_record, play_out }
 import ./rules/position { Position }
 import ./rules/samples
-import ./rules/seat { others }
+import ./rules/seat { Seat, others }
 import ./steps { expect_just, inspect, open_record, tiles_in }
 
 with test_tabs

@@ -104,37 +104,37 @@ proof fn counts_agree(turns: [Turn], opener: Seat, moves: [Move]) {
   }
 }
 
-// The same moves are legal with the table turned to put `viewer` in the south, so long as `theirs`
+// The same moves are legal with the table rotated to put `viewer` in the south, so long as `theirs`
 // has the tiles that the viewer played, and none that anyone else did.
-pub proof fn turning_keeps_moves_legal(
+pub proof fn rotating_keeps_moves_legal(
   dealt: [Tile],
   opener: Seat,
   moves: [Move],
   viewer: Seat,
   theirs: [Tile],
-  turned_opener: Seat,
+  rotated_opener: Seat,
 ) {
-  require are_legal(dealt, opener, moves), is_seats_after(opener, viewer, Int(turned_opener))
+  require are_legal(dealt, opener, moves), is_seats_after(opener, viewer, Int(rotated_opener))
   require every at in 0..moves.size {
     if moves[at] is :play(laid) {
       theirs.has(laid.tile()) == is_seats_after(viewer, opener, at)
     }
   }
 
-  claim are_legal(theirs, turned_opener, moves)
+  claim are_legal(theirs, rotated_opener, moves)
 
-  prove every at in 0..moves.size { not is_over(turned_opener, moves[..at]) } by {
-    turning_keeps_counts(opener, moves[..at], viewer, turned_opener)
+  prove every at in 0..moves.size { not is_over(rotated_opener, moves[..at]) } by {
+    rotating_keeps_counts(opener, moves[..at], viewer, rotated_opener)
   }
 }
 
-proof fn turning_keeps_counts(opener: Seat, moves: [Move], viewer: Seat, turned_opener: Seat) {
-  require is_seats_after(opener, viewer, Int(turned_opener))
+proof fn rotating_keeps_counts(opener: Seat, moves: [Move], viewer: Seat, rotated_opener: Seat) {
+  require is_seats_after(opener, viewer, Int(rotated_opener))
   claim every seat: Seat {
-    plays_by(seat, turned_opener, moves) == plays_by(seat.player_for(viewer), opener, moves)
+    plays_by(seat, rotated_opener, moves) == plays_by(seat.player_for(viewer), opener, moves)
   }
 
   if moves.size > 0 {
-    turning_keeps_counts(opener, moves[..moves.size - 1], viewer, turned_opener)
+    rotating_keeps_counts(opener, moves[..moves.size - 1], viewer, rotated_opener)
   }
 }

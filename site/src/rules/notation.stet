@@ -6,8 +6,8 @@ import ./tile { Pips, Tile, full_set }
 pub type Misread =
   | unreadable(word: Text)
   | refused(number: Int, word: Text, refusal: Refusal)
-  // The tile fits neither end, but would if the move numbered `earlier` had been laid as `turned`.
-  | other_end(number: Int, word: Text, earlier: Int, turned: Laid)
+  // The tile fits neither end, but would if the move numbered `earlier` had been laid as `flipped`.
+  | other_end(number: Int, word: Text, earlier: Int, flipped: Laid)
 
 const words_for_pass: List<Text> = ["p", "pass", "paso", "pasa"]
 
@@ -51,7 +51,7 @@ pub fn read_moves(text: Str, from: Position) -> List<Move> fails Misread {
         and are_legal(from.hand, from.to_move, moves)
     }
 
-    move = turned_to_fit(read_move(word) else fail Misread.unreadable(word), position)
+    move = flipped_to_fit(read_move(word) else fail Misread.unreadable(word), position)
     proof if from.turns.is_empty() {
       laws.only_illegal_moves_are_refused(position, from.hand, from.to_move, moves, move)
     }
@@ -66,7 +66,7 @@ pub fn read_moves(text: Str, from: Position) -> List<Move> fails Misread {
 fn explain(refusal: Refusal, word: Str, move: Move, position: Position) -> Misread {
   number = position.turns.size + 1
 
-  // A tile that fitted both ends leaves its outer number on both. Turned round, it would have left
+  // A tile that fitted both ends leaves its outer number on both. Flipped, it would have left
   // its inner one.
   if refusal == :does_not_fit
       and move is :play(refused)
@@ -90,7 +90,7 @@ pub spec fn are_read_from(typed: [Text], moves: [Move]) -> Bool {
 }
 
 // A tile can be typed either way round. If it fits both ends, its first number touches the line.
-fn turned_to_fit(move: Move, position: Position) -> Move {
+fn flipped_to_fit(move: Move, position: Position) -> Move {
   if move is :play(laid) and position.ends is some(ends) and not ends.has(laid.inner) {
     return :play(Laid { inner: laid.outer, outer: laid.inner })
   }

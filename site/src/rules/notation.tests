@@ -18,8 +18,8 @@ test "a whole hand reads back as it was written" (seed: u32) {
 }
 
 test "a tile that would fit with the last play on the other end is refused with that play" {
-  turned = Laid { inner: 3, outer: 9 }
-  expect tidied("95 53 p p 93 p p p 91") fails Misread.other_end(9, "91", 5, turned)
+  flipped = Laid { inner: 3, outer: 9 }
+  expect tidied("95 53 p p 93 p p p 91") fails Misread.other_end(9, "91", 5, flipped)
   expect tidied("95 53 p p 39 p p p 91").ends_with("3-9 pass pass pass 9-1")
 
   // The tile would fit neither way, the play had only one end, and the tile isn't East's to lay.
@@ -28,17 +28,17 @@ test "a tile that would fit with the last play on the other end is refused with 
   expect tidied("95 53 p p 93 91") fails Misread.refused(6, "91", :in_hand)
 }
 
-// Tries it, by replaying the hand with its last play turned round.
-fn fits_if_turned(game: Game, step: Int, word: Str) -> (Int, Laid)? {
+// Tries it, by replaying the hand with its last play flipped.
+fn fits_if_flipped(game: Game, step: Int, word: Str) -> (Int, Laid)? {
   at = try game.moves[..step].find_last_where(move => move != :pass)
   :play(last) = game.moves[at] else return none
-  turned = Laid { inner: last.outer, outer: last.inner }
+  flipped = Laid { inner: last.outer, outer: last.inner }
   var position = copy game.positions[at]
-  position.make(:play(turned)) catch _ { return none }
+  position.make(:play(flipped)) catch _ { return none }
   for _ in at + 1..step { position.make(:pass) }
 
   _ = read_moves(word, position) catch _ { return none }
-  (at + 1, turned)
+  (at + 1, flipped)
 }
 
 test "the other end is suggested exactly when it would let the tile be played" {
@@ -47,8 +47,8 @@ test "the other end is suggested exactly when it would let the tile be played" {
   for step, position in game.positions {
     for tile in full_set() {
       _ = read_moves(tile.name(), position) catch misread {
-        hint = if misread is :other_end(_, _, at, turned) { some((at, turned)) } else { none }
-        expect hint == fits_if_turned(game, step, tile.name())
+        hint = if misread is :other_end(_, _, at, flipped) { some((at, flipped)) } else { none }
+        expect hint == fits_if_flipped(game, step, tile.name())
       }
     }
   }

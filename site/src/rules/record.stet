@@ -239,7 +239,7 @@ pub fn Record.seen_from(self, viewer: Seat) -> Record? {
   dealt = try known.held_by(viewer, 0)
   proof if @is_legal() {
     showdown.each_play_is_from_its_own_deal(known, viewer, dealt)
-    laws.turning_keeps_moves_legal(
+    laws.rotating_keeps_moves_legal(
       @dealt,
       @opener,
       @moves,

@@ -1,6 +1,6 @@
 // Someone's place in the open hand: the step, the seat, the switch and which chart is showing.
 import ../rules/bookmark { Bookmark, Lens }
-import ../rules/seat { Seat }
+import ../rules/seat { Player, Seat }
 import ./open_hand
 import ./shelf { Receipt }
 
@@ -16,14 +16,21 @@ pub live last_step = open_hand.showdown.end.turns.size
 
 // How many moves have been made at the moment that's showing.
 pub live step = min(@wanted.step, @last_step)
-pub live viewer = if open_hand.showdown.knows(@wanted.viewer) { @wanted.viewer } else { Seat.south }
+
+live viewers_seat = if open_hand.showdown.knows(@wanted.viewer) {
+  @wanted.viewer
+} else {
+  Seat.south
+}
+
+pub live viewer = Player.really_at(@viewers_seat)
 pub live shows_real_holders = @wanted.shows_real_holders
 pub live lens = @wanted.lens
-pub live showing = Bookmark { ..@wanted, step: @step, viewer: @viewer }
+pub live showing = Bookmark { ..@wanted, step: @step, viewer: @viewers_seat }
 
 // Otherwise the seat would come back by itself when its tiles were entered again.
 task leave_unknown_seat {
-  run while @wanted.viewer != @viewer
+  run while @wanted.viewer != @viewers_seat
 
   @wanted.viewer = :south
 }
@@ -65,7 +72,7 @@ pub fn go_to(step: Int) {
   @wanted.step = step.clamp(0, @last_step)
 }
 
-pub fn take_seat(player: Seat) { @wanted.viewer = player }
+pub fn take_seat(player: Player) { @wanted.viewer = player.real_seat }
 
 pub fn show_real_holders(is_on: Bool) { @wanted.shows_real_holders = is_on }
 

@@ -4,29 +4,35 @@ import ../rules/holding { holding }
 import ../rules/line { half_width, lay_out }
 import ../rules/seat { Seat }
 import ../state/place
+import ../state/players
 import ../words { Say, say }
-import ./domino { Domino, Face, SeatBadge }
+import ./domino { Domino, Face, PlayerBadge }
 
 pub view Board() {
   <section class="board" aria-label={say(:the_table)}>
-    for seat in Seat.all { <Player seat={seat}/> }
+    for seat in Seat.all { <SeatedPlayer seat={seat}/> }
     <Line/>
     if review.position.ends is some(ends) {
       <p class="ends">{say(:open_ends(min(ends.left, ends.right), max(ends.left, ends.right)))}</p>
     } else {
-      <p class="opening">{say(:opens(review.name(review.position.to_move)))}</p>
+      <p class="opening">{say(:opens(players.name_shown_at(review.position.to_move)))}</p>
     }
   </section>
 }
 
-view Player(seat: Seat) {
-  live player = review.player_in(seat)
+view SeatedPlayer(seat: Seat) {
+  live player = players.shown_at(seat)
   live is_to_move = review.position.to_move == seat and review.position.ending() is none
   live lacking = review.chart.passed_numbers(seat)
   live count = review.position.tiles_left(seat)
 
-  <div class="player" data-side={seat.name} data-holder={@player.name} class.to-move={@is_to_move}>
-    <span class="nameplate"><SeatBadge player={@player}/><b>{review.name(seat)}</b></span>
+  <div
+    class="player"
+    data-side={seat.name}
+    data-holder={players.color_key(@player)}
+    class.to-move={@is_to_move}
+  >
+    <span class="nameplate"><PlayerBadge player={@player}/><b>{players.name(@player)}</b></span>
     <PipCount seat={seat}/>
     if seat == :south {
       <span class="hand">
@@ -48,7 +54,7 @@ view Player(seat: Seat) {
 view PipCount(seat: Seat) {
   live held = holding(review.chart, seat)
 
-  name = review.name(seat)
+  name = players.name_shown_at(seat)
   (shown, spoken) = match @held {
     :exactly(pips) => (Say.pip_count(pips), Say.holds_pips(name, pips))
     :between(fewest, most, average) =>

@@ -9,6 +9,7 @@ import ../rules/seat { Seat, others }
 import ../rules/tile { Pips, numbers }
 import ../state/open_hand
 import ../state/place
+import ../state/players
 import ../words { say }
 import ./domino { Domino }
 import ./inspector { Meter }
@@ -38,7 +39,7 @@ data ChoiceRow {
 
 pub ChoiceRow is fields.Fields
 
-live seat_columns = others.map(seat => data_table.column(seat.name, review.name(seat)))
+live seat_columns = others.map(seat => data_table.column(seat.name, players.name_shown_at(seat)))
 
 fn percent_holding(odds: Odds, seat: Seat, wanted: [Pips]) -> Int {
   odds.lacks(seat, tile => wanted.any(pips => tile.has(pips))).opposite().percent()
@@ -61,7 +62,7 @@ pub view Numbers() {
   live count_columns: List<Column> = [
     data_table.column("pips", say(:number), sortable: false),
     data_table.column("played", say(:on_table), sortable: false),
-    data_table.column("in_hand", review.name(:south), sortable: false),
+    data_table.column("in_hand", players.name(place.viewer), sortable: false),
     data_table.column("hidden", say(:hidden), sortable: false),
   ]
   live table = data_table.table(@rows, row => "{row.pips}", @count_columns + @seat_columns)
@@ -102,8 +103,12 @@ pub view Choices() {
 
   if @rows.is_empty() { return }
   <section class="panel choices">
-    <h2>{say(:choices(review.name(:south)))}</h2>
-    <data_table.Table table={@table} label={say(:choices(review.name(:south)))} cards={false}>
+    <h2>{say(:choices(players.name(place.viewer)))}</h2>
+    <data_table.Table
+      table={@table}
+      label={say(:choices(players.name(place.viewer)))}
+      cards={false}
+    >
       view cell(row, field) {
         if field == "play" {
           <Choice laid={row.laid}/>
@@ -128,7 +133,7 @@ view Choice(laid: Laid) {
 
 view Figure(field: Str, text: Str) {
   if Seat.from_name(field) is some(seat) and text.to_int() is some(percent) {
-    <div data-holder={review.player_in(seat).name}><Meter percent={percent}/></div>
+    <div data-holder={players.color_key(players.shown_at(seat))}><Meter percent={percent}/></div>
   } else {
     <span class.pips={field == "pips"}>{text}</span>
   }

@@ -4,6 +4,7 @@ import ../review
 import ../rules/seat { Holder }
 import ../rules/tile { Tile, full_set }
 import ../state/place
+import ../state/players
 import ../words { say }
 import ./domino { Domino, HolderBadge, RealTag }
 import ./inspector { ChartKey, Inspector }
@@ -43,8 +44,9 @@ view Cell(tile: Tile, is_picked: Bool, on.pick) {
   live doubted = Holder.all.filter(holder => review.chart.is_doubted(tile, holder))
   live real = review.real_holder(tile)
   live deduced = match @location {
-    :played(at) => say(:cell_played(tile.name(), review.name(review.position.turns[at].seat)))
-    :in_hand => "{tile.name()}: {review.name(:south)}"
+    :played(at) =>
+      say(:cell_played(tile.name(), players.name_shown_at(review.position.turns[at].seat)))
+    :in_hand => "{tile.name()}: {players.name(place.viewer)}"
     :hidden if @doubted.is_empty() => "{tile.name()}: {phrases.any_of(@holders)}"
     :hidden => "{tile.name()}: {phrases.any_of(@holders)}. "
       + say(:crosses_in_doubt(@doubted.size, phrases.all_of(@doubted)))
@@ -57,8 +59,8 @@ view Cell(tile: Tile, is_picked: Bool, on.pick) {
   }
 
   live known_holder: Text? = match @location {
-    :in_hand => place.viewer.name
-    :hidden if review.chart.certain_holder(tile) is some(holder) => review.holder_key(holder)
+    :in_hand => players.color_key(place.viewer)
+    :hidden if review.chart.certain_holder(tile) is some(holder) => players.holder_color_key(holder)
     else => none
   }
 
@@ -76,8 +78,8 @@ view Cell(tile: Tile, is_picked: Bool, on.pick) {
     <Domino left={tile.high} right={tile.low}/>
     <span class="marks">
       match @location {
-        :played(at) => <small>{review.name(review.position.turns[at].seat)}</small>
-        :in_hand => <small>{review.name(:south)}</small>
+        :played(at) => <small>{players.name_shown_at(review.position.turns[at].seat)}</small>
+        :in_hand => <small>{players.name(place.viewer)}</small>
         :hidden => for holder in Holder.all {
           <HolderBadge
             holder={holder}

@@ -4,10 +4,11 @@ import locale
 import ../phrases
 import ../review
 import ../rules/position { Laid, Turn, ends_after }
-import ../rules/seat { Seat }
+import ../rules/seat { Player, Seat }
 import ../rules/tile { numbers }
 import ../state/open_hand
 import ../state/place
+import ../state/players
 import ../words { say }
 
 pub view DisputeList() {
@@ -34,7 +35,7 @@ pub view Dispute() {
   <section class="panel dispute" key="{open_hand.id} {place.step}" tabindex="-1">
     <h2>{say(:in_dispute(phrases.describe(turn)))}</h2>
     <p>{whose_view(turn)}</p>
-    if turn.seat != :south { <SeatOffer player={review.player_in(turn.seat)}/> }
+    if turn.seat != :south { <SeatOffer player={players.shown_at(turn.seat)}/> }
     <Heard laid={laid}/>
     <div class="note">
       <input
@@ -51,21 +52,21 @@ pub view Dispute() {
 }
 
 fn whose_view(turn: Turn) -> Text {
-  viewer = review.name(:south)
+  viewer = players.name(place.viewer)
   say(
     if turn.seat == :south {
       :own_dispute(viewer)
     } else {
-      :other_dispute(viewer, review.name(turn.seat))
+      :other_dispute(viewer, players.name_shown_at(turn.seat))
     }
   )
 }
 
-view SeatOffer(player: Seat) {
-  live name = review.player_name(player)
+view SeatOffer(player: Player) {
+  live name = players.name(player)
 
   <p class="seat-offer">
-    if open_hand.showdown.knows(player) {
+    if open_hand.showdown.knows(player.real_seat) {
       <button class="link" on.click={place.take_seat(player)}>{say(:see_it_from(@name))}</button>
     } else {
       {say(:seat_needs_tiles(@name))}
@@ -80,6 +81,8 @@ view Heard(laid: Laid) {
   for pips in numbers if ends.has(pips) {
     seats = Seat.all.filter(seat => review.chart.passed_numbers(seat).has(pips))
     if seats.is_empty() { continue }
-    <p class="heard">{say(:had_passed(pips, locale.list(seats.map(seat => review.name(seat)))))}</p>
+    <p class="heard">
+      {say(:had_passed(pips, locale.list(seats.map(seat => players.name_shown_at(seat)))))}
+    </p>
   }
 }

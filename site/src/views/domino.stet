@@ -1,9 +1,9 @@
 // Tiles, drawn in a space where half a tile is one unit square.
 import icons { Icon }
-import ../review
-import ../rules/seat { Holder, Seat }
+import ../rules/seat { Holder, Player }
 import ../rules/showdown { RealHolder }
 import ../rules/tile { Pips }
+import ../state/players
 import ../words { say }
 
 // The spots of a three by three grid that have a pip, counted from its top left.
@@ -48,12 +48,12 @@ view Half(pips: Pips, center: F64) {
 }
 
 fn letter(holder: Holder) -> Text {
-  if holder.seat is some(seat) { say(:seat_letter(review.player_in(seat))) } else { "z" }
+  if holder.seat is some(seat) { say(:seat_letter(players.shown_at(seat).real_seat)) } else { "z" }
 }
 
-pub view SeatBadge(player: Seat) {
-  <span class="letter" data-holder={player.name} aria-hidden="true">
-    {say(:seat_letter(player))}
+pub view PlayerBadge(player: Player) {
+  <span class="letter" data-holder={players.color_key(player)} aria-hidden="true">
+    {say(:seat_letter(player.real_seat))}
   </span>
 }
 
@@ -68,7 +68,7 @@ pub view HolderBadge(
     class.crossed={is_crossed}
     class.doubted={is_doubted}
     class.real={is_real}
-    data-holder={review.holder_key(holder)}
+    data-holder={players.holder_color_key(holder)}
     aria-hidden="true"
   >
     {letter(holder)}
@@ -82,7 +82,7 @@ pub view RealTag(real: RealHolder) {
     if real != :not_known { <Icon name={icons.eye}/> }
     <span>
       match real {
-        :player(player) => "{review.player_name(player)}"
+        :player(seat) => "{players.name(Player.really_at(seat))}"
         :asleep => "{say(:tag_asleep)}"
         :not_known => "{say(:tag_unknown)}"
       }

@@ -8,9 +8,10 @@ import ../rules/position { Laid }
 import ../rules/tile { numbers }
 import ../state/open_hand
 import ../state/place
+import ../state/players
 import ../state/shelf
 import ../words { say }
-import ./domino { Domino, SeatBadge }
+import ./domino { Domino, PlayerBadge }
 
 pub view MoveEntry() {
   is_finished = review.last_position.ending() is not none
@@ -36,8 +37,8 @@ pub view MoveEntry() {
 
 view Prompt() {
   <header>
-    <SeatBadge player={review.player_in(review.position.to_move)}/>
-    <h2>{say(:what_next(review.name(review.position.to_move)))}</h2>
+    <PlayerBadge player={players.shown_at(review.position.to_move)}/>
+    <h2>{say(:what_next(players.name_shown_at(review.position.to_move)))}</h2>
     <button disabled={place.step == 0} on.click={review.add_moves([:pass])}>{say(:pass)}</button>
     <button
       class="ghost icon"

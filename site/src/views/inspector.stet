@@ -5,6 +5,7 @@ import ../review
 import ../rules/seat { Holder }
 import ../rules/tile { Tile }
 import ../state/place
+import ../state/players
 import ../words { say }
 import ./domino { Domino, HolderBadge }
 
@@ -18,8 +19,10 @@ pub view Inspector(tile: Tile, on.close) {
       </button>
     </header>
     match review.position.place_of(tile) {
-      :in_hand => <p>{say(:in_own_hand(review.name(:south)))}</p>
-      :played(at) => <p>{say(:played_at(review.name(review.position.turns[at].seat), at + 1))}</p>
+      :in_hand => <p>{say(:in_own_hand(players.name(place.viewer)))}</p>
+      :played(at) => <p>
+        {say(:played_at(players.name_shown_at(review.position.turns[at].seat), at + 1))}
+      </p>
       :hidden => {
         for holder in Holder.all { <Case tile={tile} holder={holder}/> }
         if review.real_holder(tile) is some(real) {
@@ -35,12 +38,12 @@ view Case(tile: Tile, holder: Holder) {
   <div
     class="case"
     class.held={review.is_real_holder(tile, holder)}
-    data-holder={review.holder_key(holder)}
+    data-holder={players.holder_color_key(holder)}
   >
     verdict = review.chart.verdict(tile, holder)
     is_doubted = review.chart.is_doubted(tile, holder)
     <HolderBadge holder={holder} is_crossed={verdict != :possible} is_doubted={is_doubted}/>
-    <b>{review.holder_name(holder)}</b>
+    <b>{players.holder_name(holder)}</b>
     <span class="reason">
       match verdict {
         :possible => if review.odds is some(odds) {
@@ -70,8 +73,11 @@ pub view ChartKey() {
 
   <aside class="key">
     <h2>{say(:how_to_read)}</h2>
-    <p><HolderBadge holder={:east}/>{say(:key_possible(review.name(:east)))}</p>
-    <p><HolderBadge holder={:east} is_crossed={true}/>{say(:key_crossed(review.name(:east)))}</p>
+    <p><HolderBadge holder={:east}/>{say(:key_possible(players.name_shown_at(:east)))}</p>
+    <p>
+      <HolderBadge holder={:east} is_crossed={true}/>
+      {say(:key_crossed(players.name_shown_at(:east)))}
+    </p>
     if @doubted is some(holder) {
       <p><HolderBadge holder={holder} is_crossed={true} is_doubted={true}/>{say(:key_doubted)}</p>
     }

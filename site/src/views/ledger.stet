@@ -3,19 +3,23 @@ import ../review
 import ../rules/chart { share }
 import ../rules/seat { Holder }
 import ../state/place
+import ../state/players
 import ../words { say }
-import ./domino { HolderBadge, SeatBadge }
+import ./domino { HolderBadge, PlayerBadge }
 
 pub view Ledger() {
   live played = review.position.turns.count(turn => turn.tile() is not none)
   live in_hand = review.position.hand.size
 
   <ul class="ledger" aria-label={say(:ledger)}>
-    <li><SeatBadge player={place.viewer}/><Count name={review.name(:south)} count={@in_hand}/></li>
+    <li>
+      <PlayerBadge player={place.viewer}/>
+      <Count name={players.name(place.viewer)} count={@in_hand}/>
+    </li>
     for holder in Holder.all {
       <li>
         <HolderBadge holder={holder}/>
-        <Count name={review.holder_name(holder)} count={share(review.position, holder)}/>
+        <Count name={players.holder_name(holder)} count={share(review.position, holder)}/>
       </li>
     }
     <li><Count name={say(:on_table)} count={@played}/></li>

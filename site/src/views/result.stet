@@ -5,40 +5,44 @@ import locale
 import extra/data_table { Column }
 import ../review
 import ../rules/notation
-import ../rules/seat { Seat }
+import ../rules/seat { Player, Seat, all_players }
 import ../rules/showdown { Outcome }
 import ../state/open_hand
 import ../state/place
+import ../state/players
 import ../words { say }
-import ./domino { Domino, SeatBadge }
+import ./domino { Domino, PlayerBadge }
 import ./toolbar { Tool }
 import ./turn_up
 
-data PlayerRow { player: Seat, pips: Int? }
+data PlayerRow { player: Player, pips: Int? }
 pub PlayerRow is fields.Fields
 
 pub view Result() {
   live outcome = open_hand.showdown.outcome()
-  live rows =
-    Seat.all.map(player => PlayerRow { player, pips: @outcome.map(it => it.pips[Int(player)]) })
+  live rows = all_players.map(player => PlayerRow {
+    player,
+    pips: @outcome.map(it => it.pips[Int(player.real_seat)]),
+  })
+
   live columns: List<Column> = [
-    data_table.column("player", say(:player), sortable: false),
+    data_table.column("player.real_seat", say(:player), sortable: false),
     data_table.column("tiles", say(:tiles), sortable: false, has_data: false),
     data_table.column("pips", say(:pips), sortable: false, hidden: @outcome is none),
   ]
-  live table = data_table.table(@rows, row => row.player.name, @columns)
+  live table = data_table.table(@rows, row => row.player.real_seat.name, @columns)
 
   if place.step < place.last_step { return }
-  for player in open_hand.record.misfits() { <Misfit player={player}/> }
+  for seat in open_hand.record.misfits() { <Misfit player={Player.really_at(seat)}/> }
   if review.last_position.ending() is none { return }
   <section class="panel result" id="result" tabindex="-1">
     <h2>{say(:tiles_left)}</h2>
     <p role="status" class.scored={@outcome is not none}>{verdict(@outcome)}</p>
     <data_table.Table table={@table} label={say(:tiles_left)} cards={false}>
       view cell(row, field) {
-        if field == "player" {
+        if field == "player.real_seat" {
           <span class="who">
-            <SeatBadge player={row.player}/><b>{review.player_name(row.player)}</b>
+            <PlayerBadge player={row.player}/><b>{players.name(row.player)}</b>
           </span>
         } else if field == "tiles" {
           <Tiles player={row.player}/>
@@ -53,19 +57,19 @@ pub view Result() {
 fn verdict(known: Outcome?) -> Text {
   outcome = known else return say(:missing_tiles(names(open_hand.showdown.missing())))
   win = outcome.win else return say(:nobody_scores)
-  winners = Seat.all.filter(player => player == win.winner or player == win.winner.partner())
+  winners = Seat.all.filter(seat => seat == win.winner or seat == win.winner.partner())
   say(:winners(names(winners), win.points))
 }
 
-fn names(players: [Seat]) -> Text {
-  locale.list(players.map(player => review.player_name(player)))
+fn names(real_seats: [Seat]) -> Text {
+  locale.list(real_seats.map(seat => players.name(Player.really_at(seat))))
 }
 
-view Tiles(player: Seat) {
-  live name = review.player_name(player)
+view Tiles(player: Player) {
+  live name = players.name(player)
 
-  <div class="left" data-holder={player.name}>
-    if open_hand.showdown.left_with(player) is some(tiles) {
+  <div class="left" data-holder={players.color_key(player)}>
+    if open_hand.showdown.left_with(player.real_seat) is some(tiles) {
       if tiles.is_empty() { <span class="muted">{say(:no_tiles_left)}</span> }
       for tile in tiles.sorted() key tile.name() { <Domino left={tile.high} right={tile.low}/> }
     } else {
@@ -77,7 +81,7 @@ view Tiles(player: Seat) {
         {say(:turn_up)}
       </button>
     }
-    if open_hand.showdown.turned_up.has(player) {
+    if open_hand.showdown.turned_up.has(player.real_seat) {
       <span class="tools">
         <Tool label={say(:correct_for(@name))} on.use={turn_up.open_form(player)}>
           <Icon name={icons.pencil}/>
@@ -91,9 +95,9 @@ view Tiles(player: Seat) {
 }
 
 // Only damage to the browser's storage leaves a hand with tiles that don't fit.
-view Misfit(player: Seat) {
-  name = review.player_name(player)
-  tiles = open_hand.record.turned_up.get(player) else return
+view Misfit(player: Player) {
+  name = players.name(player)
+  tiles = open_hand.record.turned_up.get(player.real_seat) else return
 
   <p class="danger misfit" role="alert">
     "{say(:saved_misfit(name, notation.write_tiles(tiles)))} "

@@ -4,17 +4,18 @@ import ../phrases
 import ../review
 import ../rules/passes
 import ../rules/position { Turn }
-import ../rules/seat { Seat }
+import ../rules/seat { all_players }
 import ../state/open_hand
 import ../state/place
+import ../state/players
 import ../words { say }
-import ./domino { SeatBadge }
+import ./domino { PlayerBadge }
 
 const round_pixels = 34
 const rounds_behind = 5
 
 pub view Sheet() {
-  live doubted = review.turned.doubted_turns()
+  live doubted = review.rotated.doubted_turns()
 
   // Where the sheet is too wide to fit, it scrolls to keep the current round in view.
   task follow_step {
@@ -27,7 +28,7 @@ pub view Sheet() {
   <div class="sheet">
     <div class="seats">
       for row in 0..4 {
-        <SeatBadge player={Seat.all[(Int(open_hand.record.opener) + row) % 4]}/>
+        <PlayerBadge player={all_players[(Int(open_hand.record.opener) + row) % 4]}/>
       }
     </div>
     <ol id="rounds" aria-label={say(:moves)}>
@@ -53,7 +54,7 @@ view Entry(at: Int, turn: Turn, is_doubted: Bool) {
     class.doubted={is_doubted and not @is_flagged}
     class.disputed={@is_disputed}
     class.to-come={at >= place.step}
-    data-holder={review.player_in(turn.seat).name}
+    data-holder={players.color_key(players.shown_at(turn.seat))}
     aria-label={@label}
     data-tip={@label}
     aria-current={if at + 1 == place.step { "step" }}

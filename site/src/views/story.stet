@@ -9,6 +9,7 @@ import ../rules/position { Turn }
 import ../rules/tile { Tile }
 import ../state/open_hand
 import ../state/place
+import ../state/players
 import ../words { say }
 import ./domino { Domino, HolderBadge }
 
@@ -28,10 +29,10 @@ pub view Story() {
       <Deductions news={review.news}/>
     } else {
       <h2>{say(:the_deal)}</h2>
-      <p>{say(:deal_story(review.name(:south)))}</p>
+      <p>{say(:deal_story(players.name(place.viewer)))}</p>
     }
     match review.position.ending() {
-      some(:went_out(seat)) => <p><b>{say(:went_out(review.name(seat)))}</b></p>
+      some(:went_out(seat)) => <p><b>{say(:went_out(players.name_shown_at(seat)))}</b></p>
       some(:blocked) => <p><b>{say(:blocked)}</b></p>
       none => {}
     }
@@ -44,7 +45,7 @@ fn dispute(tile: Tile) {
 }
 
 fn lesson(turn: Turn) -> Text {
-  name = review.name(turn.seat)
+  name = players.name_shown_at(turn.seat)
   if turn.seat == :south { return say(:own_move(name)) }
   tile = turn.tile() else return say(:pass_crosses(name, review.news.crossed_by_pass.size))
   if review.previous_chart.certain_holder(tile)?.seat == turn.seat { return say(:was_known(name)) }
@@ -57,7 +58,7 @@ view Deductions(news: News) {
   for holder, tiles in news.settled {
     <div class="settled">
       <HolderBadge holder={holder}/>
-      <b>{say(:settled(review.holder_name(holder)))}</b>
+      <b>{say(:settled(players.holder_name(holder)))}</b>
       for tile in tiles key tile.name() { <Domino left={tile.high} right={tile.low}/> }
     </div>
   }
@@ -78,7 +79,10 @@ view Flags(at: Int) {
   if not playable.is_empty() {
     <Flag
       text={say(
-        :withheld(review.name(turns[at].seat), locale.list(playable, list_type: :disjunction))
+        :withheld(
+          players.name_shown_at(turns[at].seat),
+          locale.list(playable, list_type: :disjunction),
+        )
       )}
     />
   }

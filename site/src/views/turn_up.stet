@@ -3,37 +3,38 @@ import ../phrases
 import ../review
 import ../rules/notation
 import ../rules/record { Record }
-import ../rules/seat { Seat }
+import ../rules/seat { Player }
 import ../rules/showdown
 import ../state/open_hand
+import ../state/players
 import ../words { say }
 import ./form { FormDialog, TilePicker }
 
 // `shown` is the hand as it was when the form was opened.
-data Turning { player: Seat, shown: Record }
+data OpenForm { player: Player, shown: Record }
 
-var turning: Turning? = none
+var form: OpenForm? = none
 
-pub fn open_form(player: Seat) { @turning = Turning { player, shown: open_hand.record } }
+pub fn open_form(player: Player) { @form = OpenForm { player, shown: open_hand.record } }
 
 // Another tab may delete the hand.
 task close_with_hand {
   restart on open_hand.id
 
-  @turning = none
+  @form = none
 }
 
 pub view TurnUpDialog() {
-  if @turning is some(turning) { <Form player={turning.player} shown={turning.shown}/> }
+  if @form is some(form) { <Form player={form.player} shown={form.shown}/> }
 }
 
-view Form(player: Seat, shown: Record) {
-  live entered = notation.write_tiles(shown.turned_up.get(player) else [])
-  live wanted = shown.last_position().tiles_left(player)
-  live spoken_for = showdown.spoken_for(shown.last_position(), shown.turned_up, player)
+view Form(player: Player, shown: Record) {
+  live entered = notation.write_tiles(shown.turned_up.get(player.real_seat) else [])
+  live wanted = shown.last_position().tiles_left(player.real_seat)
+  live spoken_for = showdown.spoken_for(shown.last_position(), shown.turned_up, player.real_seat)
 
   // Tapping a tile types it, so the two ways of entering can't disagree.
-  var typed = notation.write_tiles(shown.turned_up.get(player) else [])
+  var typed = notation.write_tiles(shown.turned_up.get(player.real_seat) else [])
   live picked = notation.tiles_among(@typed)
 
   fn save() {
@@ -41,15 +42,15 @@ view Form(player: Seat, shown: Record) {
     was_saved = review.turn_up(shown, player, tiles) catch _ { return }
 
     // If another tab has changed the hand, the form catches up and keeps what was typed.
-    if was_saved { @turning = none } else { open_form(player) }
+    if was_saved { @form = none } else { open_form(player) }
   }
 
   <FormDialog
-    heading={say(:tiles_left_by(review.player_name(player)))}
+    heading={say(:tiles_left_by(players.name(player)))}
     is_changed={@typed != @entered}
     problem={find_problem(shown, player, @typed)}
     on.save={save()}
-    on.close={@turning = none}
+    on.close={@form = none}
   >
     <label>
       {say(:type_tiles)}
@@ -66,8 +67,8 @@ view Form(player: Seat, shown: Record) {
   </FormDialog>
 }
 
-fn find_problem(shown: Record, player: Seat, typed: Str) -> Text? {
+fn find_problem(shown: Record, player: Player, typed: Str) -> Text? {
   tiles = notation.read_tiles(typed) catch not_a_tile { return say(:not_a_tile(not_a_tile.word)) }
-  misfit = try showdown.misfit(shown.last_position(), shown.turned_up, player, tiles)
+  misfit = try showdown.misfit(shown.last_position(), shown.turned_up, player.real_seat, tiles)
   phrases.objection(misfit, player)
 }

@@ -1,26 +1,27 @@
 // Picks the seat that a finished hand is replayed from, and leads to the tiles that open more
 // seats.
 import ../review
-import ../rules/seat { Seat }
+import ../rules/seat { all_players }
 import ../state/open_hand
 import ../state/place
+import ../state/players
 import ../words { say }
-import ./domino { SeatBadge }
+import ./domino { PlayerBadge }
 
 pub view Viewers() {
   if review.last_position.ending() is none { return }
   <div class="viewers">
     <div class="offered" role="group" aria-label={say(:seen_from)}>
       <b aria-hidden="true">{say(:seen_from)}</b>
-      for player in Seat.all if open_hand.showdown.knows(player) {
+      for player in all_players if open_hand.showdown.knows(player.real_seat) key player.real_seat {
         <button
           class="small"
-          data-holder={player.name}
-          aria-label={say(:take_seat(review.player_name(player)))}
+          data-holder={players.color_key(player)}
+          aria-label={say(:take_seat(players.name(player)))}
           aria-pressed={player == place.viewer}
           on.click={place.take_seat(player)}
         >
-          <SeatBadge player={player}/><span class="name">{review.player_name(player)}</span>
+          <PlayerBadge player={player}/><span class="name">{players.name(player)}</span>
         </button>
       }
     </div>
