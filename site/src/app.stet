@@ -5,10 +5,10 @@ import widgets/shortcuts
 import widgets/tabs
 import widgets/toasts
 import widgets/tooltips
-import ./review
 import ./rules/bookmark { Lens }
 import ./rules/notebook { Notebook }
 import ./rules/record { Record }
+import ./state/changes
 import ./state/place
 import ./views/board { Board }
 import ./views/chances { Choices, Numbers }
@@ -34,7 +34,7 @@ claim before Notebook.put(_, _, saved, made_from) {
     every tile, note in before_change.disputes {
       note.is_blank()
         or saved.disputes.has(tile)
-        or any review.may_drop(shown) returned true { shown.has(note) }
+        or any changes.may_drop(shown, _) returned true { shown.has(note) }
     }
   }
 }
@@ -45,7 +45,7 @@ claim before Notebook.put(_, _, saved, made_from) {
   if made_from is some(before_change) {
     every seat, tiles in before_change.turned_up {
       saved.turned_up.get(seat) == tiles
-        or any review.may_clear(shown, _) returned true { shown.get(seat) == tiles }
+        or any changes.may_clear(shown, _) returned true { shown.get(seat) == tiles }
         or (saved.turned_up.has(seat)
           and any Record.turn_up(_, player, _) returned _ { player == seat })
     }

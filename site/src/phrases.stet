@@ -3,10 +3,15 @@ import locale
 import ./rules/chart { Group, Tally }
 import ./rules/notation { Misread }
 import ./rules/position { Refusal, Turn }
+import ./rules/record { Record }
 import ./rules/seat { Holder, Player }
 import ./rules/showdown { Misfit, RealHolder }
 import ./state/players
 import ./words { Say, say }
+
+pub fn title_of(record: Record) -> Text {
+  if record.title.is_blank() { say(:untitled) } else { record.title }
+}
 
 pub fn describe(turn: Turn) -> Text {
   name = players.name_shown_at(turn.seat)

@@ -1,5 +1,5 @@
 // The table as the viewer sees it, from the bottom.
-import ../review
+import ../state/review
 import ../rules/holding { holding }
 import ../rules/line { half_width, lay_out }
 import ../rules/seat { Seat }

@@ -1,7 +1,7 @@
 // Two tables of odds: who holds each number, and who could answer each of the viewer's plays.
 import fields
 import extra/data_table { Column }
-import ../review
+import ../state/review
 import ../rules/holding { pips_left_by }
 import ../rules/odds { Odds }
 import ../rules/position { Laid, ends_after }

@@ -1,6 +1,6 @@
 // All fifty-five tiles, each with the holders that it could still have.
 import ../phrases
-import ../review
+import ../state/review
 import ../rules/seat { Holder }
 import ../rules/tile { Tile, full_set }
 import ../state/place

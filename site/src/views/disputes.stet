@@ -2,10 +2,11 @@
 import icons { Icon }
 import locale
 import ../phrases
-import ../review
+import ../state/review
 import ../rules/position { Laid, Turn, ends_after }
 import ../rules/seat { Player, Seat }
 import ../rules/tile { numbers }
+import ../state/changes
 import ../state/open_hand
 import ../state/place
 import ../state/players
@@ -42,9 +43,9 @@ pub view Dispute() {
         aria-label={say(:dispute_note)}
         placeholder={say(:dispute_note)}
         value={note}
-        on.input={review.note_dispute(laid.tile(), value)}
+        on.input={changes.note_dispute(laid.tile(), value)}
       />
-      <button on.click={review.settle_dispute(laid.tile())}>
+      <button on.click={changes.settle_dispute(laid.tile())}>
         <Icon name={icons.check}/>{say(:settle)}
       </button>
     </div>

@@ -2,10 +2,11 @@
 import icons { Icon }
 import router
 import ../phrases
-import ../review
+import ../state/review
 import ../rules/notation
 import ../rules/position { Laid }
 import ../rules/tile { numbers }
+import ../state/changes
 import ../state/open_hand
 import ../state/place
 import ../state/players
@@ -23,7 +24,7 @@ pub view MoveEntry() {
       <button on.click={place.go_to(place.last_step)}>{say(:go_on)}</button>
     }
   } else if is_finished {
-    <button class="ghost" on.click={review.take_back()}>
+    <button class="ghost" on.click={changes.take_back()}>
       <Icon name={icons.undo_2}/>{say(:take_back)}
     </button>
   } else {
@@ -39,13 +40,13 @@ view Prompt() {
   <header>
     <PlayerBadge player={players.shown_at(review.position.to_move)}/>
     <h2>{say(:what_next(players.name_shown_at(review.position.to_move)))}</h2>
-    <button disabled={place.step == 0} on.click={review.add_moves([:pass])}>{say(:pass)}</button>
+    <button disabled={place.step == 0} on.click={changes.add_moves([:pass])}>{say(:pass)}</button>
     <button
       class="ghost icon"
       aria-label={say(:take_back)}
       data-tip={say(:take_back)}
       disabled={place.step == 0}
-      on.click={review.take_back()}
+      on.click={changes.take_back()}
     >
       <Icon name={icons.undo_2}/>
     </button>
@@ -79,7 +80,7 @@ view Plays(plays: [Laid]) {
         class.suspect={is_suspect}
         aria-label={say(:lay(laid.name()))}
         data-tip={if is_suspect { say(:would_contradict) }}
-        on.click={review.add_moves([:play(laid)])}
+        on.click={changes.add_moves([:play(laid)])}
       >
         <Domino left={laid.inner} right={laid.outer}/>
       </button>
@@ -109,7 +110,7 @@ view TypedMoves() {
       return
     }
 
-    if review.add_moves(moves) { @typed_by_hand[open_hand.id] = "" }
+    if changes.add_moves(moves) { @typed_by_hand[open_hand.id] = "" }
     @complaint = none
   }
 

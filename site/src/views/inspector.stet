@@ -1,7 +1,7 @@
 // The case for and against each holder of the tile that's picked, or else a key to the chart.
 import icons { Icon }
 import ../phrases
-import ../review
+import ../state/review
 import ../rules/seat { Holder }
 import ../rules/tile { Tile }
 import ../state/place

@@ -1,5 +1,5 @@
 // Where the fifty-five tiles are. It's also the key to the chart's letters.
-import ../review
+import ../state/review
 import ../rules/chart { share }
 import ../rules/seat { Holder }
 import ../state/place

@@ -3,10 +3,11 @@ import fields
 import icons { Icon }
 import locale
 import extra/data_table { Column }
-import ../review
+import ../state/review
 import ../rules/notation
 import ../rules/seat { Player, Seat, all_players }
 import ../rules/showdown { Outcome }
+import ../state/changes
 import ../state/open_hand
 import ../state/place
 import ../state/players
@@ -86,7 +87,7 @@ view Tiles(player: Player) {
         <Tool label={say(:correct_for(@name))} on.use={turn_up.open_form(player)}>
           <Icon name={icons.pencil}/>
         </Tool>
-        <Tool label={say(:clear_for(@name))} on.use={review.clear_tiles(player)}>
+        <Tool label={say(:clear_for(@name))} on.use={changes.clear_tiles(player)}>
           <Icon name={icons.eraser}/>
         </Tool>
       </span>
@@ -101,7 +102,7 @@ view Misfit(player: Player) {
 
   <p class="danger misfit" role="alert">
     "{say(:saved_misfit(name, notation.write_tiles(tiles)))} "
-    <button class="link" aria-label={say(:clear_for(name))} on.click={review.clear_tiles(player)}>
+    <button class="link" aria-label={say(:clear_for(name))} on.click={changes.clear_tiles(player)}>
       {say(:clear)}
     </button>
   </p>

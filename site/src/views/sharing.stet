@@ -3,9 +3,9 @@ import browser
 import router
 import widgets/dialog
 import widgets/toasts
-import ../review
 import ../rules/bookmark
 import ../rules/link
+import ../state/changes
 import ../state/open_hand
 import ../state/place
 import ../words { say }
@@ -16,7 +16,7 @@ task open_link {
   packed = router.fragment()
   if packed.is_empty() { return }
   if link.unpack(packed) is some(record) {
-    review.receive(record)
+    changes.receive(record)
   } else if bookmark.unpack(packed) is some(marked) {
     place.resume(marked)
   } else {

@@ -1,7 +1,7 @@
 // The whole hand, with a row for each seat and a column for each round. Unlike the chart, this
 // shows the moves still to come, and their flags.
 import ../phrases
-import ../review
+import ../state/review
 import ../rules/passes
 import ../rules/position { Turn }
 import ../rules/seat { all_players }

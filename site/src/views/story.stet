@@ -2,11 +2,12 @@
 import icons { Icon }
 import locale
 import ../phrases
-import ../review
+import ../state/review
 import ../rules/news { News }
 import ../rules/passes
 import ../rules/position { Turn }
 import ../rules/tile { Tile }
+import ../state/changes
 import ../state/open_hand
 import ../state/place
 import ../state/players
@@ -40,7 +41,7 @@ pub view Story() {
 }
 
 fn dispute(tile: Tile) {
-  review.note_dispute(tile, "")
+  changes.note_dispute(tile, "")
   place.go_to(place.step - 1)
 }
 

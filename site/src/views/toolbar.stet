@@ -1,10 +1,10 @@
 // Choosing a hand, and what can be done to it as a whole.
 import icons { Icon }
-import widgets/dialog
 import widgets/menus
-import ../review
+import ../phrases
 import ../rules/draft { Draft }
 import ../rules/record { Record }
+import ../state/changes
 import ../state/open_hand
 import ../state/place
 import ../state/shelf
@@ -24,30 +24,11 @@ action save(edited: Editing, record: Record) {
   skip if running
 
   match edited {
-    :new_hand => review.add_hand(record)
-    :correction(id, original) => if not await review.correct(id, original, record) { return }
+    :new_hand => changes.add_hand(record)
+    :correction(id, original) => if not await changes.correct(id, original, record) { return }
   }
 
   @editing = none
-}
-
-fn title_of(record: Record) -> Text {
-  if record.title.is_blank() { say(:untitled) } else { record.title }
-}
-
-action ask_to_delete() {
-  skip if running
-
-  id = copy open_hand.id
-  question = say(:delete_question(title_of(open_hand.record)))
-  if await dialog.confirm(
-    question,
-    accept: say(:delete),
-    decline: say(:cancel),
-    is_destructive: true,
-  ) {
-    review.delete(id)
-  }
 }
 
 pub view Toolbar() {
@@ -56,17 +37,20 @@ pub view Toolbar() {
   <div class="toolbar">
     <menus.Menu id="hands" class="hands" popup_label={say(:hands)}>
       view label() {
-        <span class="title">{title_of(open_hand.record)}</span><Icon name={icons.chevron_down}/>
+        <span class="title">{phrases.title_of(open_hand.record)}</span>
+        <Icon name={icons.chevron_down}/>
       }
       for id, record in shelf.hands {
         <menus.RadioItem checked={id == open_hand.id} on.click={place.open(shelf.receipt_for(id))}>
-          {title_of(record)}
+          {phrases.title_of(record)}
         </menus.RadioItem>
       }
     </menus.Menu>
     <Tool label={say(:edit_hand)} on.use={edit_hand()}><Icon name={icons.pencil}/></Tool>
     <Tool label={say(:share)} on.use={@is_sharing = true}><Icon name={icons.share_2}/></Tool>
-    <Tool label={say(:delete_hand)} on.use={ask_to_delete()}><Icon name={icons.trash_2}/></Tool>
+    <Tool label={say(:delete_hand)} on.use={changes.delete_hand()}>
+      <Icon name={icons.trash_2}/>
+    </Tool>
     <button class="primary" on.click={add_hand()}><Icon name={icons.plus}/>{say(:new_hand)}</button>
   </div>
   if @is_sharing { <ShareDialog on.close={@is_sharing = false}/> }

@@ -1,10 +1,10 @@
 // The form that takes the tiles that one player had left.
 import ../phrases
-import ../review
 import ../rules/notation
 import ../rules/record { Record }
 import ../rules/seat { Player }
 import ../rules/showdown
+import ../state/changes
 import ../state/open_hand
 import ../state/players
 import ../words { say }
@@ -39,7 +39,7 @@ view Form(player: Player, shown: Record) {
 
   fn save() {
     tiles = notation.read_tiles(@typed) catch _ { return }
-    was_saved = review.turn_up(shown, player, tiles) catch _ { return }
+    was_saved = changes.turn_up(shown, player, tiles) catch _ { return }
 
     // If another tab has changed the hand, the form catches up and keeps what was typed.
     if was_saved { @form = none } else { open_form(player) }

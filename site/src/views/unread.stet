@@ -1,6 +1,6 @@
 // Says that some of what was saved couldn't be read, and offers its text until it's discarded.
 import browser
-import ../review
+import ../state/changes
 import ../state/shelf
 import ../words { say }
 
@@ -18,7 +18,7 @@ pub view UnreadNotice() {
     </div>
     <div class="row">
       <button on.click={give_file()}>{say(:download_unread)}</button>
-      <button on.click={review.discard_unread()}>{say(:discard_unread)}</button>
+      <button on.click={changes.discard_unread()}>{say(:discard_unread)}</button>
     </div>
   </section>
 }

@@ -1,6 +1,6 @@
 // Picks the seat that a finished hand is replayed from, and leads to the tiles that open more
 // seats.
-import ../review
+import ../state/review
 import ../rules/seat { all_players }
 import ../state/open_hand
 import ../state/place

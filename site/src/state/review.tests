@@ -1,11 +1,12 @@
 // The page has to show the moment that it's rewound to, and no claim says what a view draws.
 import test_tabs { BrowserTab, css }
-import ./rules/chart { Chart }
-import ./rules/games { east_is_cornered, nines_record, play_out }
-import ./rules/position { Position }
-import ./rules/samples
-import ./rules/seat { Seat, others }
-import ./steps { expect_just, inspect, open_record, tiles_in }
+import ../rules/chart { Chart }
+import ../rules/games { east_is_cornered, nines_record, play_out }
+import ../rules/position { Position }
+import ../rules/record { Record }
+import ../rules/samples
+import ../rules/seat { Seat, others }
+import ../steps { expect_just, inspect, open_record, tiles_in }
 
 with test_tabs
 

@@ -1,71 +1,39 @@
-// The hand that's open, the seat and the moment that it's seen from, and what follows from those.
-//
-// A `player` is named by the seat that they really had, as in `record` and `showdown`. A `seat` or
-// a holder is named as the viewer sees it, from South, as in `rotated` and the positions and
-// charts.
+// Every change to the kept hands, and the questions that come first if something would be lost.
+// app.stet has the claims that they're asked.
 import locale
 import widgets/dialog
 import widgets/toasts
-import ./rules/amendment { Amendment }
-import ./rules/news { News }
-import ./rules/notation
-import ./rules/odds { Odds }
-import ./rules/position { Move }
-import ./rules/record { Record }
-import ./rules/seat { Holder, Player, all_players }
-import ./rules/showdown { Misfit, RealHolder, TurnedUp }
-import ./rules/tile { Tile }
-import ./state/open_hand
-import ./state/place
-import ./state/players
-import ./state/shelf
-import ./words { say }
-
-pub live rotated =
-  open_hand.record.seen_from(place.viewer.real_seat) else panic("the viewer's tiles are known")
-
-pub live last_position = @rotated.last_position()
-pub live chart = @rotated.chart_at(place.step)
-pub live position = @chart.position
-pub live odds = Odds.from(@chart)
-pub live previous_chart = @rotated.chart_at(max(place.step - 1, 0))
-pub live news = News.between(@previous_chart, @chart)
-
-// Only a tile that's hidden at this step is marked, and only while the switch is on.
-pub fn real_holder(tile: Tile) -> RealHolder? {
-  if place.shows_real_holders and @position.hidden.has(tile) {
-    open_hand.showdown.real_holder(tile)
-  } else {
-    none
-  }
-}
-
-pub fn is_real_holder(tile: Tile, holder: Holder) -> Bool {
-  real_holder(tile)
-    == if holder.seat is some(seat) {
-      RealHolder.player(players.shown_at(seat).real_seat)
-    } else {
-      :asleep
-    }
-}
+import ../phrases
+import ../rules/amendment { Amendment }
+import ../rules/notation
+import ../rules/position { Move }
+import ../rules/record { Record }
+import ../rules/seat { Player, all_players }
+import ../rules/showdown { Misfit, TurnedUp }
+import ../rules/tile { Tile }
+import ../words { say }
+import ./open_hand
+import ./place
+import ./players
+import ./shelf
 
 pub fn add_hand(added: Record) { place.open(shelf.add(added)) }
 
-// If another tab has changed the hand since the form was opened, both versions are kept.
-fn save_correction(hand_id: Str, original: Record, correction: Record) {
-  if shelf.update(hand_id, original, correction) {
-    place.reopen(shelf.receipt_for(hand_id))
-  } else {
-    add_hand(correction)
-    toasts.show(say(:saved_apart), kind: :warning, duration: 0s)
-  }
-}
-
 pub fn receive(sent: Record) { place.open(shelf.receive(sent)) }
 
-pub fn delete(doomed: Str) {
-  shelf.delete(doomed)
-  place.open(shelf.receipt_for(shelf.hands.keys()[0]))
+pub action delete_hand() {
+  skip if running
+
+  doomed = copy open_hand.id
+  if await dialog.confirm(
+    say(:delete_question(phrases.title_of(open_hand.record))),
+    accept: say(:delete),
+    decline: say(:cancel),
+    is_destructive: true,
+  ) {
+    shelf.delete(doomed)
+    place.open(shelf.receipt_for(shelf.hands.keys()[0]))
+  }
 }
 
 pub action discard_unread() {
@@ -183,4 +151,14 @@ fn save_change(hand_id: Str, shown: Record, changed: Record) -> ignorable Bool {
   was_made = shelf.update(hand_id, shown, changed)
   if not was_made { toasts.show(say(:out_of_date), kind: :warning) }
   was_made
+}
+
+// If another tab has changed the hand since the form was opened, both versions are kept.
+fn save_correction(hand_id: Str, original: Record, correction: Record) {
+  if shelf.update(hand_id, original, correction) {
+    place.reopen(shelf.receipt_for(hand_id))
+  } else {
+    add_hand(correction)
+    toasts.show(say(:saved_apart), kind: :warning, duration: 0s)
+  }
 }
