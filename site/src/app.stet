@@ -8,6 +8,7 @@ import widgets/tooltips
 import ./rules/bookmark { Lens }
 import ./rules/notebook { Notebook }
 import ./rules/record { Record }
+import ./state/address
 import ./state/changes
 import ./state/place
 import ./views/board { Board }
@@ -90,7 +91,7 @@ view Page() {
 
 // Each language has its own document. A static host goes by its name, and Stet's by the query.
 view OtherLanguage() {
-  packed = bookmark.pack(place.showing)
+  packed = address.packed_place
 
   if locale.language() == "es" {
     <a href="./index.html?lang=en#{packed}" lang="en" rel="external">"English"</a>

@@ -1,5 +1,6 @@
 import test_tabs { TabStorageArea, css, open_tab }
 import ../rules/games { nines_record }
+import ../rules/link
 import ../rules/record { Record }
 import ../rules/tile { Tile }
 import ../steps {
