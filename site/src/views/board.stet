@@ -6,7 +6,8 @@ import ../rules/seat { Seat }
 import ../state/place
 import ../state/players
 import ../words { Say, say }
-import ./domino { Domino, Face, PlayerBadge }
+import ./badges { PlayerBadge }
+import ./domino { Domino, Face }
 
 pub view Board() {
   <section class="board" aria-label={say(:the_table)}>

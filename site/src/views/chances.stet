@@ -12,7 +12,7 @@ import ../state/place
 import ../state/players
 import ../words { say }
 import ./domino { Domino }
-import ./inspector { Meter }
+import ./meter { Meter }
 
 // In both kinds of row, a seat's field is a percentage.
 data NumberRow {

@@ -6,7 +6,8 @@ import ../rules/tile { Tile, full_set }
 import ../state/place
 import ../state/players
 import ../words { say }
-import ./domino { Domino, HolderBadge, RealTag }
+import ./badges { HolderBadge, RealTag }
+import ./domino { Domino }
 import ./inspector { ChartKey, Inspector }
 
 const tiles = full_set()

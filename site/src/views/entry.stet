@@ -12,7 +12,8 @@ import ../state/place
 import ../state/players
 import ../state/shelf
 import ../words { say }
-import ./domino { Domino, PlayerBadge }
+import ./badges { PlayerBadge }
+import ./domino { Domino }
 
 pub view MoveEntry() {
   is_finished = review.last_position.ending() is not none

@@ -23,18 +23,6 @@ header h2 { flex: 1 }
 .reason .link { font-size: inherit; white-space: normal; text-align: start }
 .reason strong { color: var(--flag) }
 
-.meter {
-  --ink: color-mix(in srgb, var(--holder) 38%, transparent);
-  display: block;
-  padding: 0.1rem 0.4rem;
-  border-radius: 0.25rem;
-  background: linear-gradient(to right, var(--ink) var(--filled), #8881 var(--filled));
-  font-variant-numeric: tabular-nums;
-  text-align: start;
-}
-
-.certain { --ink: var(--holder); color: var(--on-holder); font-weight: 700 }
-
 /* It fits in the empty corner above the staircase. */
 @media (width >= 42rem) {
   aside { grid-area: 1 / 6 / 6 / -1; margin-inline-start: 0.25rem }
@@ -47,6 +35,5 @@ header h2 { flex: 1 }
 }
 
 @media print, (forced-colors: active) {
-  .meter, .truth :global(svg) { print-color-adjust: exact; forced-color-adjust: none }
-  .meter:not(.certain) { color: var(--foreground) }
+  .truth :global(svg) { print-color-adjust: exact; forced-color-adjust: none }
 }

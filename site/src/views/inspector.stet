@@ -7,7 +7,9 @@ import ../rules/tile { Tile }
 import ../state/place
 import ../state/players
 import ../words { say }
-import ./domino { Domino, HolderBadge }
+import ./badges { HolderBadge }
+import ./domino { Domino }
+import ./meter { Meter }
 
 pub view Inspector(tile: Tile, on.close) {
   <aside class="inspector">
@@ -60,10 +62,6 @@ view Case(tile: Tile, holder: Holder) {
       }
     </span>
   </div>
-}
-
-pub view Meter(percent: Int) {
-  <span class="meter" class.certain={percent == 100} style.--filled="{percent}%">"{percent}%"</span>
 }
 
 pub view ChartKey() {

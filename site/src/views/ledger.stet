@@ -5,7 +5,7 @@ import ../rules/seat { Holder }
 import ../state/place
 import ../state/players
 import ../words { say }
-import ./domino { HolderBadge, PlayerBadge }
+import ./badges { HolderBadge, PlayerBadge }
 
 pub view Ledger() {
   live played = review.position.turns.count(turn => turn.tile() is not none)

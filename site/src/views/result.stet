@@ -12,8 +12,9 @@ import ../state/open_hand
 import ../state/place
 import ../state/players
 import ../words { say }
-import ./domino { Domino, PlayerBadge }
-import ./toolbar { Tool }
+import ./badges { PlayerBadge }
+import ./domino { Domino }
+import ./tool { Tool }
 import ./turn_up
 
 data PlayerRow { player: Player, pips: Int? }

@@ -9,7 +9,7 @@ import ../state/open_hand
 import ../state/place
 import ../state/players
 import ../words { say }
-import ./domino { PlayerBadge }
+import ./badges { PlayerBadge }
 
 const round_pixels = 34
 const rounds_behind = 5

@@ -12,7 +12,8 @@ import ../state/open_hand
 import ../state/place
 import ../state/players
 import ../words { say }
-import ./domino { Domino, HolderBadge }
+import ./badges { HolderBadge }
+import ./domino { Domino }
 
 pub view Story() {
   <section class="panel story" aria-live="polite">

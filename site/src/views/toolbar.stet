@@ -11,6 +11,7 @@ import ../state/shelf
 import ../words { say }
 import ./editor { Editor }
 import ./sharing { ShareDialog }
+import ./tool { Tool }
 
 type Editing = new_hand | correction(id: Text, original: Record)
 
@@ -62,10 +63,4 @@ pub view Toolbar() {
       on.close={@editing = none}
     />
   }
-}
-
-pub view Tool(label: Str, on.use, children: view()) {
-  <button class="ghost icon" aria-label={label} data-tip={label} on.click={on.use()}>
-    children()
-  </button>
 }

@@ -6,7 +6,7 @@ import ../state/open_hand
 import ../state/place
 import ../state/players
 import ../words { say }
-import ./domino { PlayerBadge }
+import ./badges { PlayerBadge }
 
 pub view Viewers() {
   if review.last_position.ending() is none { return }
