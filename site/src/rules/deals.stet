@@ -1,199 +1,133 @@
-// The chart has room for a full hand exactly when some deal that fits gives that hand. Only claims
-// use this file.
-import ./chart {
-  Chart, Deal, Group, fills_the_hands, fits, held_in, holder_in, is_candidate, share,
-}
+// What it takes for a deal to fit the evidence, and why the chart is true of every deal that does.
+// Only claims use this file.
+import ./chart { Chart, Group, denies, is_candidate, share, tally_of }
+import ./passes { Pass, is_believed }
+import ./position { Position }
 import ./seat { Holder }
 import ./tile { Tile }
+
+// One way that the hidden tiles might lie. A tile that isn't listed is asleep.
+pub type Deal = SpecMap<Tile, Holder>
+
+pub spec fn holder_in(deal: Deal, tile: Tile) -> Holder { deal.get(tile) else :asleep }
 
 // Those of the tiles that a deal gives a holder.
 pub spec fn hand_in(deal: Deal, tiles: [Tile], holder: Holder) -> [Tile] {
   tiles.filter(tile => holder_in(deal, tile) == holder)
 }
 
-pub spec fn is_among(few: [Tile], many: [Tile]) -> Bool {
-  every tile: Tile { few.count(it => it == tile) <= many.count(it => it == tile) }
+pub spec fn fills_the_hands(deal: Deal, position: Position) -> Bool {
+  every holder: Holder {
+    position.hidden.count(tile => holder_in(deal, tile) == holder) == share(position, holder)
+  }
 }
 
-// The two other hidden hands.
-pub spec fn first_rival(holder: Holder) -> Holder {
-  if holder == :east { :north } else { :east }
-}
-
-pub spec fn second_rival(holder: Holder) -> Holder {
-  if holder == :west { :north } else { :west }
-}
-
-pub proof fn room_is_needed(chart: Chart, holder: Holder, deal: Deal) {
-  require holder != :asleep, fits(deal, chart.position)
-  claim chart.has_room(holder, hand_in(deal, chart.position.hidden, holder))
-
-  hand = hand_in(deal, chart.position.hidden, holder)
-  prove every group: Group {
-    if not group.has(holder) {
-      hand.count(tile => is_candidate(chart.passes, tile, group)) <= chart.spare(group)
+// A deal fits the evidence if each holder has the right number of tiles, and nobody holds a number
+// that they passed on, unless a play has already shown that pass to be false.
+pub spec fn fits(deal: Deal, position: Position) -> Bool {
+  fills_the_hands(deal, position) and every pass: Pass {
+    if is_believed(position.turns, pass) {
+      every tile in position.hidden {
+        if holder_in(deal, tile).seat == pass.seat {
+          not tile.has(pass.ends.left) and not tile.has(pass.ends.right)
+        }
+      }
     }
-  } by {
-    candidates_are_shared(chart, chart.position.hidden, holder, deal, group)
   }
 }
 
-proof fn candidates_are_shared(
-  chart: Chart,
-  tiles: [Tile],
-  holder: Holder,
-  deal: Deal,
-  group: Group,
-) {
-  require not group.has(holder)
-  require every tile in tiles {
-    chart.is_open(tile, holder_in(deal, tile)) or holder_in(deal, tile) == :asleep
+// However the tiles really lie, if that fits the evidence, the chart hasn't crossed it off, and
+// doesn't say that the passes are impossible.
+pub proof fn only_evidence_rules_out(chart: Chart, deal: Deal, tile: Tile) {
+  require fits(deal, chart.position), chart.position.hidden.has(tile)
+  claim chart.verdict(tile, holder_in(deal, tile)) == :possible
+  claim chart.shortfall() is none
+
+  prove every tally in chart.tallies {
+    tally.candidates
+      >= tally.held + Int(
+        is_candidate(chart.passes, tile, tally.group) and not tally.group.has(holder_in(deal, tile))
+      )
+  } by {
+    group_holds_only_candidates(chart, deal, tile, tally.group)
+  }
+}
+
+// A tile that's called certain is there in every deal that fits. If the passes can't all be true,
+// no deal fits, so then it has to be there in any deal at all.
+pub proof fn what_is_certain_is_so(chart: Chart, deal: Deal, tile: Tile) {
+  require fills_the_hands(deal, chart.position), chart.position.hidden.has(tile)
+  require chart.shortfall() is not none or fits(deal, chart.position)
+  claim if chart.certain_holder(tile) is some(holder) { holder_in(deal, tile) == holder }
+
+  if fits(deal, chart.position) { only_evidence_rules_out(chart, deal, tile) }
+}
+
+// However the tiles really lie, if the only false passes are in doubt, every wrong cross is marked.
+pub proof fn a_wrong_cross_is_marked(chart: Chart, deal: Deal, tile: Tile) {
+  require fills_the_hands(deal, chart.position), chart.position.hidden.has(tile)
+  require every pass in chart.passes {
+    chart.doubted_passes().has(pass)
+      or every hidden in chart.position.hidden { not denies(pass, hidden, holder_in(deal, hidden)) }
   }
 
-  claim tiles.count(tile => is_candidate(chart.passes, tile, group))
-    >= hand_in(deal, tiles, holder).count(tile => is_candidate(chart.passes, tile, group))
-      + held_in(tiles, deal, group, :east)
+  spec holder = holder_in(deal, tile)
+  claim chart.verdict(tile, holder) == :possible or chart.is_doubted(tile, holder)
+
+  if chart.shortfall() is none { only_evidence_rules_out(chart, deal, tile) }
+}
+
+// However the tiles really lie, someone in a doubted group holds a tile that they passed on.
+pub proof fn a_doubted_group_has_a_false_pass(chart: Chart, deal: Deal, group: Group) {
+  require fills_the_hands(deal, chart.position), chart.is_to_blame(group)
+  claim any tile in chart.position.hidden {
+    any pass in chart.passes {
+      group.made(pass)
+        and holder_in(deal, tile).seat == pass.seat
+        and (tile.has(pass.ends.left) or tile.has(pass.ends.right))
+    }
+  }
+
+  if every tile in chart.position.hidden {
+    if group.has(holder_in(deal, tile)) { is_candidate(chart.passes, tile, group) }
+  } {
+    count_candidates(chart.position.hidden, chart.passes, deal, Tile(0, 0), group)
+  }
+}
+
+// A group's tiles are all among its candidates. So if one candidate lies elsewhere, the group has
+// more candidates than tiles.
+proof fn group_holds_only_candidates(chart: Chart, deal: Deal, tile: Tile, group: Group) {
+  require fits(deal, chart.position), chart.position.hidden.has(tile)
+
+  spec tally = tally_of(chart.position, chart.passes, group)
+  claim tally.candidates
+    >= tally.held
+      + Int(is_candidate(chart.passes, tile, group) and not group.has(holder_in(deal, tile)))
+
+  count_candidates(chart.position.hidden, chart.passes, deal, tile, group)
+}
+
+pub spec fn held_in(tiles: [Tile], deal: Deal, group: Group, holder: Holder) -> Int {
+  if group.has(holder) { tiles.count(tile => holder_in(deal, tile) == holder) } else { 0 }
+}
+
+proof fn count_candidates(tiles: [Tile], passes: [Pass], deal: Deal, stray: Tile, group: Group) {
+  require every tile in tiles {
+    if group.has(holder_in(deal, tile)) { is_candidate(passes, tile, group) }
+  }
+
+  claim tiles.count(tile => is_candidate(passes, tile, group))
+    >= held_in(tiles, deal, group, :east)
       + held_in(tiles, deal, group, :north)
       + held_in(tiles, deal, group, :west)
+      + Int(
+        tiles.has(stray)
+          and is_candidate(passes, stray, group)
+          and not group.has(holder_in(deal, stray))
+      )
 
   if tiles.size > 0 {
-    candidates_are_shared(chart, tiles[..tiles.size - 1], holder, deal, group)
-  }
-}
-
-pub proof fn room_is_enough(chart: Chart, holder: Holder, hand: [Tile]) {
-  require holder != :asleep, chart.shortfall() is none, is_among(hand, chart.position.hidden)
-  require chart.has_room(holder, hand), hand.size == share(chart.position, holder)
-  claim any deal: Deal {
-    fits(deal, chart.position)
-      and is_permutation(hand_in(deal, chart.position.hidden, holder), hand)
-  }
-
-  (first, second, hidden) = (first_rival(holder), second_rival(holder), chart.position.hidden)
-  wanted = Wanted { first: share(chart.position, first), second: share(chart.position, second) }
-  prove is_permutation(hidden.filter(tile => hand.has(tile)), hand)
-  rivals_are_left_enough(chart, holder, hand, Group {}.plus(first))
-  rivals_are_left_enough(chart, holder, hand, Group {}.plus(second))
-  rivals_are_left_enough(chart, holder, hand, Group {}.plus(first).plus(second))
-  rivals_get_enough(chart, hidden, holder, hand, wanted)
-
-  deal = deal_around(chart, hidden, holder, hand, wanted)
-  prove is_permutation(hand_in(deal, hidden, holder), hand)
-  each_tile_has_one_holder(hidden, deal)
-  prove fills_the_hands(deal, chart.position)
-  prove fits(deal, chart.position)
-}
-
-proof fn rivals_are_left_enough(chart: Chart, holder: Holder, hand: [Tile], group: Group) {
-  spec hidden = chart.position.hidden
-
-  require chart.has_room(holder, hand), not group.has(holder)
-  require is_permutation(hidden.filter(tile => hand.has(tile)), hand)
-
-  claim left_for(chart, hidden, hand, group)
-    >= Int(group.east) * share(chart.position, :east)
-      + Int(group.north) * share(chart.position, :north)
-      + Int(group.west) * share(chart.position, :west)
-
-  count_outside(chart, hidden, hand, group)
-  prove hidden.filter(tile => hand.has(tile)).count(tile => is_candidate(chart.passes, tile, group))
-    == hand.count(tile => is_candidate(chart.passes, tile, group))
-}
-
-proof fn count_outside(chart: Chart, tiles: [Tile], hand: [Tile], group: Group) {
-  claim left_for(chart, tiles, hand, group)
-    == tiles.count(tile => is_candidate(chart.passes, tile, group))
-      - tiles.filter(tile => hand.has(tile)).count(tile => is_candidate(chart.passes, tile, group))
-
-  if tiles.size > 0 { count_outside(chart, tiles[..tiles.size - 1], hand, group) }
-}
-
-proof fn each_tile_has_one_holder(tiles: [Tile], deal: Deal) {
-  claim tiles.size
-    == tiles.count(tile => holder_in(deal, tile) == :east)
-      + tiles.count(tile => holder_in(deal, tile) == :north)
-      + tiles.count(tile => holder_in(deal, tile) == :west)
-      + tiles.count(tile => holder_in(deal, tile) == :asleep)
-}
-
-// How many tiles each rival still has to be dealt.
-spec data Wanted { first: Int, second: Int }
-
-spec fn Wanted.after(self, holder: Holder, taker: Holder) -> Wanted {
-  Wanted {
-    first: @first - Int(taker == first_rival(holder)),
-    second: @second - Int(taker == second_rival(holder)),
-  }
-}
-
-// How many of a group's candidates are among these tiles, and not in the hand.
-spec fn left_for(chart: Chart, tiles: [Tile], hand: [Tile], group: Group) -> Int {
-  tiles.count(tile => not hand.has(tile) and is_candidate(chart.passes, tile, group))
-}
-
-// Gives the holder the hand, and each rival as many of the other tiles as it wants.
-spec fn deal_around(
-  chart: Chart,
-  tiles: [Tile],
-  holder: Holder,
-  hand: [Tile],
-  wanted: Wanted,
-) -> Deal {
-  last = tiles.last() else return SpecMap<Tile, Holder>()
-  taker = taker_of_last(chart, tiles, holder, hand, wanted)
-  deal_around(chart, tiles[..tiles.size - 1], holder, hand, wanted.after(holder, taker))
-    .with_entry(last, taker)
-}
-
-// A tile that's open to both rivals goes to the first, unless the second can't do without it.
-spec fn taker_of_last(
-  chart: Chart,
-  tiles: [Tile],
-  holder: Holder,
-  hand: [Tile],
-  wanted: Wanted,
-) -> Holder {
-  last = tiles.last() else return :asleep
-  (first, second) = (first_rival(holder), second_rival(holder))
-  if hand.has(last) { return holder }
-  if chart.is_open(last, first)
-      and wanted.first > 0
-      and left_for(chart, tiles[..tiles.size - 1], hand, Group {}.plus(second)) >= wanted.second {
-    return first
-  }
-
-  if chart.is_open(last, second) and wanted.second > 0 { second } else { :asleep }
-}
-
-proof fn rivals_get_enough(
-  chart: Chart,
-  tiles: [Tile],
-  holder: Holder,
-  hand: [Tile],
-  wanted: Wanted,
-) {
-  spec (first, second) = (first_rival(holder), second_rival(holder))
-
-  require holder != :asleep, every tile: Tile { tiles.count(it => it == tile) <= 1 }
-  require 0 <= wanted.first <= left_for(chart, tiles, hand, Group {}.plus(first))
-  require 0 <= wanted.second <= left_for(chart, tiles, hand, Group {}.plus(second))
-  require wanted.first + wanted.second
-    <= left_for(chart, tiles, hand, Group {}.plus(first).plus(second))
-
-  spec deal = deal_around(chart, tiles, holder, hand, wanted)
-  claim tiles.count(tile => holder_in(deal, tile) == first) == wanted.first
-  claim tiles.count(tile => holder_in(deal, tile) == second) == wanted.second
-  claim every tile in tiles {
-    (holder_in(deal, tile) == holder) == hand.has(tile)
-      and (hand.has(tile)
-        or holder_in(deal, tile) == :asleep
-        or chart.is_open(tile, holder_in(deal, tile)))
-  }
-
-  if tiles.last() is some(last) {
-    rest = tiles[..tiles.size - 1]
-    taker = taker_of_last(chart, tiles, holder, hand, wanted)
-    prove not rest.has(last)
-    rivals_get_enough(chart, rest, holder, hand, wanted.after(holder, taker))
+    count_candidates(tiles[..tiles.size - 1], passes, deal, stray, group)
   }
 }

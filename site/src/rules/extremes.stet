@@ -1,6 +1,7 @@
 // The lightest and the heaviest hand that a hidden player could have, and why they are.
-import ./chart { Chart, Deal, Group, fits, holder_in, is_candidate, share }
-import ./deals { first_rival, hand_in, is_among, second_rival }
+import ./chart { Chart, Group, is_candidate, share }
+import ./deals { Deal, fits, hand_in, holder_in }
+import ./room { first_rival, is_among, second_rival }
 import ./seat { Holder }
 import ./tile { Tile }
 
@@ -38,7 +39,7 @@ pub fn pick_hand(chart: Chart, holder: Holder, extreme: Extreme) -> List<Tile> {
   }
 
   proof the_hand_is_filled(chart, holder, order)
-  proof deals.room_is_enough(chart, holder, hand)
+  proof room.room_is_enough(chart, holder, hand)
   prove every deal: Deal {
     if fits(deal, chart.position) {
       hand.sum(tile => extreme.rank(tile))
@@ -236,7 +237,7 @@ proof fn no_deal_goes_further(
   claim taken(chart, holder, order).sum(tile => extreme.rank(tile))
     <= hand_in(deal, chart.position.hidden, holder).sum(tile => extreme.rank(tile))
 
-  deals.room_is_needed(chart, holder, deal)
+  room.room_is_needed(chart, holder, deal)
   prove is_permutation(hand_in(deal, order, holder), hand_in(deal, chart.position.hidden, holder))
   the_hand_stays_ahead(chart, holder, extreme, order, deal)
 }

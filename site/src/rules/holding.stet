@@ -1,6 +1,6 @@
 // The pips in each hand, as far as South can tell at one moment.
-import ./chart { Chart, Deal, fits, only_evidence_rules_out }
-import ./deals { hand_in }
+import ./chart { Chart }
+import ./deals { Deal, fits, hand_in, only_evidence_rules_out }
 import ./extremes { pick_hand }
 import ./odds { Odds }
 import ./position { Laid, Position }
