@@ -5,15 +5,13 @@ import ./extremes { pick_hand }
 import ./odds { Odds }
 import ./position { Laid, Position }
 import ./seat { Holder, Seat }
-import ./tile { Tile }
+import ./tile { Tile, pips_in }
 
 pub type Holding =
   | exactly(pips: Int)
   | between(fewest: Int, most: Int, average: Int)
   // The passes can't all be true, so there's no deal to count from.
   | not_known
-
-fn pips_in(tiles: [Tile]) -> Int { tiles.sum(tile => tile.points()) }
 
 spec fn sum_of_halves(tiles: [Tile]) -> Int { tiles.sum(tile => Int(tile.high) + tile.low) }
 

@@ -98,6 +98,9 @@ fn flipped_to_fit(move: Move, position: Position) -> Move {
   move
 }
 
+// The tiles that a text names, in its order. Any other word is passed over.
+fn named_tiles(text: Str) -> List<Tile> { words(text).filter_map(word => read_laid(word)?.tile()) }
+
 pub data NotATile { word: Text }
 
 pub fn read_tiles(text: Str) -> List<Tile> fails NotATile {
@@ -105,14 +108,14 @@ pub fn read_tiles(text: Str) -> List<Tile> fails NotATile {
     fail NotATile { word }
   }
 
-  words(text).filter_map(word => read_laid(word)?.tile())
+  named_tiles(text)
 }
 
 pub fn write_tiles(tiles: [Tile]) -> Text { tiles.map(tile => tile.name()).join(" ") }
 
 // Lists each tile that a text names once, whatever else is in it.
 pub fn tiles_among(text: Str) -> List<Tile> {
-  named = words(text).filter_map(word => read_laid(word)?.tile())
+  named = named_tiles(text)
   full_set().filter(tile => named.has(tile))
 }
 

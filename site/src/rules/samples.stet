@@ -30,7 +30,7 @@ pub const false_pass = sample(
 )
 
 fn sample(title: Str, names: [Text; 4], tiles: Str, moves: Str) -> Record {
-  dealt = notation.words(tiles).filter_map(word => notation.read_laid(word)?.tile())
+  dealt = notation.read_tiles(tiles) catch _ { panic("a sample is wrong") }
   made = notation.read_moves(moves, Position(dealt, :south)) catch _ { panic("a sample is wrong") }
   Record { title, names, dealt, opener: :south, moves: made }
 }

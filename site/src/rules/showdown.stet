@@ -2,7 +2,7 @@
 import ./position { Position, Turn }
 import ./score { Win, score }
 import ./seat { Seat }
-import ./tile { Tile, full_set }
+import ./tile { Tile, full_set, pips_in }
 
 // What has been entered for East, North and West.
 pub type TurnedUp = Map<Seat, List<Tile>>
@@ -266,8 +266,11 @@ pub fn Showdown.outcome(self) -> Outcome? {
       }
   }
 
-  pips = [try @pips_of(:south), try @pips_of(:east), try @pips_of(:north), try @pips_of(:west)]
+  pips = [
+    pips_in(try @left_with(:south)),
+    pips_in(try @left_with(:east)),
+    pips_in(try @left_with(:north)),
+    pips_in(try @left_with(:west)),
+  ]
   Outcome { pips, win: score(try @end.ending(), pips) }
 }
-
-fn Showdown.pips_of(self, seat: Seat) -> Int? { @left_with(seat)?.sum(tile => tile.points()) }

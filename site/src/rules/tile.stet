@@ -19,6 +19,8 @@ pub fn Tile.points(self) -> Int { @high + @low }
 
 pub fn Tile.name(self) -> Text { "{@high}-{@low}" }
 
+pub fn pips_in(tiles: [Tile]) -> Int { tiles.sum(tile => tile.points()) }
+
 // Lists the set from 0-0, 1-0 and 1-1 up to 9-9.
 pub fn full_set() -> List<Tile> {
   claim result.size == 55
