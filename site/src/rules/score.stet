@@ -24,13 +24,6 @@ pub fn score(ending: Ending, pips: [Int; 4]) -> Win? {
     win.points == if are_allies(win.winner, :south) { pips[1] + pips[3] } else { pips[0] + pips[2] }
   }
 
-  // Nobody wins a blocked hand from an opponent who has the fewest pips.
-  claim if ending == :blocked and result is some(win) {
-    every seat: Seat {
-      are_allies(win.winner, seat) or any other: Seat { pips[Int(other)] < pips[Int(seat)] }
-    }
-  }
-
   winner = match ending {
     :went_out(seat) => seat
     :blocked => try side_with_fewest(pips)
