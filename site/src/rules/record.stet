@@ -269,9 +269,7 @@ pub proof fn only_own_tiles_count(one: Record, other: Record, viewer: Seat, step
   }
 
   if one.showdown() returns ours and other.showdown() returns theirs {
-    prove identical(ours.end, theirs.end)
     if ours.left_with(viewer) is some(our_left) and theirs.left_with(viewer) is some(their_left) {
-      prove identical(our_left, their_left)
       prove identical(ours.held_by(viewer, 0), theirs.held_by(viewer, 0))
     }
   }

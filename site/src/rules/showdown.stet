@@ -213,15 +213,8 @@ pub proof fn each_play_is_from_its_own_deal(known: Showdown, seat: Seat, dealt: 
     if turn.tile() is some(tile) { dealt.has(tile) == (turn.seat == seat) }
   }
 
-  spec turns = known.end.turns
-  prove every one in 0..turns.size {
-    every other in 0..turns.size {
-      one == other or turns[one].tile() is none or turns[one].tile() != turns[other].tile()
-    }
-  }
-
   prove every tile in known.left_with(seat) else [] {
-    every turn in turns { turn.tile() != tile }
+    every turn in known.end.turns { turn.tile() != tile }
   } by {
     no_tile_is_in_two_places(known, seat, tile)
   }
