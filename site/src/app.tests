@@ -1,8 +1,27 @@
 import test_tabs { css, open_tab }
-import ./rules/games { saturday }
-import ./steps { open_at_end }
+import ./rules/games { saturday, tiles }
+import ./rules/tile { Tile }
+import ./steps { expect_just, inspect, open_at_end, pick }
 
 with test_tabs
+
+test "the example in README.md runs as it's shown" {
+  tab = open_tab("/")
+  tab.click("New hand")
+  for tile in "3-0 3-2 4-0 4-4 5-5 6-6 8-2 9-4 9-7 9-9".split(' ') { pick(tab, tile) }
+  expect tab.has_text(css("label:has(#written-moves)"), "Plays and passes")
+  tab.type(css("#written-moves"), "99 91 11 17 94 p")
+  tab.click("Save")
+  expect tab.texts(css(".story :is(h2, p)"))
+    == ["Move 6: East passes on 4 and 7", "That crosses East off 14 hidden tiles."]
+  crossed = tiles("41 42 43 54 64 84 70 72 73 74 75 76 77 87")
+  expect_just(tab, crossed, " .crossed[data-holder=east]")
+
+  inspect(tab, Tile(8, 7))
+  expect tab.texts(css(".reason")) == ["Move 6: East passes on 4 and 7", "27%", "27%", "45%"]
+  tab.press("left")
+  expect tab.is_visible("5 / 6") and tab.count(css(".cell .crossed")) == 0
+}
 
 test "a pass crosses its seat off the chart, and rewinding brings it back" {
   tab = open_tab("/")

@@ -37,6 +37,13 @@ test "each player has their own chance of answering a choice" {
   expect tab.texts(css(".choices tr:has([aria-label='9-3']) .meter")) == ["95%", "95%", "0%"]
 }
 
+test "no plays are listed while the passes can't all be true" {
+  moves = "44 p 48 41 p p 87 16 p p 77 79 p p 62 93 p p 30 24"
+  tab = open_record(Draft { picked: tiles("32 40 44 54 60 70 76 94 95 96"), moves }.finish())
+  expect tab.is_visible("What did South do?") and tab.count(css(".play")) == 6
+  expect tab.has_text(css(".story"), "can't all be true") and tab.count(css(".choices")) == 0
+}
+
 fn pips_left(tab: BrowserTab, plays: [Text]) -> List<Text> {
   plays.flat_map(play => tab.texts(css(".choices tr:has([aria-label='{play}']) td:nth-child(3)")))
 }
