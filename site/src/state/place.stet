@@ -1,4 +1,5 @@
 // Someone's place in the open hand: the step, the seat, the switch and which chart is showing.
+// The replay is here too, since it moves the step, and any other move to a step stops it.
 import ../rules/bookmark { Bookmark, Lens }
 import ../rules/seat { Player, Seat }
 import ./open_hand
